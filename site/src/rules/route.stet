@@ -19,6 +19,10 @@ pub fn Route.is_grazing(self, bus: Int) -> Bool {
   @stops.any(stop => stop.place == @convoy.noses[bus] and not stop.is_empty())
 }
 
+pub fn Route.is_any_grazing(self) -> Bool {
+  @stops.any(stop => @convoy.noses.has(stop.place) and not stop.is_empty())
+}
+
 // Whether nobody is waiting from the last bus to `ahead` in front of the first.
 pub spec fn is_empty_stretch(route: Route, ahead: Int) -> Bool {
   every stop in route.stops {

@@ -1,0 +1,152 @@
+// The animal as a whole: where it goes, how fast, and when it curls up.
+import random { Rng }
+import ../geometry { Area, Point }
+import ./coil { Coil }
+import ./convoy { square }
+import ./route { Route, is_empty_stretch }
+import ./track { Track }
+import ./trail { Trail }
+
+// These are lengths along the route, for each tick.
+const top_pace = 380
+const grazing_pace = 120
+const creeping_pace = 24
+const speeding_up = 14
+const braking = 60
+const shuffle = 170
+
+// How much track is laid ahead of the leader, and how much is kept behind the last bus. What's
+// kept has to be enough for the buses to back into when they're spaced out.
+const laid_ahead = 18 * square
+const laid_ahead_curling = 5 * square
+const kept_behind = 70 * square
+
+// The sign stays this far inside the field, to leave the creature room to turn.
+const verge = 64.0
+
+type Pace = Int where 0 <= it <= top_pace
+
+pub type Activity = following | curling(Coil) | resting(ticks: Int) | spreading
+
+pub type Creature {
+  pub readonly route: Route,
+  pub readonly track: Track,
+  pub readonly trail: Trail,
+  pub readonly field: Area,
+  pub readonly activity: Activity = :following,
+  pub readonly pace: Pace = 0,
+  next_stop: Int,
+  rng: Rng,
+}
+
+pub fn Creature.new(field: Area, seed: Int) -> Creature {
+  line = Track(field.at(0.78, 0.78), kept_behind)
+  Creature {
+    route: Route(line.end()),
+    next_stop: line.end() + 16 * square,
+    track: line,
+    trail: Trail(field.inset(verge).at(1.0, 0.5)),
+    field,
+    rng: random.new(seed),
+  }
+}
+
+// Where the sign may be put.
+pub fn Creature.range(self) -> Area { @field.inset(verge) }
+
+pub fn Creature.move_sign(edit self, to: Point) {
+  claim identical(@route, old @route)
+
+  @trail.move_sign(@range().nearest(to))
+}
+
+pub fn Creature.resize(edit self, field: Area) {
+  claim identical(@route, old @route)
+
+  @field = field
+  @trail.keep_within(@range())
+
+  // A ring that was placed for the old field may not suit this one, so it curls up afresh.
+  if @activity is not :spreading { @activity = :following }
+}
+
+pub fn Creature.space_out(edit self) {
+  @activity = :spreading
+  @pace = 0
+}
+
+pub fn Creature.tick(edit self) {
+  // Whatever the sign does, the gaps hold on an empty stretch unless they're being spaced out.
+  claim if old @activity is not :spreading and is_empty_stretch(old @route, old @pace) {
+    every bus in 1..6 { @route.convoy.gap(bus) == old @route.convoy.gap(bus) }
+  }
+
+  // The creature never starts to space itself out.
+  claim if @activity is :spreading { old @activity is :spreading }
+
+  @trail.tick()
+  if @activity is :spreading {
+    @route.spread(shuffle)
+    if @route.convoy.is_neat() { @activity = :following }
+    return
+  }
+
+  @route.tick(@pace)
+  @plan()
+  @pace = @next_pace()
+  @track.forget_before(@route.convoy.rear() - kept_behind)
+}
+
+fn Creature.track_ahead(self) -> Int { @track.end() - @route.convoy.front() }
+
+fn Creature.plan(edit self) {
+  if not @trail.is_still() { @activity = :following }
+  match @activity {
+    :following => @follow()
+    :curling(curl) => @curl_up(curl)
+    :resting(ticks) => @activity = :resting(ticks + 1)
+    :spreading => {}
+  }
+}
+
+fn Creature.follow(edit self) {
+  while @track_ahead() < laid_ahead {
+    goal = @trail.next_goal(@track.tip()) else {
+      if @trail.is_still() { @begin_curling() }
+      return
+    }
+
+    @track.lay_toward(goal)
+    if @track.end() >= @next_stop { @open_stop() }
+  }
+}
+
+// Now and then a long stretch is left empty, so that the gaps can be seen to hold.
+fn Creature.open_stop(edit self) {
+  @route.open_stop(@track.end(), 2 + @rng.below(4))
+  squares = if @rng.chance(0.2) { 55 } else { 12 + @rng.below(9) }
+  @next_stop = @track.end() + squares * square
+}
+
+fn Creature.begin_curling(edit self) {
+  @trail.sweep()
+  @activity = :curling(Coil(@trail.sign, @track))
+}
+
+fn Creature.curl_up(edit self, take curl: Coil) {
+  length = @route.convoy.length()
+  while @track_ahead() < laid_ahead_curling and not curl.is_complete(@track, length) {
+    curl.lay(edit @track, length, @field)
+  }
+
+  @activity = if @track_ahead() == 0 { :resting(0) } else { :curling(curl) }
+}
+
+// All six share one pace. It slackens while any of them grazes, and as the track runs out.
+fn Creature.next_pace(self) -> Pace {
+  ahead = @track_ahead()
+  ticks_to_arrive = if @activity is :curling(_) { 22 } else { 50 }
+  limit = if @route.is_any_grazing() { grazing_pace } else { top_pace }
+  wanted = min(creeping_pace + ahead / ticks_to_arrive, limit)
+  min(wanted.clamp(@pace - braking, @pace + speeding_up), ahead)
+}

@@ -1,0 +1,114 @@
+import math { tau }
+import ../geometry { angle_of, direction, distance, point, turn_between }
+
+const meadow = Area { left: 0, top: 0, right: 900, bottom: 700 }
+
+fn hold_still(edit creature: Creature, seconds: Int) {
+  for _ in 0..seconds * 60 { creature.tick() }
+}
+
+// Leads the creature round a wide circle, and returns how many seconds it took to bunch.
+fn lead_until_together(edit creature: Creature) -> Int {
+  for tick in 0..120 * 60 {
+    if creature.route.convoy.is_together() { return tick / 60 }
+    creature.move_sign(meadow.center() + direction(F64(-tick) / 80.0) * 260.0)
+    creature.tick()
+  }
+
+  panic("the buses never found each other")
+}
+
+fn noses(creature: Creature) -> List<Point> {
+  creature.route.convoy.noses.map(nose => creature.track.point_at(nose))
+}
+
+// How much of a full turn the creature makes round the sign, from its nose to its tail.
+fn turns_round_sign(creature: Creature) -> F64 {
+  buses = creature.route.convoy
+  body = List.filled_by(41, i => creature.track.point_at(buses.rear() + buses.length() * i / 40))
+  bearings = body.map(part => angle_of(part - creature.trail.sign))
+  var total = 0.0
+  for i in 1..bearings.size { total += turn_between(bearings[i - 1], bearings[i]) }
+  total.abs() / tau
+}
+
+test "led about, the six soon find each other" {
+  var creature = Creature(meadow, each(0..20))
+  expect 8 <= lead_until_together(edit creature) <= 45
+}
+
+test "a bunched creature curls snugly round a still sign" {
+  var creature = Creature(meadow, 1)
+  _ = lead_until_together(edit creature)
+  creature.move_sign(point(450, 350))
+  hold_still(edit creature, 20)
+  expect creature.activity is :resting(_)
+  expect noses(creature).all(nose => 60.0 < distance(nose, point(450, 350)) < 85.0)
+  expect 0.75 < turns_round_sign(creature) < 0.95
+}
+
+test "with nobody to pick up, the creature curls up with its gaps as they were" {
+  var creature = Creature(meadow, 1)
+  hold_still(edit creature, 10)
+  expect creature.activity is :resting(_) and creature.route.convoy.is_neat()
+}
+
+test "moving the sign wakes it" {
+  var creature = Creature(meadow, 1)
+  hold_still(edit creature, 10)
+  creature.move_sign(point(100, 100))
+  hold_still(edit creature, 1)
+  expect creature.activity is :following and creature.pace > 0
+}
+
+test "spacing out takes less than a second, and the leader stays put" {
+  var creature = Creature(meadow, 1)
+  _ = lead_until_together(edit creature)
+  front = creature.route.convoy.front()
+  creature.space_out()
+  for _ in 0..48 { creature.tick() }
+  expect creature.route.convoy.is_neat() and creature.route.convoy.front() == front
+  expect creature.activity is :following
+}
+
+type Gesture = move(u8, u8) | click | pause(u8) | resize(u8, u8)
+
+fn perform(edit creature: Creature, gesture: Gesture) {
+  match gesture {
+    :move(x, y) => creature.move_sign(point(F64(x), F64(y)) * 5.0)
+    :click => creature.space_out()
+    :resize(x, y) => creature.resize(Area { ..meadow, right: F64(x) * 8.0, bottom: F64(y) * 8.0 })
+    :pause(ticks) => for _ in 0..ticks {
+      creature.tick()
+      expect creature.track.start <= creature.route.convoy.rear()
+      expect creature.route.convoy.front() <= creature.track.end()
+    }
+  }
+}
+
+test "after any handling, it stays on its track and curls round the sign" (
+  gestures: List<Gesture>,
+  seed: u8,
+) {
+  var creature = Creature(meadow, seed)
+  for gesture in gestures { perform(edit creature, gesture) }
+  hold_still(edit creature, 30)
+  expect creature.activity is :resting(_)
+  expect 0.6 < turns_round_sign(creature) < 1.0
+}
+
+test "in a corner, it curls round the sign without lying on it" {
+  var creature = Creature(meadow, each(0..12))
+  for x in [0.0, 300.0, 0.0] { creature.move_sign(point(x, 0)) }
+  hold_still(edit creature, 30)
+  expect noses(creature).filter(nose => distance(nose, creature.trail.sign) < 30.0) == []
+  expect turns_round_sign(creature) > 0.6
+}
+
+test "if the page is resized while it curls, it doesn't end up on its own tail" {
+  var creature = Creature(meadow, 0)
+  hold_still(edit creature, 1)
+  creature.resize(Area { ..meadow, right: 984, bottom: 520 })
+  hold_still(edit creature, 30)
+  expect 0.6 < turns_round_sign(creature) < 1.0
+}
