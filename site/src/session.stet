@@ -1,7 +1,7 @@
 // The page's state, and the clock that moves it on.
 import ./geometry { Point }
 import ./layout { Layout }
-import ./rules/creature { Creature }
+import ./study { Study }
 
 const tick_ms = 1000.0 / 60.0
 
@@ -9,7 +9,7 @@ const tick_ms = 1000.0 / 60.0
 const longest_frame_ms = 260.0
 
 pub var plan = window_layout()
-pub var animal = Creature(window_layout().field, Random.below(1_000_000))
+pub var today = Study(window_layout().field, Random.below(1_000_000))
 
 fn window_layout() -> Layout {
   (width, height) = Window.size()
@@ -20,7 +20,7 @@ task follow_window {
   loop {
     await Window.wait_for(["resize"])
     @plan = window_layout()
-    @animal.resize(@plan.field)
+    @today.resize(@plan.field)
   }
 }
 
@@ -32,12 +32,12 @@ task keep_time {
     owed_ms += min(now - last_frame, longest_frame_ms)
     last_frame = now
     while owed_ms > tick_ms / 2.0 {
-      @animal.tick()
+      @today.tick()
       owed_ms -= tick_ms
     }
   }
 }
 
-pub fn move_sign(to: Point) { @animal.move_sign(to) }
+pub fn move_sign(to: Point) { @today.move_sign(to) }
 
-pub fn space_out() { @animal.space_out() }
+pub fn space_out() { @today.space_out() }

@@ -25,7 +25,7 @@ pub fn keep_field_drawn(canvas: HTMLCanvasElement) {
   pen = canvas.get_context("2d") else return
   loop {
     wipe(pen)
-    field.draw(pen, session.animal)
+    field.draw(pen, session.today)
     _ = await Window.next_frame()
   }
 }

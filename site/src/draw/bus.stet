@@ -1,35 +1,46 @@
 // One bus, in ink and watercolor. It's a box, of which only the faces toward the reader are drawn.
 import browser
 import math { pi }
-import ../gait { Pose }
+import ../gait { Pose, bus_height }
 import ../geometry { Point, direction, point }
-import ./ink { Pen, blue_black, brass, cream, dot, line, liveries, round, scatter, shape, wash }
+import ./ink {
+  Pen, blue_black, brass, cream, curve, dot, line, liveries, round, scatter, shape, wash,
+}
 
-const half_length = 28.0
-const half_width = 11.5
+const half_length = 29.0
+const half_width = 10.0
 const corner = 5.0
 
 // These are heights above the road.
 const skirt = 4.0
-const sill = 15.0
-const lintel = 23.0
-const roof = 26.5
+const sill = 13.0
+const lintel = 21.0
+const roof = bus_height
 
 const glass = "#dcecee"
 const sides = [-1.0, 1.0]
+
+// Where the middle of each doorway is along a side, and the width of each of its two leaves.
+const doorways = [-2.5, 19.5]
+const leaf = 4.2
 
 pub fn draw_shadow(pen: Pen, pose: Pose) {
   shadow = floor_plan(pose.bus).map(spot => pose.ground(spot.x, spot.y * 1.15) + point(4, 2))
   wash(pen, shadow, "rgb(60 62 90 / 0.16)")
 }
 
-pub fn draw(pen: Pen, pose: Pose) {
+pub fn draw(pen: Pen, pose: Pose, seconds: F64) {
+  for side in sides {
+    if not shows_side(pose, side) and pose.doors > 0.0 { draw_doors(pen, pose, side) }
+  }
+
   draw_body(pen, pose)
   for side in sides {
     if shows_side(pose, side) { draw_side(pen, pose, side) }
   }
 
   if pose.forward.y > 0.0 { draw_face(pen, pose) } else { draw_back(pen, pose) }
+  for side in sides { draw_mirror(pen, pose, side, seconds) }
 }
 
 fn shows_side(pose: Pose, side: F64) -> Bool { pose.forward.x * side > 0.0 }
@@ -88,11 +99,12 @@ fn draw_window(pen: Pen, pose: Pose, from: Point, to: Point) {
 
 fn draw_side(pen: Pen, pose: Pose, side: F64) {
   across = side * half_width
-  for along in [-23.0, -14.5, 5.5] {
-    draw_window(pen, pose, point(along, across), point(along + 6.5, across))
+  for along in [-24.5, -16.0, 5.0] {
+    draw_window(pen, pose, point(along, across), point(along + 7.0, across))
   }
 
-  for axle in [-16.0, 9.0] {
+  draw_doors(pen, pose, side)
+  for axle in [-17.0, 9.0] {
     for (radius, color) in [(4.8, blue_black), (2.0, cream)] {
       wash(pen, round(point(axle, 4.4), radius).map(spot => pose.at(spot.x, across, spot.y)), color)
     }
@@ -100,15 +112,48 @@ fn draw_side(pen: Pen, pose: Pose, side: F64) {
 }
 
 fn draw_face(pen: Pen, pose: Pose) {
-  draw_window(pen, pose, point(half_length, -7.5), point(half_length, 7.5))
+  draw_window(pen, pose, point(half_length, -7), point(half_length, 7))
   for side in sides {
-    shape(pen, round(pose.at(half_length, side * 6.5, 10.0), 2.1), brass, width: 0.7)
+    lamp = if pose.doors > 0.5 { blue_black } else { brass }
+    shape(pen, round(pose.at(half_length, side * 5.8, 9.5), 1.9), lamp, width: 0.7)
   }
+
+  // The bumper turns up at the ends when the bus has company.
+  smile = curve(point(-3, 7.5), point(0, 7.5 - 3.5 * pose.feelers), point(3, 7.5))
+  line(pen, smile.map(spot => pose.at(half_length, spot.x, spot.y)), width: 0.9)
 }
 
 fn draw_back(pen: Pen, pose: Pose) {
   draw_window(pen, pose, point(-half_length, -6), point(-half_length, 6))
   for side in sides {
-    dot(pen, pose.at(-half_length, side * 6.5, 9.0), 1.5, "#8f231b")
+    dot(pen, pose.at(-half_length, side * 5.5, 8.5), 1.5, "#8f231b")
   }
+}
+
+fn draw_doors(pen: Pen, pose: Pose, side: F64) {
+  across = side * half_width
+  swing = direction(pose.doors * 2.1) * (leaf * (1.0 + 0.7 * pose.doors))
+  for middle in doorways {
+    doorway = panel(pose, point(middle - leaf, across), point(middle + leaf, across), skirt, lintel)
+    shape(pen, doorway, brass, width: 0.8)
+    for toward in sides {
+      hinge = point(middle - toward * leaf, across)
+      edge = hinge + swing.times(point(toward, side))
+      shape(pen, panel(pose, hinge, edge, skirt, lintel), glass, width: 0.8)
+    }
+  }
+}
+
+// A contented bus puts its mirrors out, and the leader's are as long as feelers.
+fn draw_mirror(pen: Pen, pose: Pose, side: F64, seconds: F64) {
+  is_leader = pose.bus == 0
+  reach = if is_leader { 10.0 + 14.0 * pose.feelers } else { 5.0 + 6.0 * pose.feelers }
+  alertness = 1.0 - 0.8 * pose.doors
+  sway = 0.25 * alertness * (seconds * (3.6 + 0.5 * side) - F64(pose.bus)).sin()
+  out = direction(side * (if is_leader { 0.55 } else { 1.25 }) + sway) * reach
+  root = point(half_length - 3.0, side * (half_width - 1.5))
+  tip = pose.at(root.x + out.x, root.y + out.y, lintel + reach * (alertness - 0.5))
+  bend = pose.at(root.x + out.x * 0.3, root.y + out.y * 0.3, roof + reach * 0.7 * alertness)
+  line(pen, curve(pose.at(root.x, root.y, roof), bend, tip))
+  shape(pen, round(tip, if is_leader { 3.4 } else { 2.2 }), glass, width: 1.1)
 }

@@ -2,23 +2,25 @@
 import browser
 import ../gait { Pose }
 import ../geometry { Point }
-import ../rules/creature { Creature }
+import ../study { Study }
+import ./breath
 import ./bus
 import ./ink { Pen }
 import ./sign
 
 type Figure = bus(Pose) | sign(Point)
 
-// What's lower on the page is nearer the reader.
+// What's lower on the page is nearer the reader, and so is a bus that has climbed on another.
 fn nearness(figure: Figure) -> F64 {
   match figure {
-    :bus(pose) => pose.center.y
+    :bus(pose) => pose.center.y + 4.0 * pose.climb
     :sign(foot) => foot.y
   }
 }
 
-pub fn draw(pen: Pen, animal: Creature) {
-  poses = gait.poses(animal)
+pub fn draw(pen: Pen, today: Study) {
+  animal = today.creature
+  poses = today.poses()
   sign.draw_crumbs(pen, animal.trail.crumbs)
   for pose in poses { bus.draw_shadow(pen, pose) }
 
@@ -27,8 +29,10 @@ pub fn draw(pen: Pen, animal: Creature) {
   figures.sort_with((a, b) => nearness(a) < nearness(b))
   for figure in figures {
     match figure {
-      :bus(pose) => bus.draw(pen, pose)
+      :bus(pose) => bus.draw(pen, pose, today.seconds())
       :sign(foot) => sign.draw(pen, foot)
     }
   }
+
+  breath.draw(pen, poses, animal.trail.sign, animal.ticks_resting())
 }

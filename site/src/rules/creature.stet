@@ -51,6 +51,10 @@ pub fn Creature.new(field: Area, seed: Int) -> Creature {
   }
 }
 
+pub fn Creature.ticks_resting(self) -> Int {
+  if @activity is :resting(ticks) { ticks } else { 0 }
+}
+
 // Where the sign may be put.
 pub fn Creature.range(self) -> Area { @field.inset(verge) }
 
