@@ -2,8 +2,14 @@
 import ./gait { Gait, Pose }
 import ./geometry { Area, Point }
 import ./rules/creature { Creature }
+import ./smudges { Smudge }
 
-pub type Study { pub readonly creature: Creature, pub readonly ticks: Int = 0, gait: Gait = Gait() }
+pub type Study {
+  pub readonly creature: Creature,
+  pub readonly ticks: Int = 0,
+  pub readonly smudges: List<Smudge> = [],
+  gait: Gait = Gait(),
+}
 
 pub fn Study.new(field: Area, seed: Int) -> Study { Study { creature: Creature(field, seed) } }
 
@@ -21,4 +27,5 @@ pub fn Study.tick(edit self) {
   @ticks += 1
   @creature.tick()
   @gait.tick(@creature)
+  smudges.tick(edit @smudges, @creature)
 }
