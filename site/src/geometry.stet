@@ -28,6 +28,13 @@ pub fn ease(from: F64, to: F64, x: F64) -> F64 {
 
 expect [9.0, 3.0, 0.0].map(x => ease(4.0, 2.0, x)) == [0.0, 0.5, 1.0]
 
+// A number from -1 to 1 that looks random, but is the same in every frame.
+pub fn jitter(seed: Int) -> F64 {
+  ((F64(seed % 100_003) * 12.9898 + 4.1).sin() * 43758.5453).floor_mod(1.0) * 2.0 - 1.0
+}
+
+pub fn scatter(seed: Int) -> Point { point(jitter(seed * 2), jitter(seed * 2 + 1)) }
+
 pub data Area { left: F64, top: F64, right: F64, bottom: F64 }
 
 pub fn Area.width(self) -> F64 { @right - @left }

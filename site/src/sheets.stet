@@ -1,6 +1,7 @@
 // The canvases, which lie one over another so that only what moves is redrawn in every frame.
 import browser
 import ./draw/field
+import ./draw/heading
 import ./draw/ink { Pen }
 import ./draw/paper
 import ./layout { Layout }
@@ -14,6 +15,7 @@ pub fn keep_paper_drawn(canvas: HTMLCanvasElement) {
     if drawn != wanted {
       wipe(pen)
       paper.draw(pen, session.plan)
+      heading.draw(pen, session.plan.lettering)
       drawn = wanted
     }
 

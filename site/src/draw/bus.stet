@@ -2,10 +2,9 @@
 import browser
 import math { pi }
 import ../gait { Pose, bus_height }
-import ../geometry { Point, direction, point }
-import ./ink {
-  Pen, blue_black, brass, cream, curve, dot, line, liveries, round, scatter, shape, wash,
-}
+import ../geometry { Point, direction, point, scatter }
+import ./ink { Pen, blue_black, brass, cream, curve, dot, line, liveries, round, shape, wash }
+import ./script
 
 const half_length = 29.0
 const half_width = 10.0
@@ -81,6 +80,7 @@ fn draw_body(pen: Pen, pose: Pose) {
   shape(pen, body, livery, width: 1.5)
   shape(pen, plan.map(spot => pose.at(spot.x, spot.y, roof)), "rgb(255 250 225 / 0.3)", width: 1.0)
   wash(pen, plan.map(spot => pose.at(spot.x * 0.84, spot.y * 0.68, roof + 0.8)), "{cream}dd")
+  script.write_centered(pen, "{pose.bus + 1}", pose.at(0, 0, roof + 1.0), 0.58)
 }
 
 // An upright rectangle, between two points of the floor plan and two heights.

@@ -1,7 +1,7 @@
 // The observer's pencil case: colors, and lines that don't look ruled.
 import browser
 import math { tau }
-import ../geometry { Point, direction, distance, point }
+import ../geometry { Point, direction, distance, jitter, point, scatter }
 
 pub type Pen = CanvasRenderingContext2D
 
@@ -13,13 +13,6 @@ pub const brass = "#f2c94c"
 
 // A red head and a green body, which the graph uses too.
 pub const liveries: List<Text> = ["#dc5440", "#4f9a68", "#86b04f", "#3f9488", "#b2b548", "#5e8f4c"]
-
-// A number from -1 to 1 that looks random, but is the same in every frame.
-pub fn jitter(seed: Int) -> F64 {
-  ((F64(seed % 100_003) * 12.9898 + 4.1).sin() * 43758.5453).floor_mod(1.0) * 2.0 - 1.0
-}
-
-pub fn scatter(seed: Int) -> Point { point(jitter(seed * 2), jitter(seed * 2 + 1)) }
 
 fn outline(pen: Pen, points: [Point]) {
   pen.begin_path()

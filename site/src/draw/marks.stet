@@ -1,10 +1,10 @@
 // What the creature leaves on the paper: tire prints and smudges.
 import browser
-import ../geometry { direction, ease, point }
+import ../geometry { direction, ease, jitter, point, scatter }
 import ../rules/convoy { bus_length, square }
 import ../rules/creature { Creature }
 import ../smudges { Smudge, fading_ticks }
-import ./ink { Pen, blue_black, curve, dot, faintly, jitter, line, placed, round, scatter, wash }
+import ./ink { Pen, blue_black, curve, dot, faintly, line, placed, round, wash }
 
 const print_spacing = square / 2
 const print_length = square / 5

@@ -1,9 +1,9 @@
 // The squared paper, which is painted once for each size of window.
 import browser
 import math { tau }
-import ../geometry { Area, Point, point, square_side }
+import ../geometry { Area, Point, jitter, point, scatter, square_side }
 import ../layout { Layout }
-import ./ink { Pen, dot, jitter, line, scatter }
+import ./ink { Pen, dot, line }
 
 pub fn draw(pen: Pen, plan: Layout) {
   page = plan.page

@@ -1,11 +1,11 @@
 // The little pencil people, who stroll up, wait, and hop aboard.
 import browser
 import math { pi }
-import ../geometry { Point, direction, ease, point }
+import ../geometry { Point, direction, ease, jitter, point, scatter }
 import ../rules/convoy { square }
 import ../rules/creature { Creature }
 import ../rules/stop { Passenger, Stop, boarding_ticks }
-import ./ink { Pen, cream, curve, faintly, jitter, line, pencil, placed, round, scatter, shape }
+import ./ink { Pen, cream, curve, faintly, line, pencil, placed, round, shape }
 
 const stroll_ticks = 22.0
 const shading = "#c9c3b4"

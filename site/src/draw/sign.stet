@@ -1,7 +1,8 @@
 // The bus stop sign, and the dotted trail that it leaves.
 import browser
 import ../geometry { Point, point }
-import ./ink { Pen, cream, dot, line, placed, red_ink, round, shape, wash }
+import ./ink { Pen, blue_black, cream, dot, line, placed, red_ink, round, shape, wash }
+import ./script
 
 pub fn draw_crumbs(pen: Pen, crumbs: [Point]) {
   for crumb in crumbs { dot(pen, crumb, 1.3, "rgb(191 59 47 / 0.45)") }
@@ -18,7 +19,8 @@ pub fn draw(pen: Pen, foot: Point) {
     draw_timetable(pen)
     shape(pen, round(point(0, -46), 14.0), red_ink, width: 1.4)
     shape(pen, round(point(0, -46), 9.0, seed: 3), cream, width: 0.8)
-    shape(pen, plate(17.0, -51.5, -40.5), ink.blue_black)
+    shape(pen, plate(17.0, -51.5, -40.5), blue_black)
+    script.write_centered(pen, "BUS", point(0, -45.8), 0.46, color: cream)
   })
 }
 
