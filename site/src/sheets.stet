@@ -1,6 +1,7 @@
 // The canvases, which lie one over another so that only what moves is redrawn in every frame.
 import browser
 import ./draw/field
+import ./draw/graph
 import ./draw/heading
 import ./draw/ink { Pen }
 import ./draw/paper
@@ -27,6 +28,8 @@ pub fn keep_field_drawn(canvas: HTMLCanvasElement) {
   pen = canvas.get_context("2d") else return
   loop {
     wipe(pen)
+    gaps = session.today.creature.route.convoy.gaps()
+    graph.draw(pen, session.plan.graph, session.plan.lettering, session.today.trial, gaps)
     field.draw(pen, session.today)
     _ = await Window.next_frame()
   }

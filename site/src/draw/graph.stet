@@ -1,0 +1,78 @@
+// The graph in the margin. Each gap is a band in the color of the bus behind it, and the bands are
+// stacked, so the top line is all the clear road that's left in the creature.
+import browser
+import ../geometry { Area, Point, point }
+import ../observer/trial { Trial, in_squares }
+import ../rules/convoy { bus_count, square }
+import ./ink { Pen, cream, freehand, line, liveries, pencil, placed, red_ink, round, shape, wash }
+import ./script { write, write_centered }
+
+// The axes run from 0 to `seconds` and `squares`.
+data Plot { area: Area, seconds: Int, squares: Int }
+
+fn Plot.new(area: Area, run: Trial) -> Plot {
+  widest = run.readings.map(reading => reading.gaps.sum()).max() else 0
+  Plot {
+    area,
+    seconds: max(20, run.ticks.ceil_div(600) * 10),
+    squares: max(20, widest.ceil_div(square)),
+  }
+}
+
+fn Plot.at(self, ticks: Int, length: Int) -> Point {
+  @area.at(F64(ticks) / F64(@seconds * 60), 1.0 - F64(length) / F64(@squares * square))
+}
+
+// The line above the first `count` gaps.
+fn Plot.edge(self, run: Trial, count: Int) -> List<Point> {
+  run.readings.map(reading => @at(reading.ticks, reading.gaps[..count].sum()))
+}
+
+pub fn draw(pen: Pen, area: Area, lettering: F64, run: Trial, gaps: [Int]) {
+  (width, height) = (area.width() / lettering, area.height() / lettering)
+  plot = Plot(Area { left: 20, top: 34, right: width - 4.0, bottom: height - 50.0 }, run)
+  placed(pen, area.at(0, 0), 0.0, lettering, () => {
+    write(pen, "Trial {run.number}: gaps, in squares", point(0, 17), min(0.82, width / 290.0))
+    draw_bands(pen, plot, run)
+    draw_axes(pen, plot)
+    draw_key(pen, point(8, height - 14.0), point(width - 10.0, height - 14.0), gaps)
+  })
+}
+
+fn draw_bands(pen: Pen, plot: Plot, run: Trial) {
+  var below = plot.edge(run, 0)
+  for bus in 1..bus_count {
+    above = plot.edge(run, bus)
+    wash(pen, above + below.reversed(), "{liveries[bus]}b0")
+    line(pen, above, width: if bus == bus_count - 1 { 1.5 } else { 0.7 })
+    below = above
+  }
+
+  if run.found_at is some(tick) {
+    ring = round(plot.at(tick, 0), 6.5)
+    line(pen, ring + [ring[0] + point(1.5, 2)], color: red_ink, width: 1.5)
+  }
+}
+
+fn draw_axes(pen: Pen, plot: Plot) {
+  origin = plot.area.at(0, 1)
+  line(pen, freehand(plot.area.at(0, 0) - point(0, 5), origin + point(0, 4)))
+  line(pen, freehand(origin - point(4, 0), plot.area.at(1, 1), seed: 30))
+  write_centered(pen, "{plot.squares}", plot.area.at(0, 0) - point(13, 0), 0.62, color: pencil)
+  write_centered(pen, "0", origin + point(-11, 3), 0.62, color: pencil)
+  write_centered(pen, "{plot.seconds} s", plot.area.at(1, 1) + point(-13, 14), 0.62, color: pencil)
+}
+
+// The six buses in a row, with each gap written between its two.
+fn draw_key(pen: Pen, from: Point, to: Point, gaps: [Int]) {
+  interval = (to - from) / F64(bus_count - 1)
+  for bus, livery in liveries {
+    center = from + interval * F64(bus)
+    shape(pen, round(center, 8.0, seed: bus), livery, width: 1.0)
+    write_centered(pen, "{bus + 1}", center, 0.56, color: cream)
+  }
+
+  for i, gap in gaps {
+    write_centered(pen, in_squares(gap), from + interval * (F64(i) + 0.5), 0.66)
+  }
+}

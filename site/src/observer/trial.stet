@@ -1,0 +1,49 @@
+// One trial, from neat intervals to a caterpillar, and the readings that its graph is drawn from.
+import ../rules/convoy { Convoy, square }
+
+const most_readings = 160
+
+// The graph runs on for this many ticks once the buses have found each other.
+const afterglow = 180
+
+pub data Reading { ticks: Int, gaps: List<Int> }
+
+pub type Trial {
+  pub readonly number: Int,
+  pub readonly readings: List<Reading> = [],
+  pub readonly ticks: Int = 0,
+  // The tick at which all six first touched.
+  pub readonly found_at: Int? = none,
+  ticks_per_reading: Int = 6,
+}
+
+pub fn Trial.new(number: Int) -> Trial { Trial { number } }
+
+pub fn Trial.is_over(self) -> Bool { @found_at is not none }
+
+pub fn Trial.record(edit self, buses: Convoy) {
+  // A trial ends when all six are nose to tail, and never sooner.
+  claim @is_over() == (old @is_over() or (every bus in 1..6 { buses.gap(bus) == 0 }))
+
+  if @found_at is some(tick) and @ticks > tick + afterglow { return }
+  if not @is_over() and buses.is_together() { @found_at = @ticks }
+
+  // The last reading is always the latest. It's only kept if it falls on the beat.
+  if @readings.last() is some(last) and last.ticks % @ticks_per_reading != 0 { @readings.pop() }
+  if @readings.size >= most_readings { @thin_out() }
+  @readings.push(Reading { ticks: @ticks, gaps: buses.gaps() })
+  @ticks += 1
+}
+
+// A long trial keeps every other reading, so that its graph still goes back to the start.
+fn Trial.thin_out(edit self) {
+  beat = @ticks_per_reading * 2
+  @readings.retain(reading => reading.ticks % beat == 0)
+  @ticks_per_reading = beat
+}
+
+// A gap in squares. It's rounded up, so that only buses which touch are said to be 0 apart.
+pub fn in_squares(gap: Int) -> Text {
+  tenths = (gap * 10).ceil_div(square)
+  if tenths % 10 == 0 { "{tenths / 10}" } else { "{tenths / 10}.{tenths % 10}" }
+}

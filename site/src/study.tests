@@ -1,0 +1,33 @@
+const meadow = Area { left: 0, top: 0, right: 810, bottom: 660 }
+
+fn pass(edit study: Study, seconds: Int) {
+  for _ in 0..seconds * 60 { study.tick() }
+}
+
+test "until someone takes the sign, the observer leads a whole trial" {
+  var study = Study(meadow, each(0..5))
+  pass(edit study, 45)
+  expect study.trial.is_over()
+}
+
+test "a click begins the next trial, whose graph starts from neat intervals" {
+  var study = Study(meadow, 1)
+  pass(edit study, 10)
+  study.space_out()
+  pass(edit study, 1)
+  expect study.trial.number == 2
+  expect study.trial.readings[0].gaps == List.filled(5, 8000)
+}
+
+test "a click counts for nothing if the buses are neat, or are already being spaced out" {
+  var study = Study(meadow, 1)
+  study.space_out()
+  expect study.trial.number == 1
+  pass(edit study, 10)
+  for _ in 0..3 {
+    study.space_out()
+    study.tick()
+  }
+
+  expect study.trial.number == 2
+}
