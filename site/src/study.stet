@@ -1,6 +1,7 @@
 // Everything on the page that changes with time, as one plain value.
 import ./gait { Gait, Pose }
 import ./geometry { Area, Point }
+import ./observer/journal { Journal }
 import ./observer/trial { Trial }
 import ./rules/creature { Creature }
 import ./smudges { Smudge }
@@ -8,6 +9,7 @@ import ./smudges { Smudge }
 pub type Study {
   pub readonly creature: Creature,
   pub readonly trial: Trial = Trial(1),
+  pub readonly journal: Journal = Journal(),
   // The observer carries the sign about until a visitor takes it.
   pub readonly is_demonstrating: Bool = true,
   pub readonly ticks: Int = 0,
@@ -33,6 +35,7 @@ pub fn Study.space_out(edit self) {
   if @creature.activity is :spreading or @creature.route.convoy.is_neat() { return }
   @creature.space_out()
   @trial = Trial(@trial.number + 1)
+  @journal.begin_trial()
 }
 
 pub fn Study.tick(edit self) {
@@ -44,9 +47,17 @@ pub fn Study.tick(edit self) {
   @creature.tick()
   @gait.tick(@creature)
   smudges.tick(edit @smudges, @creature)
+  @observe()
+}
+
+fn Study.observe(edit self) {
+  was_over = @trial.is_over()
 
   // The stopwatch only runs while the creature is on its way somewhere.
   if @creature.activity is :following | :curling(_) { @trial.record(@creature.route.convoy) }
+  if @trial.is_over() and not was_over { @journal.conclude(@trial.number) }
+  @journal.observe(@creature, @poses(), @trial.number)
+  @journal.tick()
 }
 
 fn figure_of_eight(area: Area, seconds: F64) -> Point {

@@ -31,3 +31,15 @@ test "a click counts for nothing if the buses are neat, or are already being spa
 
   expect study.trial.number == 2
 }
+
+test "nine trials have nine findings, and then the creature has a name" {
+  var study = Study(meadow, 2)
+  for _ in 0..9 {
+    study.space_out()
+    pass(edit study, 50)
+  }
+
+  written = study.journal.begun().map(note => note.text)
+  expect written.count(text => text == "Trial nine. They have found each other.") == 1
+  expect study.journal.findings == 9 and written.has("I have named her Mabel.")
+}

@@ -1,0 +1,122 @@
+// What the observer has to say, and when it's true.
+import ../gait { Pose, breath_in_ticks, bus_height }
+import ../rules/creature { Creature }
+
+// If several are true at once, the earliest is written first.
+pub type Remark =
+  | neat
+  | sighing
+  | apart
+  | clambering
+  | latecomer
+  | grazing
+  | nudging
+  | steady
+  | rippling
+
+pub fn Remark.is_true(self, animal: Creature, poses: [Pose]) -> Bool {
+  route = animal.route
+  buses = route.convoy
+  is_walking = animal.activity is :following and animal.pace > 0
+  is_uneven = not buses.is_neat() and not buses.is_together()
+  match self {
+    :neat => buses.is_neat()
+    :sighing => animal.ticks_resting() > breath_in_ticks
+    :apart => animal.ticks_resting() > breath_in_ticks and not buses.is_together()
+    :clambering => poses[0].climb > bus_height / 2.0
+    :latecomer => route.is_any_grazing() and not route.is_grazing(0)
+    :grazing => route.is_grazing(0) and not buses.is_together()
+    :nudging => buses.gap(1) == 0 and is_uneven
+    :steady => is_walking and is_uneven and route.stops.all(stop => stop.is_empty())
+    :rippling => is_walking and buses.is_together()
+  }
+}
+
+// Each trial takes the next way of putting it.
+pub fn Remark.wording(self, trial: Int) -> Text {
+  choices = @wordings()
+  choices[(trial - 1) % choices.size]
+}
+
+fn Remark.wordings(self) -> List<Text> {
+  match self {
+    :neat => [
+      "Released at neat intervals.",
+      "Spaced them out again, with a ruler.",
+      "Spaced out. No. 4 gave me a look.",
+      "Separated them. Apologized.",
+      "Spaced out once more. I dislike this part.",
+    ]
+    :sighing => [
+      "It has curled round the sign. Every door open. One long sigh.",
+      "Asleep. Smells of warm seats and rain.",
+      "It sighed. I find that I did too.",
+      "Dozing. I am writing more quietly.",
+    ]
+    :apart => [
+      "Rest does not close the gaps. Only feeding does.",
+      "Even asleep, it leaves the gaps as they were.",
+    ]
+    :clambering => ["It met itself, and climbed over.", "Trod on itself. Both ends apologized."]
+    :latecomer => [
+      "Those behind find only latecomers.",
+      "One passenger left over, and gladly taken.",
+    ]
+    :grazing => [
+      "No. 1 stops to graze. The rest gain on it.",
+      "Diet: commuters, taken whole. They seem pleased.",
+      "No. 1 cannot pass anyone by. It is a kindness, really.",
+    ]
+    :nudging => [
+      "No. 2 has nudged No. 1. Neither minds.",
+      "First contact. A very small bump.",
+      "No. 2 is there already. Of course it is.",
+    ]
+    :steady => ["Nobody waiting. The gaps hold.", "An empty stretch. Not an inch gained."]
+    :rippling => [
+      "It ripples. Mirrors out, like feelers.",
+      "Gait: that of a contented caterpillar.",
+      "I believe it is purring. It may be the diesel.",
+    ]
+  }
+}
+
+pub fn finding(trial: Int) -> Text { "Trial {in_words(trial)}. They have found each other." }
+
+fn in_words(number: Int) -> Text {
+  words = [
+    "one", "two", "three", "four", "five", "six", "seven", "eight", "nine", "ten", "eleven",
+    "twelve",
+  ]
+  words.get(number - 1) else "{number}"
+}
+
+const growing_fond: List<Text> = [
+  "Probably chance. Click, and try again.",
+  "Not chance, then.",
+  "Nothing pulls them together. I have checked. They just stop for people.",
+  "No. 6 hardly ever gets a passenger. It comes for the company.",
+  "One must not get attached.",
+  "Caught myself hoping they would.",
+  "The Timetable Office wants a cure. I have mislaid their letter.",
+  "Brought it half my sandwich.",
+  "I have named her Mabel.",
+]
+
+const fond: List<Text> = [
+  "Conclusion: some things are not late. They are together.",
+  "The grant ran out on Tuesday. Still here.",
+  "Well done, Mabel.",
+  "I never tire of it.",
+]
+
+// What's added after a finding, given how many there have been before it.
+pub fn afterthought(earlier: Int) -> Text {
+  growing_fond.get(earlier) else fond[(earlier - growing_fond.size) % fond.size]
+}
+
+// The words that have replaced "Specimen" in the heading, after so many findings.
+pub fn endearments(findings: Int) -> List<Text> {
+  all: List<(Int, Text)> = [(2, "Creature"), (4, "Colleague"), (6, "Friend"), (9, "Mabel")]
+  all.filter(((needed, _)) => findings >= needed).map(((_, word)) => word)
+}

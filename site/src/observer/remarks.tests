@@ -1,0 +1,26 @@
+import ../geometry { Area }
+import ../gait { Gait }
+import ../handwriting { can_write }
+
+expect finding(9) == "Trial nine. They have found each other."
+expect finding(40) == "Trial 40. They have found each other."
+expect endearments(1).is_empty() and endearments(5) == ["Creature", "Colleague"]
+
+test "the observer has a letter for everything that they might write" {
+  for trial in 1..=20 {
+    expect can_write(finding(trial)) and can_write(afterthought(trial - 1))
+    expect endearments(trial).all(word => can_write(word))
+    for remark in Remark.all { expect can_write(remark.wording(trial)) }
+  }
+}
+
+fn true_of(animal: Creature) -> List<Remark> {
+  Remark.all.filter(remark => remark.is_true(animal, Gait().poses(animal)))
+}
+
+test "of a creature that naps before it has fed, only that much is said" {
+  var animal = Creature(Area { left: 0, top: 0, right: 900, bottom: 700 }, 1)
+  expect true_of(animal) == [:neat]
+  for _ in 0..600 { animal.tick() }
+  expect true_of(animal) == [:neat, :sighing, :apart]
+}
