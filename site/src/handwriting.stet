@@ -75,6 +75,22 @@ pub fn strokes(text: Str) -> List<Stroke> {
   written
 }
 
+// The strokes of a line's first so many letters, which may end partway through one.
+pub fn first_strokes(text: Str, letters: F64) -> List<Stroke> {
+  whole = letters.floor().to_int_clamped(0, text.size)
+  var written = strokes(text[..whole])
+  if whole == text.size { return written }
+  last_letter: List<Stroke> = strokes(text[..whole + 1])[written.size..]
+  var points_left =
+    (F64(last_letter.sum(stroke => stroke.size)) * (letters - F64(whole))).to_int_clamped()
+  for stroke in last_letter {
+    if points_left > 0 { written.push(stroke[..min(points_left, stroke.size)]) }
+    points_left -= stroke.size
+  }
+
+  written
+}
+
 // Breaks text into lines between words. A word that's too long gets a line to itself.
 pub fn wrap(text: Str, room: F64) -> List<Text> {
   var lines = List<Text>()

@@ -12,3 +12,9 @@ test "writing more of a line doesn't disturb what's already there" {
   begun = strokes("Trial n")
   expect strokes("Trial nine.")[..begun.size] == begun
 }
+
+test "half a letter is the first half of its stroke" {
+  whole = strokes("so")
+  expect first_strokes("so", 1.5) == [whole[0], whole[1][..11]]
+  expect first_strokes("so", 9.0) == whole
+}

@@ -4,19 +4,23 @@ import ./draw/field
 import ./draw/graph
 import ./draw/heading
 import ./draw/ink { Pen }
+import ./draw/notes
 import ./draw/paper
 import ./layout { Layout }
+import ./observer/remarks { endearments }
 import ./session
+import ./study { Study }
 
-pub fn keep_paper_drawn(canvas: HTMLCanvasElement) {
+pub type Sheet = paper | notes | field
+
+pub fn keep_drawn(canvas: HTMLCanvasElement, sheet: Sheet) {
   pen = canvas.get_context("2d") else return
-  var drawn: (Layout, F64)? = none
+  var drawn: (Layout, F64, Int)? = none
   loop {
-    wanted = (session.plan, sharpness())
+    wanted = (session.plan, sharpness(), revision(sheet))
     if drawn != wanted {
       wipe(pen)
-      paper.draw(pen, session.plan)
-      heading.draw(pen, session.plan.lettering)
+      draw(pen, sheet, session.plan, session.today)
       drawn = wanted
     }
 
@@ -24,14 +28,29 @@ pub fn keep_paper_drawn(canvas: HTMLCanvasElement) {
   }
 }
 
-pub fn keep_field_drawn(canvas: HTMLCanvasElement) {
-  pen = canvas.get_context("2d") else return
-  loop {
-    wipe(pen)
-    gaps = session.today.creature.route.convoy.gaps()
-    graph.draw(pen, session.plan.graph, session.plan.lettering, session.today.trial, gaps)
-    field.draw(pen, session.today)
-    _ = await Window.next_frame()
+// A number that changes whenever what's on the sheet does.
+fn revision(sheet: Sheet) -> Int {
+  match sheet {
+    :paper => 0
+    :notes => session.today.journal.revision
+    :field => session.today.ticks
+  }
+}
+
+fn draw(pen: Pen, sheet: Sheet, plan: Layout, today: Study) {
+  match sheet {
+    :paper => {
+      paper.draw(pen, plan)
+      heading.draw(pen, plan.lettering)
+    }
+    :notes => {
+      heading.draw_corrections(pen, plan.lettering, endearments(today.journal.findings))
+      notes.draw(pen, plan.notes, plan.lettering, today.journal.begun())
+    }
+    :field => {
+      graph.draw(pen, plan.graph, plan.lettering, today.trial, today.gaps())
+      field.draw(pen, today)
+    }
   }
 }
 

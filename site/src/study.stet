@@ -21,6 +21,8 @@ pub fn Study.new(field: Area, seed: Int) -> Study { Study { creature: Creature(f
 
 pub fn Study.seconds(self) -> F64 { F64(@ticks) / 60.0 }
 
+pub fn Study.gaps(self) -> List<Int> { @creature.route.convoy.gaps() }
+
 pub fn Study.poses(self) -> List<Pose> { @gait.poses(@creature) }
 
 pub fn Study.move_sign(edit self, to: Point) {

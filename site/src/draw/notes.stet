@@ -1,0 +1,81 @@
+// The journal in the margin, and the pen that's writing it.
+import browser
+import ../geometry { Area, Point, ease, point }
+import ../handwriting { Stroke }
+import ../observer/journal { Note, reaching_ticks }
+import ./ink { Pen, blue_black, brass, faintly, line, placed, red_ink, shape, wash }
+import ./script
+
+const letter_size = 0.8
+const line_height = 22.0
+const note_spacing = 10.0
+
+// One line of a note. It may be finished, partly written, or not yet begun.
+data Line { text: Text, baseline: F64, letters_written: F64, is_finding: Bool }
+
+// Once the margin is full, the old notes slide up to make room while the hand reaches in.
+fn set_out(notes: [Note], width: F64, height: F64) -> List<Line> {
+  var lines = List<Line>(), y = 0.0, needed = 0.0
+  for note in notes {
+    top = y
+    var letters_written = note.letters_written()
+    for text in handwriting.wrap(note.text, width / letter_size) {
+      y += line_height
+      lines.push(Line { text, baseline: y - 6.0, letters_written, is_finding: note.is_finding })
+      letters_written -= F64(text.size + 1)
+    }
+
+    y += note_spacing
+    needed = top + (y - top) * ease(0.0, F64(reaching_ticks), F64(note.ticks)) - note_spacing
+  }
+
+  for edit row in lines { row.baseline -= max(0.0, needed - height) }
+  lines.filter(row => row.baseline > 0.0 and row.letters_written > 0.0)
+}
+
+pub fn draw(pen: Pen, area: Area, lettering: F64, notes: [Note]) {
+  latest = notes.last() else return
+  lines = set_out(notes, area.width() / lettering, area.height() / lettering)
+  placed(pen, area.at(0, 0), 0.0, lettering, () => {
+    var nib = point(0, -line_height)
+    for row in lines { nib = draw_line(pen, row) }
+    if latest.letters_written() == 0.0 { nib = point(0, nib.y + line_height + note_spacing) }
+    away = ease(F64(reaching_ticks), 0.0, F64(latest.ticks))
+      + ease(8.0, 45.0, F64(latest.ticks_since_written()))
+    faintly(pen, 1.0 - away, () => draw_fountain_pen(pen, nib + point(70, 30) * away))
+  })
+}
+
+// Returns the point where the writing leaves off.
+fn draw_line(pen: Pen, row: Line) -> Point {
+  strokes = handwriting.first_strokes(row.text, row.letters_written)
+  start = point(0, row.baseline)
+  (color, weight) = if row.is_finding { (red_ink, 2.1) } else { (blue_black, 1.6) }
+  faintly(pen, ease(0.0, 16.0, row.baseline), () => {
+    script.draw_strokes(pen, strokes, start, letter_size, color, weight)
+  })
+
+  start + (strokes.last()?.last() else point(0, 0)) * letter_size
+}
+
+fn draw_fountain_pen(pen: Pen, nib: Point) {
+  placed(pen, nib, 0.86, 1.0, () => wash(pen, taper(0, 0.5, 128, 8), "rgb(60 62 90 / 0.12)"))
+  placed(pen, nib, 0.66, 1.0, () => {
+    shape(
+      pen,
+      [point(0, 0), point(14, -4.5), point(21, -3), point(21, 3), point(14, 4.5)],
+      brass,
+      width: 0.9,
+    )
+    line(pen, [point(1, 0), point(13, 0)], width: 0.7)
+    shape(pen, taper(21, 4, 42, 5.2), blue_black)
+    shape(pen, taper(42, 6.2, 135, 4.6), "#356659")
+    shape(pen, taper(42, 6.2, 47, 6.2), brass, width: 0.9)
+    line(pen, [point(54, -3), point(126, -2)], color: "rgb(255 255 255 / 0.4)", width: 1.6)
+  })
+}
+
+// A part of the pen, which has one radius at `from` and another at `to`.
+fn taper(from: F64, from_radius: F64, to: F64, to_radius: F64) -> List<Point> {
+  [point(from, -from_radius), point(to, -to_radius), point(to, to_radius), point(from, from_radius)]
+}
