@@ -1,12 +1,13 @@
 // Field Notes on Buses: a notebook page on which six buses fail to stay evenly spaced.
 import browser
 import ./draw/heading
+import ./handwritten { Handwritten }
 import ./observer/trial { in_squares }
 import ./session
 import ./sheets { keep_drawn }
 
 view Page() {
-  <main class="light">
+  <main class="light" on.keydown={session.key_down(event)} on.keyup={session.key_up(event)}>
     <canvas id="paper" aria-hidden="true" on.mount={await keep_drawn(element, :paper)}></canvas>
     <canvas id="notes" aria-hidden="true" on.mount={await keep_drawn(element, :notes)}></canvas>
     <canvas
@@ -14,11 +15,22 @@ view Page() {
       role="img"
       aria-label="Six buses follow a bus stop sign across squared paper."
       on.mount={await keep_drawn(element, :field)}
-      on.pointermove={session.move_sign(session.plan.from_screen(event.x, event.y))}
-      on.click={session.space_out()}
+      class.holding-sign={session.is_sign_at_pointer}
+      on.pointerdown={session.pointer_down(event)}
+      on.pointermove={session.pointer_move(event)}
+      on.pointerup={session.pointer_up(event)}
+      on.pointercancel={session.pointer_cancel(event)}
     ></canvas>
     <Transcript/>
+    <Controls/>
   </main>
+}
+
+view Controls() {
+  // Space presses the button that has the focus, and mustn't reach the page as well.
+  <div class="controls" on.keydown.space={event.stop_propagation()}>
+    <button on.click={session.space_out()}><Handwritten text="Space them out"/></button>
+  </div>
 }
 
 // The handwriting again, as text for a screen reader.
@@ -29,6 +41,7 @@ view Transcript() {
   <section class="sr-only">
     <h1>{heading.title}</h1>
     <p>{heading.description}</p>
+    <p>{heading.method.join(" ")} " The arrow keys and Space work too."</p>
     <h2>"Trial {@trial}: gaps, in squares"</h2>
     <p id="gaps">{@gaps}</p>
     <div role="log" aria-label="Notes">

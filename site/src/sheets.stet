@@ -41,7 +41,7 @@ fn draw(pen: Pen, sheet: Sheet, plan: Layout, today: Study) {
   match sheet {
     :paper => {
       paper.draw(pen, plan)
-      heading.draw(pen, plan.lettering)
+      heading.draw(pen, plan)
     }
     :notes => {
       heading.draw_corrections(pen, plan.lettering, endearments(today.journal.findings))

@@ -11,13 +11,15 @@ pub type Study {
   pub readonly trial: Trial = Trial(1),
   pub readonly journal: Journal = Journal(),
   // The observer carries the sign about until a visitor takes it.
-  pub readonly is_demonstrating: Bool = true,
+  is_demonstrating: Bool,
   pub readonly ticks: Int = 0,
   pub readonly smudges: List<Smudge> = [],
   gait: Gait = Gait(),
 }
 
-pub fn Study.new(field: Area, seed: Int) -> Study { Study { creature: Creature(field, seed) } }
+pub fn Study.new(field: Area, seed: Int, is_demonstrating: Bool = true) -> Study {
+  Study { creature: Creature(field, seed), is_demonstrating }
+}
 
 pub fn Study.seconds(self) -> F64 { F64(@ticks) / 60.0 }
 

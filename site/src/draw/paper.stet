@@ -13,7 +13,7 @@ pub fn draw(pen: Pen, plan: Layout) {
   draw_flecks(pen, page)
   draw_margin_rule(pen, plan)
   draw_tea_ring(pen, plan.field.at(0.88, 0.17))
-  draw_binding(pen, page)
+  draw_stitches(pen, page)
 }
 
 fn draw_squares(pen: Pen, page: Area) {
@@ -57,14 +57,7 @@ fn draw_tea_ring(pen: Pen, center: Point) {
   }
 }
 
-// The page dips into the spine on the left, where the stitches show.
-fn draw_binding(pen: Pen, page: Area) {
-  shade = pen.create_linear_gradient(0, 0, 56, 0)
-  shade.add_color_stop(0, "rgb(90 62 25 / 0.34)")
-  shade.add_color_stop(0.25, "rgb(90 62 25 / 0.1)")
-  shade.add_color_stop(1, "rgb(90 62 25 / 0)")
-  pen.fill_style = shade
-  pen.fill_rect(0, 0, 56, page.bottom)
+fn draw_stitches(pen: Pen, page: Area) {
   for down in [0.1, 0.43, 0.76] {
     ends = [point(4, page.bottom * down), point(4, page.bottom * (down + 0.14))]
     for hole in ends { dot(pen, hole, 2.2, "#7a6544") }
