@@ -5,6 +5,7 @@ import ./handwritten { Handwritten }
 import ./observer/trial { in_squares }
 import ./session
 import ./sheets { keep_drawn }
+import ./sound
 
 view Page() {
   <main class="light" on.keydown={session.key_down(event)} on.keyup={session.key_up(event)}>
@@ -28,8 +29,11 @@ view Page() {
 
 view Controls() {
   // Space presses the button that has the focus, and mustn't reach the page as well.
-  <div class="controls" on.keydown.space={event.stop_propagation()}>
+  <div class="controls" on.keydown={if event.key == " " { event.stop_propagation() }}>
     <button on.click={session.space_out()}><Handwritten text="Space them out"/></button>
+    <button on.click={sound.toggle()}>
+      <Handwritten text={if sound.is_on { "Sound: on" } else { "Sound: off" }}/>
+    </button>
   </div>
 }
 

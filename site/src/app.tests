@@ -110,3 +110,19 @@ test "an arrow key carries the sign until it's let go" {
   wait(500ms)
   expect is_sign_at(tab, 340.0, 200.0)
 }
+
+test "Space on the sound button turns the sound on, and leaves the buses alone" {
+  set_time_limit(120s)
+  tab = open_and_let_graze()
+  tab.press_in("Sound: off", "space")
+  expect tab.is_visible("Sound: on") and is_on_trial(tab, 1)
+}
+
+test "held still, the creature curls up and sighs, and the observer writes it down" {
+  set_time_limit(120s)
+  tab = open_notebook()
+  tab.click("Sound: off")
+  tab.point_at(field, 600.0, 300.0)
+  expect becomes_true(20s, () => notes(tab).any(note => note.ends_with("One long sigh.")))
+  expect tab.browser_messages().is_empty()
+}
