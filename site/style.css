@@ -63,3 +63,8 @@ main::after {
   stroke-linecap: round;
   stroke-linejoin: round;
 }
+
+@media (max-height: 560px), (max-width: 940px) {
+  .controls button { padding: 0 9px }
+  .handwritten { height: 20px }
+}

@@ -12,7 +12,7 @@ const alphabet_source: Str = embed "alphabet.txt"
 const alphabet = Map.of(alphabet_source.lines(), line => (line[0], parse_letter(line[2..])))
 
 const letter_spacing = 2.7
-const space_width = 7.0
+const space_width = 7.6
 const slant = 0.17
 
 fn parse_letter(text: Str) -> Letter {

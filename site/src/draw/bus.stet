@@ -19,9 +19,9 @@ const roof = bus_height
 const glass = "#dcecee"
 const sides = [-1.0, 1.0]
 
-// Where the middle of each doorway is along a side, and the width of each of its two leaves.
-const doorways = [-2.5, 19.5]
-const leaf = 4.2
+// Where the middle of the doorway is along a side, and the width of each of its two leaves.
+const doorway = 0.0
+const leaf = 4.8
 
 pub fn draw_shadow(pen: Pen, pose: Pose) {
   shadow = floor_plan(pose.bus).map(spot => pose.ground(spot.x, spot.y * 1.15) + point(4, 2))
@@ -30,7 +30,7 @@ pub fn draw_shadow(pen: Pen, pose: Pose) {
 
 pub fn draw(pen: Pen, pose: Pose, seconds: F64) {
   for side in sides {
-    if not shows_side(pose, side) and pose.doors > 0.0 { draw_doors(pen, pose, side) }
+    if not shows_side(pose, side) and pose.doors > 0.0 { draw_door(pen, pose, side) }
   }
 
   draw_body(pen, pose)
@@ -99,16 +99,17 @@ fn draw_window(pen: Pen, pose: Pose, from: Point, to: Point) {
 
 fn draw_side(pen: Pen, pose: Pose, side: F64) {
   across = side * half_width
-  for along in [-24.5, -16.0, 5.0] {
+  for along in [-24.0, -14.7, 7.7, 17.0] {
     draw_window(pen, pose, point(along, across), point(along + 7.0, across))
   }
 
-  draw_doors(pen, pose, side)
-  for axle in [-17.0, 9.0] {
+  for axle in [-16.5, 16.5] {
     for (radius, color) in [(4.8, blue_black), (2.0, cream)] {
       wash(pen, round(point(axle, 4.4), radius).map(spot => pose.at(spot.x, across, spot.y)), color)
     }
   }
+
+  draw_door(pen, pose, side)
 }
 
 fn draw_face(pen: Pen, pose: Pose) {
@@ -130,17 +131,16 @@ fn draw_back(pen: Pen, pose: Pose) {
   }
 }
 
-fn draw_doors(pen: Pen, pose: Pose, side: F64) {
-  across = side * half_width
-  swing = direction(pose.doors * 2.1) * (leaf * (1.0 + 0.7 * pose.doors))
-  for middle in doorways {
-    doorway = panel(pose, point(middle - leaf, across), point(middle + leaf, across), skirt, lintel)
-    shape(pen, doorway, brass, width: 0.8)
-    for toward in sides {
-      hinge = point(middle - toward * leaf, across)
-      edge = hinge + swing.times(point(toward, side))
-      shape(pen, panel(pose, hinge, edge, skirt, lintel), glass, width: 0.8)
-    }
+// The two leaves swing outward, and show the lamplight inside.
+fn draw_door(pen: Pen, pose: Pose, side: F64) {
+  middle = point(doorway, side * half_width)
+  opening = panel(pose, middle - point(leaf, 0), middle + point(leaf, 0), skirt, lintel)
+  shape(pen, opening, brass, width: 0.8)
+  swing = direction(pose.doors * 2.2) * (leaf * (1.0 + 0.6 * pose.doors))
+  for toward in sides {
+    hinge = middle - point(toward * leaf, 0)
+    edge = hinge + swing.times(point(toward, side))
+    shape(pen, panel(pose, hinge, edge, skirt, lintel), cream, width: 0.8)
   }
 }
 

@@ -26,7 +26,7 @@ pub fn draw(pen: Pen, today: Study) {
   poses = today.poses()
   for smudge in today.smudges { marks.draw_smudge(pen, smudge) }
   marks.draw_tire_prints(pen, animal)
-  sign.draw_crumbs(pen, animal.trail.crumbs)
+  sign.draw_trail(pen, animal)
   for pose in poses { bus.draw_shadow(pen, pose) }
 
   var figures = poses.map(pose => Figure.bus(pose))

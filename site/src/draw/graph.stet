@@ -4,7 +4,10 @@ import browser
 import ../geometry { Area, Point, point }
 import ../observer/trial { Trial, in_squares }
 import ../rules/convoy { bus_count, square }
-import ./ink { Pen, cream, freehand, line, liveries, pencil, placed, red_ink, round, shape, wash }
+import ./ink {
+  Pen, blue_black, cream, dot, freehand, line, liveries, pencil, placed, red_ink, round, shape,
+  wash,
+}
 import ./script { write, write_centered }
 
 // The axes run from 0 to `seconds` and `squares`.
@@ -67,12 +70,18 @@ fn draw_axes(pen: Pen, plot: Plot) {
 fn draw_key(pen: Pen, from: Point, to: Point, gaps: [Int]) {
   interval = (to - from) / F64(bus_count - 1)
   for bus, livery in liveries {
-    center = from + interval * F64(bus)
-    shape(pen, round(center, 8.0, seed: bus), livery, width: 1.0)
-    write_centered(pen, "{bus + 1}", center, 0.56, color: cream)
+    size = min(1.0, interval.x / 46.0)
+    placed(pen, from + interval * F64(bus), 0.0, size, () => draw_little_bus(pen, livery))
   }
 
   for i, gap in gaps {
     write_centered(pen, in_squares(gap), from + interval * (F64(i) + 0.5), 0.66)
   }
+}
+
+fn draw_little_bus(pen: Pen, livery: Str) {
+  body = [point(-9, 5), point(-9, -2), point(-7, -6), point(9, -6), point(9, 5)]
+  shape(pen, body, livery, width: 1.0)
+  line(pen, [point(-5, -2), point(5.5, -2)], color: cream, width: 2.8)
+  for axle in [-4.5, 4.5] { dot(pen, point(axle, 5.2), 2.2, blue_black) }
 }

@@ -61,6 +61,6 @@ fn draw_stitches(pen: Pen, page: Area) {
   for down in [0.1, 0.43, 0.76] {
     ends = [point(4, page.bottom * down), point(4, page.bottom * (down + 0.14))]
     for hole in ends { dot(pen, hole, 2.2, "#7a6544") }
-    line(pen, ends, color: "#fbf6e6", width: 1.8)
+    line(pen, ends, color: "#b9a27a", width: 1.8)
   }
 }

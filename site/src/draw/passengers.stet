@@ -42,7 +42,7 @@ fn person(animal: Creature, halt: Stop, passenger: Passenger, boarding: F64) -> 
   arrival = ease(0.0, stroll_ticks, F64(passenger.ticks_waited))
 
   // A crowd queues along the curb, and a latecomer goes straight to the door.
-  along = if halt.is_grazed { 0.0 } else { 14.0 * F64(passenger.number) - 8.0 }
+  along = if halt.is_grazed { 0.0 } else { 16.0 * F64(passenger.number) - 8.0 }
   spot = door + forward * along + side * (58.0 - 24.0 * arrival) + scatter(seed) * 4.5
   is_hailing = animal.route.convoy.noses.any(nose => 0 < halt.place - nose < 7 * square)
   Person { feet: spot.mix(door + side * 11.0, boarding), seed, arrival, boarding, is_hailing }
@@ -50,7 +50,7 @@ fn person(animal: Creature, halt: Stop, passenger: Passenger, boarding: F64) -> 
 
 pub fn draw(pen: Pen, who: Person, seconds: F64) {
   hop = point(0, 13.0 * (pi * who.boarding).sin())
-  size = (1.05 + 0.14 * jitter(who.seed)) * (1.0 - 0.4 * who.boarding)
+  size = (1.15 + 0.14 * jitter(who.seed)) * (1.0 - 0.4 * who.boarding)
   lean = 0.06 * (seconds * 1.7 + F64(who.seed)).sin()
   faintly(pen, who.arrival, () => {
     placed(pen, who.feet - hop, lean, size, () => {

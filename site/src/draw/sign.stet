@@ -1,11 +1,29 @@
 // The bus stop sign, and the dotted trail that it leaves.
 import browser
-import ../geometry { Point, point }
+import ../geometry { Point, distance, point }
+import ../rules/convoy { square }
+import ../rules/creature { Creature }
+import ../rules/track { on_page }
 import ./ink { Pen, blue_black, cream, dot, line, placed, red_ink, round, shape, wash }
 import ./script
 
-pub fn draw_crumbs(pen: Pen, crumbs: [Point]) {
-  for crumb in crumbs { dot(pen, crumb, 1.3, "rgb(191 59 47 / 0.45)") }
+const dot_spacing = square * 3 / 5
+const trail_color = "rgb(191 59 47 / 0.45)"
+
+// The dots run along the track that's laid ahead of the leader, and then along the crumbs.
+pub fn draw_trail(pen: Pen, animal: Creature) {
+  for i in animal.route.convoy.front() / dot_spacing..=animal.track.end() / dot_spacing {
+    dot(pen, animal.track.point_at(i * dot_spacing), 1.3, trail_color)
+  }
+
+  tip = animal.track.tip()
+  first_crumb = animal.trail.crumbs.first() else return
+  between = (distance(tip, first_crumb) / on_page(dot_spacing)).to_int_clamped()
+  for i in 1..between {
+    dot(pen, tip.mix(first_crumb, F64(i) / F64(between)), 1.3, trail_color)
+  }
+
+  for crumb in animal.trail.crumbs { dot(pen, crumb, 1.3, trail_color) }
 }
 
 pub fn draw(pen: Pen, foot: Point) {

@@ -95,7 +95,7 @@ const growing_fond: List<Text> = [
   "Probably chance. Click, and try again.",
   "Not chance, then.",
   "Nothing pulls them together. I have checked. They just stop for people.",
-  "No. 6 hardly ever gets a passenger. It comes for the company.",
+  "No. 6 gets only the scraps. It comes for the company.",
   "One must not get attached.",
   "Caught myself hoping they would.",
   "The Timetable Office wants a cure. I have mislaid their letter.",
