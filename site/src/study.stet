@@ -65,6 +65,6 @@ fn Study.observe(edit self) {
 }
 
 fn figure_of_eight(area: Area, seconds: F64) -> Point {
-  angle = seconds * 0.52
+  angle = seconds * 0.4
   area.at(0.5 + 0.47 * angle.cos(), 0.55 - 0.32 * (2.0 * angle).sin())
 }

@@ -127,8 +127,8 @@ fn Creature.follow(edit self) {
 
 // Now and then a long stretch is left empty, so that the gaps can be seen to hold.
 fn Creature.open_stop(edit self) {
-  @route.open_stop(@track.end(), 2 + @rng.below(4))
-  squares = if @rng.chance(0.2) { 55 } else { 12 + @rng.below(9) }
+  @route.open_stop(@track.end(), 3 + @rng.below(3))
+  squares = if @rng.chance(0.18) { 45 } else { 11 + @rng.below(7) }
   @next_stop = @track.end() + squares * square
 }
 
