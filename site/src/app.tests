@@ -1,3 +1,4 @@
+import codec
 import test_tabs { BrowserTab, TestColor, becomes_true, css, open_blank_tab, wait }
 
 with test_tabs
@@ -125,4 +126,91 @@ test "held still, the creature curls up and sighs, and the observer writes it do
   tab.point_at(field, 600.0, 300.0)
   expect becomes_true(20s, () => notes(tab).any(note => note.ends_with("One long sigh.")))
   expect tab.browser_messages().is_empty()
+}
+
+const bus_colors: List<Text> = ["dc5440", "4f9a68", "86b04f", "3f9488", "b2b548", "5e8f4c"]
+
+// The number of the bus whose color is at this point. A thin wash is rounded by a shade or two.
+fn bus_painted_at(tab: BrowserTab, x: F64, y: F64) -> Int? {
+  seen = tab.color_at(field, x, y)
+  index = try bus_colors.find_where(color => {
+    paint = codec.from_hex(color) else panic("that isn't a color")
+    [seen.r - paint[0], seen.g - paint[1], seen.b - paint[2]].all(error => error.abs() <= 2)
+  })
+
+  index + 1
+}
+
+test "six buses are drawn in order, seven squares from nose to nose" {
+  set_time_limit(120s)
+  tab = open_blank_tab()
+  tab.resize(1400, 660)
+  tab.set_frame_rate(4)
+  tab.visit("/")
+  expect List.filled_by(6, i => bus_painted_at(tab, 811.0 - 140.0 * F64(i), 515.0))
+    == [1, 2, 3, 4, 5, 6]
+}
+
+test "the graph's bands are as thick as the gaps are long" {
+  set_time_limit(120s)
+  tab = open_and_let_graze()
+
+  // The graph's origin is at (854, 202), and it has 7.3 pixels to a square.
+  var x = 880.0, y = 202.0
+  while tab.color_at(field, x + 2.0, 196.0).a > 0 { x += 1.0 }
+  for i, figure in gaps(tab).split_text(", ").list() {
+    thickness = 7.3 * (figure.to_float() else panic("a gap isn't a number"))
+    if thickness > 6.0 { expect bus_painted_at(tab, x, y - thickness / 2.0) == i + 2 }
+    y -= thickness
+  }
+
+  expect bus_painted_at(tab, x, y + 4.0) == 6 and bus_painted_at(tab, x, y - 6.0) is none
+  expect 895.0 <= x <= 903.0  // Four seconds are 48 pixels.
+}
+
+fn has_red_ink(tab: BrowserTab) -> Bool {
+  for y in 270..600 by 2 {
+    seen = tab.color_at(css("#notes"), 839.0, F64(y))
+    if seen.a > 100 and seen.r > 180 and seen.g < 70 { return true }
+  }
+
+  false
+}
+
+test "the finding is written in red once every gap has closed, and not before" {
+  set_time_limit(240s)
+  tab = open_and_let_graze()
+  finding = "Trial one. They have found each other."
+  expect not has_red_ink(tab)
+  for _ in 0..160 {
+    if gaps(tab) == "0, 0, 0, 0, 0" { break }
+    expect not notes(tab).has(finding)
+    wait(250ms)
+  }
+
+  wait(3s)
+  expect notes(tab).has(finding) and has_red_ink(tab)
+}
+
+test "for someone who prefers less motion, the creature settles down to wait" {
+  set_time_limit(120s)
+  tab = open_blank_tab()
+  tab.set_reduced_motion(true)
+  tab.set_frame_rate(4)
+  tab.visit("/")
+  expect becomes_true(10s, () => notes(tab).any(note => note.ends_with("One long sigh.")))
+  expect gaps(tab) == neat
+}
+
+test "on a phone, the buttons fit and the sign is still drawn at the finger" {
+  set_time_limit(120s)
+  tab = open_notebook()
+  tab.resize(348, 700)
+  wait(500ms)
+  expect tab.bounding_box("Space them out").x >= 0.0
+  tab.finger_down(field, 150.0, 200.0)
+  wait(500ms)
+
+  // Here a page unit is 0.6 of a pixel.
+  expect tab.color_at(field, 150.0, 165.0) == sign_red
 }

@@ -88,6 +88,11 @@ pub fn Creature.tick(edit self) {
   // The creature never starts to space itself out.
   claim if @activity is :spreading { old @activity is :spreading }
 
+  // Spacing out doesn't end until every gap is four squares.
+  claim if old @activity is :spreading and @activity is not :spreading {
+    every bus in 1..6 { @route.convoy.gap(bus) == 4 * square }
+  }
+
   @trail.tick()
   if @activity is :spreading {
     @route.spread(shuffle)
