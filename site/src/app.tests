@@ -1,11 +1,15 @@
 import codec
 import test_tabs { BrowserTab, TestColor, becomes_true, css, open_blank_tab, wait }
+import ./geometry { Area }
+import ./handwriting
+import ./study { Study }
 
 with test_tabs
 
 const field = css("#field")
 const neat = "4, 4, 4, 4, 4"
 const sign_red = TestColor { r: 191, g: 59, b: 47, a: 255 }
+const lamplight = TestColor { r: 242, g: 201, b: 76, a: 255 }
 
 // In a window of this size, a page unit is one pixel.
 fn open_notebook() -> BrowserTab {
@@ -168,6 +172,19 @@ test "the graph's bands are as thick as the gaps are long" {
   expect 895.0 <= x <= 903.0  // Four seconds are 48 pixels.
 }
 
+test "under the graph, each gap is written between its two buses" {
+  set_time_limit(120s)
+  tab = open_and_let_graze()
+  for i, figure in gaps(tab).split_text(", ").list() {
+    left = 866.8 + 49.6 * F64(i) - 0.33 * handwriting.width(figure)
+    for stroke in handwriting.strokes(figure) {
+      expect stroke.all(
+        spot => tab.color_at(field, left + 0.66 * spot.x, 243.3 + 0.66 * spot.y).a > 0
+      )
+    }
+  }
+}
+
 fn has_red_ink(tab: BrowserTab) -> Bool {
   for y in 270..600 by 2 {
     seen = tab.color_at(css("#notes"), 839.0, F64(y))
@@ -192,14 +209,26 @@ test "the finding is written in red once every gap has closed, and not before" {
   expect notes(tab).has(finding) and has_red_ink(tab)
 }
 
-test "for someone who prefers less motion, the creature settles down to wait" {
+test "for someone who prefers less motion, the creature settles down to wait, with its doors open" {
   set_time_limit(120s)
   tab = open_blank_tab()
   tab.set_reduced_motion(true)
+  tab.resize(1120, 660)
   tab.set_frame_rate(4)
   tab.visit("/")
   expect becomes_true(10s, () => notes(tab).any(note => note.ends_with("One long sigh.")))
   expect gaps(tab) == neat
+
+  // With no passengers there's no chance in it, so another study shows where the buses lie.
+  wait(2s)
+  var twin = Study(Area { left: 0, top: 0, right: 810, bottom: 660 }, 0, is_demonstrating: false)
+  for _ in 0..600 { twin.tick() }
+  side_on = twin.poses().filter(pose => pose.forward.x.abs() > 0.8)
+  expect side_on.size >= 2
+  for pose in side_on {
+    doorway = pose.at(0, 10.0 * pose.forward.x.sign(), 13)
+    expect tab.color_at(field, doorway.x, doorway.y) == lamplight
+  }
 }
 
 test "on a phone, the buttons fit and the sign is still drawn at the finger" {
@@ -213,4 +242,7 @@ test "on a phone, the buttons fit and the sign is still drawn at the finger" {
 
   // Here a page unit is 0.6 of a pixel.
   expect tab.color_at(field, 150.0, 165.0) == sign_red
+  tab.finger_move(field, 346.0, 200.0)
+  wait(500ms)
+  expect tab.color_at(field, 348.0 - 64.0 * 0.6, 165.0) == sign_red
 }

@@ -43,3 +43,19 @@ test "nine trials have nine findings, and then the creature has a name" {
   expect written.count(text => text == "Trial nine. They have found each other.") == 1
   expect study.journal.findings == 9 and written.has("I have named her Mabel.")
 }
+
+test "each trial is remarked on afresh" {
+  var study = Study(meadow, 1)
+  pass(edit study, 50)
+  study.space_out()
+  pass(edit study, 1)
+  expect study.journal.notes.last()?.text == "Spaced them out again, with a ruler."
+}
+
+test "a nap adds nothing to the graph" {
+  var study = Study(meadow, 1, is_demonstrating: false)
+  pass(edit study, 10)
+  readings = study.trial.readings
+  pass(edit study, 10)
+  expect study.trial.readings == readings
+}
