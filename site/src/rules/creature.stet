@@ -17,7 +17,7 @@ const shuffle = 170
 
 // How much track is laid ahead of the leader, and how much is kept behind the last bus. What's
 // kept has to be enough for the buses to back into when they're spaced out.
-const laid_ahead = 18 * square
+const laid_ahead = 22 * square
 const laid_ahead_curling = 5 * square
 const kept_behind = 70 * square
 
@@ -43,7 +43,7 @@ pub fn Creature.new(field: Area, seed: Int) -> Creature {
   line = Track(field.at(0.78, 0.78), kept_behind)
   Creature {
     route: Route(line.end()),
-    next_stop: line.end() + 16 * square,
+    next_stop: line.end() + 12 * square,
     track: line,
     trail: Trail(field.inset(verge).at(1.0, 0.5)),
     field,
@@ -154,7 +154,7 @@ fn Creature.curl_up(edit self, take curl: Coil) {
 // All six share one pace. It slackens while any of them grazes, and as the track runs out.
 fn Creature.next_pace(self) -> Pace {
   ahead = @track_ahead()
-  ticks_to_arrive = if @activity is :curling(_) { 22 } else { 50 }
+  ticks_to_arrive = if @activity is :curling(_) { 22 } else { 90 }
   limit = if @route.is_any_grazing() { grazing_pace } else { top_pace }
   wanted = min(creeping_pace + ahead / ticks_to_arrive, limit)
   min(wanted.clamp(@pace - braking, @pace + speeding_up), ahead)
