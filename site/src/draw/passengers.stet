@@ -2,7 +2,7 @@
 import browser
 import math { pi }
 import ../geometry { Point, direction, ease, jitter, point, scatter }
-import ../rules/convoy { square }
+import ../rules/convoy { bus_length, square }
 import ../rules/creature { Creature }
 import ../rules/stop { Passenger, Stop, boarding_ticks }
 import ./ink { Pen, cream, curve, faintly, line, pencil, placed, round, shape }
@@ -36,7 +36,7 @@ pub fn people(animal: Creature) -> List<Person> {
 
 fn person(animal: Creature, halt: Stop, passenger: Passenger, boarding: F64) -> Person {
   seed = halt.place / 100 + passenger.number * 17
-  door = animal.track.point_at(halt.place - square / 2)
+  door = animal.track.point_at(halt.place - bus_length / 2)
   forward = direction(animal.track.heading_at(halt.place))
   side = forward.perpendicular() * (if jitter(halt.place) > 0.0 { 1.0 } else { -1.0 })
   arrival = ease(0.0, stroll_ticks, F64(passenger.ticks_waited))
