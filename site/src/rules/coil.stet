@@ -47,7 +47,7 @@ pub fn Coil.lay(edit self, edit line: Track, body_length: Int, field: Area) {
   ring = ring_around(@sign, body_length, field)
   outward = line.tip() - ring.center
   alignment = outward.normalize_or_zero().cross(direction(line.heading)) * @spin
-  if @joined_at is none and (outward.length() - ring.radius).abs() < 16.0 and alignment > 0.7 {
+  if @joined_at is none and (outward.length() - ring.radius).abs() < 12.0 and alignment > 0.93 {
     @joined_at = line.end()
   }
 
