@@ -1,9 +1,22 @@
 // The buses and the stops together. Nothing here draws one bus toward another: they are all given
 // the same stride, and they bunch only because picking people up takes time.
-import ./convoy { Convoy, Stride }
-import ./stop { Crowd, Stop, Traffic }
+import ./convoy { Convoy, Stride, bus_length }
+import ./stop { Crowd, Stop, Traffic, ticks_to_serve }
 
 pub type Route { pub readonly convoy: Convoy, pub readonly stops: List<Stop> = [] }
+  // Nobody is left behind: whoever is waiting has a bus still to come.
+  claim every stop in @stops { stop.is_empty() or stop.place >= @convoy.noses[5] }
+  // Nobody turns up beside a bus that's already pulling away.
+  claim every stop in @stops {
+    stop.is_empty() or every nose in @convoy.noses { not (nose - bus_length <= stop.place < nose) }
+  }
+  // The leader finds a crowd at every stop, and those behind it find one passenger at most.
+  claim every stop in @stops {
+    if stop.place > @convoy.noses[0] { stop.waiting.size >= 2 }
+  }
+  claim every stop in @stops {
+    if stop.place < @convoy.noses[0] { stop.is_grazed and stop.waiting.size <= 1 }
+  }
 
 pub fn Route.new(front: Int) -> Route { Route { convoy: Convoy(front) } }
 
@@ -30,6 +43,28 @@ pub spec fn is_empty_stretch(route: Route, ahead: Int) -> Bool {
   }
 }
 
+// Whether everyone who was waiting still is, except where a bus had pulled up.
+pub spec fn nobody_vanishes(before: Route, after: Route) -> Bool {
+  every stop in before.stops {
+    stop.is_empty()
+      or before.convoy.noses.has(stop.place)
+      or (any same in after.stops {
+        same.place == stop.place and same.waiting.size >= stop.waiting.size
+      })
+  }
+}
+
+// Whether each bus that had pulled up for someone has done one tick's worth of boarding.
+pub spec fn boarding_takes_time(before: Route, after: Route) -> Bool {
+  every stop in before.stops {
+    if not stop.is_empty() and before.convoy.noses.has(stop.place) {
+      any same in after.stops {
+        same.place == stop.place and ticks_to_serve(same) == ticks_to_serve(stop) - 1
+      }
+    }
+  }
+}
+
 pub fn Route.tick(edit self, stride: Stride) {
   // On an empty stretch every bus goes the whole stride, so the gaps hold steady.
   claim if is_empty_stretch(old self, stride) {
@@ -50,12 +85,38 @@ pub fn Route.tick(edit self, stride: Stride) {
     }
   }
 
+  // Nobody leaves except by bus, and each takes the same time to get on.
+  claim nobody_vanishes(old self, self)
+  claim boarding_takes_time(old self, self)
+
   halts = @stops.filter(stop => not stop.is_empty()).map(stop => stop.place)
   noses_before = @convoy.noses
   @convoy.drive(stride, halts)
-  for edit stop in @stops { stop.tick(traffic_at(stop.place, noses_before, @convoy)) }
+  for at, edit stop in @stops {
+    invariant every i in 0..at { is_tended(old @stops[i], @stops[i], noses_before, @convoy) }
+
+    stop.tick(traffic_at(stop.place, noses_before, @convoy))
+  }
+
   rear = @convoy.rear()
   @stops.retain(stop => stop.place >= rear)
+}
+
+// What a tick does to one stop, given where the buses were and where they now are.
+spec fn is_tended(before: Stop, after: Stop, noses_before: [Int], buses: Convoy) -> Bool {
+  after.place == before.place
+    and (after.is_grazed or not before.is_grazed)
+    and if noses_before.has(before.place) {
+      if before.is_empty() {
+        after.is_empty()
+      } else {
+        ticks_to_serve(after) == ticks_to_serve(before) - 1
+      }
+    } else if any nose in buses.noses { nose - bus_length <= before.place <= nose } {
+      after.waiting.size == before.waiting.size
+    } else {
+      after.waiting.size >= before.waiting.size
+    }
 }
 
 // The tick in which a bus arrives is spent driving, so boarding begins with the next.
@@ -66,6 +127,9 @@ fn traffic_at(place: Int, noses_before: [Int], buses: Convoy) -> Traffic {
 // Shuffles the buses toward neat intervals. The stops that they stood among are rubbed out, or a
 // bus that backed past one would be picking up the last trial's latecomers.
 pub fn Route.spread(edit self, step: Stride) {
+  // Only latecomers are rubbed out, and never a crowd that the leader has yet to finish.
+  claim every stop in old @stops { stop.is_grazed or @stops.has(stop) }
+
   @convoy.spread(step)
   @stops.retain(stop => not stop.is_grazed)
 }

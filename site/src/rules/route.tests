@@ -25,6 +25,18 @@ test "the first bus finds the crowd, and the next finds fewer and gains ground" 
   expect route.convoy.gaps() == [8000 - 3 * 1200, 8000, 8000 - 1200, 8000, 8000]
 }
 
+test "someone who has missed five buses is still there for the sixth" {
+  var buses = Convoy(0)
+  buses.drive(16 * square, [0])
+  expect buses.gaps() == [0, 0, 0, 0, 8000]
+  var route = Route { convoy: buses }
+  route.open_stop(stride, 2)
+  expect pass_the_stop(edit route) == [2, 0, 0, 0, 0, 1]
+
+  // No. 6 gains the time of two passengers, and gives back all the time of one.
+  expect route.convoy.gaps() == [0, 0, 0, 0, 8000 - 2 * 1200 + 1200]
+}
+
 test "a crowd that has had no time to gather is only two" {
   var route = Route(0)
   route.open_stop(stride, 5)

@@ -26,6 +26,7 @@ pub type Stop {
 }
   // The next bus finds fewer: a crowd is at least two, and latecomers wait one at a time.
   claim if @is_grazed { @waiting.size <= 1 }
+  claim if @waiting.is_empty() { @is_grazed }
   claim 0 <= @ticks_boarding < boarding_ticks
 
 // The first two of the crowd are there at once, and the rest come if the buses give them time.
@@ -38,7 +39,7 @@ pub fn Stop.new(place: Int, crowd: Crowd) -> Stop {
 
 pub fn Stop.is_empty(self) -> Bool { @waiting.is_empty() }
 
-spec fn ticks_to_serve(stop: Stop) -> Int {
+pub spec fn ticks_to_serve(stop: Stop) -> Int {
   stop.waiting.size * boarding_ticks - stop.ticks_boarding
 }
 
