@@ -3,7 +3,9 @@ import ./gait { Gait, Pose }
 import ./geometry { Area, Point }
 import ./observer/journal { Journal }
 import ./observer/trial { Trial }
+import ./rules/convoy { is_four_squares_apart, is_nose_to_tail }
 import ./rules/creature { Creature }
+import ./rules/route { all_leave_by_bus, is_empty_stretch, nobody_is_passed, only_passengers_delay }
 import ./smudges { Smudge }
 
 pub type Study {
@@ -16,8 +18,14 @@ pub type Study {
   pub readonly smudges: List<Smudge> = [],
   gait: Gait = Gait(),
 }
+  // The buses are never spaced out in the middle of a trial.
+  claim if @creature.activity is :spreading { @trial.readings.is_empty() and not @trial.is_over() }
+  // Once they have found each other, they stay together until the next trial.
+  claim if @trial.is_over() { is_nose_to_tail(@creature.route.convoy) }
 
 pub fn Study.new(field: Area, seed: Int, is_demonstrating: Bool = true) -> Study {
+  claim is_four_squares_apart(result.creature.route.convoy) and not is_spreading(result)
+
   Study { creature: Creature(field, seed), is_demonstrating }
 }
 
@@ -27,15 +35,38 @@ pub fn Study.gaps(self) -> List<Int> { @creature.route.convoy.gaps() }
 
 pub fn Study.poses(self) -> List<Pose> { @gait.poses(@creature) }
 
+spec fn is_spreading(study: Study) -> Bool { study.creature.activity is :spreading }
+
+// Whether the buses, the passengers and the observer's records have all been left alone.
+spec fn is_undisturbed(before: Study, after: Study) -> Bool {
+  identical(after.creature.route, before.creature.route)
+    and is_spreading(after) == is_spreading(before)
+    and identical(after.trial, before.trial)
+    and identical(after.journal, before.journal)
+}
+
 pub fn Study.move_sign(edit self, to: Point) {
+  claim is_undisturbed(old self, self)
+
   @is_demonstrating = false
   @creature.move_sign(to)
 }
 
-pub fn Study.resize(edit self, field: Area) { @creature.resize(field) }
+pub fn Study.resize(edit self, field: Area) {
+  claim is_undisturbed(old self, self)
+
+  @creature.resize(field)
+}
 
 // Begins the next trial, unless this one hasn't yet got anywhere.
 pub fn Study.space_out(edit self) {
+  claim identical(@creature.route, old @creature.route)
+  claim if is_spreading(old self) or is_four_squares_apart(old @creature.route.convoy) {
+    is_undisturbed(old self, self)
+  } else {
+    is_spreading(self) and @trial.number == old @trial.number + 1
+  }
+
   if @creature.activity is :spreading or @creature.route.convoy.is_neat() { return }
   @creature.space_out()
   @trial = Trial(@trial.number + 1)
@@ -43,6 +74,37 @@ pub fn Study.space_out(edit self) {
 }
 
 pub fn Study.tick(edit self) {
+  spec before = old @creature.route
+  spec stride = old @creature.pace
+
+  // Time alone never spaces the buses out, or begins a trial.
+  claim if is_spreading(self) { is_spreading(old self) }
+  claim @trial.number == old @trial.number
+
+  // On an empty stretch every bus goes the same distance, so the gaps hold steady.
+  claim if not is_spreading(old self) and is_empty_stretch(before, stride) {
+    every bus in 0..6 {
+      @creature.route.convoy.noses[bus] == before.convoy.noses[bus] + stride
+    }
+  }
+
+  // The bunching comes from the time that's spent picking people up.
+  claim if not is_spreading(old self) {
+    only_passengers_delay(before, @creature.route, stride)
+      and nobody_is_passed(before, @creature.route)
+      and all_leave_by_bus(before, @creature.route)
+  }
+
+  // Spacing out rubs out nobody but latecomers.
+  claim if is_spreading(old self) {
+    every stop in before.stops { stop.is_grazed or @creature.route.stops.has(stop) }
+  }
+
+  // It doesn't end until every gap is four squares.
+  claim if is_spreading(old self) and not is_spreading(self) {
+    is_four_squares_apart(@creature.route.convoy)
+  }
+
   @ticks += 1
   if @is_demonstrating {
     @creature.move_sign(figure_of_eight(@creature.range(), @seconds()))

@@ -52,6 +52,17 @@ test "each trial is remarked on afresh" {
   expect study.journal.notes.last()?.text == "Spaced them out again, with a ruler."
 }
 
+test "neither a long nap nor a resize disturbs a caterpillar" {
+  var study = Study(meadow, 1)
+  pass(edit study, 45)
+  study.move_sign(meadow.center())
+  pass(edit study, 120)
+  expect study.creature.ticks_resting() > 90 * 60
+  study.resize(Area { ..meadow, right: 580 })
+  pass(edit study, 2)
+  expect study.gaps() == [0, 0, 0, 0, 0] and study.trial.number == 1
+}
+
 test "a nap adds nothing to the graph" {
   var study = Study(meadow, 1, is_demonstrating: false)
   pass(edit study, 10)

@@ -37,9 +37,28 @@ pub fn Convoy.gap(self, bus: Int) -> Int { @noses[bus - 1] - bus_length - @noses
 
 pub fn Convoy.gaps(self) -> List<Int> { [@gap(1), @gap(2), @gap(3), @gap(4), @gap(5)] }
 
-pub fn Convoy.is_neat(self) -> Bool { @gaps().all(gap => gap == neat_gap) }
+// These two are for claims, and go by the buses' places so as not to share a slip in `gaps`.
+pub spec fn is_four_squares_apart(buses: Convoy) -> Bool {
+  every bus in 1..6 {
+    buses.noses[bus] + bus_length + 4 * square == buses.noses[bus - 1]
+  }
+}
 
-pub fn Convoy.is_together(self) -> Bool { @gaps().all(gap => gap == 0) }
+pub spec fn is_nose_to_tail(buses: Convoy) -> Bool {
+  every bus in 1..6 { buses.noses[bus] + bus_length == buses.noses[bus - 1] }
+}
+
+pub fn Convoy.is_neat(self) -> Bool {
+  claim result == is_four_squares_apart(self)
+
+  @gaps().all(gap => gap == neat_gap)
+}
+
+pub fn Convoy.is_together(self) -> Bool {
+  claim result == is_nose_to_tail(self)
+
+  @gaps().all(gap => gap == 0)
+}
 
 // Whether some part of a bus is at this place.
 pub fn Convoy.covers(self, place: Int) -> Bool {

@@ -2,8 +2,10 @@
 import random { Rng }
 import ../geometry { Area, Point }
 import ./coil { Coil }
-import ./convoy { square }
-import ./route { Route, is_empty_stretch }
+import ./convoy { is_nose_to_tail, square }
+import ./route {
+  Route, all_leave_by_bus, is_empty_stretch, nobody_is_passed, only_passengers_delay,
+}
 import ./track { Track }
 import ./trail { Trail }
 
@@ -85,6 +87,14 @@ pub fn Creature.tick(edit self) {
     every bus in 1..6 { @route.convoy.gap(bus) == old @route.convoy.gap(bus) }
   }
 
+  // Laying track and opening stops undo nothing that the route has seen to.
+  claim if old @activity is not :spreading {
+    only_passengers_delay(old @route, @route, old @pace)
+      and nobody_is_passed(old @route, @route)
+      and all_leave_by_bus(old @route, @route)
+      and if is_nose_to_tail(old @route.convoy) { is_nose_to_tail(@route.convoy) }
+  }
+
   // The creature never starts to space itself out.
   claim if @activity is :spreading { old @activity is :spreading }
 
@@ -108,7 +118,15 @@ pub fn Creature.tick(edit self) {
 
 fn Creature.track_ahead(self) -> Int { @track.end() - @route.convoy.front() }
 
+// Whether the buses and the stops are as they were, apart from any stops that have been opened.
+spec fn only_gains_stops(before: Route, after: Route) -> Bool {
+  identical(after.convoy, before.convoy) and every stop in before.stops { after.stops.has(stop) }
+}
+
 fn Creature.plan(edit self) {
+  claim only_gains_stops(old @route, @route)
+  claim if @activity is :spreading { old @activity is :spreading }
+
   if not @trail.is_still() { @activity = :following }
   match @activity {
     :following => @follow()

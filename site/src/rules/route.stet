@@ -1,6 +1,6 @@
 // The buses and the stops together. Nothing here draws one bus toward another: they are all given
 // the same stride, and they bunch only because picking people up takes time.
-import ./convoy { Convoy, Stride, bus_length }
+import ./convoy { Convoy, Stride, bus_length, is_nose_to_tail }
 import ./stop { Crowd, Stop, Traffic, ticks_to_serve }
 
 pub type Route { pub readonly convoy: Convoy, pub readonly stops: List<Stop> = [] }
@@ -43,24 +43,36 @@ pub spec fn is_empty_stretch(route: Route, ahead: Int) -> Bool {
   }
 }
 
-// Whether everyone who was waiting still is, except where a bus had pulled up.
-pub spec fn nobody_vanishes(before: Route, after: Route) -> Bool {
-  every stop in before.stops {
-    stop.is_empty()
-      or before.convoy.noses.has(stop.place)
-      or (any same in after.stops {
-        same.place == stop.place and same.waiting.size >= stop.waiting.size
-      })
+// Whether no bus has backed up or hurried, and one has lost ground only where someone was waiting,
+// or against the bumper of the bus ahead.
+pub spec fn only_passengers_delay(before: Route, after: Route, stride: Int) -> Bool {
+  every bus in 0..6 {
+    (from, to) = (before.convoy.noses[bus], after.convoy.noses[bus])
+    is_held_up = (any stop in before.stops { stop.place == to and not stop.is_empty() })
+      or (bus > 0 and to + bus_length == after.convoy.noses[bus - 1])
+    to == from + stride or (is_held_up and from <= to < from + stride)
   }
 }
 
-// Whether each bus that had pulled up for someone has done one tick's worth of boarding.
-pub spec fn boarding_takes_time(before: Route, after: Route) -> Bool {
+// Whether no bus has driven past someone who was waiting for it.
+pub spec fn nobody_is_passed(before: Route, after: Route) -> Bool {
   every stop in before.stops {
-    if not stop.is_empty() and before.convoy.noses.has(stop.place) {
-      any same in after.stops {
-        same.place == stop.place and ticks_to_serve(same) == ticks_to_serve(stop) - 1
-      }
+    every bus in 0..6 {
+      stop.is_empty() or not (before.convoy.noses[bus] <= stop.place < after.convoy.noses[bus])
+    }
+  }
+}
+
+// Whether each queue that had a bus has done one tick's boarding, and no other has lost anyone.
+pub spec fn all_leave_by_bus(before: Route, after: Route) -> Bool {
+  every stop in before.stops {
+    stop.is_empty() or any same in after.stops {
+      same.place == stop.place
+        and if before.convoy.noses.has(stop.place) {
+          ticks_to_serve(same) == ticks_to_serve(stop) - 1
+        } else {
+          same.waiting.size >= stop.waiting.size
+        }
     }
   }
 }
@@ -71,23 +83,12 @@ pub fn Route.tick(edit self, stride: Stride) {
     every bus in 0..6 { @convoy.noses[bus] == old @convoy.noses[bus] + stride }
   }
 
-  // A bus loses ground only where someone was waiting, or against the bumper of the bus ahead.
-  claim every bus in 0..6 {
-    @convoy.noses[bus] == old @convoy.noses[bus] + stride
-      or (any stop in old @stops { stop.place == @convoy.noses[bus] and not stop.is_empty() })
-      or (bus > 0 and @convoy.gap(bus) == 0)
-  }
+  claim only_passengers_delay(old self, self, stride)
+  claim nobody_is_passed(old self, self)
+  claim all_leave_by_bus(old self, self)
 
-  // No bus drives past someone who is waiting for it.
-  claim every stop in old @stops {
-    every bus in 0..6 {
-      stop.is_empty() or stop.place < old @convoy.noses[bus] or @convoy.noses[bus] <= stop.place
-    }
-  }
-
-  // Nobody leaves except by bus, and each takes the same time to get on.
-  claim nobody_vanishes(old self, self)
-  claim boarding_takes_time(old self, self)
+  // Once they have found each other, no passenger can part them.
+  claim if is_nose_to_tail(old @convoy) { is_nose_to_tail(@convoy) }
 
   halts = @stops.filter(stop => not stop.is_empty()).map(stop => stop.place)
   noses_before = @convoy.noses
