@@ -6,6 +6,10 @@ import ./observer/trial { in_squares }
 import ./session
 import ./sheets { keep_drawn }
 import ./sound
+import ./study { Study }
+
+// Only the pointer, a key or a button can space the buses out. No timer or window event does.
+claim never uses Study.space_out except [session.pointer_up, session.key_down, Controls]
 
 view Page() {
   <main class="light" on.keydown={session.key_down(event)} on.keyup={session.key_up(event)}>

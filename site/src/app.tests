@@ -104,6 +104,36 @@ test "a mouse can be clicked on the move, but a long drag or a right click isn't
   expect is_on_trial(tab, 2)
 }
 
+test "other keys, a resize and a spell in the background leave the trial running" {
+  set_time_limit(120s)
+  tab = open_and_let_graze()
+  tab.press("space")
+  wait(5s)
+  expect gaps(tab) != neat and is_on_trial(tab, 2)
+  for key in ["enter", "escape", "left", "ctrl+space"] { tab.press(key) }
+  tab.resize(700, 900)
+  wait(500ms)
+  tab.hide()
+  wait(10m)
+  tab.show()
+  wait(500ms)
+
+  // Had those minutes counted, the buses would have found each other.
+  expect is_on_trial(tab, 2) and gaps(tab) != "0, 0, 0, 0, 0"
+  tab.reload()
+  expect is_on_trial(tab, 1)
+}
+
+test "holding Space down begins only one trial" {
+  set_time_limit(120s)
+  tab = open_and_let_graze()
+  tab.key_down("space")
+  wait(5s)
+  expect gaps(tab) != neat
+  tab.key_repeat("space")
+  expect is_on_trial(tab, 2)
+}
+
 test "an arrow key carries the sign until it's let go" {
   set_time_limit(120s)
   tab = open_notebook()
@@ -114,6 +144,21 @@ test "an arrow key carries the sign until it's let go" {
   tab.key_up("right")
   wait(500ms)
   expect is_sign_at(tab, 340.0, 200.0)
+}
+
+test "the other arrows go their own ways, and leaving the page lets go of them" {
+  set_time_limit(120s)
+  tab = open_notebook()
+  tab.point_at(field, 300.0, 200.0)
+  wait(500ms)
+  for (key, x, y) in [("down", 300.0, 320.0), ("left", 180.0, 320.0), ("up", 180.0, 200.0)] {
+    tab.key_down(key)
+    wait(500ms)
+    tab.hide()
+    tab.show()
+    wait(500ms)
+    expect is_sign_at(tab, x, y)
+  }
 }
 
 test "Space on the sound button turns the sound on, and leaves the buses alone" {
