@@ -52,6 +52,61 @@ test "each trial is remarked on afresh" {
   expect study.journal.notes.last()?.text == "Spaced them out again, with a ruler."
 }
 
+fn count_waiting(study: Study) -> Int { study.creature.route.stops.sum(stop => stop.waiting.size) }
+
+fn count_boarding(study: Study, bus: Int) -> Int {
+  route = study.creature.route
+  route.stops.filter(stop => stop.place == route.convoy.noses[bus]).sum(stop => stop.waiting.size)
+}
+
+// How the notes that state a fact begin, each with whether it's so at this moment.
+fn facts(study: Study) -> List<(Text, Bool)> {
+  gaps = study.gaps()
+  is_asleep = study.creature.activity is :resting(_)
+  is_driving = study.creature.activity is :following | :curling(_)
+  [
+    ("Released at neat intervals.", gaps == List.filled(5, 8000)),
+    ("It has curled round the sign.", is_asleep),
+    ("Rest does not close the gaps.", is_asleep and gaps.sum() > 0),
+    (
+      "Those behind find only latecomers.",
+      [1, 2, 3, 4, 5].any(bus => count_boarding(study, bus) == 1),
+    ),
+    (
+      "No. 1 stops to graze. The rest gain on it.",
+      is_driving and count_boarding(study, 0) > 0 and gaps.sum() > 0,
+    ),
+    ("No. 2 has nudged No. 1.", gaps[0] == 0),
+    ("Nobody waiting.", is_driving and count_waiting(study) == 0),
+    ("An empty stretch.", is_driving and count_waiting(study) == 0),
+    ("It ripples.", is_driving and gaps.sum() == 0),
+  ]
+}
+
+// Checks any note that's begun in this tick, and adds it to those that have been `checked`.
+fn tick_and_read(edit study: Study, edit checked: Set<Text>) {
+  latest = study.journal.notes.last()?.id
+  study.tick()
+  note = study.journal.notes.last() else return
+  if note.id == latest { return }
+  stated = facts(study).filter(((opening, _)) => note.text.starts_with(opening))
+  expect stated.filter(((_, is_so)) => not is_so) == []
+  for (opening, _) in stated { checked.add(opening) }
+}
+
+test "each note is true when it's begun, even if the click comes while No. 1 is grazing" {
+  var study = Study(meadow, 1), checked = Set<Text>()
+  for _ in 0..12 {
+    for _ in 0..30 * 60 { tick_and_read(edit study, edit checked) }
+    while count_boarding(study, 0) == 0 { tick_and_read(edit study, edit checked) }
+    study.space_out()
+  }
+
+  study.move_sign(study.creature.trail.sign)
+  for _ in 0..30 * 60 { tick_and_read(edit study, edit checked) }
+  expect facts(study).filter(((opening, _)) => not checked.has(opening)) == []
+}
+
 test "neither a long nap nor a resize disturbs a caterpillar" {
   var study = Study(meadow, 1)
   pass(edit study, 45)

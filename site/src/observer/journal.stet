@@ -36,6 +36,11 @@ pub fn Journal.begin_trial(edit self) { @said_this_trial.clear() }
 
 // A remark is only begun while it's true, so those that come up while the hand is busy are missed.
 pub fn Journal.observe(edit self, animal: Creature, poses: [Pose], trial: Int) {
+  claim @findings == old @findings
+  claim identical(@notes, old @notes) or any remark: Remark {
+    remark.is_borne_out(animal, poses) and @notes.last()?.text == remark.wording(trial)
+  }
+
   if not @notes.all(note => note.is_done()) { return }
   unsaid = Remark.all.filter(remark => not @said_this_trial.has(remark))
   chosen = unsaid.first_where(remark => remark.is_true(animal, poses)) else return

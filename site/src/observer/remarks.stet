@@ -1,5 +1,6 @@
 // What the observer has to say, and when it's true.
 import ../gait { Pose, breath_in_ticks, bus_height }
+import ../rules/convoy { bus_length, is_four_squares_apart, is_nose_to_tail }
 import ../rules/creature { Creature }
 
 // If several are true at once, the earliest is written first.
@@ -14,10 +15,30 @@ pub type Remark =
   | steady
   | rippling
 
+// What a reader who looks up from this remark should find in the field.
+pub spec fn Remark.is_borne_out(self, animal: Creature, poses: [Pose]) -> Bool {
+  (buses, stops) = (animal.route.convoy, animal.route.stops)
+  match self {
+    :neat => is_four_squares_apart(buses)
+    :sighing => animal.activity is :resting(_)
+    :apart => animal.activity is :resting(_) and not is_nose_to_tail(buses)
+    :clambering => poses.first() is some(leader) and leader.climb > 0.0
+    :latecomer => any stop in stops { stop.waiting.size == 1 and buses.noses[1..].has(stop.place) }
+    :grazing => animal.activity is not :spreading
+      and any stop in stops { stop.waiting.size > 0 and stop.place == buses.noses[0] }
+    :nudging => buses.noses[1] + bus_length == buses.noses[0]
+    :steady => animal.activity is :following and every stop in stops { stop.waiting.size == 0 }
+    :rippling => animal.pace > 0 and is_nose_to_tail(buses)
+  }
+}
+
 pub fn Remark.is_true(self, animal: Creature, poses: [Pose]) -> Bool {
+  claim if result { @is_borne_out(animal, poses) }
+
   route = animal.route
   buses = route.convoy
   is_walking = animal.activity is :following and animal.pace > 0
+  is_spreading = animal.activity is :spreading
   is_uneven = not buses.is_neat() and not buses.is_together()
   match self {
     :neat => buses.is_neat()
@@ -25,7 +46,7 @@ pub fn Remark.is_true(self, animal: Creature, poses: [Pose]) -> Bool {
     :apart => animal.ticks_resting() > breath_in_ticks and not buses.is_together()
     :clambering => poses[0].climb > bus_height / 2.0
     :latecomer => route.is_any_grazing() and not route.is_grazing(0)
-    :grazing => route.is_grazing(0) and not buses.is_together()
+    :grazing => route.is_grazing(0) and not buses.is_together() and not is_spreading
     :nudging => buses.gap(1) == 0 and is_uneven
     :steady => is_walking and is_uneven and route.stops.all(stop => stop.is_empty())
     :rippling => is_walking and buses.is_together()
