@@ -1,3 +1,5 @@
+import ./observer/journal { reaching_ticks }
+
 const meadow = Area { left: 0, top: 0, right: 810, bottom: 660 }
 
 fn pass(edit study: Study, seconds: Int) {
@@ -105,6 +107,27 @@ test "each note is true when it's begun, even if the click comes while No. 1 is 
   study.move_sign(study.creature.trail.sign)
   for _ in 0..30 * 60 { tick_and_read(edit study, edit checked) }
   expect facts(study).filter(((opening, _)) => not checked.has(opening)) == []
+}
+
+test "a lull between two passengers isn't written up as an empty stretch" {
+  var study = Study(meadow, each(0..4)), times_written = 0
+  for _ in 0..10 {
+    for _ in 0..20 * 60 {
+      study.tick()
+      note = study.journal.notes.last() else continue
+      is_steady = note.text.starts_with("Nobody waiting.") or note.text.starts_with("An empty")
+
+      // This is when the nib meets the paper.
+      if is_steady and note.ticks == reaching_ticks {
+        expect count_waiting(study) == 0
+        times_written += 1
+      }
+    }
+
+    study.space_out()
+  }
+
+  expect times_written > 0
 }
 
 test "neither a long nap nor a resize disturbs a caterpillar" {

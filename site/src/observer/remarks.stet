@@ -40,6 +40,9 @@ pub fn Remark.is_true(self, animal: Creature, poses: [Pose]) -> Bool {
   is_walking = animal.activity is :following and animal.pace > 0
   is_spreading = animal.activity is :spreading
   is_uneven = not buses.is_neat() and not buses.is_together()
+
+  // A mere lull between two passengers would be over before the pen had reached the paper.
+  is_deserted = route.stops.all(stop => stop.is_empty()) and not animal.expects_passengers()
   match self {
     :neat => buses.is_neat()
     :sighing => animal.ticks_resting() > breath_in_ticks
@@ -48,7 +51,7 @@ pub fn Remark.is_true(self, animal: Creature, poses: [Pose]) -> Bool {
     :latecomer => route.is_any_grazing() and not route.is_grazing(0)
     :grazing => route.is_grazing(0) and not buses.is_together() and not is_spreading
     :nudging => buses.gap(1) == 0 and is_uneven
-    :steady => is_walking and is_uneven and route.stops.all(stop => stop.is_empty())
+    :steady => is_walking and is_uneven and is_deserted
     :rippling => is_walking and buses.is_together()
   }
 }

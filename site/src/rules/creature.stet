@@ -23,6 +23,9 @@ const laid_ahead = 22 * square
 const laid_ahead_curling = 5 * square
 const kept_behind = 70 * square
 
+// A stop is about to open once there's only this much track left to lay before it.
+const about_to_open = 5 * square
+
 // The sign stays this far inside the field, to leave the creature room to turn.
 const verge = 64.0
 
@@ -55,6 +58,12 @@ pub fn Creature.new(field: Area, seed: Int) -> Creature {
 
 pub fn Creature.ticks_resting(self) -> Int {
   if @activity is :resting(ticks) { ticks } else { 0 }
+}
+
+// Whether a stop is about to open, or someone is yet to come to one that the buses haven't left.
+pub fn Creature.expects_passengers(self) -> Bool {
+  @next_stop - @track.end() <= about_to_open
+    or @route.stops.any(stop => stop.expects_more() and stop.place > @route.convoy.noses[5])
 }
 
 // Where the sign may be put.

@@ -39,6 +39,8 @@ pub fn Stop.new(place: Int, crowd: Crowd) -> Stop {
 
 pub fn Stop.is_empty(self) -> Bool { @waiting.is_empty() }
 
+pub fn Stop.expects_more(self) -> Bool { @still_to_come > 0 }
+
 pub spec fn ticks_to_serve(stop: Stop) -> Int {
   stop.waiting.size * boarding_ticks - stop.ticks_boarding
 }
