@@ -19,7 +19,9 @@ pub type Study {
   gait: Gait = Gait(),
 }
   // The buses are never spaced out in the middle of a trial.
-  claim if @creature.activity is :spreading { @trial.readings.is_empty() and not @trial.is_over() }
+  claim if @creature.activity is :spreading(_) {
+    @trial.readings.is_empty() and not @trial.is_over()
+  }
   // Once they have found each other, they stay together until the next trial.
   claim if @trial.is_over() { is_nose_to_tail(@creature.route.convoy) }
 
@@ -35,7 +37,7 @@ pub fn Study.gaps(self) -> List<Int> { @creature.route.convoy.gaps() }
 
 pub fn Study.poses(self) -> List<Pose> { @gait.poses(@creature) }
 
-spec fn is_spreading(study: Study) -> Bool { study.creature.activity is :spreading }
+spec fn is_spreading(study: Study) -> Bool { study.creature.activity is :spreading(_) }
 
 // Whether the buses, the passengers and the observer's records have all been left alone.
 spec fn is_undisturbed(before: Study, after: Study) -> Bool {
@@ -67,7 +69,7 @@ pub fn Study.space_out(edit self) {
     is_spreading(self) and @trial.number == old @trial.number + 1
   }
 
-  if @creature.activity is :spreading or @creature.route.convoy.is_neat() { return }
+  if @creature.activity is :spreading(_) or @creature.route.convoy.is_neat() { return }
   @creature.space_out()
   @trial = Trial(@trial.number + 1)
   @journal.begin_trial()
@@ -100,7 +102,11 @@ pub fn Study.tick(edit self) {
     every stop in before.stops { stop.is_grazed or @creature.route.stops.has(stop) }
   }
 
-  // It doesn't end until every gap is four squares.
+  // It counts down from less than a second, and doesn't end until every gap is four squares.
+  claim if @creature.activity is :spreading(ticks_left) {
+    old @creature.activity is :spreading(had) and 0 < ticks_left < had < 60
+  }
+
   claim if is_spreading(old self) and not is_spreading(self) {
     is_four_squares_apart(@creature.route.convoy)
   }

@@ -24,7 +24,7 @@ pub spec fn Remark.is_borne_out(self, animal: Creature, poses: [Pose]) -> Bool {
     :apart => animal.activity is :resting(_) and not is_nose_to_tail(buses)
     :clambering => poses.first() is some(leader) and leader.climb > 0.0
     :latecomer => any stop in stops { stop.waiting.size == 1 and buses.noses[1..].has(stop.place) }
-    :grazing => animal.activity is not :spreading
+    :grazing => animal.activity is not :spreading(_)
       and any stop in stops { stop.waiting.size > 0 and stop.place == buses.noses[0] }
     :nudging => buses.noses[1] + bus_length == buses.noses[0]
     :steady => animal.activity is :following and every stop in stops { stop.waiting.size == 0 }
@@ -38,7 +38,7 @@ pub fn Remark.is_true(self, animal: Creature, poses: [Pose]) -> Bool {
   route = animal.route
   buses = route.convoy
   is_walking = animal.activity is :following and animal.pace > 0
-  is_spreading = animal.activity is :spreading
+  is_spreading = animal.activity is :spreading(_)
   is_uneven = not buses.is_neat() and not buses.is_together()
 
   // A mere lull between two passengers would be over before the pen had reached the paper.

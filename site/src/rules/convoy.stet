@@ -60,6 +60,13 @@ pub fn Convoy.is_together(self) -> Bool {
   @gaps().all(gap => gap == 0)
 }
 
+// How far the worst of the gaps is from the neat one.
+pub fn Convoy.unevenness(self) -> Int {
+  var worst = 0
+  for bus in 1..bus_count { worst = max(worst, (@gap(bus) - neat_gap).abs()) }
+  worst
+}
+
 // Whether some part of a bus is at this place.
 pub fn Convoy.covers(self, place: Int) -> Bool {
   @noses.any(nose => nose - bus_length <= place <= nose)

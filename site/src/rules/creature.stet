@@ -2,7 +2,7 @@
 import random { Rng }
 import ../geometry { Area, Point }
 import ./coil { Coil }
-import ./convoy { is_nose_to_tail, square }
+import ./convoy { is_four_squares_apart, is_nose_to_tail, square }
 import ./route {
   Route, all_leave_by_bus, is_empty_stretch, nobody_is_passed, only_passengers_delay,
 }
@@ -31,7 +31,16 @@ const verge = 64.0
 
 type Pace = Int where 0 <= it <= top_pace
 
-pub type Activity = following | curling(Coil) | resting(ticks: Int) | spreading
+// However uneven the buses are, spacing them out takes no longer than this.
+const spreading_ticks = 50
+
+type Countdown = Int where 1 <= it <= spreading_ticks
+
+pub type Activity =
+  | following
+  | curling(Coil)
+  | resting(ticks: Int)
+  | spreading(ticks_left: Countdown)
 
 pub type Creature {
   pub readonly route: Route,
@@ -82,22 +91,22 @@ pub fn Creature.resize(edit self, field: Area) {
   @trail.keep_within(@range())
 
   // A ring that was placed for the old field may not suit this one, so it curls up afresh.
-  if @activity is not :spreading { @activity = :following }
+  if @activity is not :spreading(_) { @activity = :following }
 }
 
 pub fn Creature.space_out(edit self) {
-  @activity = :spreading
+  @activity = :spreading(spreading_ticks)
   @pace = 0
 }
 
 pub fn Creature.tick(edit self) {
   // Whatever the sign does, the gaps hold on an empty stretch unless they're being spaced out.
-  claim if old @activity is not :spreading and is_empty_stretch(old @route, old @pace) {
+  claim if old @activity is not :spreading(_) and is_empty_stretch(old @route, old @pace) {
     every bus in 1..6 { @route.convoy.gap(bus) == old @route.convoy.gap(bus) }
   }
 
   // Laying track and opening stops undo nothing that the route has seen to.
-  claim if old @activity is not :spreading {
+  claim if old @activity is not :spreading(_) {
     only_passengers_delay(old @route, @route, old @pace)
       and nobody_is_passed(old @route, @route)
       and all_leave_by_bus(old @route, @route)
@@ -105,17 +114,20 @@ pub fn Creature.tick(edit self) {
   }
 
   // The creature never starts to space itself out.
-  claim if @activity is :spreading { old @activity is :spreading }
+  claim if @activity is :spreading(_) { old @activity is :spreading(_) }
 
   // Spacing out doesn't end until every gap is four squares.
-  claim if old @activity is :spreading and @activity is not :spreading {
+  claim if old @activity is :spreading(_) and @activity is not :spreading(_) {
     every bus in 1..6 { @route.convoy.gap(bus) == 4 * square }
   }
 
   @trail.tick()
-  if @activity is :spreading {
-    @route.spread(shuffle)
-    if @route.convoy.is_neat() { @activity = :following }
+  if @activity is :spreading(ticks_left) {
+    @route.spread(max(shuffle, @route.convoy.unevenness().ceil_div(ticks_left)))
+
+    // The last tick finishes the job, so the countdown can't run out and panic.
+    prove ticks_left > 1 or is_four_squares_apart(@route.convoy)
+    @activity = if @route.convoy.is_neat() { :following } else { :spreading(ticks_left - 1) }
     return
   }
 
@@ -134,14 +146,14 @@ spec fn only_gains_stops(before: Route, after: Route) -> Bool {
 
 fn Creature.plan(edit self) {
   claim only_gains_stops(old @route, @route)
-  claim if @activity is :spreading { old @activity is :spreading }
+  claim if @activity is :spreading(_) { old @activity is :spreading(_) }
 
   if not @trail.is_still() { @activity = :following }
   match @activity {
     :following => @follow()
     :curling(curl) => @curl_up(curl)
     :resting(ticks) => @activity = :resting(ticks + 1)
-    :spreading => {}
+    :spreading(_) => {}
   }
 }
 

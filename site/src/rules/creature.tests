@@ -71,6 +71,21 @@ test "spacing out takes less than a second, and the leader stays put" {
   expect creature.activity is :following
 }
 
+// Stop-and-go leading can stretch a gap past nine squares.
+test "spacing out takes less than a second even if a gap has grown very wide" {
+  var route = Route(kept_behind)
+  while route.convoy.gap(1) < 12 * square {
+    if route.stops.is_empty() { route.open_stop(route.convoy.front() + square, 2) }
+    route.tick(if route.is_grazing(0) { 0 } else { grazing_pace })
+  }
+
+  track = Track(meadow.center(), route.convoy.front())
+  var creature = Creature { ..Creature(meadow, 1), route, track }
+  creature.space_out()
+  for _ in 0..59 { creature.tick() }
+  expect creature.route.convoy.is_neat()
+}
+
 type Gesture = move(u8, u8) | click | pause(u8) | resize(u8, u8)
 
 fn perform(edit creature: Creature, gesture: Gesture) {
