@@ -3,7 +3,7 @@ import ./gait { Gait, Pose }
 import ./geometry { Area, Point }
 import ./observer/journal { Journal }
 import ./observer/trial { Trial }
-import ./rules/convoy { is_four_squares_apart, is_nose_to_tail }
+import ./rules/convoy { are_gaps_of, is_four_squares_apart, is_nose_to_tail }
 import ./rules/creature { Creature }
 import ./rules/route { all_leave_by_bus, is_empty_stretch, nobody_is_passed, only_passengers_delay }
 import ./smudges { Smudge }
@@ -33,7 +33,11 @@ pub fn Study.new(field: Area, seed: Int, is_demonstrating: Bool = true) -> Study
 
 pub fn Study.seconds(self) -> F64 { F64(@ticks) / 60.0 }
 
-pub fn Study.gaps(self) -> List<Int> { @creature.route.convoy.gaps() }
+pub fn Study.gaps(self) -> List<Int> {
+  claim are_gaps_of(result, @creature.route.convoy)
+
+  @creature.route.convoy.gaps()
+}
 
 pub fn Study.poses(self) -> List<Pose> { @gait.poses(@creature) }
 
@@ -110,6 +114,17 @@ pub fn Study.tick(edit self) {
   claim if is_spreading(old self) and not is_spreading(self) {
     is_four_squares_apart(@creature.route.convoy)
   }
+
+  // While they drive, the observer reads the gaps at every tick, and sees the last one close.
+  claim if @creature.activity is :following | :curling(_) and not old @trial.is_over() {
+    @trial.is_over() == is_nose_to_tail(@creature.route.convoy)
+      and @trial.readings.last() is some(latest)
+      and are_gaps_of(latest.gaps, @creature.route.convoy)
+  }
+
+  // Each trial that ends has one finding, and nothing else has any.
+  claim @journal.findings - old @journal.findings
+    == if @trial.is_over() and not old @trial.is_over() { 1 } else { 0 }
 
   @ticks += 1
   if @is_demonstrating {

@@ -50,6 +50,11 @@ pub fn Journal.observe(edit self, animal: Creature, poses: [Pose], trial: Int) {
 
 // A finding is never missed, and waits its turn if it has to.
 pub fn Journal.conclude(edit self, trial: Int) {
+  claim @findings == old @findings + 1
+  claim any note in @notes {
+    note.is_finding and note.text == remarks.finding(trial) and note.ticks == 0
+  }
+
   @add(remarks.finding(trial), is_finding: true)
   @add(remarks.afterthought(@findings))
   @findings += 1

@@ -1,5 +1,5 @@
 // One trial, from neat intervals to a caterpillar, and the readings that its graph is drawn from.
-import ../rules/convoy { Convoy, square }
+import ../rules/convoy { Convoy, are_gaps_of, square }
 
 const most_readings = 160
 
@@ -24,6 +24,14 @@ pub fn Trial.is_over(self) -> Bool { @found_at is not none }
 pub fn Trial.record(edit self, buses: Convoy) {
   // A trial ends when all six are nose to tail, and never sooner.
   claim @is_over() == (old @is_over() or (every bus in 1..6 { buses.gap(bus) == 0 }))
+
+  // Until it's over, the latest reading is of the gaps as they are now.
+  claim if not old @is_over() {
+    @ticks == old @ticks + 1
+      and @readings.last() is some(latest)
+      and latest.ticks == old @ticks
+      and are_gaps_of(latest.gaps, buses)
+  }
 
   if @found_at is some(tick) and @ticks > tick + afterglow { return }
   if not @is_over() and buses.is_together() { @found_at = @ticks }

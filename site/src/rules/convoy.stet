@@ -35,9 +35,17 @@ pub fn Convoy.length(self) -> Int { @front() - @rear() }
 // The clear road in front of a bus, which can't be the leader.
 pub fn Convoy.gap(self, bus: Int) -> Int { @noses[bus - 1] - bus_length - @noses[bus] }
 
-pub fn Convoy.gaps(self) -> List<Int> { [@gap(1), @gap(2), @gap(3), @gap(4), @gap(5)] }
+pub fn Convoy.gaps(self) -> List<Int> {
+  claim are_gaps_of(result, self)
 
-// These two are for claims, and go by the buses' places so as not to share a slip in `gaps`.
+  [@gap(1), @gap(2), @gap(3), @gap(4), @gap(5)]
+}
+
+// These three are for claims, and go by the buses' places so as not to share a slip in `gap`.
+pub spec fn are_gaps_of(gaps: [Int], buses: Convoy) -> Bool {
+  gaps.size == 5 and every i in 0..5 { buses.noses[i + 1] + gaps[i] + bus_length == buses.noses[i] }
+}
+
 pub spec fn is_four_squares_apart(buses: Convoy) -> Bool {
   every bus in 1..6 {
     buses.noses[bus] + bus_length + 4 * square == buses.noses[bus - 1]
