@@ -2,11 +2,14 @@
 import browser
 import ./draw/heading
 import ./handwritten { Handwritten }
+import ./luck { Luck, RandomLuck }
 import ./observer/trial { in_squares }
 import ./session
 import ./sheets { keep_drawn }
 import ./sound
 import ./study { Study }
+
+with Luck = RandomLuck {}
 
 // Only the pointer, a key or a button can space the buses out. No timer or window event does.
 claim never uses Study.space_out except [session.pointer_up, session.key_down, Controls]

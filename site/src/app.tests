@@ -1,7 +1,10 @@
 import codec
 import test_tabs { BrowserTab, TestColor, becomes_true, css, open_blank_tab, wait }
-import ./geometry { Area }
+import ./draw/passengers { Person }
+import ./geometry { Area, distance, point }
 import ./handwriting
+import ./luck { Luck }
+import ./observer/trial { in_squares }
 import ./study { Study }
 
 with test_tabs
@@ -198,6 +201,61 @@ test "six buses are drawn in order, seven squares from nose to nose" {
   tab.visit("/")
   expect List.filled_by(6, i => bus_painted_at(tab, 811.0 - 140.0 * F64(i), 515.0))
     == [1, 2, 3, 4, 5, 6]
+}
+
+const paper_white = TestColor { r: 252, g: 247, b: 232, a: 255 }
+const known_seed = 1
+
+data KnownLuck {}
+
+KnownLuck is Luck {
+  fn seed(self) -> Int { known_seed }
+}
+
+// A study with the page's luck, which shows what the page should draw.
+fn new_twin() -> Study {
+  Study(Area { left: 0, top: 0, right: 810, bottom: 660 }, known_seed)
+}
+
+fn pass_a_frame(edit twin: Study) {
+  wait(250ms)
+  for _ in 0..15 { twin.tick() }
+}
+
+// People differ a little in height, and sway.
+fn has_head(tab: BrowserTab, who: Person) -> Bool {
+  [20.0, 22.0, 24.0].any(
+    height => tab.color_at(field, who.feet.x, who.feet.y - height) == paper_white
+  )
+}
+
+fn is_in_the_open(twin: Study, who: Person) -> Bool {
+  head = who.feet - point(0, 22)
+  twin.poses().all(pose => distance(pose.at(0, 0, 12), head) > 42.0)
+    and distance(twin.creature.trail.sign - point(0, 30), head) > 36.0
+}
+
+test "passengers are drawn where they wait, and are gone once they have been picked up"
+    with Luck = KnownLuck {} {
+  set_time_limit(120s)
+  tab = open_notebook()
+  var twin = new_twin(), seen = Map<Int, Person>()
+  for _ in 0..40 {
+    pass_a_frame(edit twin)
+    expect gaps(tab) == twin.gaps().map(in_squares).join(", ")
+    waiting = passengers.people(twin.creature)
+    for who in waiting {
+      if who.arrival < 1.0 or who.boarding > 0.0 or not is_in_the_open(twin, who) { continue }
+      expect has_head(tab, who)
+      seen[who.seed] = who
+    }
+  }
+
+  waiting = passengers.people(twin.creature)
+  picked_up = seen.values().filter(
+    who => waiting.all(other => distance(other.feet, who.feet) > 20.0) and is_in_the_open(twin, who)
+  )
+  expect picked_up.size >= 5 and not picked_up.any(who => has_head(tab, who))
 }
 
 test "the graph's bands are as thick as the gaps are long" {

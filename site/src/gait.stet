@@ -72,6 +72,8 @@ fn snugness(buses: Convoy, bus: Int) -> F64 {
 
 // The leader's pose comes first.
 pub fn Gait.poses(self, animal: Creature) -> List<Pose> {
+  claim result.size == 6 and every bus in 0..6 { result[bus].bus == bus }
+
   var poses = List<Pose>()
   for bus in reverse 0..bus_count {
     var pose = @pose(animal, bus)

@@ -1,6 +1,7 @@
 // The page's state, the input that changes it, and the clock that moves it on.
 import ./geometry { Point, point }
 import ./layout { Layout }
+import ./luck { Luck }
 import ./press { Press }
 import ./study { Study }
 
@@ -28,7 +29,7 @@ fn window_layout() -> Layout {
 
 fn new_study() -> Study {
   prefers_calm = Window.matches_media("(prefers-reduced-motion: reduce)")
-  Study(window_layout().field, Random.below(1_000_000), is_demonstrating: not prefers_calm)
+  Study(window_layout().field, Luck.seed(), is_demonstrating: not prefers_calm)
 }
 
 task follow_window {

@@ -2,6 +2,7 @@
 import browser
 import ../gait { Pose }
 import ../geometry { Point }
+import ../rules/creature { Creature }
 import ../study { Study }
 import ./breath
 import ./bus
@@ -21,6 +22,19 @@ fn nearness(figure: Figure) -> F64 {
   }
 }
 
+fn back_to_front(animal: Creature, poses: [Pose]) -> List<Figure> {
+  // No bus is left out, and nor is anyone who could be holding one up.
+  claim result.count(figure => figure is :bus(_)) == poses.size
+  claim result.count(figure => figure is :person(_)) == animal.route.stops.sum(halt => halt.waiting.size)
+
+  var figures = List<Figure>()
+  for pose in poses { figures.push(:bus(pose)) }
+  for who in passengers.people(animal) { figures.push(:person(who)) }
+  figures.push(:sign(animal.trail.sign))
+  figures.sort_with((a, b) => nearness(a) < nearness(b))
+  figures
+}
+
 pub fn draw(pen: Pen, today: Study) {
   animal = today.creature
   poses = today.poses()
@@ -28,12 +42,7 @@ pub fn draw(pen: Pen, today: Study) {
   marks.draw_tire_prints(pen, animal)
   sign.draw_trail(pen, animal)
   for pose in poses { bus.draw_shadow(pen, pose) }
-
-  var figures = poses.map(pose => Figure.bus(pose))
-  for who in passengers.people(animal) { figures.push(:person(who)) }
-  figures.push(:sign(animal.trail.sign))
-  figures.sort_with((a, b) => nearness(a) < nearness(b))
-  for figure in figures {
+  for figure in back_to_front(animal, poses) {
     match figure {
       :bus(pose) => bus.draw(pen, pose, today.seconds())
       :person(who) => passengers.draw(pen, who, today.seconds())

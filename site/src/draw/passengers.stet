@@ -23,6 +23,8 @@ pub data Person {
 }
 
 pub fn people(animal: Creature) -> List<Person> {
+  claim result.size == animal.route.stops.sum(halt => halt.waiting.size)
+
   var found = List<Person>()
   for halt in animal.route.stops {
     for position, passenger in halt.waiting {
