@@ -1,7 +1,7 @@
 import codec
 import test_tabs { BrowserTab, TestColor, becomes_true, css, open_blank_tab, wait }
 import ./draw/passengers { Person }
-import ./geometry { Area, distance, point }
+import ./geometry { Area, direction, distance, point }
 import ./handwriting
 import ./luck { Luck }
 import ./observer/trial { in_squares }
@@ -13,6 +13,8 @@ const field = css("#field")
 const neat = "4, 4, 4, 4, 4"
 const sign_red = TestColor { r: 191, g: 59, b: 47, a: 255 }
 const lamplight = TestColor { r: 242, g: 201, b: 76, a: 255 }
+const paper_white = TestColor { r: 252, g: 247, b: 232, a: 255 }
+const mirror_glass = TestColor { r: 220, g: 236, b: 238, a: 255 }
 
 // In a window of this size, a page unit is one pixel.
 fn open_notebook() -> BrowserTab {
@@ -203,7 +205,6 @@ test "six buses are drawn in order, seven squares from nose to nose" {
     == [1, 2, 3, 4, 5, 6]
 }
 
-const paper_white = TestColor { r: 252, g: 247, b: 232, a: 255 }
 const known_seed = 1
 
 data KnownLuck {}
@@ -256,6 +257,32 @@ test "passengers are drawn where they wait, and are gone once they have been pic
     who => waiting.all(other => distance(other.feet, who.feet) > 20.0) and is_in_the_open(twin, who)
   )
   expect picked_up.size >= 5 and not picked_up.any(who => has_head(tab, who))
+}
+
+test "when the gaps have closed, the six are drawn nose to tail with the leader's feelers out"
+    with Luck = KnownLuck {} {
+  set_time_limit(120s)
+  tab = open_notebook()
+  var twin = new_twin()
+  while not twin.trial.is_over() { pass_a_frame(edit twin) }
+
+  // Each bus is looked at as it comes side on, between its door and its rear wheel.
+  var seen = Set<Int>()
+  while seen.size < 6 {
+    pass_a_frame(edit twin)
+    for pose in twin.poses().filter(pose => pose.forward.x.abs() > 0.8) {
+      flank = pose.at(-8.5, 10.0 * pose.forward.x.sign(), 9)
+      expect bus_painted_at(tab, flank.x, flank.y) == pose.bus + 1
+      seen.add(pose.bus)
+    }
+  }
+
+  // After a second a feeler is 24 units long, and it sways.
+  for _ in 0..4 { pass_a_frame(edit twin) }
+  tips = List
+    .filled_by(11, i => point(26, 8.5) + direction(0.3 + 0.05 * F64(i)) * 24.0)
+    .map(tip => twin.poses()[0].at(tip.x, tip.y, 33))
+  expect tips.any(tip => tab.color_at(field, tip.x, tip.y) == mirror_glass)
 }
 
 test "the graph's bands are as thick as the gaps are long" {
@@ -348,4 +375,13 @@ test "on a phone, the buttons fit and the sign is still drawn at the finger" {
   tab.finger_move(field, 346.0, 200.0)
   wait(500ms)
   expect tab.color_at(field, 348.0 - 64.0 * 0.6, 165.0) == sign_red
+}
+
+test "on a sharp screen, the sign is still drawn at the pointer" {
+  set_time_limit(120s)
+  tab = open_notebook()
+  tab.resize(1120, 660, pixel_ratio: each(1.5, 3.0))
+  tab.point_at(field, 300.0, 200.0)
+  wait(750ms)
+  expect is_sign_at(tab, 300.0, 200.0)
 }

@@ -1,4 +1,4 @@
-import ./geometry { Area }
+import ./geometry { Area, direction }
 
 const meadow = Area { left: 0, top: 0, right: 900, bottom: 700 }
 
@@ -7,6 +7,12 @@ fn pass(edit animal: Creature, edit gait: Gait, ticks: Int) {
     animal.tick()
     gait.tick(animal)
   }
+}
+
+// Leads the creature round a wide circle.
+fn lead(edit animal: Creature, edit gait: Gait, tick: Int) {
+  animal.move_sign(meadow.center() + direction(F64(-tick) / 80.0) * 260.0)
+  pass(edit animal, edit gait, 1)
 }
 
 test "every door opens once it has curled up, and shuts when it moves off" {
@@ -23,6 +29,38 @@ test "every door opens once it has curled up, and shuts when it moves off" {
 test "buses at neat intervals are posed seven squares apart, with the leader in front" {
   centers = Gait().poses(Creature(meadow, 1)).map(pose => pose.center.x.round())
   expect centers == [672.0, 532.0, 392.0, 252.0, 112.0, -28.0]
+}
+
+test "as the gaps close, the buses are posed as far apart as they really are" {
+  var animal = Creature(meadow, 1), gait = Gait(), tick = 0
+  while not animal.route.convoy.is_together() {
+    lead(edit animal, edit gait, tick)
+    tick += 1
+    for pose in gait.poses(animal) {
+      // On the tightest turn, the middle of a bus cuts the corner by 4.5 units.
+      middle = animal.track.point_at(animal.route.convoy.noses[pose.bus] - 3000)
+      expect distance(pose.center, middle) < 5.0
+    }
+  }
+}
+
+test "only a caterpillar ripples, and puts its mirrors out" {
+  var animal = Creature(meadow, 1), gait = Gait()
+  for tick in 0..60 { lead(edit animal, edit gait, tick) }
+  expect gait.poses(animal).all(pose => pose.feelers == 0.0 and pose.lift == 0.0)
+  for tick in 60..45 * 60 { lead(edit animal, edit gait, tick) }
+  expect gait.poses(animal).all(pose => pose.feelers > 0.9)
+
+  var risen = Set<Int>(), sunk = Set<Int>()
+  for tick in 45 * 60..47 * 60 {
+    lead(edit animal, edit gait, tick)
+    for pose in gait.poses(animal) {
+      if pose.lift > 5.0 { risen.add(pose.bus) }
+      if pose.lift < 2.0 { sunk.add(pose.bus) }
+    }
+  }
+
+  expect risen.size == 6 and sunk.size == 6
 }
 
 test "a bus climbs over one that lies across its way, and not one that's clear of it" {

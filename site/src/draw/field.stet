@@ -25,7 +25,8 @@ fn nearness(figure: Figure) -> F64 {
 fn back_to_front(animal: Creature, poses: [Pose]) -> List<Figure> {
   // No bus is left out, and nor is anyone who could be holding one up.
   claim result.count(figure => figure is :bus(_)) == poses.size
-  claim result.count(figure => figure is :person(_)) == animal.route.stops.sum(halt => halt.waiting.size)
+  claim result.count(figure => figure is :person(_))
+    == animal.route.stops.sum(halt => halt.waiting.size)
 
   var figures = List<Figure>()
   for pose in poses { figures.push(:bus(pose)) }
