@@ -109,6 +109,20 @@ test "a mouse can be clicked on the move, but a long drag or a right click isn't
   expect is_on_trial(tab, 2)
 }
 
+test "a mouse can be clicked slowly, but a click in the margin is only reading" {
+  set_time_limit(120s)
+  tab = open_and_let_graze()
+  tab.point_at(field, 1000.0, 400.0)
+  tab.pointer_down()
+  tab.pointer_up()
+  expect is_on_trial(tab, 1)
+  tab.point_at(field, 300.0, 300.0)
+  tab.pointer_down()
+  wait(1s)
+  tab.pointer_up()
+  expect is_on_trial(tab, 2)
+}
+
 test "other keys, a resize and a spell in the background leave the trial running" {
   set_time_limit(120s)
   tab = open_and_let_graze()
@@ -177,6 +191,17 @@ test "held still, the creature curls up and sighs, and the observer writes it do
   set_time_limit(120s)
   tab = open_notebook()
   tab.click("Sound: off")
+  tab.point_at(field, 600.0, 300.0)
+  expect becomes_true(20s, () => notes(tab).any(note => note.ends_with("One long sigh.")))
+  expect tab.browser_messages().is_empty()
+}
+
+// Nothing can be heard here, so this relies on `play_sigh` to panic if the sound is off.
+test "once the sound is off again, it sighs in silence" {
+  set_time_limit(120s)
+  tab = open_notebook()
+  tab.click("Sound: off")
+  tab.click("Sound: on")
   tab.point_at(field, 600.0, 300.0)
   expect becomes_true(20s, () => notes(tab).any(note => note.ends_with("One long sigh.")))
   expect tab.browser_messages().is_empty()

@@ -33,6 +33,8 @@ task sigh_at_each_rest {
 
 // Air leaving the doors: a hiss that swells, and then falls in pitch as it dies away.
 fn play_sigh(context: AudioContext, output: GainNode) {
+  if not @is_on { panic("a sigh was played with the sound off") }
+
   now = context.current_time
   hiss = AudioBufferSourceNode(context, buffer: noise(context))
   throat = BiquadFilterNode(context, type: :bandpass)

@@ -37,6 +37,42 @@ test "led about, the six soon find each other" {
   expect 8 <= lead_until_together(edit creature) <= 45
 }
 
+test "all six go round a corner in the trail, and don't cut across to the sign" {
+  var creature = Creature(meadow, 1), visitors = List<Int>()
+  corner = point(836, 100)
+  creature.move_sign(corner)
+  creature.move_sign(point(200, 100))
+  for _ in 0..20 * 60 {
+    creature.tick()
+    for bus, nose in noses(creature) {
+      if distance(nose, corner) < 40.0 and not visitors.has(bus) { visitors.push(bus) }
+    }
+  }
+
+  expect visitors == [0, 1, 2, 3, 4, 5]
+}
+
+test "all six slow to a third of their best pace while any of them grazes" {
+  var creature = Creature(meadow, 1), best = 0, best_grazing = 0
+  for tick in 0..20 * 60 {
+    creature.move_sign(meadow.center() + direction(F64(-tick) / 50.0) * 260.0)
+    creature.tick()
+    best = max(best, creature.pace)
+    if creature.route.stops.any(stop => stop.ticks_boarding >= 6) {
+      best_grazing = max(best_grazing, creature.pace)
+    }
+  }
+
+  expect 0 < best_grazing <= best / 3
+}
+
+test "a page that shrinks brings the sign in with it" {
+  var creature = Creature(meadow, 1)
+  creature.move_sign(point(800, 600))
+  creature.resize(Area { ..meadow, right: 500, bottom: 400 })
+  expect creature.trail.sign == point(436, 336)
+}
+
 test "a bunched creature curls snugly round a still sign" {
   var creature = Creature(meadow, 1)
   _ = lead_until_together(edit creature)
