@@ -1,5 +1,5 @@
-// Where the stops fall, and how big their crowds are, all comes from one seed. It's behind a port so
-// that a test can choose it, and so work out what the page should show.
+// Where the stops fall, and how big their crowds are, all comes from one seed. It's behind a port
+// so that a test can choose it, and so work out what the page should show.
 
 pub port Luck {
   seed() -> Int

@@ -123,6 +123,7 @@ pub fn Study.tick(edit self) {
   }
 
   // Each trial that ends has one finding, and nothing else has any.
+  claim if old @trial.is_over() { @trial.is_over() }
   claim @journal.findings - old @journal.findings
     == if @trial.is_over() and not old @trial.is_over() { 1 } else { 0 }
 
