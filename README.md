@@ -19,28 +19,45 @@ It's written in Stet, whose pages are experimental. This one has only been tried
 
 Nothing draws one bus toward another. All six are given the same stride, and a bus loses ground by standing while people get on. Even curling up closes no gap, since the ring is cut to fit the creature.
 
-**These are proved,** of the buses' places along their track. A proof says nothing of a call that panics.
+**These are proved,** of the `Study` that the page keeps, through every tick, move of the sign, resize and click.
 
 - There are always six, and none overtakes or runs into the one ahead.
-- On a stretch where nobody is waiting, the gaps hold exactly, whatever the sign does, unless you're spacing them out.
+- On a stretch where nobody is waiting, the gaps hold exactly, unless you're spacing them out. Moving the sign or resizing the page moves no bus along its track.
 - As they drive, no bus goes further than the shared stride. One falls short of it only where someone is waiting, or against the bumper ahead, and none drives past someone who's waiting.
-- A stop takes the same time to board each passenger. It opens with two, and once it has been emptied, no more than one waits there. Telling a stop that a bus has pulled up is only tested.
-- Spacing out doesn't end until every gap is four squares.
-- A trial ends at the first reading in which all six are nose to tail. Taking the readings and writing down the finding are only tested.
+- Nobody is left behind, or leaves except by bus, and each takes the same time to board. The one exception is that spacing out rubs out the latecomers.
+- At least two are waiting at every stop ahead of the leader, and at most one at any stop behind it.
+- The buses are never spaced out by time alone, and always in a new trial. That takes less than a second's ticks, and doesn't end until every gap is four squares.
+- While the buses drive, each tick's reading is of the real gaps. A trial ends at the first in which all six are nose to tail, and counts as one finding. They then stay together until the next trial.
+
+**Where the proofs stop.**
+
+- They're about places along the track. Its shape, and where a bus or a passenger goes on the page, are only tested.
+- They'd hold of a creature that never moved, or never met a stop.
+- A remark is proved to be true of the creature that the journal is shown, at the tick when the note is begun. Showing it the right creature, and each remark's wording, are only tested. The pen is slow, so someone can turn up while it's writing "Nobody waiting".
+- The list of what to draw is proved to have six buses, and as many people as are waiting. Painting them is only tested.
+- A proof says nothing of a call that panics.
+
+**The compiler checks** that only a lifted pointer, a pressed key or one of the buttons can space the buses out, and that nothing uses the browser's storage.
+
+**These are checked as it runs,** by a panic: the leader doesn't run off the end of its track, a stop only opens ahead of it, and no sigh begins while the sound is off.
 
 **These are only tested.**
 
-- The buses follow the trail, soon bunch, and then stay together. A click spaces them out within a second.
-- After generated moves, clicks and resizes, holding still ends with the creature curled round the sign.
-- The mouse, touch and keys do what's said above, and an interrupted touch does nothing.
-- The buses, their doors, the sign, the graph and its figures are drawn where they should be. The tests read the canvas's pixels.
+- The buses follow the trail, slow down to graze, and soon bunch.
+- After generated moves, clicks and resizes, they're still on their track, and holding still ends with the creature curled round the sign.
+- A caterpillar ripples and puts its feelers out, and the front climbs over the back.
+- The mouse, touch and keys do what's said above. An interrupted touch, other keys, a resize or a hidden tab doesn't start a trial or the study over.
+- The finding is written in red, with its trial's number.
+- The buses, both apart and together, the passengers, the near doors, the sign, the graph and its figures are drawn where they should be. The tests read the canvas's pixels.
 
-The look of the ripple, the feelers and the smudges was judged by eye. A test plays the sigh without an error, but nobody has listened to it.
+No test looks at the smudges, the tire prints, the dotted trail, the puffs of breath, the far doors, a passenger in mid-hop or the heading on the canvas. Those were judged by eye. A test plays the sigh without an error, but nobody has listened to it.
 
 ## Where the brief was silent
 
 - Until you take the sign, the observer carries it about, unless your device asks for less motion.
 - A click does nothing while the gaps are already neat. A long drag isn't a click.
+- Spacing out rubs out the stops that the leader has finished with, so that the next trial has none of this one's latecomers.
+- The observer doesn't call it an empty stretch if someone is about to arrive.
 - The sign keeps a little way inside the field, and stays put while the pointer is in the margin.
 - The buses are slower than a pointer, so they skip the oldest part of a long scribble. Where the trail crosses itself, the front of the creature climbs over the back.
 - All six slow down while any of them grazes, and the graph's clock stops while they sleep.
@@ -54,9 +71,10 @@ It's all in site/src.
 |-|-|
 | rules/ | The buses, the stops and the track. Begin with convoy.stet and route.stet. |
 | observer/ | The trials, the journal and its wording. |
-| study.stet | Those two, with the gait and the smudges, as one value that moves a tick at a time. |
+| study.stet | Those two, with the gait and the smudges, as one value that moves a tick at a time. Its claims sum up the rules. |
 | handwriting.stet, alphabet.txt | The observer's letters, which are pen strokes and not a font. |
 | draw/, sheets.stet | The drawings, and the three canvases that they go on. |
+| luck.stet | The seed, which a page test can choose. |
 | session.stet, app.stet | The state, the input and the markup, which repeats the writing for screen readers. |
 
 The page uses the starter's look. It leaves out widgets/shortcuts, which runs a command for each press of a key, because the arrows here have to be held.
