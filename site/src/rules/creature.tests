@@ -37,6 +37,33 @@ test "led about, the six soon find each other" {
   expect 8 <= lead_until_together(edit creature) <= 45
 }
 
+// Holds still for ten seconds, and returns how much ground each bus has lost by grazing.
+fn ground_lost(edit creature: Creature) -> List<Int> {
+  var lost = List.filled(6, 0)
+  for _ in 0..10 * 60 {
+    for bus in 0..6 {
+      if creature.route.is_grazing(bus) { lost[bus] += creature.pace }
+    }
+
+    creature.tick()
+  }
+
+  lost
+}
+
+test "led in fits and starts, the leader still loses the most ground at each stop" {
+  var creature = Creature(meadow, 1), meals = 0
+  for nudge in 0..20 {
+    creature.move_sign(meadow.center() + direction(F64(nudge) * 2.0) * 20.0)
+    lost = ground_lost(edit creature)
+    if lost.sum() == 0 { continue }
+    expect (lost[1..].max() else 0) < lost[0]
+    meals += 1
+  }
+
+  expect meals >= 5
+}
+
 test "all six go round a corner in the trail, and don't cut across to the sign" {
   var creature = Creature(meadow, 1), visitors = List<Int>()
   corner = point(836, 100)
