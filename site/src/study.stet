@@ -4,7 +4,7 @@ import ./geometry { Area, Point }
 import ./observer/journal { Journal }
 import ./observer/trial { Trial }
 import ./rules/convoy { are_gaps_of, is_four_squares_apart, is_nose_to_tail }
-import ./rules/creature { Creature }
+import ./rules/creature { Creature, grazing_costs_leader_most }
 import ./rules/route { all_leave_by_bus, is_empty_stretch, nobody_is_passed, only_passengers_delay }
 import ./smudges { Smudge }
 
@@ -22,6 +22,8 @@ pub type Study {
   claim if @creature.activity is :spreading(_) {
     @trial.readings.is_empty() and not @trial.is_over()
   }
+  // However it's led, no passenger costs another bus more ground than each costs the leader.
+  claim @creature.activity is :spreading(_) or grazing_costs_leader_most(@creature)
   // Once they have found each other, they stay together until the next trial.
   claim if @trial.is_over() { is_nose_to_tail(@creature.route.convoy) }
 

@@ -75,6 +75,21 @@ pub fn Creature.expects_passengers(self) -> Bool {
     or @route.stops.any(stop => stop.expects_more() and stop.place > @route.convoy.noses[5])
 }
 
+// Whether a tick of grazing costs the leader a fixed length of road, and no other bus more than
+// that. It's what makes a bus that finds fewer passengers gain ground.
+pub spec fn grazing_costs_leader_most(animal: Creature) -> Bool {
+  noses = animal.route.convoy.noses
+  every stop in animal.route.stops {
+    if stop.waiting.size > 0 and noses.has(stop.place) {
+      if stop.place == noses[0] {
+        0 < animal.pace == grazing_pace
+      } else {
+        animal.pace <= grazing_pace
+      }
+    }
+  }
+}
+
 // Where the sign may be put.
 pub fn Creature.range(self) -> Area { @field.inset(verge) }
 
