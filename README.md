@@ -25,7 +25,7 @@ Nothing draws one bus toward another. All six are given the same stride, and a b
 - On a stretch where nobody is waiting, the gaps hold exactly, unless you're spacing them out. Moving the sign or resizing the page moves no bus along its track.
 - As they drive, no bus goes further than the shared stride. One falls short of it only where someone is waiting, or against the bumper ahead, and none drives past someone who's waiting.
 - Nobody is left behind, or leaves except by bus, and each takes the same time to board. The one exception is that spacing out rubs out the latecomers.
-- At least two are waiting at every stop ahead of the leader, and at most one at any stop behind it.
+- At least two are waiting at every stop ahead of the leader, and at most one at any stop behind it. A tick of grazing always costs the leader the same ground, and never costs another bus more.
 - The buses are never spaced out by time alone, and always in a new trial. That takes less than a second's ticks, and doesn't end until every gap is four squares.
 - While the buses drive, each tick's reading is of the real gaps. A trial ends at the first in which all six are nose to tail, and counts as one finding. They then stay together until the next trial.
 
@@ -60,7 +60,8 @@ No test looks at the smudges, the tire prints, the dotted trail, the puffs of br
 - The observer doesn't call it an empty stretch if someone is about to arrive.
 - The sign keeps a little way inside the field, and stays put while the pointer is in the margin.
 - The buses are slower than a pointer, so they skip the oldest part of a long scribble. Where the trail crosses itself, the front of the creature climbs over the back.
-- All six slow down while any of them grazes, and the graph's clock stops while they sleep.
+- While the leader grazes, the rest come on at one steady amble, however fast or slowly you're leading. They go no faster than that while any other bus does.
+- The graph's clock stops while they sleep.
 - Nothing is saved, so a reload begins again at trial one.
 
 ## The code

@@ -128,6 +128,8 @@ pub fn Creature.tick(edit self) {
       and if is_nose_to_tail(old @route.convoy) { is_nose_to_tail(@route.convoy) }
   }
 
+  claim @activity is :spreading(_) or grazing_costs_leader_most(self)
+
   // The creature never starts to space itself out.
   claim if @activity is :spreading(_) { old @activity is :spreading(_) }
 
@@ -143,13 +145,13 @@ pub fn Creature.tick(edit self) {
     // The last tick finishes the job, so the countdown can't run out and panic.
     prove ticks_left > 1 or is_four_squares_apart(@route.convoy)
     @activity = if @route.convoy.is_neat() { :following } else { :spreading(ticks_left - 1) }
-    return
+  } else {
+    @route.tick(@pace)
+    @plan()
+    @track.forget_before(@route.convoy.rear() - kept_behind)
   }
 
-  @route.tick(@pace)
-  @plan()
   @pace = @next_pace()
-  @track.forget_before(@route.convoy.rear() - kept_behind)
 }
 
 fn Creature.track_ahead(self) -> Int { @track.end() - @route.convoy.front() }
@@ -207,9 +209,14 @@ fn Creature.curl_up(edit self, take curl: Coil) {
 
 // All six share one pace. It slackens while any of them grazes, and as the track runs out.
 fn Creature.next_pace(self) -> Pace {
+  if @activity is :spreading(_) { return 0 }
+
+  // A leader that's standing needs no track, so the rest come on however little of it is left.
+  if @route.is_grazing(0) { return grazing_pace }
+
   ahead = @track_ahead()
   ticks_to_arrive = if @activity is :curling(_) { 22 } else { 90 }
   limit = if @route.is_any_grazing() { grazing_pace } else { top_pace }
-  wanted = min(creeping_pace + ahead / ticks_to_arrive, limit)
-  min(wanted.clamp(@pace - braking, @pace + speeding_up), ahead)
+  wanted = creeping_pace + ahead / ticks_to_arrive
+  min(wanted.clamp(@pace - braking, @pace + speeding_up), min(limit, ahead))
 }

@@ -145,8 +145,11 @@ test "spacing out takes less than a second even if a gap has grown very wide" {
   track = Track(meadow.center(), route.convoy.front())
   var creature = Creature { ..Creature(meadow, 1), route, track }
   creature.space_out()
-  for _ in 0..59 { creature.tick() }
-  expect creature.route.convoy.is_neat()
+  for _ in 0..59 {
+    if creature.activity is :spreading(_) { creature.tick() }
+  }
+
+  expect creature.activity is :following and creature.route.convoy.is_neat()
 }
 
 type Gesture = move(u8, u8) | click | pause(u8) | resize(u8, u8)
