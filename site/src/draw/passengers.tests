@@ -35,3 +35,28 @@ test "crowds and latecomers soon fade in, and hop aboard one at a time" {
 
   expect has_seen_latecomer
 }
+
+const meadow = Area { left: 0, top: 0, right: 900, bottom: 700 }
+
+// Lets time pass, and checks that whoever has reached a stop is in the field, from the feet to the
+// chest.
+fn watch(edit animal: Creature, ticks: Int) {
+  for _ in 0..ticks {
+    animal.tick()
+    for who in people(animal).filter(who => who.arrival == 1.0) {
+      expect meadow.has(who.feet) and meadow.has(who.feet - point(0, 14))
+    }
+  }
+}
+
+test "led to and fro along an edge, it meets nobody outside the field, and still bunches" {
+  corners = [meadow.at(0, 0), meadow.at(1, 0), meadow.at(1, 1), meadow.at(0, 1)]
+  edge = each(0..4)
+  var animal = Creature(meadow, 1)
+  for lap in 0..16 {
+    animal.move_sign(corners[(edge + lap % 2) % 4])
+    watch(edit animal, 4 * 60)
+  }
+
+  expect animal.route.convoy.is_together()
+}
