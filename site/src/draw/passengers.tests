@@ -60,3 +60,11 @@ test "led to and fro along an edge, it meets nobody outside the field, and still
 
   expect animal.route.convoy.is_together()
 }
+
+test "wherever it's led, everyone waits in the field" (moves: List<(u8, u8, u8)>, seed: u8) {
+  var animal = Creature(meadow, seed)
+  for (across, down, ticks) in moves {
+    animal.move_sign(meadow.at(F64(across) / 255.0, F64(down) / 255.0))
+    watch(edit animal, 3 * Int(ticks))
+  }
+}
