@@ -1,12 +1,12 @@
 // The animal as a whole: where it goes, how fast, and when it curls up.
 import random { Rng }
-import ../geometry { Area, Point }
+import ../geometry { Area, Point, direction }
 import ./coil { Coil }
-import ./convoy { is_four_squares_apart, is_nose_to_tail, square }
+import ./convoy { bus_length, is_four_squares_apart, is_nose_to_tail, square }
 import ./route {
   Route, all_leave_by_bus, is_empty_stretch, nobody_is_passed, only_passengers_delay,
 }
-import ./track { Track }
+import ./track { Track, on_page }
 import ./trail { Trail }
 
 // These are lengths along the route, for each tick.
@@ -28,6 +28,10 @@ const about_to_open = 5 * square
 
 // The sign stays this far inside the field, to leave the creature room to turn.
 const verge = 64.0
+
+// A stop stays this far inside the field, to leave room for its queue. It's less than the verge, so
+// that a creature which is led along the edge is still fed.
+const curb_room = 56.0
 
 type Pace = Int where 0 <= it <= top_pace
 
@@ -182,8 +186,15 @@ fn Creature.follow(edit self) {
     }
 
     @track.lay_toward(goal)
-    if @track.end() >= @next_stop { @open_stop() }
+    if @track.end() >= @next_stop and @has_room_for_stop() { @open_stop() }
   }
+}
+
+// A queue begins beside the door, and runs straight ahead for about the length of a bus.
+fn Creature.has_room_for_stop(self) -> Bool {
+  room = @field.inset(curb_room)
+  door = @track.point_at(@track.end() - bus_length / 2)
+  room.has(door) and room.has(door + direction(@track.heading) * on_page(bus_length))
 }
 
 // Now and then a long stretch is left empty, so that the gaps can be seen to hold.
