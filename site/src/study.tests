@@ -61,6 +61,16 @@ fn count_boarding(study: Study, bus: Int) -> Int {
   route.stops.filter(stop => stop.place == route.convoy.noses[bus]).sum(stop => stop.waiting.size)
 }
 
+test "a click doesn't leave a passenger hanging in mid-hop" {
+  var study = Study(meadow, 1)
+  while study.gaps()[0] > 6000 { study.tick() }
+  while study.creature.route.stops.first()?.ticks_boarding != 6 { study.tick() }
+  queue = count_boarding(study, 0)
+  study.space_out()
+  for _ in 0..6 { study.tick() }
+  expect study.creature.activity is :spreading(_) and count_boarding(study, 0) == queue - 1
+}
+
 // How the notes that state a fact begin, each with whether it's so at this moment.
 fn facts(study: Study) -> List<(Text, Bool)> {
   gaps = study.gaps()
