@@ -5,7 +5,9 @@ import ./observer/journal { Journal }
 import ./observer/trial { Trial }
 import ./rules/convoy { are_gaps_of, is_four_squares_apart, is_nose_to_tail }
 import ./rules/creature { Creature, grazing_costs_leader_most }
-import ./rules/route { all_leave_by_bus, is_empty_stretch, nobody_is_passed, only_passengers_delay }
+import ./rules/route {
+  all_leave_by_bus, crowds_leave_by_bus, is_empty_stretch, nobody_is_passed, only_passengers_delay,
+}
 import ./smudges { Smudge }
 
 pub type Study {
@@ -103,10 +105,8 @@ pub fn Study.tick(edit self) {
       and all_leave_by_bus(before, @creature.route)
   }
 
-  // Spacing out rubs out nobody but latecomers.
-  claim if is_spreading(old self) {
-    every stop in before.stops { stop.is_grazed or @creature.route.stops.has(stop) }
-  }
+  // Spacing out rubs out nobody but latecomers, and keeps nobody else from getting on.
+  claim if is_spreading(old self) { crowds_leave_by_bus(before, @creature.route) }
 
   // It counts down from less than a second, and doesn't end until every gap is four squares.
   claim if @creature.activity is :spreading(ticks_left) {

@@ -63,18 +63,25 @@ pub spec fn nobody_is_passed(before: Route, after: Route) -> Bool {
   }
 }
 
-// Whether each queue that had a bus has done one tick's boarding, and no other has lost anyone.
-pub spec fn all_leave_by_bus(before: Route, after: Route) -> Bool {
-  every stop in before.stops {
-    stop.is_empty() or any same in after.stops {
-      same.place == stop.place
-        and if before.convoy.noses.has(stop.place) {
-          ticks_to_serve(same) == ticks_to_serve(stop) - 1
-        } else {
-          same.waiting.size >= stop.waiting.size
-        }
-    }
+// Whether a queue has done one tick's boarding if it had a bus, and otherwise has lost nobody.
+spec fn is_served(stop: Stop, before: Route, after: Route) -> Bool {
+  any same in after.stops {
+    same.place == stop.place
+      and if before.convoy.noses.has(stop.place) {
+        ticks_to_serve(same) == ticks_to_serve(stop) - 1
+      } else {
+        same.waiting.size >= stop.waiting.size
+      }
   }
+}
+
+pub spec fn all_leave_by_bus(before: Route, after: Route) -> Bool {
+  every stop in before.stops { stop.is_empty() or is_served(stop, before, after) }
+}
+
+// The same, leaving out the latecomers.
+pub spec fn crowds_leave_by_bus(before: Route, after: Route) -> Bool {
+  every stop in before.stops { stop.is_grazed or is_served(stop, before, after) }
 }
 
 pub fn Route.tick(edit self, stride: Stride) {
@@ -129,7 +136,7 @@ fn traffic_at(place: Int, noses_before: [Int], buses: Convoy) -> Traffic {
 // bus that backed past one would be picking up the last trial's latecomers.
 pub fn Route.spread(edit self, step: Stride) {
   // Only latecomers are rubbed out, and never a crowd that the leader has yet to finish.
-  claim every stop in old @stops { stop.is_grazed or @stops.has(stop) }
+  claim crowds_leave_by_bus(old self, self)
 
   @convoy.spread(step)
   @stops.retain(stop => not stop.is_grazed)
