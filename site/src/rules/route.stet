@@ -140,4 +140,10 @@ pub fn Route.spread(edit self, step: Stride) {
 
   @convoy.spread(step)
   @stops.retain(stop => not stop.is_grazed)
+
+  // Only the leader can have reached a stop that's left.
+  front = @convoy.front()
+  for edit stop in @stops {
+    stop.tick(if stop.place == front { :pulled_up } else { :clear })
+  }
 }
