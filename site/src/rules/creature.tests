@@ -124,6 +124,15 @@ test "moving the sign wakes it" {
   expect creature.activity is :following and creature.pace > 0
 }
 
+test "a twitch of the sign doesn't wake it" {
+  var creature = Creature(meadow, 1)
+  creature.move_sign(creature.trail.sign - point(371.5, 0))
+  hold_still(edit creature, 20)
+  creature.move_sign(creature.trail.sign - point(1, 0))
+  hold_still(edit creature, 1)
+  expect creature.ticks_resting() > 60
+}
+
 test "spacing out takes less than a second, and the leader stays put" {
   var creature = Creature(meadow, 1)
   _ = lead_until_together(edit creature)
