@@ -1,4 +1,4 @@
-import ../geometry { point }
+import ../geometry { direction, point }
 
 test "the trail leads round a corner, and not straight to the sign" {
   var trail = Trail(point(0, 0))
@@ -23,6 +23,21 @@ test "a trembling hand is still, and a moving one isn't" {
   expect trail.is_still()
   trail.move_sign(point(20, 0))
   expect not trail.is_still()
+}
+
+test "wherever the sign comes to rest, it takes the same move in any direction to disturb it" (
+  moves: List<(u8, u8)>,
+  bearing: u8,
+) {
+  var trail = Trail(point(0, 0))
+  for (x, y) in moves { trail.move_sign(point(F64(x), F64(y))) }
+  for _ in 0..60 { trail.tick() }
+  resting_place = copy trail.sign
+  for (length, is_tremble) in [(11.0, true), (-11.0, true), (13.0, false)] {
+    trail.move_sign(resting_place + direction(F64(bearing)) * length)
+    trail.tick()
+    expect trail.is_still() == is_tremble
+  }
 }
 
 test "a long scribble keeps its newest part" {
