@@ -28,7 +28,12 @@ pub fn Trail.new(sign: Point) -> Trail { Trail { sign, last_crumb: sign } }
 
 pub fn Trail.is_still(self) -> Bool { @ticks_still >= patience }
 
-pub fn Trail.tick(edit self) { @ticks_still += 1 }
+pub fn Trail.tick(edit self) {
+  @ticks_still += 1
+
+  // The sign may have stopped just short of its next crumb, so measure afresh from where it stands.
+  if @ticks_still == patience { @last_crumb = @sign }
+}
 
 // A tremble of the hand drops no crumb, and so still counts as holding still.
 pub fn Trail.move_sign(edit self, to: Point) {
