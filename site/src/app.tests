@@ -402,6 +402,23 @@ test "on a phone, the buttons fit and the sign is still drawn at the finger" {
   expect tab.color_at(field, 348.0 - 64.0 * 0.6, 165.0) == sign_red
 }
 
+// Whether there's ink or pencil on a short stretch of the paper, going right from this point.
+fn has_writing(tab: BrowserTab, x: Int, y: Int) -> Bool {
+  List.filled_by(16, i => tab.color_at(css("#paper"), F64(x + i), F64(y))).any(seen => seen.r < 170)
+}
+
+test "in a small window, the heading and the instructions stay out of the margin" {
+  set_time_limit(120s)
+  tab = open_notebook()
+  tab.resize(500, 480)
+  wait(500ms)
+
+  // The margin begins 250 pixels across.
+  for y in [41, 444] {
+    expect has_writing(tab, 20, y) and not has_writing(tab, 255, y)
+  }
+}
+
 test "on a sharp screen, the sign is still drawn at the pointer" {
   set_time_limit(120s)
   tab = open_notebook()
