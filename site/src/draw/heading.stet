@@ -1,6 +1,6 @@
 // The title of the page, the description of the specimen, and the instructions.
 import browser
-import ../geometry { point }
+import ../geometry { Point, point }
 import ../handwriting
 import ../layout { Layout }
 import ./ink { Pen, freehand, line, pencil, red_ink }
@@ -14,35 +14,60 @@ pub const method: List<Text> = [
   "Click or tap to space the buses out again.",
 ]
 
-const description_start = point(42, 100)
-const description_size = 0.78
+const indent = 42.0
+
+// `start` is the left end of the baseline.
+data Writing { text: Text, start: Point, size: F64 }
+
+fn Writing.end(self) -> Point { @start + point(handwriting.width(@text) * @size, 0) }
+
+fn set_title() -> Writing { Writing { text: title, start: point(indent, 59), size: 1.7 } }
+
+fn set_description(plan: Layout) -> Writing {
+  Writing { text: description, start: point(indent, 100), size: 0.78 * plan.lettering }
+}
+
+fn set_method(plan: Layout) -> List<Writing> {
+  size = 0.7 * plan.lettering
+  List.filled_by(method.size, i => {
+    above_foot = F64(method.size - i) * 20.0 * plan.lettering
+    Writing { text: method[i], start: point(indent, plan.field.bottom - above_foot), size }
+  })
+}
+
+fn set_corrections(plan: Layout, words: [Text]) -> List<Writing> {
+  above = set_description(plan)
+  var row = List<Writing>(), start = above.start + point(0, 22.0 * plan.lettering)
+  for word in words {
+    row.push(Writing { text: word, start, size: above.size })
+    start.x += handwriting.width("{word}  ") * above.size
+  }
+
+  row
+}
 
 pub fn draw(pen: Pen, plan: Layout) {
-  write(pen, title, point(42, 59), 1.7, weight: 1.5)
-  underline = freehand(point(38, 69), point(46.0 + 1.7 * handwriting.width(title), 67))
-  line(pen, underline, color: red_ink, width: 1.7)
-  write(pen, description, description_start, description_size * plan.lettering)
-  for i, text in method {
-    above_foot = F64(method.size - i) * 20.0 * plan.lettering
-    write(pen, text, point(42, plan.field.bottom - above_foot), 0.7 * plan.lettering, color: pencil)
-  }
+  top = set_title()
+  write(pen, top.text, top.start, top.size, weight: 1.5)
+  line(
+    pen,
+    freehand(top.start + point(-4, 10), top.end() + point(4, 8)),
+    color: red_ink,
+    width: 1.7,
+  )
+  below = set_description(plan)
+  write(pen, below.text, below.start, below.size)
+  for step in set_method(plan) { write(pen, step.text, step.start, step.size, color: pencil) }
 }
 
 // The observer crosses out "Specimen" for a kinder word, and later crosses that out too.
-pub fn draw_corrections(pen: Pen, lettering: F64, words: [Text]) {
-  size = description_size * lettering
-  var last_word = "Specimen", last_start = description_start
-  var start = description_start + point(0, 22.0 * lettering)
-  for word in words {
-    through = last_start - point(2, 4.0 * size)
-    line(
-      pen,
-      freehand(through, through + point(handwriting.width(last_word) * size + 3.0, -2)),
-      color: red_ink,
-    )
-    write(pen, word, start, size, color: red_ink)
-    last_word = word
-    last_start = start
-    start.x += handwriting.width("{word}  ") * size
+pub fn draw_corrections(pen: Pen, plan: Layout, words: [Text]) {
+  var last = Writing { ..set_description(plan), text: "Specimen" }
+  for word in set_corrections(plan, words) {
+    raised = point(0, -4.0 * last.size)
+    through = freehand(last.start + raised - point(2, 0), last.end() + raised + point(1, -2))
+    line(pen, through, color: red_ink)
+    write(pen, word.text, word.start, word.size, color: red_ink)
+    last = word
   }
 }

@@ -1,0 +1,14 @@
+import ../observer/remarks { endearments }
+
+// A side of the window, from that of a watch to that of a wall.
+type Pixels = Int where 160 <= it <= 8000
+
+test "all of the heading fits in the field, in a window of any shape" (
+  width: Pixels,
+  height: Pixels,
+) {
+  plan = Layout(F64(width), F64(height))
+  var lines: List<Writing> = [set_title(), set_description(plan)]
+  lines += set_method(plan) + set_corrections(plan, endearments(100))
+  expect lines.filter(row => not (plan.field.has(row.start) and plan.field.has(row.end()))) == []
+}
