@@ -15,20 +15,31 @@ pub const method: List<Text> = [
 ]
 
 const indent = 42.0
+const end_room = 8.0
 
 // `start` is the left end of the baseline.
 data Writing { text: Text, start: Point, size: F64 }
 
 fn Writing.end(self) -> Point { @start + point(handwriting.width(@text) * @size, 0) }
 
-fn set_title() -> Writing { Writing { text: title, start: point(indent, 59), size: 1.7 } }
+// The size that's wanted, or a smaller one if that's what it takes to fit a line across the field.
+fn fitted(size: F64, width: F64, plan: Layout) -> F64 {
+  min(size, (plan.field.right - indent - end_room) / width)
+}
+
+fn set_title(plan: Layout) -> Writing {
+  size = fitted(1.7, handwriting.width(title), plan)
+  Writing { text: title, start: point(indent, 59), size }
+}
 
 fn set_description(plan: Layout) -> Writing {
-  Writing { text: description, start: point(indent, 100), size: 0.78 * plan.lettering }
+  size = fitted(0.78 * plan.lettering, handwriting.width(description), plan)
+  Writing { text: description, start: point(indent, 100), size }
 }
 
 fn set_method(plan: Layout) -> List<Writing> {
-  size = 0.7 * plan.lettering
+  widest = method.map(text => handwriting.width(text)).max() else panic("there's no method")
+  size = fitted(0.7 * plan.lettering, widest, plan)
   List.filled_by(method.size, i => {
     above_foot = F64(method.size - i) * 20.0 * plan.lettering
     Writing { text: method[i], start: point(indent, plan.field.bottom - above_foot), size }
@@ -47,7 +58,7 @@ fn set_corrections(plan: Layout, words: [Text]) -> List<Writing> {
 }
 
 pub fn draw(pen: Pen, plan: Layout) {
-  top = set_title()
+  top = set_title(plan)
   write(pen, top.text, top.start, top.size, weight: 1.5)
   line(
     pen,
