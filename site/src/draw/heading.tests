@@ -12,3 +12,7 @@ test "all of the heading fits in the field, in a window of any shape" (
   lines += set_method(plan) + set_corrections(plan, endearments(100))
   expect lines.filter(row => not (plan.field.has(row.start) and plan.field.has(row.end()))) == []
 }
+
+test "the instructions on the paper say which keys to use" {
+  expect method.any(step => step.contains("arrow keys") and step.contains("Space"))
+}
