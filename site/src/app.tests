@@ -1,5 +1,6 @@
 import codec
 import test_tabs { BrowserTab, TestColor, becomes_true, css, open_blank_tab, wait }
+import ./draw/heading
 import ./draw/passengers { Person }
 import ./geometry { Area, direction, distance, point }
 import ./handwriting
@@ -54,6 +55,12 @@ test "the sign is drawn at the pointer, and stays put while the pointer is in th
   tab.point_at(field, 1000.0, 400.0)
   wait(500ms)
   expect is_sign_at(tab, 300.0, 200.0) and tab.count(css(".holding-sign")) == 0
+}
+
+test "a screen reader is given the same heading and instructions as are on the paper" {
+  set_time_limit(120s)
+  expect open_notebook().texts(css("section > h1, h1 ~ p:not(#gaps)"))
+    == [heading.title, heading.description, heading.method.join(" ")]
 }
 
 type Way = click | double_click | tap | button | space
