@@ -52,7 +52,7 @@ view Transcript() {
   <section class="sr-only">
     <h1>{heading.title}</h1>
     <p>{heading.description}</p>
-    <p>{heading.method.join(" ")} " The arrow keys and Space work too."</p>
+    <p>{heading.method.join(" ")}</p>
     <h2>"Trial {@trial}: gaps, in squares"</h2>
     <p id="gaps">{@gaps}</p>
     <div role="log" aria-label="Notes">

@@ -421,7 +421,7 @@ test "in a small window, the heading and the instructions stay out of the margin
   wait(500ms)
 
   // The margin begins 250 pixels across.
-  for y in [41, 444] {
+  for y in [41, 428] {
     expect has_writing(tab, 20, y) and not has_writing(tab, 255, y)
   }
 }

@@ -12,6 +12,7 @@ pub const description = "Specimen: six buses, believed to be one animal."
 pub const method: List<Text> = [
   "Method: lead it about with the sign. Hold still to let it rest.",
   "Click or tap to space the buses out again.",
+  "The arrow keys and Space work too.",
 ]
 
 const indent = 42.0
