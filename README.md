@@ -21,7 +21,7 @@ Nothing draws one bus toward another. All six are given the same stride, and a b
 
 **These are proved,** of the `Study` that the page keeps, through every tick, move of the sign, resize and click.
 
-- There are always six, and none overtakes or runs into the one ahead.
+- There are always six, and none overtakes or runs into the one ahead. The leader never runs off the end of its track.
 - On a stretch where nobody is waiting, the gaps hold exactly, unless you're spacing them out. Moving the sign or resizing the page moves no bus along its track.
 - As they drive, no bus goes further than the shared stride. One falls short of it only where someone is waiting, or against the bumper ahead, and none drives past someone who's waiting.
 - Nobody is left behind, or leaves except by bus, and each takes the same time to board. The one exception is that spacing out rubs out the latecomers.
@@ -39,7 +39,7 @@ Nothing draws one bus toward another. All six are given the same stride, and a b
 
 **The compiler checks** that only a lifted pointer, a pressed key or one of the buttons can space the buses out, and that nothing uses the browser's storage.
 
-**These are checked as it runs,** by a panic: the leader doesn't run off the end of its track, a stop only opens ahead of it, and no sigh begins while the sound is off.
+**These are checked as it runs,** by a panic: a stop only opens ahead of the leader, and no sigh begins while the sound is off.
 
 **These are only tested.**
 

@@ -4,7 +4,7 @@ import ./geometry { Area, Point }
 import ./observer/journal { Journal }
 import ./observer/trial { Trial }
 import ./rules/convoy { are_gaps_of, is_four_squares_apart, is_nose_to_tail }
-import ./rules/creature { Creature, grazing_costs_leader_most }
+import ./rules/creature { Creature, grazing_costs_leader_most, has_track_to_go_on }
 import ./rules/route {
   all_leave_by_bus, crowds_leave_by_bus, is_empty_stretch, nobody_is_passed, only_passengers_delay,
 }
@@ -26,6 +26,8 @@ pub type Study {
   }
   // However it's led, no passenger costs another bus more ground than each costs the leader.
   claim @creature.activity is :spreading(_) or grazing_costs_leader_most(@creature)
+  // The leader never runs off the end of its track.
+  claim has_track_to_go_on(@creature)
   // Once they have found each other, they stay together until the next trial.
   claim if @trial.is_over() { is_nose_to_tail(@creature.route.convoy) }
 

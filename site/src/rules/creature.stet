@@ -94,6 +94,13 @@ pub spec fn grazing_costs_leader_most(animal: Creature) -> Bool {
   }
 }
 
+// Whether the leader is on its track, and either has room for its next stride or will be standing.
+pub spec fn has_track_to_go_on(animal: Creature) -> Bool {
+  nose = animal.route.convoy.noses[0]
+  is_halted = any stop in animal.route.stops { stop.place == nose and stop.waiting.size > 0 }
+  nose + (if is_halted { 0 } else { animal.pace }) <= animal.track.end()
+}
+
 // Where the sign may be put.
 pub fn Creature.range(self) -> Area { @field.inset(verge) }
 
@@ -132,7 +139,9 @@ pub fn Creature.tick(edit self) {
       and if is_nose_to_tail(old @route.convoy) { is_nose_to_tail(@route.convoy) }
   }
 
+  // The pace that it chooses for the next tick is both fair and safe.
   claim @activity is :spreading(_) or grazing_costs_leader_most(self)
+  claim if has_track_to_go_on(old self) { has_track_to_go_on(self) }
 
   // The creature never starts to space itself out.
   claim if @activity is :spreading(_) { old @activity is :spreading(_) }
@@ -155,6 +164,8 @@ pub fn Creature.tick(edit self) {
     @track.forget_before(@route.convoy.rear() - kept_behind)
   }
 
+  // So the claim above doesn't rely on a pace below zero to panic.
+  prove if has_track_to_go_on(old self) { @route.convoy.noses[0] <= @track.end() }
   @pace = @next_pace()
 }
 
