@@ -27,7 +27,7 @@ Nothing draws one bus toward another. All six are given the same stride, and a b
 - Nobody is left behind, or leaves except by bus, and each takes the same time to board. The one exception is that spacing out rubs out the latecomers.
 - At least two are waiting at every stop ahead of the leader, and at most one at any stop behind it. A tick of grazing always costs the leader the same ground, and never costs another bus more.
 - The buses are never spaced out by time alone, and always in a new trial. That takes less than a second's ticks, and doesn't end until every gap is four squares.
-- While the buses drive, each tick's reading is of the real gaps. A trial ends at the first in which all six are nose to tail, and counts as one finding. They then stay together until the next trial.
+- While the buses drive, each tick's reading is of the real gaps. A trial ends at the first in which all six are nose to tail, and gets one finding, with its own number. They then stay together until the next trial.
 
 **Where the proofs stop.**
 

@@ -2,6 +2,7 @@
 import ./gait { Gait, Pose }
 import ./geometry { Area, Point }
 import ./observer/journal { Journal }
+import ./observer/remarks
 import ./observer/trial { Trial }
 import ./rules/convoy { are_gaps_of, is_four_squares_apart, is_nose_to_tail }
 import ./rules/creature { Creature, grazing_costs_leader_most, has_track_to_go_on }
@@ -130,6 +131,13 @@ pub fn Study.tick(edit self) {
   claim if old @trial.is_over() { @trial.is_over() }
   claim @journal.findings - old @journal.findings
     == if @trial.is_over() and not old @trial.is_over() { 1 } else { 0 }
+
+  // The finding has that trial's number, even if some before it were given up.
+  claim if @trial.is_over() and not old @trial.is_over() {
+    any note in @journal.notes {
+      note.is_finding and note.text == remarks.finding(@trial.number)
+    }
+  }
 
   @ticks += 1
   if @is_demonstrating {

@@ -46,6 +46,15 @@ test "nine trials have nine findings, and then the creature has a name" {
   expect study.journal.findings == 9 and written.has("I have named her Mabel.")
 }
 
+test "a trial that's given up has no finding, and the next keeps its own number" {
+  var study = Study(meadow, 1)
+  pass(edit study, 5)
+  study.space_out()
+  pass(edit study, 50)
+  expect study.journal.begun().filter(note => note.is_finding).map(note => note.text)
+    == ["Trial two. They have found each other."]
+}
+
 test "each trial is remarked on afresh" {
   var study = Study(meadow, 1)
   pass(edit study, 50)
