@@ -43,7 +43,7 @@ Nothing draws one bus toward another. All six are given the same stride, and a b
 
 **These are only tested.**
 
-- The buses follow the trail, slow down to graze, and soon bunch.
+- The buses follow the trail, slow down to graze, and soon bunch. None moves in its sleep, and no gap closes unobserved as they drop off.
 - After generated moves, clicks and resizes, they're still on their track, and holding still ends with the creature curled round the sign. A twitch of the hand doesn't wake it.
 - Wherever the creature is led, people wait inside the field. A stop that's already open stays where it is if the window shrinks.
 - A caterpillar ripples and puts its feelers out, and the front climbs over the back.

@@ -167,3 +167,25 @@ test "a nap adds nothing to the graph" {
   pass(edit study, 10)
   expect study.trial.readings == readings
 }
+
+type Gesture = move(u8, u8) | click | pause(u8)
+
+// The claims about readings leave out the ticks in which the creature is asleep, or falls asleep.
+test "no bus moves in its sleep, and the six never meet unobserved" (
+  gestures: List<Gesture>,
+  seed: u8,
+) {
+  var study = Study(meadow, seed)
+  for gesture in gestures {
+    match gesture {
+      :move(x, y) => study.move_sign(meadow.at(F64(x) / 255.0, F64(y) / 255.0))
+      :click => study.space_out()
+      :pause(time) => for _ in 0..4 * Int(time) {
+        buses = copy study.creature.route.convoy
+        study.tick()
+        if study.creature.ticks_resting() > 0 { expect study.creature.route.convoy == buses }
+        expect study.trial.is_over() == (study.gaps().sum() == 0)
+      }
+    }
+  }
+}
