@@ -50,9 +50,9 @@ Nothing draws one bus toward another. All six are given the same stride, and a b
 - The mouse, touch and keys do what's said above. An interrupted touch, other keys, a resize or a hidden tab doesn't start a trial or the study over.
 - The heading and the instructions fit in the field, in a window of any shape.
 - The finding is written in red, with its trial's number.
-- The buses, both apart and together, the passengers, the near doors, the sign, the graph and its figures are drawn where they should be. The tests read the canvas's pixels.
+- The buses, both apart and together, the passengers, the near doors, the sign, its dotted trail, the smudges, the puffs of breath, the graph and its figures are drawn where they should be. The tests read the canvas's pixels.
 
-No test looks at the smudges, the tire prints, the dotted trail, the puffs of breath, the far doors or a passenger in mid-hop. Those were judged by eye. A test plays the sigh without an error, but nobody has listened to it.
+No test looks at the tire prints, the far doors or the arc of a passenger's hop. Those were judged by eye. A test plays the sigh without an error, but nobody has listened to it.
 
 ## Where the brief was silent
 

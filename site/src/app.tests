@@ -2,7 +2,8 @@ import codec
 import test_tabs { BrowserTab, TestColor, becomes_true, css, open_blank_tab, wait }
 import ./draw/heading
 import ./draw/passengers { Person }
-import ./geometry { Area, direction, distance, point }
+import ./gait { Pose }
+import ./geometry { Area, Point, direction, distance, point }
 import ./handwriting
 import ./luck { Luck }
 import ./observer/trial { in_squares }
@@ -317,6 +318,36 @@ test "when the gaps have closed, the six are drawn nose to tail with the leader'
   expect tips.any(tip => tab.color_at(field, tip.x, tip.y) == mirror_glass)
 }
 
+fn opacity_at(tab: BrowserTab, spot: Point) -> Int { tab.color_at(field, spot.x, spot.y).a }
+
+// Whether no bus, person or sign is near enough to be drawn over this spot.
+fn is_bare(twin: Study, spot: Point) -> Bool {
+  twin.poses().all(pose => distance(pose.center, spot) > 70.0)
+    and passengers.people(twin.creature).all(who => distance(who.feet, spot) > 50.0)
+    and distance(twin.creature.trail.sign, spot) > 70.0
+}
+
+test "a dotted trail is drawn ahead of the buses, and smudges behind them"
+    with Luck = KnownLuck {} {
+  set_time_limit(120s)
+  tab = open_notebook()
+  var twin = new_twin()
+  for _ in 0..40 { pass_a_frame(edit twin) }
+
+  // There's a red dot at every 1,200 along the track.
+  first = twin.creature.route.convoy.front() / 1200
+  dots = List
+    .filled_by(
+      twin.creature.track.end() / 1200 - first,
+      i => twin.creature.track.point_at((first + i) * 1200),
+    )
+    .filter(dot => is_bare(twin, dot))
+  expect dots.size >= 3 and dots.all(dot => tab.color_at(field, dot.x, dot.y).r > 150)
+
+  smudges = twin.smudges.filter(smudge => is_bare(twin, smudge.center))
+  expect smudges.size >= 1 and smudges.all(smudge => opacity_at(tab, smudge.center) > 20)
+}
+
 test "the graph's bands are as thick as the gaps are long" {
   set_time_limit(120s)
   tab = open_and_let_graze()
@@ -390,6 +421,28 @@ test "for someone who prefers less motion, the creature settles down to wait, wi
   for pose in side_on {
     doorway = pose.at(0, 10.0 * pose.forward.x.sign(), 13)
     expect tab.color_at(field, doorway.x, doorway.y) == lamplight
+  }
+}
+
+// Whether there's anything darker than a tire print alongside a bus, so far to its right.
+fn has_marks_beside(tab: BrowserTab, pose: Pose, across: F64) -> Bool {
+  List.filled_by(31, i => pose.at(F64(i - 15), across, 12)).any(spot => opacity_at(tab, spot) > 100)
+}
+
+test "as it sighs, each bus puffs away from the sign, and then the air clears" {
+  set_time_limit(120s)
+  tab = open_blank_tab()
+  tab.set_reduced_motion(true)
+  tab.resize(1120, 660)
+  tab.set_frame_rate(4)
+  tab.visit("/")
+  var twin = Study(Area { left: 0, top: 0, right: 810, bottom: 660 }, 0, is_demonstrating: false)
+  for (ticks, is_sighing) in [(110, true), (240, false)] {
+    while twin.creature.ticks_resting() < ticks { pass_a_frame(edit twin) }
+
+    // It lies clockwise, with the sign on its right.
+    expect twin.poses().map(pose => has_marks_beside(tab, pose, -42.0))
+      == List.filled(6, is_sighing)
   }
 }
 
