@@ -25,7 +25,7 @@ pub type Study {
   claim if @creature.activity is :spreading(_) {
     @trial.readings.is_empty() and not @trial.is_over()
   }
-  // However it's led, no passenger costs another bus more ground than each costs the leader.
+  // However it's led, a tick of grazing costs no bus more ground than it costs the leader.
   claim @creature.activity is :spreading(_) or grazing_costs_leader_most(@creature)
   // The leader never runs off the end of its track.
   claim has_track_to_go_on(@creature)

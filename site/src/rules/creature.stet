@@ -164,7 +164,7 @@ pub fn Creature.tick(edit self) {
     @track.forget_before(@route.convoy.rear() - kept_behind)
   }
 
-  // So the claim above doesn't rely on a pace below zero to panic.
+  // The leader hasn't overshot, so the next pace can't be below zero and panic.
   prove if has_track_to_go_on(old self) { @route.convoy.noses[0] <= @track.end() }
   @pace = @next_pace()
 }

@@ -143,7 +143,7 @@ test "spacing out takes less than a second, and the leader stays put" {
   expect creature.activity is :following
 }
 
-// Stop-and-go leading can stretch a gap past nine squares.
+// Stop-and-go leading can stretch a gap to about nine squares.
 test "spacing out takes less than a second even if a gap has grown very wide" {
   var route = Route(kept_behind)
   while route.convoy.gap(1) < 12 * square {
