@@ -1,3 +1,5 @@
+import ./geometry { point }
+import ./layout { Layout }
 import ./observer/journal { reaching_ticks }
 
 const meadow = Area { left: 0, top: 0, right: 810, bottom: 660 }
@@ -188,4 +190,22 @@ test "no bus moves in its sleep, and the six never meet unobserved" (
       }
     }
   }
+}
+
+const laptop = Layout(1366, 768)
+
+test "led gently to and fro, it keeps walking, and the six find each other" {
+  var study = Study(laptop.field, each(0..5)), ticks_idle = 0
+  for tick in 0..90 * 60 {
+    pixels = 100.0 * F64((tick % 60 - 30).abs()) / 30.0 - 50.0
+    study.move_sign(laptop.field.center() + laptop.from_screen(pixels, 0))
+    buses = copy study.creature.route.convoy
+    study.tick()
+    ticks_idle = if study.creature.route.convoy == buses { ticks_idle + 1 } else { 0 }
+    expect ticks_idle <= 2 * 60
+    expect study.creature.activity is not :curling(_) | :resting(_)
+  }
+
+  expect study.gaps() == [0, 0, 0, 0, 0]
+  expect study.journal.begun().any(note => note.text == "Trial one. They have found each other.")
 }
