@@ -101,6 +101,11 @@ pub fn Study.tick(edit self) {
     }
   }
 
+  // It never stands idle. Unless it's asleep by a still sign, it has a stride to take next.
+  claim if not is_spreading(old self) {
+    if @creature.activity is :resting(_) { @creature.trail.is_still() } else { @creature.pace > 0 }
+  }
+
   // The bunching comes from the time that's spent picking people up.
   claim if not is_spreading(old self) {
     only_passengers_delay(before, @creature.route, stride)

@@ -79,6 +79,48 @@ test "all six go round a corner in the trail, and don't cut across to the sign" 
   expect visitors == [0, 1, 2, 3, 4, 5]
 }
 
+// How far the sign goes to either side, from just over a tremble to a wide sweep.
+type Swing = Int where 15 <= it <= 250
+
+test "wherever and however widely the sign is waved, it keeps walking and meeting passengers" (
+  across: u8,
+  down: u8,
+  swing: Swing,
+  bearing: u8,
+  seed: u8,
+) {
+  var creature = Creature(meadow, seed), meals = Set<Int>()
+  middle = creature.range().inset(F64(swing)).at(F64(across) / 255.0, F64(down) / 255.0)
+  for _ in 0..20 {
+    front = creature.route.convoy.front()
+    for tick in 0..2 * 60 {
+      offset = F64(swing) * (tau * F64(tick) / 60.0).sin()
+      creature.move_sign(middle + direction(F64(bearing)) * offset)
+      creature.tick()
+      if creature.route.is_grazing(0) { meals.add(creature.route.convoy.front()) }
+    }
+
+    expect creature.route.convoy.front() - front >= square
+  }
+
+  expect meals.size >= 3
+}
+
+test "a sign that's waved about and then carried steadily away is followed" {
+  var creature = Creature(Area { ..meadow, right: 2400 }, 1)
+  for tick in 0..20 * 60 + each(0, 100, 200, 300) {
+    creature.move_sign(point(2000.0 + 40.0 * (F64(tick) / 10.0).sin(), 350))
+    creature.tick()
+  }
+
+  stride = point(each(0.3, 0.6, 1.0, 1.5), 0)
+  while creature.trail.sign.x > 200.0 {
+    creature.move_sign(creature.trail.sign - stride)
+    creature.tick()
+    expect distance(noses(creature)[0], creature.trail.sign) < 450.0
+  }
+}
+
 test "all six slow to a third of their best pace while any of them grazes" {
   var creature = Creature(meadow, 1), best = 0, best_grazing = 0
   for tick in 0..20 * 60 {
