@@ -2,7 +2,7 @@
 
 A notebook page on which six buses, believed to be one animal, cannot bear to stay evenly spaced.
 
-- **Lead it.** Your pointer is a bus stop sign, and the buses follow its trail. A finger or the arrow keys will do too. The first bus stops for the crowds, the rest find only latecomers, and in twenty or thirty seconds they're a caterpillar.
+- **Lead it.** Your pointer is a bus stop sign, and the buses follow its trail. A finger or the arrow keys will do too. The first bus stops for the crowds, the rest find only latecomers, and in twenty or thirty seconds they're a caterpillar. If it catches up with a sign that's still moving, it walks round it, and goes on grazing.
 - **Hold still,** and it curls round the sign, opens its doors and sighs. Turn the sound on to hear that.
 - **Click,** tap or press Space to space the buses out and begin the next trial.
 
@@ -31,6 +31,7 @@ Nothing draws one bus toward another. All six are given the same stride, and a b
 **These are proved,** of the `Study` that the page keeps, through every tick, move of the sign, resize and click.
 
 - There are always six, and none overtakes or runs into the one ahead. The leader never runs off the end of its track.
+- It never stands idle. It only rests while the sign counts as still, and otherwise the shared stride is more than nothing, except while the buses are spaced out and for one tick after.
 - On a stretch where nobody is waiting, the gaps hold exactly, unless you're spacing them out. Moving the sign or resizing the page moves no bus along its track.
 - As they drive, no bus goes further than the shared stride. One falls short of it only where someone is waiting, or against the bumper ahead, and none drives past someone who's waiting.
 - Nobody is left behind, or leaves except by bus, and each takes the same time to board. The one exception is that spacing out rubs out the latecomers.
@@ -41,7 +42,7 @@ Nothing draws one bus toward another. All six are given the same stride, and a b
 **Where the proofs stop.**
 
 - They're about places along the track. Its shape, and where a bus or a passenger goes on the page, are only tested.
-- They'd hold of a creature that never moved, or never met a stop, and of one that gained too slowly to notice.
+- They'd hold of a creature that barely moved, or never met a stop, and of one that gained too slowly to notice. What counts as a still sign is only tested.
 - Only the latest reading is proved. Keeping the earlier ones for the graph is only tested, and so are wording a finding and writing it out.
 - A remark is proved to be true of the creature that the journal is shown, at the tick when the note is begun. Showing it the right creature, and each remark's wording, are only tested. The pen is slow, so someone can turn up while it's writing "Nobody waiting".
 - The list of what to draw is proved to have six buses, and as many people as are waiting. Painting them is only tested.
@@ -54,6 +55,7 @@ Nothing draws one bus toward another. All six are given the same stride, and a b
 **These are only tested.**
 
 - The buses follow the trail, slow down to graze, and soon bunch. None moves in its sleep, and no gap closes unobserved as they drop off.
+- Wherever the sign is waved about, they keep walking and meeting passengers. When it's carried away, they follow.
 - After generated moves, clicks and resizes, they're still on their track, and holding still ends with the creature curled round the sign. A twitch of the hand doesn't wake it.
 - Wherever the creature is led, people wait inside the field.
 - A caterpillar ripples and puts its feelers out, and the front climbs over the back.

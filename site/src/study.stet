@@ -126,7 +126,8 @@ pub fn Study.tick(edit self) {
   }
 
   // While they drive, the observer reads the gaps at every tick, and sees the last one close.
-  claim if @creature.activity is :following | :curling(_) and not old @trial.is_over() {
+  claim if @creature.activity is :following | :circling(_) | :curling(_)
+      and not old @trial.is_over() {
     @trial.is_over() == is_nose_to_tail(@creature.route.convoy)
       and @trial.readings.last() is some(latest)
       and are_gaps_of(latest.gaps, @creature.route.convoy)
@@ -159,7 +160,10 @@ fn Study.observe(edit self) {
   was_over = @trial.is_over()
 
   // The stopwatch only runs while the creature is on its way somewhere.
-  if @creature.activity is :following | :curling(_) { @trial.record(@creature.route.convoy) }
+  if @creature.activity is :following | :circling(_) | :curling(_) {
+    @trial.record(@creature.route.convoy)
+  }
+
   if @trial.is_over() and not was_over { @journal.conclude(@trial.number) }
   @journal.observe(@creature, @poses(), @trial.number)
   @journal.tick()

@@ -86,7 +86,7 @@ test "a click doesn't leave a passenger hanging in mid-hop" {
 fn facts(study: Study) -> List<(Text, Bool)> {
   gaps = study.gaps()
   is_asleep = study.creature.activity is :resting(_)
-  is_driving = study.creature.activity is :following | :curling(_)
+  is_driving = study.creature.activity is :following | :circling(_) | :curling(_)
   [
     ("Released at neat intervals.", gaps == List.filled(5, 8000)),
     ("It has curled round the sign.", is_asleep),

@@ -27,7 +27,8 @@ pub spec fn Remark.is_borne_out(self, animal: Creature, poses: [Pose]) -> Bool {
     :grazing => animal.activity is not :spreading(_)
       and any stop in stops { stop.waiting.size > 0 and stop.place == buses.noses[0] }
     :nudging => buses.noses[1] + bus_length == buses.noses[0]
-    :steady => animal.activity is :following and every stop in stops { stop.waiting.size == 0 }
+    :steady => animal.activity is :following | :circling(_)
+      and every stop in stops { stop.waiting.size == 0 }
     :rippling => animal.pace > 0 and is_nose_to_tail(buses)
   }
 }
@@ -37,7 +38,7 @@ pub fn Remark.is_true(self, animal: Creature, poses: [Pose]) -> Bool {
 
   route = animal.route
   buses = route.convoy
-  is_walking = animal.activity is :following and animal.pace > 0
+  is_walking = animal.activity is :following | :circling(_) and animal.pace > 0
   is_spreading = animal.activity is :spreading(_)
   is_uneven = not buses.is_neat() and not buses.is_together()
 

@@ -25,7 +25,7 @@ fn ring_around(sign: Point, body_length: Int, field: Area) -> Ring {
 }
 
 pub type Coil {
-  sign: Point,
+  pub readonly sign: Point,
   // This is 1 for clockwise, and -1 for the other way.
   spin: F64,
   // The place where the track joined the ring.

@@ -2,7 +2,7 @@
 import random { Rng }
 import ../geometry { Area, Point, direction }
 import ./coil { Coil }
-import ./convoy { bus_length, is_four_squares_apart, is_nose_to_tail, square }
+import ./convoy { Convoy, bus_length, is_four_squares_apart, is_nose_to_tail, square }
 import ./route {
   Route, all_leave_by_bus, is_empty_stretch, nobody_is_passed, only_passengers_delay,
 }
@@ -20,8 +20,15 @@ const shuffle = 170
 // How much track is laid ahead of the leader, and how much is kept behind the last bus. What's
 // kept has to be enough for the buses to back into when they're spaced out.
 const laid_ahead = 22 * square
+const laid_ahead_circling = 6 * square
 const laid_ahead_curling = 5 * square
 const kept_behind = 70 * square
+
+// With less track than this left, the creature has caught up with the sign.
+const caught_up = square
+
+// It circles on a ring that would fit it at neat intervals, so even a caterpillar keeps well off.
+const circling_length = Convoy(0).length()
 
 // A stop is about to open once there's only this much track left to lay before it.
 const about_to_open = 5 * square
@@ -42,6 +49,7 @@ type Countdown = Int where 1 <= it <= spreading_ticks
 
 pub type Activity =
   | following
+  | circling(Coil)
   | curling(Coil)
   | resting(ticks: Int)
   | spreading(ticks_left: Countdown)
@@ -143,6 +151,11 @@ pub fn Creature.tick(edit self) {
   claim @activity is :spreading(_) or grazing_costs_leader_most(self)
   claim if has_track_to_go_on(old self) { has_track_to_go_on(self) }
 
+  // It only stands to rest, and only rests while the sign is still.
+  claim if old @activity is not :spreading(_) {
+    if @activity is :resting(_) { @trail.is_still() } else { @pace > 0 }
+  }
+
   // The creature never starts to space itself out.
   claim if @activity is :spreading(_) { old @activity is :spreading(_) }
 
@@ -180,25 +193,50 @@ fn Creature.plan(edit self) {
   claim only_gains_stops(old @route, @route)
   claim if @activity is :spreading(_) { old @activity is :spreading(_) }
 
-  if not @trail.is_still() { @activity = :following }
+  if @is_called_away() { @activity = :following }
+  if @activity is :following { @follow() }
   match @activity {
-    :following => @follow()
+    :circling(lap) => @circle(lap)
     :curling(curl) => @curl_up(curl)
     :resting(ticks) => @activity = :resting(ticks + 1)
-    :spreading(_) => {}
+    :following | :spreading(_) => {}
+  }
+}
+
+// Circling lasts while the sign moves about near one spot, and a nap while it doesn't move at all.
+fn Creature.is_called_away(self) -> Bool {
+  match @activity {
+    :circling(lap) => @trail.is_still() or not @trail.is_near_sign(lap.sign)
+    else => not @trail.is_still()
   }
 }
 
 fn Creature.follow(edit self) {
   while @track_ahead() < laid_ahead {
     goal = @trail.next_goal(@track.tip()) else {
-      if @trail.is_still() { @begin_curling() }
+      if @trail.is_still() {
+        @begin_curling()
+      } else if @track_ahead() < caught_up {
+        @activity = :circling(Coil(@trail.sign, @track))
+      }
+
       return
     }
 
     @track.lay_toward(goal)
-    if @track.end() >= @next_stop and @has_room_for_stop() { @open_stop() }
+    @open_stop_if_due()
   }
+}
+
+// Too shy to go nearer a moving sign, it walks round it. Crumbs inside the ring lead nowhere.
+fn Creature.circle(edit self, take lap: Coil) {
+  @trail.sweep()
+  while @track_ahead() < laid_ahead_circling {
+    lap.lay(edit @track, circling_length, @field)
+    @open_stop_if_due()
+  }
+
+  @activity = :circling(lap)
 }
 
 // A queue begins beside the door, and runs straight ahead for about the length of a bus.
@@ -209,7 +247,8 @@ fn Creature.has_room_for_stop(self) -> Bool {
 }
 
 // Now and then a long stretch is left empty, so that the gaps can be seen to hold.
-fn Creature.open_stop(edit self) {
+fn Creature.open_stop_if_due(edit self) {
+  if @track.end() < @next_stop or not @has_room_for_stop() { return }
   @route.open_stop(@track.end(), 3 + @rng.below(3))
   squares = if @rng.chance(0.18) { 45 } else { 11 + @rng.below(7) }
   @next_stop = @track.end() + squares * square

@@ -61,6 +61,6 @@ pub fn Trail.next_goal(edit self, from: Point) -> Point? {
   @crumbs.first() else @sign
 }
 
-fn Trail.is_near_sign(self, spot: Point) -> Bool { distance(spot, @sign) <= shy_distance }
+pub fn Trail.is_near_sign(self, spot: Point) -> Bool { distance(spot, @sign) <= shy_distance }
 
 pub fn Trail.sweep(edit self) { @crumbs.clear() }
