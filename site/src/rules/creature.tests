@@ -1,5 +1,6 @@
 import math { tau }
 import ../geometry { angle_of, direction, distance, point, turn_between }
+import ../layout { Layout }
 
 const meadow = Area { left: 0, top: 0, right: 900, bottom: 700 }
 
@@ -243,4 +244,56 @@ test "if the page is resized while it curls, it doesn't end up on its own tail" 
   creature.resize(Area { ..meadow, right: 984, bottom: 520 })
   hold_still(edit creature, 30)
   expect 0.6 < turns_round_sign(creature) < 1.0
+}
+
+const laptop_field = Layout(1366, 768).field
+
+// Sweeps the sign from one spot to another, all over the field, for half a minute.
+fn scribble(edit creature: Creature, seed: Int) {
+  var rng = random.new(seed)
+  for _ in 0..90 {
+    (from, to) = (creature.trail.sign, creature.field.at(rng.float(), rng.float()))
+    for tick in 1..=20 {
+      creature.move_sign(from.mix(to, F64(tick) / 20.0))
+      creature.tick()
+    }
+  }
+}
+
+fn seconds_to_rest(edit creature: Creature) -> F64 {
+  for tick in 1..=60 * 60 {
+    creature.tick()
+    if creature.activity is :resting(_) { return F64(tick) / 60.0 }
+  }
+
+  panic("the creature never rested")
+}
+
+test "after a scribble, it typically rests within 8 seconds, and always within 12" {
+  var times = List<F64>()
+  for seed in 0..20 {
+    var creature = Creature(laptop_field, seed)
+    scribble(edit creature, seed)
+    times.push(seconds_to_rest(edit creature))
+    expect 0.6 < turns_round_sign(creature) < 1.0
+  }
+
+  expect times.filter(time => time > 12.0) == []
+  expect times.count(time => time <= 8.0) >= 10
+}
+
+test "after ordinary leading, it typically rests within 8 seconds, and always within 12" {
+  var times = List<F64>()
+  for seconds in 1..=20 {
+    var creature = Creature(laptop_field, seconds)
+    for tick in 0..seconds * 60 {
+      creature.move_sign(laptop_field.center() + direction(F64(-tick) / 60.0) * 240.0)
+      creature.tick()
+    }
+
+    times.push(seconds_to_rest(edit creature))
+  }
+
+  expect times.filter(time => time > 12.0) == []
+  expect times.count(time => time <= 8.0) >= 10
 }
