@@ -297,3 +297,20 @@ test "after ordinary leading, it typically rests within 8 seconds, and always wi
   expect times.filter(time => time > 12.0) == []
   expect times.count(time => time <= 8.0) >= 10
 }
+
+// The time is only promised for this size of window, so here there's no resizing.
+test "however it has been led, and wherever the sign is then put, it rests within 12 seconds" (
+  gestures: List<Gesture>,
+  across: u8,
+  down: u8,
+  seed: u8,
+) {
+  var creature = Creature(laptop_field, seed)
+  for gesture in gestures.filter(gesture => gesture is not :resize(_, _)) {
+    perform(edit creature, gesture)
+  }
+
+  creature.move_sign(laptop_field.at(F64(across) / 255.0, F64(down) / 255.0))
+  expect seconds_to_rest(edit creature) <= 12.0
+  expect 0.6 < turns_round_sign(creature) < 1.0
+}
