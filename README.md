@@ -3,7 +3,7 @@
 A notebook page on which six buses, believed to be one animal, cannot bear to stay evenly spaced.
 
 - **Lead it.** Your pointer is a bus stop sign, and the buses follow its trail. A finger or the arrow keys will do too. The first bus stops for the crowds, the rest find only latecomers, and in twenty or thirty seconds they're a caterpillar. If it catches up with a sign that's still moving, it walks round it, and goes on grazing.
-- **Hold still,** and it curls round the sign, opens its doors and sighs. Turn the sound on to hear that.
+- **Hold still,** and it curls round the sign, opens its doors and sighs. After two seconds it skips the rest of the trail, and all six hurry alike. Turn the sound on to hear the sigh.
 - **Click,** tap or press Space to space the buses out and begin the next trial.
 
 The margin graphs the five gaps, stacked. Under the graph the observer takes notes, and by the ninth finding is past being objective.
@@ -57,6 +57,7 @@ Nothing draws one bus toward another. All six are given the same stride, and a b
 - The buses follow the trail, slow down to graze, and soon bunch. None moves in its sleep, and no gap closes unobserved as they drop off.
 - Wherever the sign is waved about, they keep walking and meeting passengers. When it's carried away, they follow.
 - After generated moves, clicks and resizes, they're still on their track, and holding still ends with the creature curled round the sign. A twitch of the hand doesn't wake it.
+- In a window of 1366 by 768, it typically rests within 8 seconds of holding still, and within 12 at worst.
 - Wherever the creature is led, people wait inside the field.
 - A caterpillar ripples and puts its feelers out, and the front climbs over the back.
 - The mouse, touch and keys do what's said above. An interrupted touch, other keys, a resize or a hidden tab doesn't start a trial or the study over.

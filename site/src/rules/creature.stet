@@ -10,10 +10,10 @@ import ./track { Track, on_page }
 import ./trail { Trail }
 
 // These are lengths along the route, for each tick.
-const top_pace = 380
+const hurrying_pace = 720
+const walking_pace = 380
 const grazing_pace = 120
 const creeping_pace = 24
-const speeding_up = 14
 const braking = 60
 const shuffle = 170
 
@@ -40,7 +40,14 @@ const verge = 64.0
 // that a creature which is led along the edge is still fed.
 const curb_room = 56.0
 
-type Pace = Int where 0 <= it <= top_pace
+type Pace = Int where 0 <= it <= hurrying_pace
+
+// How briskly all six go. The pace is set to use up the track ahead in `ticks_to_arrive`.
+table Gear | top_pace: Pace | speeding_up: Pace | ticks_to_arrive: Int {
+  walking  | walking_pace   | 14                | 90
+  settling | walking_pace   | 14                | 22
+  hurrying | hurrying_pace  | 42                | 12
+}
 
 // However uneven the buses are, spacing them out takes no longer than this.
 const spreading_ticks = 50
@@ -212,6 +219,11 @@ fn Creature.is_called_away(self) -> Bool {
 }
 
 fn Creature.follow(edit self) {
+  if @trail.is_cold() {
+    @begin_curling()
+    return
+  }
+
   while @track_ahead() < laid_ahead {
     goal = @trail.next_goal(@track.tip()) else {
       if @trail.is_still() {
@@ -268,6 +280,12 @@ fn Creature.curl_up(edit self, take curl: Coil) {
   @activity = if @track_ahead() == 0 { :resting(0) } else { :curling(curl) }
 }
 
+// Once the trail is cold they hurry, so as to be resting before the visitor moves again.
+fn Creature.gear(self) -> Gear {
+  if @activity is not :curling(_) { return :walking }
+  if @trail.is_cold() { :hurrying } else { :settling }
+}
+
 // All six share one pace. It slackens while any of them grazes, and as the track runs out.
 fn Creature.next_pace(self) -> Pace {
   if @activity is :spreading(_) { return 0 }
@@ -276,8 +294,8 @@ fn Creature.next_pace(self) -> Pace {
   if @route.is_grazing(0) { return grazing_pace }
 
   ahead = @track_ahead()
-  ticks_to_arrive = if @activity is :curling(_) { 22 } else { 90 }
-  limit = if @route.is_any_grazing() { grazing_pace } else { top_pace }
-  wanted = creeping_pace + ahead / ticks_to_arrive
-  min(wanted.clamp(@pace - braking, @pace + speeding_up), min(limit, ahead))
+  gear = @gear()
+  limit = if @route.is_any_grazing() { grazing_pace } else { gear.top_pace }
+  wanted = creeping_pace + ahead / gear.ticks_to_arrive
+  min(wanted.clamp(@pace - braking, @pace + gear.speeding_up), min(limit, ahead))
 }

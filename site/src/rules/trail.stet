@@ -16,6 +16,9 @@ const shy_distance = 110.0
 // The sign is being held still once it has dropped no crumb for this many ticks.
 const patience = 45
 
+// After this many, what's left of its trail is no longer worth following.
+const cooling_ticks = 120
+
 pub type Trail {
   pub readonly sign: Point,
   // The oldest comes first.
@@ -27,6 +30,8 @@ pub type Trail {
 pub fn Trail.new(sign: Point) -> Trail { Trail { sign, last_crumb: sign } }
 
 pub fn Trail.is_still(self) -> Bool { @ticks_still >= patience }
+
+pub fn Trail.is_cold(self) -> Bool { @ticks_still >= cooling_ticks }
 
 pub fn Trail.tick(edit self) {
   @ticks_still += 1

@@ -40,6 +40,19 @@ test "wherever the sign comes to rest, it takes the same move in any direction t
   }
 }
 
+test "the trail goes cold once the sign has been still for two seconds, until it moves again" {
+  var trail = Trail(point(0, 0))
+  trail.move_sign(point(600, 0))
+  for _ in 0..2 * 60 {
+    expect not trail.is_cold()
+    trail.tick()
+  }
+
+  expect trail.is_cold()
+  trail.move_sign(point(620, 0))
+  expect not trail.is_cold()
+}
+
 test "a long scribble keeps its newest part" {
   var trail = Trail(point(0, 0))
   trail.move_sign(point(6000, 0))
