@@ -5,6 +5,7 @@ import ./draw/passengers { Person }
 import ./gait { Pose }
 import ./geometry { Area, Point, direction, distance, point }
 import ./handwriting
+import ./layout { Layout }
 import ./luck { Luck }
 import ./observer/trial { in_squares }
 import ./study { Study }
@@ -230,12 +231,36 @@ fn bus_painted_at(tab: BrowserTab, x: F64, y: F64) -> Int? {
 
 test "six buses are drawn in order, seven squares from nose to nose" {
   set_time_limit(120s)
-  tab = open_blank_tab()
-  tab.resize(1400, 660)
-  tab.set_frame_rate(4)
-  tab.visit("/")
+  tab = open_window(1400, 660)
   expect List.filled_by(6, i => bus_painted_at(tab, 811.0 - 140.0 * F64(i), 515.0))
     == [1, 2, 3, 4, 5, 6]
+}
+
+fn open_window(width: Int, height: Int) -> BrowserTab {
+  tab = open_blank_tab()
+  tab.resize(width, height)
+  tab.set_frame_rate(4)
+  tab.visit("/")
+  tab
+}
+
+// Whether a bus's color shows on any of its four faces, below the windows.
+fn is_painted(tab: BrowserTab, plan: Layout, pose: Pose) -> Bool {
+  [point(-8.5, 10), point(-8.5, -10), point(29, 0), point(-29, 0)]
+    .map(face => pose.at(face.x, face.y, 10) * plan.scale)
+    .any(spot => bus_painted_at(tab, spot.x, spot.y) == pose.bus + 1)
+}
+
+test "the first picture has all six buses in the field, on a laptop, a tablet or a phone" {
+  set_time_limit(120s)
+  (width, height) = each((1366, 768), (1024, 768), (820, 1180), (390, 800), (800, 360))
+  tab = open_window(width, height)
+  plan = Layout(F64(width), F64(height))
+  seen = Study(plan.field, 0)
+    .poses()
+    .filter(pose => plan.field.inset(40).has(pose.center) and is_painted(tab, plan, pose))
+  expect seen.map(pose => pose.bus + 1) == [1, 2, 3, 4, 5, 6]
+  expect gaps(tab) == neat
 }
 
 const known_seed = 1
