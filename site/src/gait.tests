@@ -1,4 +1,5 @@
 import ./geometry { Area, direction }
+import ./layout { Layout }
 
 const meadow = Area { left: 0, top: 0, right: 900, bottom: 700 }
 
@@ -29,6 +30,39 @@ test "every door opens once it has curled up, and shuts when it moves off" {
 test "buses at neat intervals are posed seven squares apart, with the leader in front" {
   centers = Gait().poses(Creature(meadow, 1)).map(pose => pose.center.x.round())
   expect centers == [672.0, 532.0, 392.0, 252.0, 112.0, -28.0]
+}
+
+// A side of the window, from that of a watch to that of a wall.
+type Pixels = Int where 160 <= it <= 8000
+
+// The corners of a box that holds the whole bus, with its mirrors.
+fn extremities(pose: Pose) -> List<Point> {
+  [point(40, 18), point(40, -18), point(-30, 12), point(-30, -12)].flat_map(corner => [
+    pose.at(corner.x, corner.y, 0),
+    pose.at(corner.x, corner.y, 32),
+  ])
+}
+
+fn expect_clear_start(width: Int, height: Int) {
+  field = Layout(F64(width), F64(height)).field
+  poses = Gait().poses(Creature(field, 1))
+  for pose in poses {
+    expect extremities(pose).filter(spot => not field.has(spot)) == []
+    expect poses[..pose.bus].all(ahead => distance(ahead.center, pose.center) > 90.0)
+  }
+}
+
+test "all six begin wholly in the field and clear of each other, in a window of any shape" (
+  width: Pixels,
+  height: Pixels,
+) {
+  expect_clear_start(width, height)
+}
+
+test "they begin so in the most cramped windows too" {
+  for width in 160..=900 by 20 {
+    for height in 160..=900 by 20 { expect_clear_start(width, height) }
+  }
 }
 
 test "as the gaps close, the buses are posed as far apart as they really are" {
