@@ -54,6 +54,7 @@ Nothing draws one bus toward another. All six are given the same stride, and a b
 
 **These are only tested.**
 
+- All six begin wholly inside the field and clear of each other, in a window of any shape. Their track bends to fit.
 - The buses follow the trail, slow down to graze, and soon bunch. None moves in its sleep, and no gap closes unobserved as they drop off.
 - Wherever the sign is waved about, they keep walking and meeting passengers. When it's carried away, they follow.
 - After generated moves, clicks and resizes, they're still on their track, and holding still ends with the creature curled round the sign. A twitch of the hand doesn't wake it.

@@ -290,8 +290,10 @@ fn has_head(tab: BrowserTab, who: Person) -> Bool {
 
 fn is_in_the_open(twin: Study, who: Person) -> Bool {
   head = who.feet - point(0, 22)
+  balloon = point(9, -37)
   twin.poses().all(pose => distance(pose.at(0, 0, 12), head) > 42.0)
     and distance(twin.creature.trail.sign - point(0, 30), head) > 36.0
+    and passengers.people(twin.creature).all(other => distance(other.feet + balloon, head) > 6.0)
 }
 
 test "passengers are drawn where they wait, and are gone once they have been picked up"

@@ -28,8 +28,9 @@ test "every door opens once it has curled up, and shuts when it moves off" {
 }
 
 test "buses at neat intervals are posed seven squares apart, with the leader in front" {
-  centers = Gait().poses(Creature(meadow, 1)).map(pose => pose.center.x.round())
-  expect centers == [672.0, 532.0, 392.0, 252.0, 112.0, -28.0]
+  wide_enough = Area { ..meadow, right: 1100 }
+  centers = Gait().poses(Creature(wide_enough, 1)).map(pose => pose.center.x.round())
+  expect centers == [828.0, 688.0, 548.0, 408.0, 268.0, 128.0]
 }
 
 // A side of the window, from that of a watch to that of a wall.

@@ -27,8 +27,8 @@ const kept_behind = 70 * square
 // With less track than this left, the creature has caught up with the sign.
 const caught_up = square
 
-// It circles on a ring that would fit it at neat intervals, so even a caterpillar keeps well off.
-const circling_length = Convoy(0).length()
+// From the leader's nose to the last bus's tail, at neat intervals.
+const neat_length = Convoy(0).length()
 
 // A stop is about to open once there's only this much track left to lay before it.
 const about_to_open = 5 * square
@@ -72,8 +72,16 @@ pub type Creature {
   rng: Rng,
 }
 
+// The creature is longer than most fields are wide, so it begins bent round the sides of a box.
+fn first_track(field: Area) -> Track {
+  nose = field.at(0.78, 0.78)
+  headroom = 0.3 * min(field.width(), field.height())
+  box = Area { left: field.left + verge, top: field.top + headroom, right: nose.x, bottom: nose.y }
+  Track(nose, neat_length, corners: [box.at(0, 1), box.at(0, 0), box.at(1, 0), nose])
+}
+
 pub fn Creature.new(field: Area, seed: Int) -> Creature {
-  line = Track(field.at(0.78, 0.78), kept_behind)
+  line = first_track(field)
   Creature {
     route: Route(line.end()),
     next_stop: line.end() + 12 * square,
@@ -240,11 +248,12 @@ fn Creature.follow(edit self) {
   }
 }
 
-// Too shy to go nearer a moving sign, it walks round it. Crumbs inside the ring lead nowhere.
+// Too shy to go nearer a moving sign, it walks round it, on a ring that's wide even for a
+// caterpillar. Crumbs inside the ring lead nowhere.
 fn Creature.circle(edit self, take lap: Coil) {
   @trail.sweep()
   while @track_ahead() < laid_ahead_circling {
-    lap.lay(edit @track, circling_length, @field)
+    lap.lay(edit @track, neat_length, @field)
     @open_stop_if_due()
   }
 

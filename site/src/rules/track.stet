@@ -1,6 +1,7 @@
 // The line that all six buses ride. It's laid a step at a time ahead of the leader, and turns a
 // place along the route into a point on the page.
-import ../geometry { Point, angle_of, direction, square_side, turn_between }
+import math { pi }
+import ../geometry { Point, angle_of, direction, distance, square_side, turn_between }
 import ./convoy { square }
 
 // The track has a point at each multiple of this place.
@@ -21,11 +22,18 @@ pub type Track {
 }
   claim @points.size >= 2
 
-// A straight track that starts at place 0, and runs rightward to `tip`.
-pub fn Track.new(tip: Point, length: Size) -> Track {
-  steps = length / step + 1
-  points = List.filled_by(steps + 1, i => tip - direction(0.0) * on_page((steps - i) * step))
-  Track { start: 0, points, heading: 0.0 }
+// A track that starts at place 0, and ends going rightward at `tip`. It's laid backward from there,
+// round each of the corners in turn and then straight on.
+pub fn Track.new(tip: Point, length: Size, corners: [Point] = []) -> Track {
+  var back = Track { start: 0, points: [tip, tip + direction(pi) * on_page(step)], heading: pi }
+  var turns = 0
+  while back.end() <= length {
+    goal = corners.get(turns) else (back.tip() + direction(back.heading))
+    if distance(back.tip(), goal) <= tightest_turn { turns += 1 }
+    back.lay_toward(goal)
+  }
+
+  Track { start: 0, points: back.points.reversed(), heading: 0.0 }
 }
 
 pub fn Track.end(self) -> Int { @start + (@points.size - 1) * step }
