@@ -130,16 +130,19 @@ test "each note is true when it's begun, even if the click comes while No. 1 is 
   expect facts(study).filter(((opening, _)) => not checked.has(opening)) == []
 }
 
+fn is_on_empty_stretch(text: Str) -> Bool {
+  text.starts_with("Nobody") or text.contains("empty stretch")
+}
+
 test "a lull between two passengers isn't written up as an empty stretch" {
   var study = Study(meadow, each(0..4)), times_written = 0
   for _ in 0..10 {
     for _ in 0..20 * 60 {
       study.tick()
       note = study.journal.notes.last() else continue
-      is_steady = note.text.starts_with("Nobody waiting.") or note.text.starts_with("An empty")
 
       // This is when the nib meets the paper.
-      if is_steady and note.ticks == reaching_ticks {
+      if is_on_empty_stretch(note.text) and note.ticks == reaching_ticks {
         expect count_waiting(study) == 0
         times_written += 1
       }
@@ -149,6 +152,25 @@ test "a lull between two passengers isn't written up as an empty stretch" {
   }
 
   expect times_written > 0
+}
+
+test "the remark on an empty stretch is still true at its last letter, though a crowd has come" {
+  var study = Study(meadow, 1), overtaken = Set<Text>()
+  for _ in 0..12 {
+    for _ in 0..30 * 60 {
+      study.tick()
+      note = study.journal.notes.last() else continue
+      if is_on_empty_stretch(note.text) and note.ticks_since_written() == 0 {
+        if count_waiting(study) > 0 { overtaken.add(note.text) }
+      }
+    }
+
+    study.space_out()
+  }
+
+  expect overtaken.size == 2
+  expect overtaken.has("Nobody was waiting. The gaps held.")
+  expect overtaken.has("That was an empty stretch. Not an inch was gained.")
 }
 
 test "neither a long nap nor a resize disturbs a caterpillar" {
