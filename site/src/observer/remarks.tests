@@ -14,6 +14,13 @@ test "the observer has a letter for everything that they might write" {
   }
 }
 
+// An empty stretch can be over before the pen has finished with it.
+test "in every trial, each sentence about an empty stretch is in the past tense" {
+  for sentence in Remark.steady.wording(each(1..=20)).split_text(". ") {
+    expect ["was", "were", "held"].any(verb => sentence.contains(" {verb}"))
+  }
+}
+
 fn true_of(animal: Creature) -> List<Remark> {
   Remark.all.filter(remark => remark.is_true(animal, Gait().poses(animal)))
 }
