@@ -44,7 +44,7 @@ Nothing draws one bus toward another. All six are given the same stride, and a b
 - They're about places along the track. Its shape, and where a bus or a passenger goes on the page, are only tested.
 - They'd hold of a creature that barely moved, or never met a stop, and of one that gained too slowly to notice. What counts as a still sign is only tested.
 - Only the latest reading is proved. Keeping the earlier ones for the graph is only tested, and so are wording a finding and writing it out.
-- A remark is proved to be true of the creature that the journal is shown, at the tick when the note is begun. Showing it the right creature, and each remark's wording, are only tested. The pen is slow, so someone can turn up while it's writing "Nobody waiting".
+- A remark is proved to be true of the creature that the journal is shown, at the tick when the note is begun. Showing it the right creature, and each remark's wording, are only tested. The pen is slow, so the remark on an empty stretch is in the past tense.
 - The list of what to draw is proved to have six buses, and as many people as are waiting. Painting them is only tested.
 - A proof says nothing of a call that panics.
 

@@ -100,8 +100,8 @@ fn facts(study: Study) -> List<(Text, Bool)> {
       is_driving and count_boarding(study, 0) > 0 and gaps.sum() > 0,
     ),
     ("No. 2 has nudged No. 1.", gaps[0] == 0),
-    ("Nobody waiting.", is_driving and count_waiting(study) == 0),
-    ("An empty stretch.", is_driving and count_waiting(study) == 0),
+    ("Nobody was waiting.", is_driving and count_waiting(study) == 0),
+    ("That was an empty stretch.", is_driving and count_waiting(study) == 0),
     ("It ripples.", is_driving and gaps.sum() == 0),
   ]
 }

@@ -97,7 +97,10 @@ fn Remark.wordings(self) -> List<Text> {
       "First contact. A very small bump.",
       "No. 2 is there already. Of course it is.",
     ]
-    :steady => ["Nobody waiting. The gaps hold.", "An empty stretch. Not an inch gained."]
+    :steady => [
+      "Nobody was waiting. The gaps held.",
+      "That was an empty stretch. Not an inch was gained.",
+    ]
     :rippling => [
       "It ripples. Mirrors out, like feelers.",
       "Gait: that of a contented caterpillar.",
