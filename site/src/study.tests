@@ -231,3 +231,35 @@ test "led gently to and fro, it keeps walking, and the six find each other" {
   expect study.gaps() == [0, 0, 0, 0, 0]
   expect study.journal.begun().any(note => note.text == "Trial one. They have found each other.")
 }
+
+// Whether the notes since that one only mention latecomers after they have mentioned grazing.
+fn has_grazing_first(study: Study, since: Int) -> Bool {
+  texts = study.journal.begun().filter(note => note.id > since).map(note => note.text)
+  latecomer = texts.find(remarks.Remark.latecomer.wording(study.trial.number)) else return true
+  texts[..latecomer].has(remarks.Remark.grazing.wording(study.trial.number))
+}
+
+test "after a start in the corner, no trial's notes mention latecomers before grazing" {
+  plan = each(laptop, Layout(390, 800))
+  var has_mentioned_latecomers = false
+  for seed in 0..4 {
+    var study = Study(plan.field, seed), since = 0
+    for _ in 0..15 { study.tick() }
+    study.move_sign(point(0, 0))
+    pass(edit study, 20)
+    for _ in 0..3 {
+      while not study.trial.is_over() {
+        study.move_sign(figure_of_eight(plan.field, study.seconds()))
+        study.tick()
+      }
+
+      expect has_grazing_first(study, since)
+      latecomer = remarks.Remark.latecomer.wording(study.trial.number)
+      if study.journal.notes.any(note => note.text == latecomer) { has_mentioned_latecomers = true }
+      since = study.journal.notes.last()?.id else 0
+      study.space_out()
+    }
+  }
+
+  expect has_mentioned_latecomers
+}
