@@ -77,7 +77,9 @@ pub fn Study.space_out(edit self) {
   claim if is_spreading(old self) or is_four_squares_apart(old @creature.route.convoy) {
     is_undisturbed(old self, self)
   } else {
-    is_spreading(self) and @trial.number == old @trial.number + 1
+    is_spreading(self)
+      and @trial.number == old @trial.number + 1
+      and @journal.said_this_trial.is_empty()
   }
 
   if @creature.activity is :spreading(_) or @creature.route.convoy.is_neat() { return }

@@ -27,8 +27,12 @@ pub type Journal {
   pub readonly findings: Int = 0,
   // This changes whenever there's something new to see.
   pub readonly revision: Int = 0,
-  said_this_trial: List<Remark> = [],
+  pub readonly said_this_trial: List<Remark> = [],
 }
+  // Latecomers are only mentioned once the reader has been told about grazing.
+  claim every i in 0..@said_this_trial.size {
+    if @said_this_trial[i] == :latecomer { @said_this_trial[..i].has(:grazing) }
+  }
 
 pub fn Journal.new() -> Journal { Journal {} }
 
@@ -37,8 +41,10 @@ pub fn Journal.begin_trial(edit self) { @said_this_trial.clear() }
 // A remark is only begun while it's true, so those that come up while the hand is busy are missed.
 pub fn Journal.observe(edit self, animal: Creature, poses: [Pose], trial: Int) {
   claim @findings == old @findings
-  claim identical(@notes, old @notes) or any remark: Remark {
-    remark.is_borne_out(animal, poses) and @notes.last()?.text == remark.wording(trial)
+  claim identical(self, old self) or any remark: Remark {
+    remark.is_borne_out(animal, poses)
+      and @notes.last()?.text == remark.wording(trial)
+      and @said_this_trial == old @said_this_trial + [remark]
   }
 
   if not @notes.all(note => note.is_done()) { return }
