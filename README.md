@@ -38,6 +38,7 @@ Nothing draws one bus toward another. All six are given the same stride, and a b
 - At least two are waiting at every stop ahead of the leader, and at most one at any stop behind it. As they drive, a tick of grazing always costs the leader the same ground, and never costs another bus more.
 - The buses are never spaced out by time alone, and always in a new trial. That takes less than a second's ticks, and doesn't end until every gap is four squares.
 - While the buses drive, each tick's reading is of the real gaps. A trial ends at the first in which all six are nose to tail, and gets one finding, with its own number. They then stay together until the next trial.
+- In each trial, the remark on latecomers only comes after the one on grazing.
 
 **Where the proofs stop.**
 

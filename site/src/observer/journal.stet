@@ -48,10 +48,14 @@ pub fn Journal.observe(edit self, animal: Creature, poses: [Pose], trial: Int) {
   }
 
   if not @notes.all(note => note.is_done()) { return }
-  unsaid = Remark.all.filter(remark => not @said_this_trial.has(remark))
-  chosen = unsaid.first_where(remark => remark.is_true(animal, poses)) else return
+  due = Remark.all.filter(remark => @may_say(remark))
+  chosen = due.first_where(remark => remark.is_true(animal, poses)) else return
   @said_this_trial.push(chosen)
   @add(chosen.wording(trial))
+}
+
+fn Journal.may_say(self, remark: Remark) -> Bool {
+  not @said_this_trial.has(remark) and (remark != :latecomer or @said_this_trial.has(:grazing))
 }
 
 // A finding is never missed, and waits its turn if it has to.
