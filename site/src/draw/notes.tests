@@ -1,3 +1,6 @@
+import ../layout { Layout }
+import ../observer/remarks { Remark }
+
 fn finished(count: Size) -> List<Note> {
   List.filled_by(count, id => Note { id, text: "Note {id}.", is_finding: false, ticks: 500 })
 }
@@ -15,4 +18,46 @@ test "the top of a full margin isn't the tail of a note" {
   var notes = finished(3)
   notes[0].text = "No. 1 stops to graze. The rest gain on it."
   expect set_out(notes, 266, 90).map(row => row.text) == ["Note 1.", "Note 2."]
+}
+
+type Screen = laptop | tablet | phone | phone_sideways
+
+table layout_for(screen: Screen) -> Layout {
+  :laptop         => Layout(1366, 768)
+  :tablet         => Layout(820, 1180)
+  :phone          => Layout(390, 800)
+  :phone_sideways => Layout(800, 360)
+}
+
+// The width and the height that there is to write in.
+fn margin_of(screen: Screen) -> (F64, F64) {
+  plan = layout_for(screen)
+  (plan.notes.width() / plan.lettering, plan.notes.height() / plan.lettering)
+}
+
+fn written_up(said: [Remark]) -> List<Note> {
+  List.filled_by(said.size, id => Note {
+    id,
+    text: said[id].wording(id + 1),
+    is_finding: false,
+    ticks: 500,
+  })
+}
+
+test "at rest, the margin shows as many of the latest notes as will fit, whole and unfaded" (
+  said: List<Remark>,
+  screen: Screen,
+) {
+  (width, height) = margin_of(screen)
+  notes = written_up(said)
+  var expected = List<Text>(), used = -note_spacing
+  for note in notes.reversed() {
+    lines = handwriting.wrap(note.text, width / letter_size)
+    used += note_spacing + line_height * F64(lines.size)
+    if used <= height { expected = lines + expected }
+  }
+
+  shown = set_out(notes, width, height)
+  expect shown.map(row => row.text) == expected
+  expect shown.all(row => 16.0 <= row.baseline < height)
 }
