@@ -15,9 +15,9 @@ data Line { text: Text, baseline: F64, letters_written: F64, is_finding: Bool }
 
 // Once the margin is full, the old notes slide up to make room while the hand reaches in.
 fn set_out(notes: [Note], width: F64, height: F64) -> List<Line> {
-  var lines = List<Line>(), y = 0.0, needed = 0.0
+  var lines = List<Line>(), tops = List<F64>(), y = 0.0, scroll = 0.0
   for note in notes {
-    top = y
+    tops.push(y)
     var letters_written = note.letters_written()
     for text in handwriting.wrap(note.text, width / letter_size) {
       y += line_height
@@ -25,11 +25,13 @@ fn set_out(notes: [Note], width: F64, height: F64) -> List<Line> {
       letters_written -= F64(text.size + 1)
     }
 
+    // They leave whole, and only a note that's taller than the margin loses its first lines.
+    needed = tops.first_where(top => y - top <= height) else (y - height)
+    scroll += (needed - scroll) * ease(0.0, F64(reaching_ticks), F64(note.ticks))
     y += note_spacing
-    needed = top + (y - top) * ease(0.0, F64(reaching_ticks), F64(note.ticks)) - note_spacing
   }
 
-  for edit row in lines { row.baseline -= max(0.0, needed - height) }
+  for edit row in lines { row.baseline -= scroll }
   lines.filter(row => row.baseline > 0.0 and row.letters_written > 0.0)
 }
 

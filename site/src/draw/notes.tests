@@ -11,7 +11,7 @@ test "notes run down from the top of the margin" {
 
 test "a full margin shows the latest notes" {
   shown = set_out(finished(9), 260, 100).map(row => (row.text, row.baseline))
-  expect shown == [("Note 6.", 30.0), ("Note 7.", 62.0), ("Note 8.", 94.0)]
+  expect shown == [("Note 6.", 16.0), ("Note 7.", 48.0), ("Note 8.", 80.0)]
 }
 
 test "the top of a full margin isn't the tail of a note" {
