@@ -17,6 +17,7 @@ const neat = "4, 4, 4, 4, 4"
 const sign_red = TestColor { r: 191, g: 59, b: 47, a: 255 }
 const lamplight = TestColor { r: 242, g: 201, b: 76, a: 255 }
 const paper_white = TestColor { r: 252, g: 247, b: 232, a: 255 }
+const pen_green = TestColor { r: 53, g: 102, b: 89, a: 255 }
 const mirror_glass = TestColor { r: 220, g: 236, b: 238, a: 255 }
 
 // In a window of this size, a page unit is one pixel.
@@ -427,6 +428,31 @@ test "the finding is written in red once every gap has closed, and not before" {
 
   wait(3s)
   expect notes(tab).has(finding) and has_red_ink(tab)
+}
+
+// What's on the sheet of notes, along a line that's this far above the buttons.
+fn colors_above_buttons(tab: BrowserTab, above: F64) -> List<TestColor> {
+  buttons = tab.bounding_box(css(".controls"))
+  List.filled_by(
+    (buttons.width / 8.0).to_int_clamped(1, 100),
+    i => tab.color_at(css("#notes"), buttons.x + 8.0 * F64(i), buttons.y - above),
+  )
+}
+
+test "the pen writes at the foot of the margin without going behind the buttons"
+    with Luck = KnownLuck {} {
+  set_time_limit(240s)
+  (width, height) = each((1366, 768), (390, 800))
+  tab = open_window(width, height)
+  while notes(tab).size < 5 { wait(1s) }
+  var sightings = 0
+  for _ in 0..80 {
+    wait(250ms)
+    expect colors_above_buttons(tab, 0.0).all(seen => seen.a == 0)
+    if colors_above_buttons(tab, 30.0).has(pen_green) { sightings += 1 }
+  }
+
+  expect sightings >= 3
 }
 
 test "for someone who prefers less motion, the creature settles down to wait, with its doors open" {
