@@ -10,6 +10,13 @@ const letter_size = 0.8
 const line_height = 22.0
 const note_spacing = 10.0
 
+// The pen slopes this many radians down from its nib, and its shadow a little more.
+const usual_slope = 0.66
+const shadow_angle = 0.2
+
+const barrel = taper(42, 6.2, 135, 4.6)
+const shadow = taper(0, 0.5, 128, 8)
+
 // One line of a note. It may be finished, partly written, or not yet begun.
 data Line { text: Text, baseline: F64, letters_written: F64, is_finding: Bool }
 
@@ -35,34 +42,49 @@ fn set_out(notes: [Note], width: F64, height: F64) -> List<Line> {
   lines.filter(row => row.baseline > 0.0 and row.letters_written > 0.0)
 }
 
+// How the pen is held. `away` goes from 0, on the paper, to 1, out of sight.
+data Grip { nib: Point, slope: F64, away: F64 }
+
+fn grip_for(lines: [Line], latest: Note) -> Grip {
+  var nib = lines.last().map(row => end_of(row)) else point(0, -line_height)
+  if latest.letters_written() == 0.0 { nib = point(0, nib.y + line_height + note_spacing) }
+  away = ease(F64(reaching_ticks), 0.0, F64(latest.ticks))
+    + ease(8.0, 45.0, F64(latest.ticks_since_written()))
+  nib += point(70, 30) * away
+  Grip { nib, slope: usual_slope, away }
+}
+
+// The point where the writing leaves off.
+fn end_of(row: Line) -> Point {
+  strokes = handwriting.first_strokes(row.text, row.letters_written)
+  point(0, row.baseline) + (strokes.last()?.last() else point(0, 0)) * letter_size
+}
+
 pub fn draw(pen: Pen, area: Area, lettering: F64, notes: [Note]) {
   latest = notes.last() else return
-  lines = set_out(notes, area.width() / lettering, area.height() / lettering)
+  height = area.height() / lettering
+  lines = set_out(notes, area.width() / lettering, height)
+  grip = grip_for(lines, latest)
   placed(pen, area.at(0, 0), 0.0, lettering, () => {
-    var nib = point(0, -line_height)
-    for row in lines { nib = draw_line(pen, row) }
-    if latest.letters_written() == 0.0 { nib = point(0, nib.y + line_height + note_spacing) }
-    away = ease(F64(reaching_ticks), 0.0, F64(latest.ticks))
-      + ease(8.0, 45.0, F64(latest.ticks_since_written()))
-    faintly(pen, 1.0 - away, () => draw_fountain_pen(pen, nib + point(70, 30) * away))
+    for row in lines { draw_line(pen, row) }
+    faintly(pen, 1.0 - grip.away, () => draw_fountain_pen(pen, grip))
   })
 }
 
-// Returns the point where the writing leaves off.
-fn draw_line(pen: Pen, row: Line) -> Point {
+fn draw_line(pen: Pen, row: Line) {
   strokes = handwriting.first_strokes(row.text, row.letters_written)
-  start = point(0, row.baseline)
   (color, weight) = if row.is_finding { (red_ink, 2.1) } else { (blue_black, 1.6) }
   faintly(pen, ease(0.0, 16.0, row.baseline), () => {
-    script.draw_strokes(pen, strokes, start, letter_size, color, weight)
+    script.draw_strokes(pen, strokes, point(0, row.baseline), letter_size, color, weight)
   })
-
-  start + (strokes.last()?.last() else point(0, 0)) * letter_size
 }
 
-fn draw_fountain_pen(pen: Pen, nib: Point) {
-  placed(pen, nib, 0.86, 1.0, () => wash(pen, taper(0, 0.5, 128, 8), "rgb(60 62 90 / 0.12)"))
-  placed(pen, nib, 0.66, 1.0, () => {
+fn draw_fountain_pen(pen: Pen, grip: Grip) {
+  placed(pen, grip.nib, grip.slope + shadow_angle, 1.0, () => {
+    wash(pen, shadow, "rgb(60 62 90 / 0.12)")
+  })
+
+  placed(pen, grip.nib, grip.slope, 1.0, () => {
     shape(
       pen,
       [point(0, 0), point(14, -4.5), point(21, -3), point(21, 3), point(14, 4.5)],
@@ -71,7 +93,7 @@ fn draw_fountain_pen(pen: Pen, nib: Point) {
     )
     line(pen, [point(1, 0), point(13, 0)], width: 0.7)
     shape(pen, taper(21, 4, 42, 5.2), blue_black)
-    shape(pen, taper(42, 6.2, 135, 4.6), "#356659")
+    shape(pen, barrel, "#356659")
     shape(pen, taper(42, 6.2, 47, 6.2), brass, width: 0.9)
     line(pen, [point(54, -3), point(126, -2)], color: "rgb(255 255 255 / 0.4)", width: 1.6)
   })

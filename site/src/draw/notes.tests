@@ -61,3 +61,24 @@ test "at rest, the margin shows as many of the latest notes as will fit, whole a
   expect shown.map(row => row.text) == expected
   expect shown.all(row => 16.0 <= row.baseline < height)
 }
+
+fn lowest(part: [Point], nib: Point, slope: F64) -> F64 {
+  part.map(spot => nib.y + spot.x * slope.sin() + spot.y * slope.cos()).max() else nib.y
+}
+
+// The layout puts the buttons below the margin.
+test "at every tick of any note, the pen and its shadow stay above the foot of the margin" (
+  said: List<Remark>,
+  next: Remark,
+  screen: Screen,
+) {
+  (width, height) = margin_of(screen)
+  var notes = written_up(said + [next])
+  latest = notes.size - 1
+  for ticks in 1..300 {
+    notes[latest].ticks = ticks
+    grip = grip_for(set_out(notes, width, height), notes[latest])
+    expect lowest(barrel, grip.nib, grip.slope) <= height
+    expect lowest(shadow, grip.nib, grip.slope + shadow_angle) <= height
+  }
+}
