@@ -64,6 +64,7 @@ Nothing draws one bus toward another. All six are given the same stride, and a b
 - A caterpillar ripples and puts its feelers out, and the front climbs over the back.
 - The mouse, touch and keys do what's said above. An interrupted touch, other keys, a resize or a hidden tab doesn't start a trial or the study over.
 - The heading and the instructions fit in the field, in a window of any shape.
+- Older notes leave the margin whole, and the pen keeps clear of the buttons.
 - The finding is written in red, with its trial's number.
 - The buses, both apart and together, the passengers, the near doors, the sign, its dotted trail, the smudges, the puffs of breath, the graph and its figures are drawn where they should be. The tests read the canvas's pixels.
 

@@ -442,14 +442,14 @@ fn colors_above_buttons(tab: BrowserTab, above: F64) -> List<TestColor> {
 test "the pen writes at the foot of the margin without going behind the buttons"
     with Luck = KnownLuck {} {
   set_time_limit(240s)
-  (width, height) = each((1366, 768), (390, 800))
+  (width, height, two_lines_up) = each((1366, 768, 61.0), (390, 800, 44.0))
   tab = open_window(width, height)
   while notes(tab).size < 5 { wait(1s) }
   var sightings = 0
   for _ in 0..80 {
     wait(250ms)
     expect colors_above_buttons(tab, 0.0).all(seen => seen.a == 0)
-    if colors_above_buttons(tab, 30.0).has(pen_green) { sightings += 1 }
+    if colors_above_buttons(tab, two_lines_up).has(pen_green) { sightings += 1 }
   }
 
   expect sightings >= 3

@@ -45,13 +45,16 @@ fn set_out(notes: [Note], width: F64, height: F64) -> List<Line> {
 // How the pen is held. `away` goes from 0, on the paper, to 1, out of sight.
 data Grip { nib: Point, slope: F64, away: F64 }
 
-fn grip_for(lines: [Line], latest: Note) -> Grip {
+fn grip_for(lines: [Line], latest: Note, height: F64) -> Grip {
   var nib = lines.last().map(row => end_of(row)) else point(0, -line_height)
   if latest.letters_written() == 0.0 { nib = point(0, nib.y + line_height + note_spacing) }
   away = ease(F64(reaching_ticks), 0.0, F64(latest.ticks))
     + ease(8.0, 45.0, F64(latest.ticks_since_written()))
   nib += point(70, 30) * away
-  Grip { nib, slope: usual_slope, away }
+
+  // The buttons are below the margin, so toward its foot the pen tips up to keep clear of them.
+  nib.y = min(nib.y, height - 1.0)
+  Grip { nib, slope: min(usual_slope, (height - nib.y - 40.0) / 115.0), away }
 }
 
 // The point where the writing leaves off.
@@ -64,7 +67,7 @@ pub fn draw(pen: Pen, area: Area, lettering: F64, notes: [Note]) {
   latest = notes.last() else return
   height = area.height() / lettering
   lines = set_out(notes, area.width() / lettering, height)
-  grip = grip_for(lines, latest)
+  grip = grip_for(lines, latest, height)
   placed(pen, area.at(0, 0), 0.0, lettering, () => {
     for row in lines { draw_line(pen, row) }
     faintly(pen, 1.0 - grip.away, () => draw_fountain_pen(pen, grip))

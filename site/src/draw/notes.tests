@@ -77,7 +77,7 @@ test "at every tick of any note, the pen and its shadow stay above the foot of t
   latest = notes.size - 1
   for ticks in 1..300 {
     notes[latest].ticks = ticks
-    grip = grip_for(set_out(notes, width, height), notes[latest])
+    grip = grip_for(set_out(notes, width, height), notes[latest], height)
     expect lowest(barrel, grip.nib, grip.slope) <= height
     expect lowest(shadow, grip.nib, grip.slope + shadow_angle) <= height
   }
