@@ -175,6 +175,25 @@ test "an arrow key carries the sign until it's let go" {
   expect is_sign_at(tab, 340.0, 200.0)
 }
 
+// The pole is only a few pixels wide, so this is more exact than `is_sign_at`.
+fn has_pole_at(tab: BrowserTab, foot: Point) -> Bool { opacity_at(tab, foot - point(0, 10)) == 255 }
+
+test "an arrow key that's tapped between two frames moves the sign one square" {
+  set_time_limit(120s)
+  tab = open_window(1366, 768)
+  tab.point_at(field, 500.0, 384.0)
+  wait(12s)
+  expect has_pole_at(tab, point(500, 384)) and gaps(tab) != neat
+  tab.key_down("right")
+  tab.key_up("right")
+
+  // Here a square is 23.3 pixels.
+  for _ in 0..4 {
+    wait(500ms)
+    expect has_pole_at(tab, point(523.3, 384)) and is_on_trial(tab, 1)
+  }
+}
+
 test "the other arrows go their own ways, and leaving the page lets go of them" {
   set_time_limit(120s)
   tab = open_notebook()
