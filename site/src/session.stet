@@ -1,4 +1,5 @@
 // The page's state, the input that changes it, and the clock that moves it on.
+import ./arrows { Arrow, Arrows }
 import ./geometry { Point, point }
 import ./layout { Layout }
 import ./luck { Luck }
@@ -10,9 +11,6 @@ const tick_ms = 1000.0 / 60.0
 // A hidden tab gets no frames, so a long gap between two counts as this much.
 const longest_frame_ms = 260.0
 
-// How far the arrow keys carry the sign in one tick.
-const key_stride = 4.0
-
 pub var plan = window_layout()
 pub var today = new_study()
 
@@ -20,7 +18,7 @@ pub var today = new_study()
 pub var is_sign_at_pointer = false
 
 var pressed: Press? = none
-var held_arrows = Set<Text>()
+var held_arrows = Arrows()
 
 fn window_layout() -> Layout {
   (width, height) = Window.size()
@@ -48,7 +46,7 @@ task keep_time {
     owed_ms += min(now - last_frame, longest_frame_ms)
     last_frame = now
     while owed_ms > tick_ms / 2.0 {
-      follow_arrows()
+      if @held_arrows.tick() is some(step) { carry_sign(step) }
       @today.tick()
       owed_ms -= tick_ms
     }
@@ -93,39 +91,32 @@ fn is_second_pointer(event: PointerEvent) -> Bool {
   @pressed is some(held) and held.pointer != event.id
 }
 
-table arrow_direction(key: Str) -> Point? {
-  "ArrowLeft"  => point(-1, 0)
-  "ArrowRight" => point(1, 0)
-  "ArrowUp"    => point(0, -1)
-  "ArrowDown"  => point(0, 1)
-  else         => none
-}
-
 pub fn key_down(event: KeyEvent) {
   if event.ctrl or event.alt or event.meta { return }
   if event.key == " " {
     event.prevent_default()
     if not event.repeat { space_out() }
-  } else if arrow_direction(event.key) is not none {
+  } else if Arrow.for_key(event.key) is some(arrow) {
     event.prevent_default()
-    @held_arrows.add(event.key)
+    @held_arrows.press(arrow)
   }
 }
 
-pub fn key_up(event: KeyEvent) { @held_arrows.swap_remove(event.key) }
-
-fn follow_arrows() {
-  if @held_arrows.is_empty() { return }
-  var heading = point(0, 0)
-  for key in @held_arrows { heading += arrow_direction(key) else continue }
-  @today.move_sign(@today.creature.trail.sign + heading.normalize_or_zero() * key_stride)
+pub fn key_up(event: KeyEvent) {
+  if Arrow.for_key(event.key) is some(arrow) { let_go(arrow) }
 }
+
+fn let_go(arrow: Arrow) {
+  if @held_arrows.release(arrow) is some(step) { carry_sign(step) }
+}
+
+fn carry_sign(step: Point) { @today.move_sign(@today.creature.trail.sign + step) }
 
 // What's let go in another window is never reported.
 task let_go_on_leaving {
   loop {
     await Window.wait_for(["blur"])
-    @held_arrows = Set<Text>()
+    @held_arrows = Arrows()
     @pressed = none
   }
 }
