@@ -2,7 +2,7 @@
 
 A notebook page on which six buses, believed to be one animal, cannot bear to stay evenly spaced.
 
-- **Lead it.** Your pointer is a bus stop sign, and the buses follow its trail. A finger or the arrow keys will do too. The first bus stops for the crowds, the rest find only latecomers, and in twenty or thirty seconds they're a caterpillar. If it catches up with a sign that's still moving, it walks round it, and goes on grazing.
+- **Lead it.** Your pointer is a bus stop sign, and the buses follow its trail. A finger or the arrow keys will do too, and the briefest tap of an arrow moves the sign a square. The first bus stops for the crowds, the rest find only latecomers, and in twenty or thirty seconds they're a caterpillar. If it catches up with a sign that's still moving, it walks round it, and goes on grazing.
 - **Hold still,** and it curls round the sign, opens its doors and sighs. After two seconds it skips the rest of the trail, and all six hurry alike. Turn the sound on to hear the sigh.
 - **Click,** tap or press Space to space the buses out and begin the next trial.
 
@@ -95,6 +95,7 @@ It's all in site/src.
 | handwriting.stet, alphabet.txt | The observer's letters, which are pen strokes and not a font. |
 | draw/, sheets.stet | The drawings, and the three canvases that they go on. |
 | luck.stet | The seed, which a page test can choose. |
+| press.stet, arrows.stet | What counts as a click, and how far the arrow keys carry the sign. |
 | session.stet, app.stet | The state, the input and the markup, which repeats the writing for screen readers. |
 
 The page uses the starter's look. It leaves out widgets/shortcuts, which runs a command for each press of a key, because the arrows here have to be held.

@@ -116,7 +116,7 @@ fn carry_sign(step: Point) { @today.move_sign(@today.creature.trail.sign + step)
 task let_go_on_leaving {
   loop {
     await Window.wait_for(["blur"])
-    @held_arrows = Arrows()
+    for arrow in Arrow.all { let_go(arrow) }
     @pressed = none
   }
 }
