@@ -518,6 +518,41 @@ test "as it sighs, each bus puffs away from the sign, and then the air clears" {
   }
 }
 
+const laptop = Layout(1366, 768)
+
+fn color_on_laptop(tab: BrowserTab, spot: Point) -> TestColor {
+  tab.color_at(field, spot.x * laptop.scale, spot.y * laptop.scale)
+}
+
+fn lead_both(tab: BrowserTab, edit twin: Study, x: F64, y: F64) {
+  tab.point_at(field, x, y)
+  twin.move_sign(laptop.from_screen(x, y))
+}
+
+// Whether anything shows over the roof at the tip of one far leaf, between the two, and at the
+// other.
+fn far_leaves(tab: BrowserTab, pose: Pose) -> List<Bool> {
+  across = -15.8 * pose.forward.x.sign()
+  [-9.0, 0.0, 9.0].map(along => color_on_laptop(tab, pose.at(along, across, 20.3)).a > 180)
+}
+
+test "as it sighs, the far doors open as well as the near ones" with Luck = KnownLuck {} {
+  set_time_limit(120s)
+  tab = open_window(1366, 768)
+  var twin = Study(laptop.field, known_seed)
+  lead_both(tab, edit twin, 503.0, 384.0)
+  for (ticks, is_open) in [(1, false), (100, true)] {
+    while twin.creature.ticks_resting() < ticks { pass_a_frame(edit twin) }
+    side_on = twin.poses().filter(pose => pose.forward.x.abs() > 0.8)
+    expect side_on.size >= 2
+    for pose in side_on {
+      doorway = pose.at(0, 10.0 * pose.forward.x.sign(), 13)
+      expect (color_on_laptop(tab, doorway) == lamplight) == is_open
+      expect far_leaves(tab, pose) == [is_open, false, is_open]
+    }
+  }
+}
+
 test "on a phone, the buttons fit and the sign is still drawn at the finger" {
   set_time_limit(120s)
   tab = open_notebook()
