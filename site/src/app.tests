@@ -553,6 +553,35 @@ test "as it sighs, the far doors open as well as the near ones" with Luck = Know
   }
 }
 
+// Whether a head is drawn at about this height above a spot.
+fn has_head_above(tab: BrowserTab, spot: Point, height: F64) -> Bool {
+  [-2.0, 0.0, 2.0].any(more => color_on_laptop(tab, spot - point(0, height + more)) == paper_white)
+}
+
+test "halfway to the door, a passenger is up in the air" with Luck = KnownLuck {} {
+  set_time_limit(120s)
+  tab = open_window(1366, 768)
+  var twin = Study(laptop.field, known_seed), waited_at = Map<Int, Point>(), hops = 0
+  for _ in 0..80 {
+    pass_a_frame(edit twin)
+    for who in passengers.people(twin.creature).filter(who => who.arrival == 1.0) {
+      if who.boarding == 0.0 { waited_at[who.seed] = who.feet }
+
+      // A frame seldom falls on the very tick, so the ones either side will do.
+      if not who.boarding.is_near(0.5, 0.1) { continue }
+      curb = waited_at.get(who.seed) else continue
+      doors = twin.poses().flat_map(pose => [pose.ground(0, -11), pose.ground(0, 11)])
+      expect doors.any(door => distance(who.feet, curb.mix(door, who.boarding)) < 4.0)
+
+      // By now the head is 18 units above the feet, and the hop adds 13.
+      expect has_head_above(tab, who.feet, 31.0)
+      hops += 1
+    }
+  }
+
+  expect hops >= 3
+}
+
 test "on a phone, the buttons fit and the sign is still drawn at the finger" {
   set_time_limit(120s)
   tab = open_notebook()
