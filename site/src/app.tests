@@ -582,6 +582,52 @@ test "halfway to the door, a passenger is up in the air" with Luck = KnownLuck {
   expect hops >= 3
 }
 
+fn is_unsmudged(twin: Study, spot: Point) -> Bool {
+  is_bare(twin, spot) and twin.smudges.all(smudge => distance(smudge.center, spot) > 65.0)
+}
+
+// The opacity at each unit of four squares of track, so far to one side of it.
+fn ink_along(tab: BrowserTab, twin: Study, from: Int, aside: F64) -> List<Int> {
+  List.filled_by(80, i => {
+    spot = twin.creature.track.point_at(from + i * 100) + point(0, aside)
+    expect is_unsmudged(twin, spot)
+    color_on_laptop(tab, spot).a
+  })
+}
+
+fn count_dashes(ink: [Int]) -> Int {
+  List.filled_by(ink.size - 1, i => ink[i] < 15 <= ink[i + 1]).count(begins => begins)
+}
+
+test "two rows of faint dashes lie behind the last bus, and there are none off its track"
+    with Luck = KnownLuck {} {
+  set_time_limit(120s)
+  tab = open_window(1366, 768)
+  var twin = Study(laptop.field, known_seed)
+  for frame in 0..48 {
+    lead_both(tab, edit twin, 930.0 - 17.0 * F64(frame), 384.0)
+    pass_a_frame(edit twin)
+  }
+
+  while twin.poses()[5].center.x > 360.0 { pass_a_frame(edit twin) }
+
+  // This begins between two dashes, and there are two to a square.
+  from = twin.creature.route.convoy.rear() / 1000 * 1000 - 11_300
+  for aside in [-7.0, 7.0] {
+    ink = ink_along(tab, twin, from, aside)
+    expect count_dashes(ink) == 8 and ink.all(opacity => opacity < 100)
+  }
+
+  for aside in [-12.0, 0.0, 12.0] { expect ink_along(tab, twin, from, aside).sum() == 0 }
+
+  line = twin.creature.track
+  laid = List.filled_by((line.end() - line.start) / 400, i => line.point_at(line.start + i * 400))
+  elsewhere = List
+    .filled_by(400, i => laptop.field.at(F64(i) / 400.0, F64(i % 23) / 23.0))
+    .filter(spot => is_unsmudged(twin, spot) and laid.all(near => distance(near, spot) > 12.0))
+  expect elsewhere.size > 200 and elsewhere.all(spot => color_on_laptop(tab, spot).a == 0)
+}
+
 test "on a phone, the buttons fit and the sign is still drawn at the finger" {
   set_time_limit(120s)
   tab = open_notebook()
