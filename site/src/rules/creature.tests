@@ -118,7 +118,7 @@ test "a sign that's waved about and then carried steadily away is followed" {
   while creature.trail.sign.x > 200.0 {
     creature.move_sign(creature.trail.sign - stride)
     creature.tick()
-    expect distance(noses(creature)[0], creature.trail.sign) < 450.0
+    expect distance(noses(creature)[0], creature.trail.sign) < 350.0
   }
 }
 
