@@ -15,15 +15,6 @@ The margin graphs the five gaps, stacked. Under the graph the observer takes not
 
 It's written in Stet, whose pages are experimental. This one has only been tried in Chromium.
 
-## Questions for the owner
-
-1. **May a click rub out a latecomer?** About one click in eight does, so that the next trial starts clean. They could be seen to walk off instead, or be kept, which would begin that trial by widening a gap.
-2. **Must all six always be in view?** The last buses drive in from off the page at the start. On a turn near an edge, one can swing out of the field by a square or two, and in a corner they can sleep partly off the page. Keeping them in would mean keeping the sign further from the edges, and so from the pointer.
-3. **Should "Nobody waiting" stay true until it's finished?** It's true when begun, but with brisk leading a new crowd nearly always appears before the last letter. The empty stretches could be longer, or the note could be in the past tense.
-4. **May the others speed up while the leader grazes?** If you lead more slowly than their amble, they do, which is how they're sure to gain. Otherwise the leader could graze with everyone at a standstill, and lose no ground.
-5. **Should it bunch sooner when it's only nudged?** Nobody gathers while it's curling up, so with a nap after each small move, a trial takes several minutes.
-6. **Should a click in the margin, or the briefest tap of an arrow key, count?** Neither does. The tap matters to an on-screen keyboard that can't hold a key down.
-
 ## The rules that it keeps
 
 Nothing draws one bus toward another. All six are given the same stride, and a bus loses ground by standing while people get on. Even curling up closes no gap, since the ring is cut to fit the creature.
@@ -31,21 +22,21 @@ Nothing draws one bus toward another. All six are given the same stride, and a b
 **These are proved,** of the `Study` that the page keeps, through every tick, move of the sign, resize and click.
 
 - There are always six, and none overtakes or runs into the one ahead. The leader never runs off the end of its track.
-- It never stands idle. It only rests while the sign counts as still, and otherwise the shared stride is more than nothing, except while the buses are spaced out and for one tick after.
+- It never stands idle. It only rests while the sign counts as still, and otherwise the shared stride is more than nothing, except while the buses are being spaced out and for one tick after.
 - On a stretch where nobody is waiting, the gaps hold exactly, unless you're spacing them out. Moving the sign or resizing the page moves no bus along its track.
 - As they drive, no bus goes further than the shared stride. One falls short of it only where someone is waiting, or against the bumper ahead, and none drives past someone who's waiting.
 - Nobody is left behind, or leaves except by bus, and each takes the same time to board. The one exception is that spacing out rubs out the latecomers.
 - At least two are waiting at every stop ahead of the leader, and at most one at any stop behind it. As they drive, a tick of grazing always costs the leader the same ground, and never costs another bus more.
 - The buses are never spaced out by time alone, and always in a new trial. That takes less than a second's ticks, and doesn't end until every gap is four squares.
 - While the buses drive, each tick's reading is of the real gaps. A trial ends at the first in which all six are nose to tail, and gets one finding, with its own number. They then stay together until the next trial.
-- In each trial, the remark on latecomers only comes after the one on grazing.
+- In each trial, the remark on latecomers is only begun after the one on grazing.
 
 **Where the proofs stop.**
 
 - They're about places along the track. Its shape, and where a bus or a passenger goes on the page, are only tested.
 - They'd hold of a creature that barely moved, or never met a stop, and of one that gained too slowly to notice. What counts as a still sign is only tested.
 - Only the latest reading is proved. Keeping the earlier ones for the graph is only tested, and so are wording a finding and writing it out.
-- A remark is proved to be true of the creature that the journal is shown, at the tick when the note is begun. Showing it the right creature, and each remark's wording, are only tested. The pen is slow, so the remark on an empty stretch is in the past tense.
+- A remark is proved to be true of the creature that the journal is shown, at the tick when the note is begun. Showing it the right creature, each remark's wording, and writing the notes in order are only tested. The pen is slow, so the remark on an empty stretch is in the past tense.
 - The list of what to draw is proved to have six buses, and as many people as are waiting. Painting them is only tested.
 - A proof says nothing of a call that panics.
 
@@ -66,20 +57,30 @@ Nothing draws one bus toward another. All six are given the same stride, and a b
 - The heading and the instructions fit in the field, in a window of any shape.
 - Older notes leave the margin whole, and the pen keeps clear of the buttons.
 - The finding is written in red, with its trial's number.
-- The buses, both apart and together, the passengers, the near doors, the sign, its dotted trail, the smudges, the puffs of breath, the graph and its figures are drawn where they should be. The tests read the canvas's pixels.
+- The buses, both apart and together, the passengers and their hop, the near and far doors, the sign, its dotted trail, the tire prints, the smudges, the puffs of breath, the graph and its figures are drawn where they should be. The tests read the canvas's pixels.
 
-No test looks at the tire prints, the far doors or the arc of a passenger's hop. Those were judged by eye. A test plays the sigh without an error. Its level was measured by hand, and it swells once and fades over three and a half seconds, but nobody has listened to it.
+A test plays the sigh without an error. Its level was measured by hand, and it swells once and fades over three and a half seconds, but nobody has listened to it.
+
+## Limits that the owner has accepted
+
+- A click may rub out a latecomer, so that the next trial starts clean.
+- A bus may overhang the field on a turn, or asleep in a corner.
+- The others may speed up to an amble while the leader grazes, which is how they're sure to gain.
+- A trial with a nap after each small move may take minutes, since no stop opens while it's curling up.
+- A click in the margin does nothing.
+- Shrinking the window may leave an open stop outside the field.
 
 ## Where the brief was silent
 
 - Until you take the sign, the observer carries it about, unless your device asks for less motion.
 - A click does nothing while the gaps are already neat. A long drag isn't a click.
 - Spacing out rubs out the stops that the leader has finished with, so that the next trial has none of this one's latecomers. A crowd goes on boarding meanwhile, so the leader may lose little at that trial's first stop.
-- A stop that's already open stays where it is if the window shrinks, even if that's now outside the field.
 - The observer doesn't call it an empty stretch if someone is about to arrive.
 - The sign keeps a little way inside the field, and stays put while the pointer is in the margin.
 - The buses are slower than a pointer, so they skip the oldest part of a long scribble. Where the trail crosses itself, the front of the creature climbs over the back.
 - While the leader grazes, the rest come on at one steady amble, however fast or slowly you're leading. They go no faster than that while any other bus does.
+- The sign counts as still once it has moved less than three fifths of a square in three quarters of a second, so the creature may curl up round one that only creeps.
+- A note that's taller than the whole margin, in a tiny window, shows its last lines.
 - The graph's clock stops while they sleep.
 - Nothing is saved, so a reload begins again at trial one.
 
