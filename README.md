@@ -5,8 +5,12 @@ A notebook page on which six buses, believed to be one animal, cannot bear to st
 - **Lead it.** Your pointer is a bus stop sign, and the buses follow its trail. A finger or the arrow keys will do too, and the briefest tap of an arrow moves the sign a square. The first bus stops for the crowds, the rest find only latecomers, and in twenty or thirty seconds they're a caterpillar. If it catches up with a sign that's still moving, it walks round it, and goes on grazing.
 - **Hold still,** and it curls round the sign, opens its doors and sighs. After two seconds it skips the rest of the trail, and all six hurry alike. Turn the sound on to hear the sigh.
 - **Click,** tap or press Space to space the buses out and begin the next trial.
+- **Change the day,** to test the observer's theory. A Weekday's crowds grow to between three and five, and Market day's to between six and eight. On Sunday nobody comes, and after 20 seconds on the graph's clock the trial ends with the buses still apart. Changing the day rubs out everyone who's waiting, spaces the buses out and restarts the clock. It raises the trial's number only if a click would have.
+- **Open the results,** for the latest 50 finished trials: each one's day, its time, and how many passengers each bus picked up between the clock's start and the finding. The page is paused until Escape or the Close button puts the sheet away.
 
-The margin graphs the five gaps, stacked. Under the graph the observer takes notes, and by the ninth finding is past being objective.
+The results, the day and the observer's fondness are kept in the browser, and a reload goes on from the trial after the last finished one. "New notebook", on the sheet, asks and then erases them. If what's saved can't be read, a new notebook is begun, and if nothing can be saved, the sheet says so.
+
+The margin graphs the five gaps, stacked, with the top line of the previous finished trial in pencil. Under the graph the observer takes notes, and by the ninth finding is past being objective.
 
     stet run --watch    # serves it at http://127.0.0.1:8080, and needs Node 22.15 or later
     stet test           # the page's tests need Chromium
@@ -69,11 +73,13 @@ A test plays the sigh without an error. Its level was measured by hand, and it s
 - A trial with a nap after each small move may take minutes, since no stop opens while it's curling up.
 - A click in the margin does nothing.
 - Shrinking the window may leave an open stop outside the field.
+- With two tabs open, each goes on with its own copy of the notebook, and the last to save wins.
+- A reload forgets the graph's pencil line.
 
 ## Where the brief was silent
 
 - Until you take the sign, the observer carries it about, unless your device asks for less motion.
-- A click does nothing while the gaps are already neat. A long drag isn't a click.
+- A click does nothing while the gaps are already neat, unless a Sunday's trial has ended. A long drag isn't a click.
 - Spacing out rubs out the stops that the leader has finished with, so that the next trial has none of this one's latecomers. A crowd goes on boarding meanwhile, so the leader may lose little at that trial's first stop.
 - The observer doesn't call it an empty stretch if someone is about to arrive.
 - The sign keeps a little way inside the field, and stays put while the pointer is in the margin.
@@ -82,7 +88,6 @@ A test plays the sigh without an error. Its level was measured by hand, and it s
 - The sign counts as still once it has moved less than three fifths of a square in three quarters of a second, so the creature may curl up round one that only creeps.
 - A note that's taller than the whole margin, in a tiny window, shows its last lines.
 - The graph's clock stops while they sleep.
-- Nothing is saved, so a reload begins again at trial one.
 
 ## The code
 
