@@ -17,6 +17,7 @@ const neat = "4, 4, 4, 4, 4"
 const sign_red = TestColor { r: 191, g: 59, b: 47, a: 255 }
 const lamplight = TestColor { r: 242, g: 201, b: 76, a: 255 }
 const paper_white = TestColor { r: 252, g: 247, b: 232, a: 255 }
+const shading = TestColor { r: 201, g: 195, b: 180, a: 255 }
 const pen_green = TestColor { r: 53, g: 102, b: 89, a: 255 }
 const mirror_glass = TestColor { r: 220, g: 236, b: 238, a: 255 }
 
@@ -308,26 +309,41 @@ fn has_head(tab: BrowserTab, who: Person) -> Bool {
   )
 }
 
+// A neighbor's string or arm could cross one of these spots, but not all four.
+fn has_legs(tab: BrowserTab, who: Person) -> Bool {
+  [point(-2.6, -0.5), point(-1.4, -4.5), point(1.4, -4.5), point(2.6, -0.5)].all(
+    spot => opacity_at(tab, who.feet + spot) > 40
+  )
+}
+
 fn is_in_the_open(twin: Study, who: Person) -> Bool {
   head = who.feet - point(0, 22)
-  balloon = point(9, -37)
   twin.poses().all(pose => distance(pose.at(0, 0, 12), head) > 42.0)
     and distance(twin.creature.trail.sign - point(0, 30), head) > 36.0
-    and passengers.people(twin.creature).all(other => distance(other.feet + balloon, head) > 6.0)
+}
+
+// Someone whose face is behind a neighbor's balloon or umbrella is known by their legs.
+fn is_sketched(tab: BrowserTab, who: Person) -> Bool {
+  has_head(tab, who) or (is_head_covered(tab, who) and has_legs(tab, who))
+}
+
+fn is_head_covered(tab: BrowserTab, who: Person) -> Bool {
+  [20.0, 22.0, 24.0].any(height => tab.color_at(field, who.feet.x, who.feet.y - height) == shading)
 }
 
 test "passengers are drawn where they wait, and are gone once they have been picked up"
     with Luck = KnownLuck {} {
   set_time_limit(120s)
   tab = open_notebook()
-  var twin = new_twin(), seen = Map<Int, Person>()
+  var twin = new_twin(), seen = Map<Int, Person>(), faces_hidden = 0
   for _ in 0..40 {
     pass_a_frame(edit twin)
     expect gaps(tab) == twin.gaps().map(in_squares).join(", ")
     waiting = passengers.people(twin.creature)
     for who in waiting {
       if who.arrival < 1.0 or who.boarding > 0.0 or not is_in_the_open(twin, who) { continue }
-      expect has_head(tab, who)
+      expect is_sketched(tab, who)
+      if not has_head(tab, who) { faces_hidden += 1 }
       seen[who.seed] = who
     }
   }
@@ -336,7 +352,8 @@ test "passengers are drawn where they wait, and are gone once they have been pic
   picked_up = seen.values().filter(
     who => waiting.all(other => distance(other.feet, who.feet) > 20.0) and is_in_the_open(twin, who)
   )
-  expect picked_up.size >= 5 and not picked_up.any(who => has_head(tab, who))
+  expect picked_up.size >= 5 and not picked_up.any(who => has_head(tab, who) or has_legs(tab, who))
+  expect faces_hidden > 0
 }
 
 test "when the gaps have closed, the six are drawn nose to tail with the leader's feelers out"
