@@ -1,4 +1,5 @@
 import ../geometry { Area, distance }
+import ../rules/day { Day }
 
 test "everyone who is waiting is drawn, beside their own stop" {
   var animal = Creature(Area { left: 0, top: 0, right: 900, bottom: 700 }, 1), most = 0
@@ -52,7 +53,7 @@ fn watch(edit animal: Creature, ticks: Int) {
 test "led to and fro along an edge, it meets nobody outside the field, and still bunches" {
   corners = [meadow.at(0, 0), meadow.at(1, 0), meadow.at(1, 1), meadow.at(0, 1)]
   edge = each(0..4)
-  var animal = Creature(meadow, 1)
+  var animal = Creature(meadow, 1, day: each(Day.weekday, Day.market))
   for lap in 0..16 {
     animal.move_sign(corners[(edge + lap % 2) % 4])
     watch(edit animal, 4 * 60)
@@ -62,7 +63,7 @@ test "led to and fro along an edge, it meets nobody outside the field, and still
 }
 
 test "wherever it's led, everyone waits in the field" (moves: List<(u8, u8, u8)>, seed: u8) {
-  var animal = Creature(meadow, seed)
+  var animal = Creature(meadow, seed, day: each(Day.weekday, Day.market))
   for (across, down, ticks) in moves {
     animal.move_sign(meadow.at(F64(across) / 255.0, F64(down) / 255.0))
     watch(edit animal, 3 * Int(ticks))

@@ -3,10 +3,11 @@ import random { Rng }
 import ../geometry { Area, Point, direction }
 import ./coil { Coil }
 import ./convoy { Convoy, bus_length, is_four_squares_apart, is_nose_to_tail, square }
+import ./day { Day }
 import ./route {
   Route, all_leave_by_bus, is_empty_stretch, nobody_is_passed, only_passengers_delay,
 }
-import ./track { Track, on_page }
+import ./track { Track }
 import ./trail { Trail }
 
 // These are lengths along the route, for each tick.
@@ -66,6 +67,7 @@ pub type Creature {
   pub readonly track: Track,
   pub readonly trail: Trail,
   pub readonly field: Area,
+  pub readonly day: Day,
   pub readonly activity: Activity = :following,
   pub readonly pace: Pace = 0,
   next_stop: Int,
@@ -80,7 +82,7 @@ fn first_track(field: Area) -> Track {
   Track(nose, neat_length, corners: [box.at(0, 1), box.at(0, 0), box.at(1, 0), nose])
 }
 
-pub fn Creature.new(field: Area, seed: Int) -> Creature {
+pub fn Creature.new(field: Area, seed: Int, day: Day = :weekday) -> Creature {
   line = first_track(field)
   Creature {
     route: Route(line.end()),
@@ -88,6 +90,7 @@ pub fn Creature.new(field: Area, seed: Int) -> Creature {
     track: line,
     trail: Trail(field.inset(verge).at(1.0, 0.5)),
     field,
+    day,
     rng: random.new(seed),
   }
 }
@@ -98,7 +101,7 @@ pub fn Creature.ticks_resting(self) -> Int {
 
 // Whether a stop is about to open, or someone is yet to come to one that the buses haven't left.
 pub fn Creature.expects_passengers(self) -> Bool {
-  @next_stop - @track.end() <= about_to_open
+  (@day != :sunday and @next_stop - @track.end() <= about_to_open)
     or @route.stops.any(stop => stop.expects_more() and stop.place > @route.convoy.noses[5])
 }
 
@@ -171,6 +174,10 @@ pub fn Creature.tick(edit self) {
     if @activity is :resting(_) { @trail.is_still() } else { @pace > 0 }
   }
 
+  // The day never changes by itself, and on Sunday no stop opens.
+  claim @day == old @day
+  claim if @day == :sunday and old @route.stops.is_empty() { @route.stops.is_empty() }
+
   // The creature never starts to space itself out.
   claim if @activity is :spreading(_) { old @activity is :spreading(_) }
 
@@ -206,6 +213,7 @@ spec fn only_gains_stops(before: Route, after: Route) -> Bool {
 
 fn Creature.plan(edit self) {
   claim only_gains_stops(old @route, @route)
+  claim @day == old @day and if @day == :sunday { identical(@route, old @route) }
   claim if @activity is :spreading(_) { old @activity is :spreading(_) }
 
   if @is_called_away() { @activity = :following }
@@ -260,17 +268,18 @@ fn Creature.circle(edit self, take lap: Coil) {
   @activity = :circling(lap)
 }
 
-// A queue begins beside the door, and runs straight ahead for about the length of a bus.
+// A queue begins beside the door, and runs straight ahead.
 fn Creature.has_room_for_stop(self) -> Bool {
   room = @field.inset(curb_room)
   door = @track.point_at(@track.end() - bus_length / 2)
-  room.has(door) and room.has(door + direction(@track.heading) * on_page(bus_length))
+  room.has(door) and room.has(door + direction(@track.heading) * @day.queue_room())
 }
 
 // Now and then a long stretch is left empty, so that the gaps can be seen to hold.
 fn Creature.open_stop_if_due(edit self) {
   if @track.end() < @next_stop or not @has_room_for_stop() { return }
-  @route.open_stop(@track.end(), 3 + @rng.below(3))
+  crowd = @day.crowd(edit @rng) else return
+  @route.open_stop(@track.end(), crowd)
   squares = if @rng.chance(0.18) { 45 } else { 11 + @rng.below(7) }
   @next_stop = @track.end() + squares * square
 }

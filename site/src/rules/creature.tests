@@ -314,3 +314,23 @@ test "however it has been led, and wherever the sign is then put, it rests withi
   expect seconds_to_rest(edit creature) <= 12.0
   expect 0.6 < turns_round_sign(creature) < 1.0
 }
+
+// The size of each queue that the leader finds, in two minutes of being led round a wide circle.
+fn queues_found(day: Day) -> Set<Int> {
+  var creature = Creature(meadow, 1, day: day), found = Map<Int, Int>()
+  for tick in 0..120 * 60 {
+    creature.move_sign(meadow.center() + direction(F64(-tick) / 50.0) * 260.0)
+    creature.tick()
+    for stop in creature.route.stops.filter(stop => stop.place == creature.route.convoy.front()) {
+      found[stop.place] = max(found.get(stop.place) else 0, stop.waiting.size)
+    }
+  }
+
+  Set.of(found.values())
+}
+
+test "given time, a Weekday's crowds are three to five, Market day's six to eight, and Sunday has none" {
+  expect queues_found(:weekday) == Set.of([3, 4, 5])
+  expect queues_found(:market) == Set.of([6, 7, 8])
+  expect queues_found(:sunday).is_empty()
+}

@@ -5,7 +5,7 @@ pub const boarding_ticks = 12
 const arrival_ticks = 16
 const latecomers = 2
 
-pub type Crowd = Int where 2 <= it <= 5
+pub type Crowd = Int where 2 <= it <= 8
 
 // Passengers are numbered from 0, in the order that they come to their stop.
 pub data Passenger { number: Int, ticks_waited: Int = 0 }
