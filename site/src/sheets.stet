@@ -44,7 +44,7 @@ fn draw(pen: Pen, sheet: Sheet, plan: Layout, today: Study) {
       heading.draw(pen, plan)
     }
     :notes => {
-      heading.draw_corrections(pen, plan, endearments(today.journal.findings))
+      heading.draw_corrections(pen, plan, endearments(today.journal.fondness))
       notes.draw(pen, plan.notes, plan.lettering, today.journal.begun())
     }
     :field => {

@@ -30,7 +30,14 @@ pub type Study {
   // The leader never runs off the end of its track.
   claim has_track_to_go_on(@creature)
   // Once they have found each other, they stay together until the next trial.
-  claim if @trial.is_over() { is_nose_to_tail(@creature.route.convoy) }
+  claim if @trial.is_over() and @trial.day != :sunday { is_nose_to_tail(@creature.route.convoy) }
+  // A trial is run on one day, from start to finish.
+  claim @trial.day == @creature.day
+  // On Sunday nobody comes, and once they have been spaced out, every gap stays at four squares.
+  claim if @trial.day == :sunday {
+    @creature.route.stops.is_empty()
+      and (@creature.activity is :spreading(_) or is_four_squares_apart(@creature.route.convoy))
+  }
 
 pub fn Study.new(field: Area, seed: Int, is_demonstrating: Bool = true) -> Study {
   claim is_four_squares_apart(result.creature.route.convoy) and not is_spreading(result)
@@ -71,10 +78,22 @@ pub fn Study.resize(edit self, field: Area) {
   @creature.resize(field)
 }
 
+// Whether the trial has yet to get anywhere, so that there's nothing to give up or go on from.
+spec fn is_fresh(study: Study) -> Bool {
+  is_spreading(study)
+    or (is_four_squares_apart(study.creature.route.convoy) and not study.trial.is_over())
+}
+
+fn Study.has_got_anywhere(self) -> Bool {
+  @creature.activity is not :spreading(_)
+    and (@trial.is_over() or not @creature.route.convoy.is_neat())
+}
+
 // Begins the next trial, unless this one hasn't yet got anywhere.
 pub fn Study.space_out(edit self) {
-  claim identical(@creature.route, old @creature.route)
-  claim if is_spreading(old self) or is_four_squares_apart(old @creature.route.convoy) {
+  claim identical(@creature.route, old @creature.route) and @trial.day == old @trial.day
+  claim @journal.fondness == old @journal.fondness
+  claim if is_fresh(old self) {
     is_undisturbed(old self, self)
   } else {
     is_spreading(self)
@@ -82,19 +101,36 @@ pub fn Study.space_out(edit self) {
       and @journal.said_this_trial.is_empty()
   }
 
-  if @creature.activity is :spreading(_) or @creature.route.convoy.is_neat() { return }
+  if not @has_got_anywhere() { return }
   @creature.space_out()
-  @trial = Trial(@trial.number + 1)
+  @trial = Trial(@trial.number + 1, day: @trial.day)
   @journal.begin_trial()
+}
+
+// Does what a click would, and then starts that trial afresh on the next day.
+pub fn Study.change_day(edit self) {
+  claim @trial.day == old @trial.day.next()
+  claim @trial.number == old @trial.number + (if is_fresh(old self) { 0 } else { 1 })
+  claim is_spreading(self) and @trial.ticks == 0
+  claim @journal.fondness == old @journal.fondness
+
+  // Nobody is left over from the old day, and no bus has moved yet.
+  claim @creature.route.stops.is_empty()
+  claim identical(@creature.route.convoy, old @creature.route.convoy)
+
+  @space_out()
+  day = @trial.day.next()
+  @creature.change_day(day)
+  @trial = Trial(@trial.number, day: day)
 }
 
 pub fn Study.tick(edit self) {
   spec before = old @creature.route
   spec stride = old @creature.pace
 
-  // Time alone never spaces the buses out, or begins a trial.
+  // Time alone never spaces the buses out, begins a trial or changes the day.
   claim if is_spreading(self) { is_spreading(old self) }
-  claim @trial.number == old @trial.number
+  claim @trial.number == old @trial.number and @trial.day == old @trial.day
 
   // On an empty stretch every bus goes the same distance, so the gaps hold steady.
   claim if not is_spreading(old self) and is_empty_stretch(before, stride) {
@@ -130,7 +166,13 @@ pub fn Study.tick(edit self) {
   // While they drive, the observer reads the gaps at every tick, and sees the last one close.
   claim if @creature.activity is :following | :circling(_) | :curling(_)
       and not old @trial.is_over() {
-    @trial.is_over() == is_nose_to_tail(@creature.route.convoy)
+    is_due = if @trial.day == :sunday {
+      old @trial.ticks >= 20 * 60
+    } else {
+      is_nose_to_tail(@creature.route.convoy)
+    }
+
+    @trial.is_over() == is_due
       and @trial.readings.last() is some(latest)
       and are_gaps_of(latest.gaps, @creature.route.convoy)
   }
@@ -140,10 +182,14 @@ pub fn Study.tick(edit self) {
   claim @journal.findings - old @journal.findings
     == if @trial.is_over() and not old @trial.is_over() { 1 } else { 0 }
 
+  // The observer grows fonder each time that they find each other, and so never on Sunday.
+  claim @journal.fondness - old @journal.fondness
+    == if @trial.day == :sunday { 0 } else { @journal.findings - old @journal.findings }
+
   // The finding has that trial's number, even if some before it were given up.
   claim if @trial.is_over() and not old @trial.is_over() {
     any note in @journal.notes {
-      note.is_finding and note.text == remarks.finding(@trial.number)
+      note.is_finding and note.text == remarks.finding(@trial.number, @trial.day)
     }
   }
 
@@ -166,7 +212,7 @@ fn Study.observe(edit self) {
     @trial.record(@creature.route.convoy)
   }
 
-  if @trial.is_over() and not was_over { @journal.conclude(@trial.number) }
+  if @trial.is_over() and not was_over { @journal.conclude(@trial.number, @trial.day) }
   @journal.observe(@creature, @poses(), @trial.number)
   @journal.tick()
 }

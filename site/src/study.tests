@@ -1,6 +1,8 @@
+import random { Rng }
 import ./geometry { point }
 import ./layout { Layout }
 import ./observer/journal { reaching_ticks }
+import ./rules/day { Day }
 
 const meadow = Area { left: 0, top: 0, right: 810, bottom: 660 }
 
@@ -262,4 +264,93 @@ test "after a start in the corner, no trial's notes mention latecomers before gr
   }
 
   expect has_mentioned_latecomers
+}
+
+const neat_gaps = List.filled(5, 8000)
+
+// Carries the sign to a new spot every one to three seconds, as a visitor might.
+data Visitor { rng: Rng, ticks_to_move: Int = 0 }
+
+fn new_visitor(seed: Int) -> Visitor { Visitor { rng: random.new(seed) } }
+
+fn Visitor.lead(edit self, edit study: Study) {
+  if @ticks_to_move == 0 {
+    study.move_sign(study.creature.field.at(@rng.float(), @rng.float()))
+    @ticks_to_move = 60 + @rng.below(121)
+  }
+
+  @ticks_to_move -= 1
+  study.tick()
+}
+
+fn Visitor.finish_trial(edit self, edit study: Study) {
+  while not study.trial.is_over() { @lead(edit study) }
+}
+
+fn findings(study: Study) -> List<Text> {
+  study.journal.notes.filter(note => note.is_finding).map(note => note.text)
+}
+
+test "the days come round in order, and changing one before anything has happened keeps the number" {
+  var study = Study(laptop.field, 1), days = List<Day>()
+  for _ in 0..3 {
+    for _ in 0..30 { study.tick() }
+    expect study.trial.ticks >= 29
+    study.change_day()
+    expect study.trial.number == 1 and study.trial.ticks == 0 and count_waiting(study) == 0
+    days.push(study.trial.day)
+  }
+
+  expect days == [:market, :sunday, :weekday]
+}
+
+test "on Sunday nobody comes, and the trial ends at 20 seconds, not counting a nap" {
+  var study = Study(laptop.field, each(0..4)), visitor = new_visitor(1)
+  visitor.finish_trial(edit study)
+  while count_waiting(study) < 2 { visitor.lead(edit study) }
+  study.change_day()
+  for _ in 0..15 { study.tick() }
+  study.change_day()
+  expect study.trial.day == :sunday and study.trial.number == 2 and count_waiting(study) == 0
+  for _ in 0..45 { study.tick() }
+  expect study.gaps() == neat_gaps
+
+  for _ in 0..3 * 60 { visitor.lead(edit study) }
+  while study.creature.ticks_resting() < 10 * 60 { study.tick() }
+  study.space_out()
+  expect study.trial.number == 2 and study.creature.activity is :resting(_)
+
+  visitor.finish_trial(edit study)
+  expect study.trial.found_at == 20 * 60 and study.journal.fondness == 1
+  expect study.trial.readings.all(reading => reading.gaps == neat_gaps)
+  expect findings(study).last() == "Trial two. Nobody came. They have not found each other."
+  study.space_out()
+  expect study.trial.number == 3 and study.trial.day == :sunday and not study.trial.is_over()
+}
+
+// Runs twenty trials, and returns their median time in ticks, and the longest queue.
+fn run_twenty(edit study: Study, edit visitor: Visitor) -> (Int, Int) {
+  var times = List<Int>(), longest = 0
+  for _ in 0..20 {
+    study.space_out()
+    while not study.trial.is_over() {
+      visitor.lead(edit study)
+      for stop in study.creature.route.stops { longest = max(longest, stop.waiting.size) }
+    }
+
+    times.push(study.trial.found_at else panic("the trial is over"))
+  }
+
+  (times.sorted()[9..11].sum() / 2, longest)
+}
+
+test "led alike, they find each other on Market day in at most four fifths of a Weekday's time" {
+  set_time_limit(120s)
+  seed = each(0..3)
+  var study = Study(laptop.field, seed), visitor = new_visitor(seed)
+  (weekday_time, weekday_queue) = run_twenty(edit study, edit visitor)
+  study.change_day()
+  (market_time, market_queue) = run_twenty(edit study, edit visitor)
+  expect 5 * market_time <= 4 * weekday_time
+  expect weekday_queue == 5 and market_queue == 8
 }

@@ -1,6 +1,7 @@
 // The notes in the margin, which a patient hand writes one at a time.
 import ../gait { Pose }
 import ../rules/creature { Creature }
+import ../rules/day { Day }
 import ./remarks { Remark }
 
 // For each note, the hand comes in, writes, goes away, and thinks.
@@ -25,6 +26,8 @@ fn Note.is_done(self) -> Bool { @ticks_since_written() >= thinking_ticks }
 pub type Journal {
   pub readonly notes: List<Note> = [],
   pub readonly findings: Int = 0,
+  // How many times the observer has seen them find each other.
+  pub readonly fondness: Int = 0,
   // This changes whenever there's something new to see.
   pub readonly revision: Int = 0,
   pub readonly said_this_trial: List<Remark> = [],
@@ -40,7 +43,7 @@ pub fn Journal.begin_trial(edit self) { @said_this_trial.clear() }
 
 // A remark is only begun while it's true, so those that come up while the hand is busy are missed.
 pub fn Journal.observe(edit self, animal: Creature, poses: [Pose], trial: Int) {
-  claim @findings == old @findings
+  claim @findings == old @findings and @fondness == old @fondness
   claim identical(self, old self) or any remark: Remark {
     remark.is_borne_out(animal, poses)
       and @notes.last()?.text == remark.wording(trial)
@@ -59,15 +62,21 @@ fn Journal.may_say(self, remark: Remark) -> Bool {
 }
 
 // A finding is never missed, and waits its turn if it has to.
-pub fn Journal.conclude(edit self, trial: Int) {
+pub fn Journal.conclude(edit self, trial: Int, day: Day) {
   claim @findings == old @findings + 1
+  claim @fondness == old @fondness + (if day == :sunday { 0 } else { 1 })
   claim any note in @notes {
-    note.is_finding and note.text == remarks.finding(trial) and note.ticks == 0
+    note.is_finding and note.text == remarks.finding(trial, day) and note.ticks == 0
   }
 
-  @add(remarks.finding(trial), is_finding: true)
-  @add(remarks.afterthought(@findings))
+  @add(remarks.finding(trial, day), is_finding: true)
   @findings += 1
+  if day == :sunday {
+    @add(remarks.sunday_afterthought(trial))
+  } else {
+    @add(remarks.afterthought(@fondness))
+    @fondness += 1
+  }
 }
 
 fn Journal.add(edit self, text: Str, is_finding: Bool = false) {

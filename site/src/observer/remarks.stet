@@ -2,6 +2,7 @@
 import ../gait { Pose, breath_in_ticks, bus_height }
 import ../rules/convoy { bus_length, is_four_squares_apart, is_nose_to_tail }
 import ../rules/creature { Creature }
+import ../rules/day { Day }
 
 // If several are true at once, the earliest is written first.
 pub type Remark =
@@ -109,7 +110,13 @@ fn Remark.wordings(self) -> List<Text> {
   }
 }
 
-pub fn finding(trial: Int) -> Text { "Trial {in_words(trial)}. They have found each other." }
+pub fn finding(trial: Int, day: Day) -> Text {
+  if day == :sunday {
+    "Trial {in_words(trial)}. Nobody came. They have not found each other."
+  } else {
+    "Trial {in_words(trial)}. They have found each other."
+  }
+}
 
 fn in_words(number: Int) -> Text {
   words = [
@@ -138,13 +145,22 @@ const fond: List<Text> = [
   "I never tire of it.",
 ]
 
-// What's added after a finding, given how many there have been before it.
+const wistful: List<Text> = [
+  "So it was the people, all along.",
+  "Perfectly on time, and nobody to see it.",
+  "No. 1 kept looking in its mirrors.",
+  "I had hoped to be wrong.",
+]
+
+pub fn sunday_afterthought(trial: Int) -> Text { wistful[(trial - 1) % wistful.size] }
+
+// What's added when they have found each other, given how many times they had done so before.
 pub fn afterthought(earlier: Int) -> Text {
   growing_fond.get(earlier) else fond[(earlier - growing_fond.size) % fond.size]
 }
 
-// The words that have replaced "Specimen" in the heading, after so many findings.
-pub fn endearments(findings: Int) -> List<Text> {
+// The words that have replaced "Specimen" in the heading, as the observer grows fonder.
+pub fn endearments(fondness: Int) -> List<Text> {
   all: List<(Int, Text)> = [(2, "Creature"), (4, "Colleague"), (6, "Friend"), (9, "Mabel")]
-  all.filter(((needed, _)) => findings >= needed).map(((_, word)) => word)
+  all.filter(((needed, _)) => fondness >= needed).map(((_, word)) => word)
 }

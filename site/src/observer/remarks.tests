@@ -2,13 +2,15 @@ import ../geometry { Area }
 import ../gait { Gait }
 import ../handwriting { can_write }
 
-expect finding(9) == "Trial nine. They have found each other."
-expect finding(40) == "Trial 40. They have found each other."
+expect finding(9, :weekday) == "Trial nine. They have found each other."
+expect finding(40, :market) == "Trial 40. They have found each other."
+expect finding(3, :sunday) == "Trial three. Nobody came. They have not found each other."
 expect endearments(1).is_empty() and endearments(5) == ["Creature", "Colleague"]
 
 test "the observer has a letter for everything that they might write" {
   for trial in 1..=20 {
-    expect can_write(finding(trial)) and can_write(afterthought(trial - 1))
+    expect Day.all.all(day => can_write(finding(trial, day)))
+    expect can_write(afterthought(trial - 1)) and can_write(sunday_afterthought(trial))
     expect endearments(trial).all(word => can_write(word))
     for remark in Remark.all { expect can_write(remark.wording(trial)) }
   }

@@ -1,29 +1,35 @@
 // One trial, from neat intervals to a caterpillar, and the readings that its graph is drawn from.
-import ../rules/convoy { Convoy, are_gaps_of, square }
+import ../rules/convoy { Convoy, are_gaps_of, is_nose_to_tail, square }
+import ../rules/day { Day }
 
 const most_readings = 160
 
 // The graph runs on for this many ticks once the buses have found each other.
 const afterglow = 180
 
+// On Sunday, the observer waits for 20 seconds.
+const sunday_ticks = 20 * 60
+
 pub data Reading { ticks: Int, gaps: List<Int> }
 
 pub type Trial {
   pub readonly number: Int,
+  pub readonly day: Day,
   pub readonly readings: List<Reading> = [],
   pub readonly ticks: Int = 0,
-  // The tick at which all six first touched.
+  // The tick of the finding, at which all six first touched or a Sunday's time ran out.
   pub readonly found_at: Int? = none,
   ticks_per_reading: Int = 6,
 }
 
-pub fn Trial.new(number: Int) -> Trial { Trial { number } }
+pub fn Trial.new(number: Int, day: Day = :weekday) -> Trial { Trial { number, day } }
 
 pub fn Trial.is_over(self) -> Bool { @found_at is not none }
 
 pub fn Trial.record(edit self, buses: Convoy) {
-  // A trial ends when all six are nose to tail, and never sooner.
-  claim @is_over() == (old @is_over() or (every bus in 1..6 { buses.gap(bus) == 0 }))
+  // A trial ends when all six are nose to tail, or after a Sunday's 20 seconds, and never sooner.
+  spec is_due = if (old @day) == :sunday { old @ticks >= 1200 } else { is_nose_to_tail(buses) }
+  claim @is_over() == (old @is_over() or is_due)
 
   // Until it's over, the latest reading is of the gaps as they are now.
   claim if not old @is_over() {
@@ -33,8 +39,9 @@ pub fn Trial.record(edit self, buses: Convoy) {
       and are_gaps_of(latest.gaps, buses)
   }
 
-  if @found_at is some(tick) and @ticks > tick + afterglow { return }
-  if not @is_over() and buses.is_together() { @found_at = @ticks }
+  if @found_at is some(tick) and (@day == :sunday or @ticks > tick + afterglow) { return }
+  has_finding = if @day == :sunday { @ticks >= sunday_ticks } else { buses.is_together() }
+  if not @is_over() and has_finding { @found_at = @ticks }
 
   // The last reading is always the latest. It's only kept if it falls on the beat.
   if @readings.last() is some(last) and last.ticks % @ticks_per_reading != 0 { @readings.pop() }

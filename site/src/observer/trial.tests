@@ -18,3 +18,11 @@ test "a long trial keeps its first reading and its latest, in little room" {
   expect not trial.is_over() and 80 <= trial.readings.size <= 160
   expect trial.readings[0].ticks == 0 and trial.readings.last()?.ticks == 19_999
 }
+
+test "a Sunday's trial ends at 20 seconds, and its graph stops there" {
+  var trial = Trial(1, day: :sunday)
+  for _ in 0..1200 { trial.record(Convoy(0)) }
+  expect not trial.is_over()
+  for _ in 0..100 { trial.record(Convoy(0)) }
+  expect trial.found_at == 1200 and trial.readings.last()?.ticks == 1200
+}

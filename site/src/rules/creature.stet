@@ -151,6 +151,13 @@ pub fn Creature.space_out(edit self) {
   @pace = 0
 }
 
+// Whoever was waiting belonged to the old day. If it's already being spaced out, that goes on.
+pub fn Creature.change_day(edit self, day: Day) {
+  @day = day
+  @route.rub_out_stops()
+  if @activity is not :spreading(_) { @space_out() }
+}
+
 pub fn Creature.tick(edit self) {
   // Whatever the sign does, the gaps hold on an empty stretch unless they're being spaced out.
   claim if old @activity is not :spreading(_) and is_empty_stretch(old @route, old @pace) {

@@ -27,6 +27,8 @@ pub fn Route.open_stop(edit self, place: Int, crowd: Crowd) {
   @stops.push(Stop(place, crowd))
 }
 
+pub fn Route.rub_out_stops(edit self) { @stops.clear() }
+
 // Whether this bus has pulled up where someone is waiting. The leader is bus 0.
 pub fn Route.is_grazing(self, bus: Int) -> Bool {
   @stops.any(stop => stop.place == @convoy.noses[bus] and not stop.is_empty())
