@@ -45,7 +45,7 @@ fn person(animal: Creature, halt: Stop, passenger: Passenger, boarding: F64) -> 
 
   // A crowd queues along the curb, and a latecomer goes straight to the door.
   along = if halt.is_grazed { 0.0 } else { 16.0 * F64(passenger.number) - 8.0 }
-  spot = door + forward * along + side * (58.0 - 24.0 * arrival) + scatter(seed) * 4.5
+  spot = door + forward * along + side * (50.0 - 16.0 * arrival) + scatter(seed) * 4.5
   is_hailing = animal.route.convoy.noses.any(nose => 0 < halt.place - nose < 7 * square)
   Person { feet: spot.mix(door + side * 11.0, boarding), seed, arrival, boarding, is_hailing }
 }

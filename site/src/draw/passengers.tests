@@ -39,13 +39,14 @@ test "crowds and latecomers soon fade in, and hop aboard one at a time" {
 
 const meadow = Area { left: 0, top: 0, right: 900, bottom: 700 }
 
-// Lets time pass, and checks that whoever has reached a stop is in the field, from the feet to the
-// chest.
+// Lets time pass, and checks that everyone stands in the field. Once they have strolled up to the
+// stop, they're in it up to the chest.
 fn watch(edit animal: Creature, ticks: Int) {
   for _ in 0..ticks {
     animal.tick()
-    for who in people(animal).filter(who => who.arrival == 1.0) {
-      expect meadow.has(who.feet) and meadow.has(who.feet - point(0, 14))
+    for who in people(animal) {
+      expect meadow.has(who.feet)
+      if who.arrival == 1.0 { expect meadow.has(who.feet - point(0, 14)) }
     }
   }
 }
