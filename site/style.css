@@ -32,18 +32,27 @@ main::after {
   box-shadow: inset 0 0 9vmin rgb(150 110 50 / 0.16);
 }
 
-/* layout.stet leaves room for this row. */
+/* layout.stet leaves room for these, in one row or in two. */
 .controls {
   position: absolute;
   right: 14px;
   bottom: 10px;
-  display: flex;
-  gap: 10px;
+  display: grid;
+  /* A button keeps its place when its label changes, and the labels shrink if they have to. */
+  grid-template-columns: 86fr 62fr 112fr 82fr;
+  gap: 6px;
+  max-width: 460px;
+}
+
+.controls.two-rows {
+  grid-template-columns: 112fr 86fr;
+  max-width: 250px;
 }
 
 .controls button {
   height: 44px;
-  padding: 0 12px;
+  min-width: 0;
+  padding: 0 5px;
   color: #25304f;
   background: #fcf7e8;
   border: 1.5px solid currentColor;
@@ -57,6 +66,7 @@ main::after {
 .handwritten {
   height: 23px;
   width: auto;
+  min-width: 0;
   fill: none;
   stroke: currentColor;
   stroke-width: 1.9;
@@ -65,6 +75,5 @@ main::after {
 }
 
 @media (max-height: 560px), (max-width: 940px) {
-  .controls button { padding: 0 9px }
   .handwritten { height: 20px }
 }

@@ -1,5 +1,6 @@
 // Field Notes on Buses: a notebook page on which six buses fail to stay evenly spaced.
 import browser
+import ./draw/graph
 import ./draw/heading
 import ./handwritten { Handwritten }
 import ./luck { Luck, RandomLuck }
@@ -13,6 +14,7 @@ with Luck = RandomLuck {}
 
 // Only the pointer, a key or a button can space the buses out. No timer or window event does.
 claim never uses Study.space_out except [session.pointer_up, session.key_down, Controls]
+claim never uses Study.change_day except [Controls]
 
 view Page() {
   <main class="light" on.keydown={session.key_down(event)} on.keyup={session.key_up(event)}>
@@ -35,8 +37,18 @@ view Page() {
 }
 
 view Controls() {
+  live day = session.today.trial.day
+
   // Space presses the button that has the focus, and mustn't reach the page as well.
-  <div class="controls" on.keydown={if event.key == " " { event.stop_propagation() }}>
+  <div
+    class="controls"
+    class.two-rows={session.plan.is_wide()}
+    style.width="{session.plan.margin_width() - 26.0}px"
+    on.keydown={if event.key == " " { event.stop_propagation() }}
+  >
+    <button title="Change the day" on.click={session.change_day()}>
+      <Handwritten text={@day.title}/>
+    </button>
     <button on.click={session.space_out()}><Handwritten text="Space them out"/></button>
     <button on.click={sound.toggle()}>
       <Handwritten text={if sound.is_on { "Sound: on" } else { "Sound: off" }}/>
@@ -46,14 +58,14 @@ view Controls() {
 
 // The handwriting again, as text for a screen reader.
 view Transcript() {
-  live trial = session.today.trial.number
+  live graph_title = graph.title(session.today.trial)
   live gaps = session.today.gaps().map(in_squares).join(", ")
 
   <section class="sr-only">
     <h1>{heading.title}</h1>
     <p>{heading.description}</p>
     <p>{heading.method.join(" ")}</p>
-    <h2>"Trial {@trial}: gaps, in squares"</h2>
+    <h2>{@graph_title}</h2>
     <p id="gaps">{@gaps}</p>
     <div role="log" aria-label="Notes">
       for note in session.today.journal.begun() { <p>{note.text}</p> }

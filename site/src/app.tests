@@ -17,7 +17,6 @@ const neat = "4, 4, 4, 4, 4"
 const sign_red = TestColor { r: 191, g: 59, b: 47, a: 255 }
 const lamplight = TestColor { r: 242, g: 201, b: 76, a: 255 }
 const paper_white = TestColor { r: 252, g: 247, b: 232, a: 255 }
-const shading = TestColor { r: 201, g: 195, b: 180, a: 255 }
 const pen_green = TestColor { r: 53, g: 102, b: 89, a: 255 }
 const mirror_glass = TestColor { r: 220, g: 236, b: 238, a: 255 }
 
@@ -35,8 +34,8 @@ fn gaps(tab: BrowserTab) -> Text { tab.texts(css("#gaps")).join("") }
 
 fn notes(tab: BrowserTab) -> List<Text> { tab.texts(css("[role=log] p")) }
 
-fn is_on_trial(tab: BrowserTab, number: Int) -> Bool {
-  tab.texts(css("h2")) == ["Trial {number}: gaps, in squares"]
+fn is_on_trial(tab: BrowserTab, number: Int, day: Str = "Weekday") -> Bool {
+  tab.texts(css("section h2")) == ["Trial {number}, {day}: gaps, in squares"]
 }
 
 fn open_and_let_graze() -> BrowserTab {
@@ -328,7 +327,7 @@ fn is_sketched(tab: BrowserTab, who: Person) -> Bool {
 }
 
 fn is_head_covered(tab: BrowserTab, who: Person) -> Bool {
-  [20.0, 22.0, 24.0].any(height => tab.color_at(field, who.feet.x, who.feet.y - height) == shading)
+  [20.0, 22.0, 24.0].any(height => opacity_at(tab, who.feet - point(0, height)) == 255)
 }
 
 test "passengers are drawn where they wait, and are gone once they have been picked up"
@@ -685,4 +684,63 @@ test "on a sharp screen, the sign is still drawn at the pointer" {
   tab.point_at(field, 300.0, 200.0)
   wait(750ms)
   expect is_sign_at(tab, 300.0, 200.0)
+}
+
+type Hand = mouse | finger | enter | space
+
+fn press_button(tab: BrowserTab, label: Str, hand: Hand) {
+  match hand {
+    :mouse => tab.click(label)
+    :finger => tab.tap(label)
+    :enter | :space => tab.press_in(label, hand.name)
+  }
+}
+
+test "the day button steps through the days, by mouse, finger or keyboard" {
+  set_time_limit(120s)
+  tab = open_and_let_graze()
+  hand = each(Hand.all)
+  for (from, to) in [("Weekday", "Market day"), ("Market day", "Sunday"), ("Sunday", "Weekday")] {
+    press_button(tab, from, hand)
+    expect is_on_trial(tab, 2, day: to)
+  }
+
+  expect becomes_true(1s, () => gaps(tab) == neat)
+}
+
+// Whether there's ink at every point of a line of writing on the field's canvas.
+fn is_written(tab: BrowserTab, text: Str, start: Point, size: F64) -> Bool {
+  handwriting.strokes(text).all(stroke => opacity_at(tab, start + stroke[1] * size) > 0)
+}
+
+test "the graph names the day" {
+  set_time_limit(120s)
+  tab = open_notebook()
+  tab.click("Weekday")
+  wait(500ms)
+  for (day, is_named) in [("Market day", true), ("Weekday", false)] {
+    title = "Trial 1, {day}: gaps, in squares"
+    expect is_written(tab, title, point(834, 39), 266.0 / handwriting.width(title)) == is_named
+  }
+}
+
+test "on Market day, queues of up to eight stand in the field, and everyone in them is painted"
+    with Luck = KnownLuck {} {
+  set_time_limit(240s)
+  tab = open_notebook()
+  var twin = new_twin(), longest = 0
+  tab.click("Weekday")
+  twin.change_day()
+  for _ in 0..60 {
+    pass_a_frame(edit twin)
+    expect gaps(tab) == twin.gaps().map(in_squares).join(", ")
+    for stop in twin.creature.route.stops { longest = max(longest, stop.waiting.size) }
+    for who in passengers.people(twin.creature) {
+      expect twin.creature.field.has(who.feet)
+      if who.arrival < 1.0 or who.boarding > 0.0 or not is_in_the_open(twin, who) { continue }
+      expect is_sketched(tab, who)
+    }
+  }
+
+  expect longest == 8
 }

@@ -1,8 +1,10 @@
 // Where things go on a notebook page that fills the window.
 import ./geometry { Area, Point, point }
 
-// The row of buttons is this many screen pixels high.
-const buttons_height = 62.0
+// The buttons take this many screen pixels, in one row under a wide margin or two under a narrow
+// one.
+const one_row_of_buttons = 62.0
+const two_rows_of_buttons = 112.0
 
 pub data Layout {
   // Screen pixels to a page unit.
@@ -38,7 +40,7 @@ fn with_margin_beside(page: Area, scale: F64) -> Layout {
     left: field.right + 24.0,
     top: 22.0,
     right: page.right - 20.0,
-    bottom: page.bottom - buttons_height / scale,
+    bottom: page.bottom - two_rows_of_buttons / scale,
   }
 
   graph = Area { ..margin, bottom: margin.top + min(230.0 * lettering, margin.height() * 0.5) }
@@ -54,7 +56,7 @@ fn with_margin_beside(page: Area, scale: F64) -> Layout {
 
 fn with_margin_below(page: Area, scale: F64) -> Layout {
   lettering = lettering_at(scale)
-  bottom = page.bottom - buttons_height / scale
+  bottom = page.bottom - one_row_of_buttons / scale
   field = Area { ..page, bottom: max(bottom - 240.0 * lettering, page.bottom / 2.0) }
   margin = Area { left: 18.0, top: field.bottom + 18.0, right: page.right - 14.0, bottom }
   graph = Area { ..margin, right: margin.at(0.44, 0.0).x }
@@ -69,5 +71,10 @@ fn with_margin_below(page: Area, scale: F64) -> Layout {
 }
 
 pub fn Layout.is_wide(self) -> Bool { @field.right < @page.right }
+
+// In screen pixels.
+pub fn Layout.margin_width(self) -> F64 {
+  (if @is_wide() { @page.right - @field.right } else { @page.right }) * @scale
+}
 
 pub fn Layout.from_screen(self, x: F64, y: F64) -> Point { point(x, y) / @scale }

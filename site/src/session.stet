@@ -55,6 +55,8 @@ task keep_time {
 
 pub fn space_out() { @today.space_out() }
 
+pub fn change_day() { @today.change_day() }
+
 pub fn pointer_down(event: PointerEvent) {
   if event.button != 0 or is_second_pointer(event) { return }
   if not @plan.field.has(@plan.from_screen(event.x, event.y)) { return }

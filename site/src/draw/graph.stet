@@ -2,6 +2,7 @@
 // stacked, so the top line is all the clear road that's left in the creature.
 import browser
 import ../geometry { Area, Point, point }
+import ../handwriting
 import ../observer/trial { Trial, in_squares }
 import ../rules/convoy { bus_count, square }
 import ./ink {
@@ -17,7 +18,7 @@ fn Plot.new(area: Area, run: Trial) -> Plot {
   widest = run.readings.map(reading => reading.gaps.sum()).max() else 0
   Plot {
     area,
-    seconds: max(20, run.ticks.ceil_div(600) * 10),
+    seconds: max(20, (run.readings.last()?.ticks else 0).ceil_div(600) * 10),
     squares: max(20, widest.ceil_div(square)),
   }
 }
@@ -31,11 +32,13 @@ fn Plot.edge(self, run: Trial, count: Int) -> List<Point> {
   run.readings.map(reading => @at(reading.ticks, reading.gaps[..count].sum()))
 }
 
+pub fn title(run: Trial) -> Text { "Trial {run.number}, {run.day.title}: gaps, in squares" }
+
 pub fn draw(pen: Pen, area: Area, lettering: F64, run: Trial, gaps: [Int]) {
   (width, height) = (area.width() / lettering, area.height() / lettering)
   plot = Plot(Area { left: 20, top: 34, right: width - 4.0, bottom: height - 50.0 }, run)
   placed(pen, area.at(0, 0), 0.0, lettering, () => {
-    write(pen, "Trial {run.number}: gaps, in squares", point(0, 17), min(0.82, width / 290.0))
+    write(pen, title(run), point(0, 17), min(0.82, width / handwriting.width(title(run))))
     draw_bands(pen, plot, run)
     draw_axes(pen, plot)
     draw_key(pen, point(8, height - 14.0), point(width - 10.0, height - 14.0), gaps)
@@ -52,7 +55,8 @@ fn draw_bands(pen: Pen, plot: Plot, run: Trial) {
   }
 
   if run.found_at is some(tick) {
-    ring = round(plot.at(tick, 0), 6.5)
+    // It's on the top line, which only on Sunday hasn't come down to the axis.
+    ring = round(plot.at(tick, run.readings.last()?.gaps.sum() else 0), 6.5)
     line(pen, ring + [ring[0] + point(1.5, 2)], color: red_ink, width: 1.5)
   }
 }

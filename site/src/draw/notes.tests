@@ -1,5 +1,5 @@
 import ../layout { Layout }
-import ../observer/remarks { Remark }
+import ../observer/remarks { Remark, finding, sunday_afterthought }
 
 fn finished(count: Size) -> List<Note> {
   List.filled_by(count, id => Note { id, text: "Note {id}.", is_finding: false, ticks: 500 })
@@ -80,5 +80,16 @@ test "at every tick of any note, the pen and its shadow stay above the foot of t
     grip = grip_for(set_out(notes, width, height), notes[latest], height)
     expect lowest(barrel, grip.nib, grip.slope) <= height
     expect lowest(shadow, grip.nib, grip.slope + shadow_angle) <= height
+  }
+}
+
+test "the margin has room for all of a Sunday's finding, with its afterthought" {
+  (width, height) = margin_of(each(Screen.all))
+  for trial in 1..=120 {
+    texts = [finding(trial, :sunday), sunday_afterthought(trial)]
+    var notes = finished(5)
+    (notes[3].text, notes[4].text) = (texts[0], texts[1])
+    shown = set_out(notes, width, height).filter(row => 16.0 <= row.baseline < height)
+    expect shown.map(row => row.text).join(" ").ends_with(texts.join(" "))
   }
 }

@@ -30,4 +30,6 @@ pub fn Day.crowd(self, edit rng: Rng) -> Crowd? {
 }
 
 // The room that's needed along the road for the day's longest queue, in page units.
-pub fn Day.queue_room(self) -> F64 { if self == :market { 108.0 } else { 60.0 } }
+pub fn Day.queue_room(self) -> F64 {
+  if self == :market { 108.0 } else { 60.0 }
+}
