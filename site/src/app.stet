@@ -59,6 +59,7 @@ view Controls() {
 // The handwriting again, as text for a screen reader.
 view Transcript() {
   live graph_title = graph.title(session.today.trial)
+  live in_pencil = session.today.previous.map(graph.pencil_label)
   live gaps = session.today.gaps().map(in_squares).join(", ")
 
   <section class="sr-only">
@@ -67,6 +68,7 @@ view Transcript() {
     <p>{heading.method.join(" ")}</p>
     <h2>{@graph_title}</h2>
     <p id="gaps">{@gaps}</p>
+    if @in_pencil is some(label) { <p id="pencil">"In pencil: {label}"</p> }
     <div role="log" aria-label="Notes">
       for note in session.today.journal.begun() { <p>{note.text}</p> }
     </div>

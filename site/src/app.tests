@@ -17,6 +17,7 @@ const neat = "4, 4, 4, 4, 4"
 const sign_red = TestColor { r: 191, g: 59, b: 47, a: 255 }
 const lamplight = TestColor { r: 242, g: 201, b: 76, a: 255 }
 const paper_white = TestColor { r: 252, g: 247, b: 232, a: 255 }
+const pencil_gray = TestColor { r: 95, g: 91, b: 87, a: 255 }
 const pen_green = TestColor { r: 53, g: 102, b: 89, a: 255 }
 const mirror_glass = TestColor { r: 220, g: 236, b: 238, a: 255 }
 
@@ -743,4 +744,52 @@ test "on Market day, queues of up to eight stand in the field, and everyone in t
   }
 
   expect longest == 8
+}
+
+// Whether this color is within a pixel above or below a spot. A thin line blends at its edges.
+fn has_line_at(tab: BrowserTab, spot: Point, color: TestColor) -> Bool {
+  [-1.0, 0.0, 1.0].any(down => {
+    seen = tab.color_at(field, spot.x, spot.y + down)
+    [seen.r - color.r, seen.g - color.g, seen.b - color.b].all(error => error.abs() <= 20)
+  })
+}
+
+test "on Sunday the top line is level, and the last trial's falls away beneath it in pencil"
+    with Luck = KnownLuck {} {
+  set_time_limit(240s)
+  tab = open_notebook()
+  var twin = new_twin()
+  while not twin.trial.is_over() or twin.creature.route.stops.all(stop => stop.is_empty()) {
+    pass_a_frame(edit twin)
+  }
+
+  expect tab.count(css("#pencil")) == 0
+  waiting = passengers.people(twin.creature).filter(who => is_in_the_open(twin, who))
+  tab.double_click("Weekday")
+  expect is_on_trial(tab, 2, day: "Sunday")
+  for _ in 0..2 { twin.change_day() }
+  for _ in 0..4 { pass_a_frame(edit twin) }
+  expect gaps(tab) == neat and not waiting.any(who => has_head(tab, who))
+  tab.click("Space them out")
+  finding = "Trial two. Nobody came. They have not found each other."
+  while not twin.trial.is_over() {
+    expect gaps(tab) == neat and not notes(tab).has(finding)
+    pass_a_frame(edit twin)
+  }
+
+  // The graph's origin is at (854, 202). It's 30 seconds across, and has 7.3 pixels to a square.
+  earlier = twin.previous else panic("trial 1 was finished")
+  expect 20 * 60 < earlier.ticks <= 30 * 60
+  for reading in earlier.readings.filter(reading => reading.ticks % 120 == 0)[2..9] {
+    x = 854.0 + 242.0 * F64(reading.ticks) / 1800.0
+    expect has_line_at(tab, point(x, 202.0 - 7.3 * F64(reading.gaps.sum()) / 2000.0), pencil_gray)
+    expect bus_painted_at(tab, x, 60.0) == 6 and opacity_at(tab, point(x, 52)) == 0
+  }
+
+  expect is_written(tab, "Trial 1, Weekday", point(875, 221), 0.62)
+  expect tab.texts(css("#pencil")) == ["In pencil: Trial 1, Weekday"]
+  wait(7s)
+  expect notes(tab).reversed()[..2] == ["Perfectly on time, and nobody to see it.", finding]
+  tab.click(field)
+  expect is_on_trial(tab, 3, day: "Sunday")
 }

@@ -14,6 +14,8 @@ import ./smudges { Smudge }
 pub type Study {
   pub readonly creature: Creature,
   pub readonly trial: Trial = Trial(1),
+  // The latest finished trial before this one.
+  pub readonly previous: Trial? = none,
   pub readonly journal: Journal = Journal(),
   // The observer carries the sign about until a visitor takes it.
   is_demonstrating: Bool,
@@ -62,6 +64,7 @@ spec fn is_undisturbed(before: Study, after: Study) -> Bool {
   identical(after.creature.route, before.creature.route)
     and is_spreading(after) == is_spreading(before)
     and identical(after.trial, before.trial)
+    and identical(after.previous, before.previous)
     and identical(after.journal, before.journal)
 }
 
@@ -84,6 +87,11 @@ spec fn is_fresh(study: Study) -> Bool {
     or (is_four_squares_apart(study.creature.route.convoy) and not study.trial.is_over())
 }
 
+// A trial that's given up doesn't take the place of one that was finished.
+spec fn previous_after(study: Study) -> Trial? {
+  if study.trial.is_over() { study.trial } else { study.previous }
+}
+
 fn Study.has_got_anywhere(self) -> Bool {
   @creature.activity is not :spreading(_)
     and (@trial.is_over() or not @creature.route.convoy.is_neat())
@@ -101,8 +109,11 @@ pub fn Study.space_out(edit self) {
       and @journal.said_this_trial.is_empty()
   }
 
+  claim identical(@previous, previous_after(old self))
+
   if not @has_got_anywhere() { return }
   @creature.space_out()
+  if @trial.is_over() { @previous = @trial }
   @trial = Trial(@trial.number + 1, day: @trial.day)
   @journal.begin_trial()
 }
@@ -112,6 +123,7 @@ pub fn Study.change_day(edit self) {
   claim @trial.day == old @trial.day.next()
   claim @trial.number == old @trial.number + (if is_fresh(old self) { 0 } else { 1 })
   claim is_spreading(self) and @trial.ticks == 0
+  claim identical(@previous, previous_after(old self))
   claim @journal.fondness == old @journal.fondness
 
   // Nobody is left over from the old day, and no bus has moved yet.

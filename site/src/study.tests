@@ -354,3 +354,18 @@ test "led alike, they find each other on Market day in at most four fifths of a 
   expect 5 * market_time <= 4 * weekday_time
   expect weekday_queue == 5 and market_queue == 8
 }
+
+test "the pencil line is the previous finished trial's, however many are given up" {
+  var study = Study(laptop.field, 1), visitor = new_visitor(1)
+  visitor.finish_trial(edit study)
+  first = copy study.trial
+  expect study.previous is none
+  study.change_day()
+  while study.gaps() != neat_gaps { visitor.lead(edit study) }
+  while study.gaps() == neat_gaps { visitor.lead(edit study) }
+  study.space_out()
+  visitor.finish_trial(edit study)
+  expect study.trial.number == 3 and study.previous == first
+  study.space_out()
+  expect study.previous?.number == 3 and study.previous?.day == :market
+}

@@ -14,12 +14,17 @@ import ./script { write, write_centered }
 // The axes run from 0 to `seconds` and `squares`.
 data Plot { area: Area, seconds: Int, squares: Int }
 
-fn Plot.new(area: Area, run: Trial) -> Plot {
-  widest = run.readings.map(reading => reading.gaps.sum()).max() else 0
-  Plot {
-    area,
-    seconds: max(20, (run.readings.last()?.ticks else 0).ceil_div(600) * 10),
-    squares: max(20, widest.ceil_div(square)),
+fn Plot.new(area: Area, run: Trial, previous: Trial? = none) -> Plot {
+  var plot = Plot { area, seconds: 20, squares: 20 }
+  plot.make_room_for(run)
+  if previous is some(earlier) { plot.make_room_for(earlier) }
+  plot
+}
+
+fn Plot.make_room_for(edit self, run: Trial) {
+  for reading in run.readings {
+    @seconds = max(@seconds, reading.ticks.ceil_div(600) * 10)
+    @squares = max(@squares, reading.gaps.sum().ceil_div(square))
   }
 }
 
@@ -34,12 +39,14 @@ fn Plot.edge(self, run: Trial, count: Int) -> List<Point> {
 
 pub fn title(run: Trial) -> Text { "Trial {run.number}, {run.day.title}: gaps, in squares" }
 
-pub fn draw(pen: Pen, area: Area, lettering: F64, run: Trial, gaps: [Int]) {
+pub fn draw(pen: Pen, area: Area, lettering: F64, run: Trial, previous: Trial?, gaps: [Int]) {
   (width, height) = (area.width() / lettering, area.height() / lettering)
-  plot = Plot(Area { left: 20, top: 34, right: width - 4.0, bottom: height - 50.0 }, run)
+  axes = Area { left: 20, top: 34, right: width - 4.0, bottom: height - 50.0 }
+  plot = Plot(axes, run, previous: previous)
   placed(pen, area.at(0, 0), 0.0, lettering, () => {
     write(pen, title(run), point(0, 17), min(0.82, width / handwriting.width(title(run))))
     draw_bands(pen, plot, run)
+    if previous is some(earlier) { draw_pencil_line(pen, plot, earlier) }
     draw_axes(pen, plot)
     draw_key(pen, point(8, height - 14.0), point(width - 10.0, height - 14.0), gaps)
   })
@@ -59,6 +66,18 @@ fn draw_bands(pen: Pen, plot: Plot, run: Trial) {
     ring = round(plot.at(tick, run.readings.last()?.gaps.sum() else 0), 6.5)
     line(pen, ring + [ring[0] + point(1.5, 2)], color: red_ink, width: 1.5)
   }
+}
+
+pub fn pencil_label(earlier: Trial) -> Text { "Trial {earlier.number}, {earlier.day.title}" }
+
+// It goes over the bands, which could otherwise hide it. Its label is under the axis.
+fn draw_pencil_line(pen: Pen, plot: Plot, earlier: Trial) {
+  line(pen, plot.edge(earlier, bus_count - 1), color: pencil, width: 1.8)
+  start = plot.area.at(0, 1) + point(4, 14)
+  line(pen, [start, start + point(12, 0)], color: pencil, width: 1.8)
+  label = pencil_label(earlier)
+  size = min(0.62, (plot.area.width() - 58.0) / handwriting.width(label))
+  write(pen, label, start + point(17, 5), size, color: pencil, weight: 2.0)
 }
 
 fn draw_axes(pen: Pen, plot: Plot) {

@@ -20,3 +20,11 @@ test "the time axis grows to hold a long trial" {
   for _ in 0..31 * 60 { run.record(Convoy(0)) }
   expect Plot(Area { left: 0, top: 0, right: 400, bottom: 200 }, run).seconds == 40
 }
+
+test "the axes hold the pencil line too" {
+  var earlier = Trial(1), buses = Convoy(0)
+  buses.drive(3 * square, [buses.noses[5]])
+  for _ in 0..31 * 60 { earlier.record(buses) }
+  plot = Plot(Area { left: 0, top: 0, right: 400, bottom: 200 }, Trial(2), previous: earlier)
+  expect plot.seconds == 40 and plot.squares == 23
+}
