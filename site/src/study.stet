@@ -3,11 +3,13 @@ import ./gait { Gait, Pose }
 import ./geometry { Area, Point }
 import ./observer/journal { Journal }
 import ./observer/remarks
+import ./observer/results { Results, gains_one_row, is_row_of }
 import ./observer/trial { Trial }
 import ./rules/convoy { are_gaps_of, is_four_squares_apart, is_nose_to_tail }
 import ./rules/creature { Creature, grazing_costs_leader_most, has_track_to_go_on }
 import ./rules/route {
   all_leave_by_bus, crowds_leave_by_bus, is_empty_stretch, nobody_is_passed, only_passengers_delay,
+  taken_aboard,
 }
 import ./smudges { Smudge }
 
@@ -17,6 +19,7 @@ pub type Study {
   // The latest finished trial before this one.
   pub readonly previous: Trial? = none,
   pub readonly journal: Journal = Journal(),
+  pub readonly results: Results = Results(),
   // The observer carries the sign about until a visitor takes it.
   is_demonstrating: Bool,
   pub readonly ticks: Int = 0,
@@ -25,7 +28,7 @@ pub type Study {
 }
   // The buses are never spaced out in the middle of a trial.
   claim if @creature.activity is :spreading(_) {
-    @trial.readings.is_empty() and not @trial.is_over()
+    @trial.readings.is_empty() and not @trial.is_over() and @trial.picked_up == [0, 0, 0, 0, 0, 0]
   }
   // However it's led, a tick of grazing costs no bus more ground than it costs the leader.
   claim @creature.activity is :spreading(_) or grazing_costs_leader_most(@creature)
@@ -39,6 +42,12 @@ pub type Study {
   claim if @trial.day == :sunday {
     @creature.route.stops.is_empty()
       and (@creature.activity is :spreading(_) or is_four_squares_apart(@creature.route.convoy))
+  }
+  // The top row is this trial's as soon as it's over, and until then it has none.
+  claim if @trial.is_over() {
+    @results.rows.first() is some(top) and is_row_of(top, @trial)
+  } else {
+    @results.latest() < @trial.number
   }
 
 pub fn Study.new(field: Area, seed: Int, is_demonstrating: Bool = true) -> Study {
@@ -66,6 +75,7 @@ spec fn is_undisturbed(before: Study, after: Study) -> Bool {
     and identical(after.trial, before.trial)
     and identical(after.previous, before.previous)
     and identical(after.journal, before.journal)
+    and identical(after.results, before.results)
 }
 
 pub fn Study.move_sign(edit self, to: Point) {
@@ -100,7 +110,7 @@ fn Study.has_got_anywhere(self) -> Bool {
 // Begins the next trial, unless this one hasn't yet got anywhere.
 pub fn Study.space_out(edit self) {
   claim identical(@creature.route, old @creature.route) and @trial.day == old @trial.day
-  claim @journal.fondness == old @journal.fondness
+  claim @journal.fondness == old @journal.fondness and identical(@results, old @results)
   claim if is_fresh(old self) {
     is_undisturbed(old self, self)
   } else {
@@ -124,7 +134,7 @@ pub fn Study.change_day(edit self) {
   claim @trial.number == old @trial.number + (if is_fresh(old self) { 0 } else { 1 })
   claim is_spreading(self) and @trial.ticks == 0
   claim identical(@previous, previous_after(old self))
-  claim @journal.fondness == old @journal.fondness
+  claim @journal.fondness == old @journal.fondness and identical(@results, old @results)
 
   // Nobody is left over from the old day, and no bus has moved yet.
   claim @creature.route.stops.is_empty()
@@ -205,11 +215,30 @@ pub fn Study.tick(edit self) {
     }
   }
 
+  // It has one row too, and no other row changes.
+  claim if @trial.is_over() and not old @trial.is_over() {
+    gains_one_row(old @results, @results)
+  } else {
+    identical(@results, old @results)
+  }
+
+  // From the end of spacing out to the finding, a bus's count goes up by just as many as leave the
+  // queue at its door. At any other time it stays as it is.
+  claim every bus in 0..6 {
+    @trial.picked_up[bus] - old @trial.picked_up[bus]
+      == if is_spreading(old self) or old @trial.is_over() {
+        0
+      } else {
+        taken_aboard(before, @creature.route, bus)
+      }
+  }
+
   @ticks += 1
   if @is_demonstrating {
     @creature.move_sign(figure_of_eight(@creature.range(), @seconds()))
   }
 
+  if @creature.activity is not :spreading(_) { @trial.count(@creature.route.nearly_aboard()) }
   @creature.tick()
   @gait.tick(@creature)
   smudges.tick(edit @smudges, @creature)
@@ -224,7 +253,11 @@ fn Study.observe(edit self) {
     @trial.record(@creature.route.convoy)
   }
 
-  if @trial.is_over() and not was_over { @journal.conclude(@trial.number, @trial.day) }
+  if @trial.is_over() and not was_over {
+    @journal.conclude(@trial.number, @trial.day)
+    @results.add(@trial)
+  }
+
   @journal.observe(@creature, @poses(), @trial.number)
   @journal.tick()
 }

@@ -2,6 +2,7 @@ import random { Rng }
 import ./geometry { point }
 import ./layout { Layout }
 import ./observer/journal { reaching_ticks }
+import ./observer/results { Row }
 import ./rules/day { Day }
 
 const meadow = Area { left: 0, top: 0, right: 810, bottom: 660 }
@@ -368,4 +369,99 @@ test "the pencil line is the previous finished trial's, however many are given u
   expect study.trial.number == 3 and study.previous == first
   study.space_out()
   expect study.previous?.number == 3 and study.previous?.day == :market
+}
+
+// Everyone who's waiting, by their stop's place and their number there.
+fn roll_call(study: Study) -> List<(Int, Int)> {
+  study.creature.route.stops.flat_map(stop => stop.waiting.map(who => (stop.place, who.number)))
+}
+
+// A second observer, who knows each passenger by name, and credits whoever vanishes to the bus that
+// stood there. It keeps its own stopwatch.
+data Clerk { counts: List<Int> = List.filled(6, 0), ticks: Int = 0, rows: List<Row> = [] }
+
+fn Clerk.watch_tick(edit self, edit study: Study, edit visitor: Visitor) {
+  (waiting, noses) = (roll_call(study), copy study.creature.route.convoy.noses)
+  was_spreading = study.creature.activity is :spreading(_)
+  visitor.lead(edit study)
+  if @rows.first()?.number == study.trial.number { return }
+  if was_spreading { (@counts, @ticks) = (List.filled(6, 0), 0) }
+  for (place, _) in waiting.filter(who => not was_spreading and not roll_call(study).has(who)) {
+    @counts[noses.find(place) else panic("someone left without a bus")] += 1
+  }
+
+  if study.creature.activity is :resting(_) | :spreading(_) { return }
+  day = study.trial.day
+  if (day == :sunday and @ticks == 1200) or study.gaps().sum() == 0 {
+    tenths = if day == :sunday { none } else { (F64(@ticks) / 6.0).round().to_int() }
+    @rows.insert(0, Row { number: study.trial.number, day, tenths, picked_up: @counts })
+  }
+
+  @ticks += 1
+}
+
+test "trial 1's row counts all who got on before the finding, and three more stops don't change it" {
+  var study = Study(laptop.field, each(0..10)), visitor = new_visitor(1), clerk = Clerk {}
+  while not study.trial.is_over() {
+    expect study.results.rows.is_empty()
+    clerk.watch_tick(edit study, edit visitor)
+  }
+
+  [row] = copy study.results.rows else panic("there should be one row")
+  expect [row] == clerk.rows and row.number == 1 and row.day == :weekday
+  expect row.picked_up[0] >= 20 and row.picked_up[1..].all(count => count < row.picked_up[0])
+  var meals = Set<Int>()
+  while meals.size < 4 {
+    visitor.lead(edit study)
+    if count_boarding(study, 0) > 0 { meals.add(study.creature.route.convoy.front()) }
+  }
+
+  expect study.results.rows == [row]
+}
+
+test "a trial that's given up has no row, and nobody counts who got on during spacing out" {
+  var study = Study(laptop.field, each(0..5)), visitor = new_visitor(1), clerk = Clerk {}
+  study.change_day()
+  while study.gaps() == neat_gaps or count_boarding(study, 0) < 6 {
+    clerk.watch_tick(edit study, edit visitor)
+  }
+
+  for _ in 0..20 { clerk.watch_tick(edit study, edit visitor) }
+  queue = count_boarding(study, 0)
+  study.space_out()
+  while study.creature.activity is :spreading(_) { clerk.watch_tick(edit study, edit visitor) }
+  expect count_boarding(study, 0) < queue and study.trial.picked_up.sum() == 0
+  while not study.trial.is_over() { clerk.watch_tick(edit study, edit visitor) }
+  expect study.results.rows == clerk.rows
+  expect clerk.rows.map(row => (row.number, row.day)) == [(2, Day.market)]
+}
+
+type Whim = lead(u8) | nap(u8) | click | change_day | resize(is_small: Bool)
+
+test "whatever a visitor does, the rows are the second observer's, and queues suit the day" (
+  whims: List<Whim>,
+  seed: u8,
+) {
+  set_time_limit(120s)
+  var study = Study(laptop.field, seed), visitor = new_visitor(seed), clerk = Clerk {}
+  for whim in whims {
+    match whim {
+      :click => study.space_out()
+      :change_day => study.change_day()
+      :resize(is_small) => study.resize(if is_small { meadow } else { laptop.field })
+      :lead(time) | :nap(time) => for _ in 0..8 * Int(time) {
+        if whim is :nap(_) { visitor.ticks_to_move = 1 }
+        clerk.watch_tick(edit study, edit visitor)
+        longest = match study.trial.day {
+          :weekday => 5
+          :market => 8
+          :sunday => 0
+        }
+
+        expect study.creature.route.stops.all(stop => stop.waiting.size <= longest)
+      }
+    }
+
+    expect study.results.rows == clerk.rows[..min(50, clerk.rows.size)]
+  }
 }

@@ -1,5 +1,5 @@
 // One trial, from neat intervals to a caterpillar, and the readings that its graph is drawn from.
-import ../rules/convoy { Convoy, are_gaps_of, is_nose_to_tail, square }
+import ../rules/convoy { Convoy, are_gaps_of, bus_count, is_nose_to_tail, square }
 import ../rules/day { Day }
 
 const most_readings = 160
@@ -19,12 +19,23 @@ pub type Trial {
   pub readonly ticks: Int = 0,
   // The tick of the finding, at which all six first touched or a Sunday's time ran out.
   pub readonly found_at: Int? = none,
+  // How many passengers each bus has picked up, beginning with the leader.
+  pub readonly picked_up: List<Int> = List.filled(bus_count, 0),
   ticks_per_reading: Int = 6,
 }
+  claim @picked_up.size == 6
 
 pub fn Trial.new(number: Int, day: Day = :weekday) -> Trial { Trial { number, day } }
 
 pub fn Trial.is_over(self) -> Bool { @found_at is not none }
+
+// Whoever gets on after the finding is too late to count.
+pub fn Trial.count(edit self, boarded: [Int]) {
+  require boarded.size == bus_count
+
+  if @is_over() { return }
+  @picked_up = List.filled_by(bus_count, bus => @picked_up[bus] + boarded[bus])
+}
 
 pub fn Trial.record(edit self, buses: Convoy) {
   // A trial ends when all six are nose to tail, or after a Sunday's 20 seconds, and never sooner.

@@ -1,6 +1,6 @@
 // The buses and the stops together. Nothing here draws one bus toward another: they are all given
 // the same stride, and they bunch only because picking people up takes time.
-import ./convoy { Convoy, Stride, bus_length, is_nose_to_tail }
+import ./convoy { Convoy, Stride, bus_count, bus_length, is_nose_to_tail }
 import ./stop { Crowd, Stop, Traffic, ticks_to_serve }
 
 pub type Route { pub readonly convoy: Convoy, pub readonly stops: List<Stop> = [] }
@@ -36,6 +36,23 @@ pub fn Route.is_grazing(self, bus: Int) -> Bool {
 
 pub fn Route.is_any_grazing(self) -> Bool {
   @stops.any(stop => @convoy.noses.has(stop.place) and not stop.is_empty())
+}
+
+// For each bus, how many passengers will finish getting on it in the next tick.
+pub fn Route.nearly_aboard(self) -> List<Int> {
+  List.filled_by(bus_count, bus => {
+    @stops.count(stop => stop.place == @convoy.noses[bus] and stop.is_nearly_aboard())
+  })
+}
+
+spec fn waiting_at(stops: [Stop], place: Int) -> Int {
+  stops.sum(stop => if stop.place == place { stop.waiting.size } else { 0 })
+}
+
+// How much shorter the queue has become at the place where this bus was standing.
+pub spec fn taken_aboard(before: Route, after: Route, bus: Int) -> Int {
+  door = before.convoy.noses[bus]
+  waiting_at(before.stops, door) - waiting_at(after.stops, door)
 }
 
 // Whether nobody is waiting from the last bus to `ahead` in front of the first.

@@ -41,6 +41,11 @@ pub fn Stop.is_empty(self) -> Bool { @waiting.is_empty() }
 
 pub fn Stop.expects_more(self) -> Bool { @still_to_come > 0 }
 
+// Whether the first in the queue needs only one more tick to get on.
+pub fn Stop.is_nearly_aboard(self) -> Bool {
+  not @is_empty() and @ticks_boarding == boarding_ticks - 1
+}
+
 pub spec fn ticks_to_serve(stop: Stop) -> Int {
   stop.waiting.size * boarding_ticks - stop.ticks_boarding
 }

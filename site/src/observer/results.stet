@@ -1,0 +1,47 @@
+// The table of finished trials.
+import ../rules/day { Day }
+import ./trial { Trial }
+
+const most_rows = 50
+
+// `tenths` is the time of the finding, in tenths of a second. It's none if they stayed apart.
+pub data Row { key number: Int, day: Day, tenths: Int?, picked_up: List<Int> }
+
+pub type Results { pub readonly rows: List<Row> = [] }
+  claim @rows.size <= 50
+  // The newest comes first, and no trial is listed twice.
+  claim every i in 1..@rows.size { @rows[i].number < @rows[i - 1].number }
+
+pub fn Results.new() -> Results { Results {} }
+
+// The number of the last finished trial, or 0 if there's none.
+pub fn Results.latest(self) -> Int { @rows.first()?.number else 0 }
+
+// Whether a row says what happened in a finished trial. A tenth of a second is six ticks.
+pub spec fn is_row_of(row: Row, run: Trial) -> Bool {
+  row.number == run.number
+    and row.day == run.day
+    and row.picked_up == run.picked_up
+    and run.found_at is some(tick)
+    and if run.day == :sunday {
+      row.tenths is none
+    } else {
+      row.tenths is some(tenths) and (6 * tenths - tick).abs() <= 3
+    }
+}
+
+// Whether there's one new row on top, and the others are as they were, up to fifty in all.
+pub spec fn gains_one_row(before: Results, after: Results) -> Bool {
+  after.rows.size == min(before.rows.size + 1, 50)
+    and every i in 1..after.rows.size { after.rows[i] == before.rows[i - 1] }
+}
+
+pub fn Results.add(edit self, run: Trial) {
+  proved require run.is_over() and run.number > @latest()
+  claim gains_one_row(old self, self) and is_row_of(@rows[0], run)
+
+  tick = run.found_at else panic("only a finished trial has a row")
+  tenths = if run.day == :sunday { none } else { some((tick + 3).floor_div(6)) }
+  @rows.insert(0, Row { number: run.number, day: run.day, tenths, picked_up: run.picked_up })
+  @rows.truncate(most_rows)
+}

@@ -1,0 +1,29 @@
+import ../rules/convoy { Convoy }
+
+// A trial whose finding comes at this tick, unless it's on a Sunday.
+pub fn finished_trial(number: Int, day: Day, ticks: Int) -> Trial {
+  var run = Trial(number, day: day), buses = Convoy(0)
+  for _ in 0..ticks { run.record(buses) }
+  if day != :sunday { run.count([100 + number, 5, 4, 3, 2, 1]) }
+  buses.drive(100_000, [0])
+  while not run.is_over() { run.record(buses) }
+  run
+}
+
+test "a row has its trial's time to the nearest tenth, and a Sunday's has none" {
+  var results = Results()
+  results.add(finished_trial(1, :weekday, 62))
+  results.add(finished_trial(3, :market, 63))
+  results.add(finished_trial(4, :sunday, 0))
+  expect results.rows == [
+    Row { number: 4, day: :sunday, tenths: none, picked_up: [0, 0, 0, 0, 0, 0] },
+    Row { number: 3, day: :market, tenths: 11, picked_up: [103, 5, 4, 3, 2, 1] },
+    Row { number: 1, day: :weekday, tenths: 10, picked_up: [101, 5, 4, 3, 2, 1] },
+  ]
+}
+
+test "after 51 trials, the rows go from 51 down to 2" {
+  var results = Results()
+  for number in 1..=51 { results.add(finished_trial(number, :weekday, 1)) }
+  expect results.rows.map(row => row.number) == List.filled_by(50, i => 51 - i)
+}
