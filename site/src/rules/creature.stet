@@ -151,10 +151,12 @@ pub fn Creature.space_out(edit self) {
   @pace = 0
 }
 
-// Whoever was waiting belonged to the old day. If it's already being spaced out, that goes on.
+// Whoever was waiting belonged to the old day. The track that's laid is then empty, so the next
+// stop is due at once. If the creature is already being spaced out, that goes on.
 pub fn Creature.change_day(edit self, day: Day) {
   @day = day
   @route.rub_out_stops()
+  @next_stop = @track.end()
   if @activity is not :spreading(_) { @space_out() }
 }
 
