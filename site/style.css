@@ -49,7 +49,7 @@ main::after {
   max-width: 250px;
 }
 
-.controls button {
+button {
   height: 44px;
   min-width: 0;
   padding: 0 5px;
@@ -61,7 +61,7 @@ main::after {
   cursor: pointer;
 }
 
-.controls button:hover { background: #f9e7a8 }
+button:hover { background: #f9e7a8 }
 
 .handwritten {
   height: 23px;
@@ -74,6 +74,56 @@ main::after {
   stroke-linejoin: round;
 }
 
+.words {
+  display: inline-flex;
+  flex-wrap: wrap;
+  position: relative;
+  column-gap: 3px;
+  vertical-align: middle;
+}
+
+.loose-sheet {
+  display: flex;
+  flex-direction: column;
+  gap: 6px;
+  width: min(720px, 100vw - 12px);
+  max-width: none;
+  max-height: calc(100dvh - clamp(12px, 12dvh - 32px, 80px));
+  padding: clamp(8px, 2.6vmin, 22px) clamp(6px, 2.6vmin, 28px);
+  color: #25304f;
+  background: #fffcf2;
+  border: 0;
+  border-radius: 2px 5px 3px 14px;
+  box-shadow: 3px 6px 18px rgb(60 45 20 / 0.4);
+}
+
+.loose-sheet::backdrop { background: rgb(90 62 25 / 0.2); backdrop-filter: none }
+.loose-sheet > * { flex: none; margin: 0 }
+.loose-sheet header { display: flex; align-items: center; gap: 8px }
+.loose-sheet h2 { margin: 0 auto 0 0; border-bottom: 2px solid #bf3b2f }
+.loose-sheet h2 .handwritten { height: 36px; stroke-width: 1.5 }
+.loose-sheet button { padding: 0 12px }
+.loose-sheet ul { display: flex; flex-wrap: wrap; gap: 0 22px; padding: 0; list-style: none }
+.loose-sheet li { margin: 0 }
+.loose-sheet .legend { color: #5f5b57 }
+
+/* Only the rows scroll, under their headings. */
+.loose-sheet .trials { flex: initial; min-height: 80px; border: 0; background: none }
+.trials :is(th, td) {
+  height: auto;
+  padding: 4px 2px;
+  color: inherit;
+  text-align: center;
+  background: #fffcf2;
+  border-color: rgb(84 140 170 / 0.35);
+}
+
+.trials .words { justify-content: center }
+
 @media (max-height: 560px), (max-width: 940px) {
   .handwritten { height: 20px }
+}
+
+@media (max-width: 380px) {
+  .trials .handwritten { height: 17px }
 }

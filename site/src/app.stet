@@ -3,6 +3,7 @@ import browser
 import ./draw/graph
 import ./draw/heading
 import ./handwritten { Handwritten }
+import ./loose_sheet { LooseSheet }
 import ./luck { Luck, RandomLuck }
 import ./observer/trial { in_squares }
 import ./session
@@ -33,6 +34,7 @@ view Page() {
     ></canvas>
     <Transcript/>
     <Controls/>
+    if session.is_sheet_open { <LooseSheet/> }
   </main>
 }
 
@@ -49,6 +51,7 @@ view Controls() {
     <button title="Change the day" on.click={session.change_day()}>
       <Handwritten text={@day.title}/>
     </button>
+    <button on.click={session.open_sheet()}><Handwritten text="Results"/></button>
     <button on.click={session.space_out()}><Handwritten text="Space them out"/></button>
     <button on.click={sound.toggle()}>
       <Handwritten text={if sound.is_on { "Sound: on" } else { "Sound: off" }}/>

@@ -1,5 +1,5 @@
 import codec
-import test_tabs { BrowserTab, TestColor, becomes_true, css, open_blank_tab, wait }
+import test_tabs { BrowserTab, TestColor, becomes_true, css, open_blank_tab, role, wait }
 import ./draw/heading
 import ./draw/passengers { Person }
 import ./gait { Pose }
@@ -8,6 +8,7 @@ import ./handwriting
 import ./layout { Layout }
 import ./luck { Luck }
 import ./observer/trial { in_squares }
+import ./rules/day { Day }
 import ./study { Study }
 
 with test_tabs
@@ -792,4 +793,102 @@ test "on Sunday the top line is level, and the last trial's falls away beneath i
   expect notes(tab).reversed()[..2] == ["Perfectly on time, and nobody to see it.", finding]
   tab.click(field)
   expect is_on_trial(tab, 3, day: "Sunday")
+}
+
+const sheet = css("dialog.loose-sheet")
+const no_trials = "No trials yet. Each goes here when it has a finding."
+
+fn rows(tab: BrowserTab) -> List<Text> { tab.texts(css("tbody tr")) }
+
+// How a finished trial should be listed, going by the tick of its graph's red ring.
+fn listing(twin: Study) -> Text {
+  run = twin.trial
+  tick = run.found_at else panic("the trial isn't over")
+  seconds = (F64(tick) / 6.0).round() / 10.0
+  counts = run.picked_up.map(count => "{count}").join(" ")
+  "{run.number} {run.day.title} {seconds.to_fixed(1)} s {counts}"
+}
+
+test "the sheet opens and closes by mouse, finger or keyboard, and says if there are no trials" {
+  set_time_limit(120s)
+  tab = open_notebook()
+  hand = each(Hand.all)
+  press_button(tab, "Results", hand)
+  expect tab.is_visible(role(:dialog, "Results")) and tab.has_text(sheet, no_trials)
+  press_button(tab, "Close", hand)
+  expect tab.count(sheet) == 0 and tab.is_focused("Results")
+}
+
+test "the sheet pauses everything, even a passenger in mid-hop, who then counts once"
+    with Luck = KnownLuck {} {
+  set_time_limit(240s)
+  tab = open_window(1366, 768)
+  var twin = Study(laptop.field, known_seed)
+  while not twin.trial.is_over() { pass_a_frame(edit twin) }
+  first_row = listing(twin)
+  tab.click("Weekday")
+  twin.change_day()
+  while not twin.creature.route.stops.any(stop => 5 <= stop.ticks_boarding <= 7) {
+    pass_a_frame(edit twin)
+  }
+
+  (gaps_before, notes_before) = (gaps(tab), notes(tab))
+  tab.click("Results")
+  expect rows(tab) == [first_row]
+  wait(10s)
+  for key in ["left", "up", "right", "right", "down", "space"] { tab.press(key) }
+  tab.click(css("tbody tr"))
+  for key in ["left", "space"] { tab.press(key) }
+  tab.point_at(sheet, -200.0, -100.0)
+  tab.pointer_down()
+  tab.pointer_up()
+  wait(500ms)
+  expect tab.is_visible(sheet)
+  tab.press("escape")
+  expect tab.count(sheet) == 0 and is_on_trial(tab, 2, day: "Market day")
+  expect gaps(tab) == gaps_before and notes(tab) == notes_before
+  expect has_pole_at(tab, twin.creature.trail.sign * laptop.scale)
+
+  // The twin was never paused, so any tick or move that got through would show in the row.
+  while not twin.trial.is_over() { pass_a_frame(edit twin) }
+  tab.click("Results")
+  expect rows(tab) == [listing(twin), first_row]
+  expect tab.texts(css("dialog li")) == Day.all.map(day => twin.results.summary(day))
+}
+
+test "a key or a finger that's down when the sheet opens does nothing when it's lifted" {
+  set_time_limit(120s)
+  tab = open_and_let_graze()
+  tab.finger_down(field, 300.0, 300.0)
+  tab.key_down("right")
+  tab.press_in("Results", "enter")
+  tab.key_up("right")
+  box = tab.bounding_box(sheet)
+  tab.finger_move(sheet, 308.0 - box.x, 300.0 - box.y)
+  tab.finger_up()
+  wait(500ms)
+  tab.press("escape")
+  wait(500ms)
+  expect has_pole_at(tab, point(300, 300)) and is_on_trial(tab, 1)
+}
+
+test "all four buttons are whole, below the margin's writing, and stay put as their labels change" {
+  set_time_limit(120s)
+  (width, height) = each((1366, 768), (390, 800), (800, 360), (320, 568), (500, 480))
+  tab = open_window(width, height)
+  plan = Layout(F64(width), F64(height))
+  buttons = tab.bounding_boxes(css(".controls button"))
+  expect buttons.size == 4
+  for box in buttons {
+    expect box.x >= (if plan.is_wide() { plan.field.right * plan.scale } else { 0.0 })
+    expect box.y >= max(plan.notes.bottom, plan.graph.bottom) * plan.scale
+    expect box.x + box.width <= F64(width) and box.y + box.height <= F64(height)
+    expect min(box.width, box.height) >= 44.0 and buttons.count(other => other.overlaps(box)) == 1
+  }
+
+  for label in ["Sound: off", "Weekday", "Market day"] {
+    tab.press_in(label, "enter")
+    expect tab.bounding_boxes(css(".controls button")) == buttons
+    expect not tab.overflows_horizontally(css(".controls button"))
+  }
 }

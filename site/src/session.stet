@@ -17,6 +17,9 @@ pub var today = new_study()
 // Where the sign can't follow the pointer, the ordinary cursor has to show.
 pub var is_sign_at_pointer = false
 
+// While the sheet of results is open, the study is paused. Nothing leads the buses then.
+pub var is_sheet_open = false
+
 var pressed: Press? = none
 var held_arrows = Arrows()
 
@@ -43,7 +46,7 @@ task keep_time {
   var last_frame = await Window.next_frame(), owed_ms = 0.0
   loop {
     now = await Window.next_frame()
-    owed_ms += min(now - last_frame, longest_frame_ms)
+    if not @is_sheet_open { owed_ms += min(now - last_frame, longest_frame_ms) }
     last_frame = now
     while owed_ms > tick_ms / 2.0 {
       if @held_arrows.tick() is some(step) { carry_sign(step) }
@@ -56,6 +59,15 @@ task keep_time {
 pub fn space_out() { @today.space_out() }
 
 pub fn change_day() { @today.change_day() }
+
+// A key or a finger that's already down is forgotten, so that lifting it does nothing.
+pub fn open_sheet() {
+  @is_sheet_open = true
+  @held_arrows = Arrows()
+  @pressed = none
+}
+
+pub fn close_sheet() { @is_sheet_open = false }
 
 pub fn pointer_down(event: PointerEvent) {
   if event.button != 0 or is_second_pointer(event) { return }
@@ -72,7 +84,7 @@ pub fn pointer_down(event: PointerEvent) {
 
 // A pointer in the margin is reading the notes, and leaves the sign where it is.
 pub fn pointer_move(event: PointerEvent) {
-  if is_second_pointer(event) { return }
+  if @is_sheet_open or is_second_pointer(event) { return }
   if edit @pressed is some(held) { held.move(point(event.x, event.y)) }
   spot = @plan.from_screen(event.x, event.y)
   if @plan.field.has(spot) { @today.move_sign(spot) }
@@ -94,7 +106,7 @@ fn is_second_pointer(event: PointerEvent) -> Bool {
 }
 
 pub fn key_down(event: KeyEvent) {
-  if event.ctrl or event.alt or event.meta { return }
+  if @is_sheet_open or event.ctrl or event.alt or event.meta { return }
   if event.key == " " {
     event.prevent_default()
     if not event.repeat { space_out() }

@@ -1,4 +1,5 @@
 // The table of finished trials.
+import fields
 import ../rules/day { Day }
 import ./trial { Trial }
 
@@ -6,6 +7,7 @@ const most_rows = 50
 
 // `tenths` is the time of the finding, in tenths of a second. It's none if they stayed apart.
 pub data Row { key number: Int, day: Day, tenths: Int?, picked_up: List<Int> }
+pub Row is fields.Fields
 
 pub type Results { pub readonly rows: List<Row> = [] }
   claim @rows.size <= 50
@@ -44,4 +46,20 @@ pub fn Results.add(edit self, run: Trial) {
   tenths = if run.day == :sunday { none } else { some((tick + 3).floor_div(6)) }
   @rows.insert(0, Row { number: run.number, day: run.day, tenths, picked_up: run.picked_up })
   @rows.truncate(most_rows)
+}
+
+// The mean of the times that are listed for a day, to the nearest tenth.
+fn Results.mean_tenths(self, day: Day) -> Int? {
+  times = @rows.filter(row => row.day == day).filter_map(row => row.tenths)
+  if times.is_empty() { return none }
+  (2 * times.sum() + times.size).floor_div(2 * times.size)
+}
+
+fn in_seconds(tenths: Int) -> Text { "{tenths / 10}.{tenths % 10} s" }
+
+pub fn Row.time(self) -> Text { @tenths.map(in_seconds) else "stayed apart" }
+
+pub fn Results.summary(self, day: Day) -> Text {
+  listed = "{day.title}: {@rows.count(row => row.day == day).with_noun("trial", "trials")}"
+  if @mean_tenths(day) is some(mean) { "{listed}, mean {in_seconds(mean)}." } else { "{listed}." }
 }

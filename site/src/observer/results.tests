@@ -27,3 +27,14 @@ test "after 51 trials, the rows go from 51 down to 2" {
   for number in 1..=51 { results.add(finished_trial(number, :weekday, 1)) }
   expect results.rows.map(row => row.number) == List.filled_by(50, i => 51 - i)
 }
+
+test "each day's summary counts and averages only its own listed trials" {
+  var results = Results()
+  results.add(finished_trial(1, :market, 6000))
+  for number in 2..=48 { results.add(finished_trial(number, :sunday, 0)) }
+  expect results.summary(:market) == "Market day: 1 trial, mean 100.0 s."
+  for i, ticks in [1200, 1206, 1260] { results.add(finished_trial(49 + i, :weekday, ticks)) }
+  expect Day.all.map(day => results.summary(day))
+    == ["Weekday: 3 trials, mean 20.4 s.", "Market day: 0 trials.", "Sunday: 47 trials."]
+  expect results.rows[..4].map(row => row.time()) == ["21.0 s", "20.1 s", "20.0 s", "stayed apart"]
+}

@@ -1,0 +1,65 @@
+// The loose sheet of results, which lies over the page while it's open.
+import extra/data_table { Query }
+import widgets/dialog
+import ./handwritten { Handwritten, HandwrittenWords }
+import ./observer/results { Results, Row }
+import ./rules/convoy { bus_count }
+import ./rules/day { Day }
+import ./session
+
+const headings: List<Text> =
+  ["Trial", "Day", "Time"] + List.filled_by(bus_count, bus => "No. {bus + 1}")
+
+pub view LooseSheet() {
+  live results = session.today.results
+
+  // A click beside it does nothing, or a double click on "Results" would put it away again.
+  <dialog.AlertDialog
+    role="dialog"
+    class="loose-sheet"
+    aria-label="Results"
+    on.close={session.close_sheet()}
+  >
+    <header>
+      <h2><Handwritten text="Results"/></h2>
+      <button on.click={session.close_sheet()}><Handwritten text="Close"/></button>
+    </header>
+    if @results.rows.is_empty() {
+      <p><HandwrittenWords text="No trials yet. Each goes here when it has a finding."/></p>
+    } else {
+      <ul>
+        for day in Day.all { <li><HandwrittenWords text={@results.summary(day)}/></li> }
+      </ul>
+      <p class="legend"><HandwrittenWords text="Under each bus: the passengers it picked up."/></p>
+      <Trials results={@results}/>
+    }
+  </dialog.AlertDialog>
+}
+
+fn cells(row: Row) -> List<Text> {
+  ["{row.number}", row.day.title, row.time()] + row.picked_up.map(count => "{count}")
+}
+
+view Trials(results: Results) {
+  live columns = headings.map(heading => data_table.column(heading, heading, has_data: false))
+  live table =
+    data_table.table(results.rows, row => "{row.number}", @columns, query: Query { page_size: 50 })
+
+  <data_table.Table
+    table={@table}
+    label="Finished trials"
+    cards={false}
+    class="trials"
+    tabindex="0"
+    autofocus
+  >
+    view header(_index, column) {
+      <th scope="col"><HandwrittenWords text={column.label}/></th>
+    }
+    view cell(row, heading) {
+      <HandwrittenWords
+        text={cells(row)[headings.find(heading) else panic("there's no such column")]}
+      />
+    }
+  </data_table.Table>
+}
