@@ -106,6 +106,7 @@ button:hover { background: #f9e7a8 }
 .loose-sheet ul { display: flex; flex-wrap: wrap; gap: 0 22px; padding: 0; list-style: none }
 .loose-sheet li { margin: 0 }
 .loose-sheet .legend { color: #5f5b57 }
+.loose-sheet .unkept { color: #bf3b2f }
 
 /* Only the rows scroll, under their headings. */
 .loose-sheet .trials { flex: initial; min-height: 80px; border: 0; background: none }
@@ -118,6 +119,7 @@ button:hover { background: #f9e7a8 }
   border-color: rgb(84 140 170 / 0.35);
 }
 
+.trials tr { --row-background: #fffcf2 }
 .trials .words { justify-content: center }
 
 @media (max-height: 560px), (max-width: 940px) {

@@ -7,6 +7,7 @@ import ./geometry { Area, Point, direction, distance, point }
 import ./handwriting
 import ./layout { Layout }
 import ./luck { Luck }
+import ./observer/notebook { Notebook }
 import ./observer/trial { in_squares }
 import ./rules/day { Day }
 import ./study { Study }
@@ -890,5 +891,161 @@ test "all four buttons are whole, below the margin's writing, and stay put as th
     tab.press_in(label, "enter")
     expect tab.bounding_boxes(css(".controls button")) == buttons
     expect not tab.overflows_horizontally(css(".controls button"))
+  }
+}
+
+// "Creature" is written in red, under the word that it replaces.
+fn says_creature(tab: BrowserTab) -> Bool {
+  handwriting.strokes("Creature").all(stroke => {
+    spot = (point(42, 122) + stroke[1] * 0.78) * laptop.scale
+    tab.color_at(css("#notes"), spot.x, spot.y).r > 150
+  })
+}
+
+fn finish_trial(tab: BrowserTab) {
+  for _ in 0..90 {
+    if gaps(tab) == "0, 0, 0, 0, 0" { return }
+    wait(1s)
+  }
+
+  panic("the buses never found each other")
+}
+
+fn listed(tab: BrowserTab) -> List<Text> {
+  tab.click("Results")
+  found = rows(tab)
+  tab.click("Close")
+  found
+}
+
+// A page of this size, which is opened on whatever is saved.
+fn open_saved(text: Str, width: Int = 1366, height: Int = 768) -> BrowserTab {
+  tab = open_blank_tab()
+  tab.add_touch_screen()
+  tab.resize(width, height)
+  tab.set_frame_rate(4)
+  tab.store(:local, "notebook", text)
+  tab.visit("/")
+  tab
+}
+
+// The notebook after so many trials, with the days in turn.
+fn notebook_after(trials: Int) -> Notebook {
+  var study = Study(laptop.field, known_seed)
+  for _ in 0..trials {
+    while not study.trial.is_over() { study.tick() }
+    study.change_day()
+  }
+
+  study.notebook()
+}
+
+test "the results, the day and the observer's fondness survive a reload" {
+  set_time_limit(240s)
+  tab = open_window(1366, 768)
+  finish_trial(tab)
+  tab.click("Space them out")
+  wait(1s)
+  expect not says_creature(tab)
+  finish_trial(tab)
+  tab.click("Weekday")
+  wait(5s)
+  before = listed(tab)
+  expect before.size == 2 and says_creature(tab)
+
+  tab.reload()
+  expect is_on_trial(tab, 3, day: "Market day") and tab.is_visible("Market day")
+  expect gaps(tab) == neat and listed(tab) == before
+  wait(500ms)
+  expect says_creature(tab) and notes(tab) == ["Spaced out. No. 4 gave me a look."]
+  expect tab.stored_keys(:local) == ["notebook"]
+}
+
+test "if what's saved is nonsense, a new notebook is begun" {
+  set_time_limit(120s)
+  tab = open_saved(notebook_after(1).write())
+  expect is_on_trial(tab, 2, day: "Market day")
+  tab.store(:local, "notebook", "nonsense")
+  tab.reload()
+  expect is_on_trial(tab, 1) and listed(tab).is_empty()
+}
+
+test "in a browser that refuses to save, a trial still gets its row, and the sheet says so" {
+  set_time_limit(240s)
+  warning = "the notebook isn't being kept"
+  tab = open_blank_tab()
+  tab.set_frame_rate(4)
+  tab.set_storage_full(true)
+  tab.visit("/")
+  tab.click("Results")
+  expect tab.has_text(sheet, warning)
+  tab.click("Close")
+  finish_trial(tab)
+  tab.click("Results")
+  expect rows(tab).size == 1 and tab.has_text(sheet, warning)
+  tab.click("Close")
+
+  tab.set_storage_full(false)
+  tab.click("Weekday")
+  tab.click("Results")
+  expect not tab.has_text(sheet, warning)
+  tab.reload()
+  expect listed(tab).size == 1
+}
+
+test "with two tabs open, each keeps its own results, and the last to save wins" {
+  set_time_limit(120s)
+  first = open_saved(notebook_after(1).write())
+  second = open_window(1366, 768)
+  first.click("Market day")
+  expect is_on_trial(second, 2, day: "Market day")
+  second.click("Market day")
+  second.click("Sunday")
+  expect is_on_trial(first, 2, day: "Sunday")
+  first.reload()
+  expect is_on_trial(first, 2) and listed(first).size == 1
+}
+
+// Whether an element is wholly in the table's box, below its headings, and inside the window.
+fn is_readable(tab: BrowserTab, target: Str, width: Int, height: Int) -> Bool {
+  (box, frame) = (tab.bounding_box(target), tab.bounding_box(css(".trials")))
+  heading = tab.bounding_box(css("th:first-child"))
+  max(frame.x, 0.0) <= box.x
+    and box.x + box.width <= min(frame.x + frame.width, F64(width))
+    and 0.0 <= heading.y
+    and heading.y + heading.height <= box.y + 1.0
+    and box.y + box.height <= min(frame.y + frame.height, F64(height)) + 1.0
+}
+
+type Scroll = wheel | finger | keys
+
+test "of 51 trials, the sheet lists 51 down to 2, and every row can be reached and read" {
+  set_time_limit(480s)
+  (width, height) = each((1366, 768), (390, 800), (800, 360), (320, 568))
+  tab = open_saved(notebook_after(51).write(), width: width, height: height)
+  trials = css(".trials")
+  for way in Scroll.all {
+    tab.click("Results")
+    expect rows(tab).map(row => row.cut(' ').0.to_int()) == List.filled_by(50, i => some(51 - i))
+    expect rows(tab)[0] == "51 Sunday stayed apart 0 0 0 0 0 0"
+    expect not tab.overflows_horizontally(css("dialog, .trials, td, th"))
+    expect is_readable(tab, css("tbody tr:first-child"), width, height)
+    for _ in 0..30 {
+      if is_readable(tab, css("tbody tr:last-child"), width, height) { break }
+      match way {
+        :wheel => tab.scroll_by(trials, 0.0, 300.0)
+        :keys => tab.press("pagedown")
+        :finger => {
+          tab.finger_down(trials, 100.0, tab.bounding_box(trials).height - 10.0)
+          tab.finger_move(trials, 100.0, 10.0)
+          tab.finger_up()
+        }
+      }
+
+      wait(250ms)
+    }
+
+    expect is_readable(tab, css("tbody tr:last-child"), width, height)
+    tab.click("Close")
   }
 }

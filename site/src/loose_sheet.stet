@@ -24,6 +24,11 @@ pub view LooseSheet() {
       <h2><Handwritten text="Results"/></h2>
       <button on.click={session.close_sheet()}><Handwritten text="Close"/></button>
     </header>
+    if not session.is_notebook_kept {
+      <p class="unkept">
+        <HandwrittenWords text="This browser won't save, so the notebook isn't being kept."/>
+      </p>
+    }
     if @results.rows.is_empty() {
       <p><HandwrittenWords text="No trials yet. Each goes here when it has a finding."/></p>
     } else {

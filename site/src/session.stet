@@ -3,7 +3,9 @@ import ./arrows { Arrow, Arrows }
 import ./geometry { Point, point }
 import ./layout { Layout }
 import ./luck { Luck }
+import ./observer/notebook { Notebook }
 import ./press { Press }
+import ./shelf
 import ./study { Study }
 
 const tick_ms = 1000.0 / 60.0
@@ -12,7 +14,10 @@ const tick_ms = 1000.0 / 60.0
 const longest_frame_ms = 260.0
 
 pub var plan = window_layout()
-pub var today = new_study()
+pub var today = new_study(shelf.take_down())
+
+// Whether the browser took the notebook, the last time that it was offered.
+pub var is_notebook_kept = true
 
 // Where the sign can't follow the pointer, the ordinary cursor has to show.
 pub var is_sign_at_pointer = false
@@ -28,9 +33,18 @@ fn window_layout() -> Layout {
   Layout(F64(width), F64(height))
 }
 
-fn new_study() -> Study {
+fn new_study(kept: Notebook) -> Study {
   prefers_calm = Window.matches_media("(prefers-reduced-motion: reduce)")
-  Study(window_layout().field, Luck.seed(), is_demonstrating: not prefers_calm)
+  Study(window_layout().field, Luck.seed(), is_demonstrating: not prefers_calm, kept: kept)
+}
+
+live notebook = @today.notebook()
+
+// This runs as the page opens too, so the sheet can say from the start if nothing can be saved.
+task keep_notebook {
+  restart on @notebook
+
+  @is_notebook_kept = shelf.put_back(@notebook)
 }
 
 task follow_window {

@@ -2,6 +2,7 @@
 import ./gait { Gait, Pose }
 import ./geometry { Area, Point }
 import ./observer/journal { Journal }
+import ./observer/notebook { Notebook }
 import ./observer/remarks
 import ./observer/results { Results, gains_one_row, is_row_of }
 import ./observer/trial { Trial }
@@ -15,11 +16,11 @@ import ./smudges { Smudge }
 
 pub type Study {
   pub readonly creature: Creature,
-  pub readonly trial: Trial = Trial(1),
+  pub readonly trial: Trial,
   // The latest finished trial before this one.
   pub readonly previous: Trial? = none,
-  pub readonly journal: Journal = Journal(),
-  pub readonly results: Results = Results(),
+  pub readonly journal: Journal,
+  pub readonly results: Results,
   // The observer carries the sign about until a visitor takes it.
   is_demonstrating: Bool,
   pub readonly ticks: Int = 0,
@@ -50,10 +51,32 @@ pub type Study {
     @results.latest() < @trial.number
   }
 
-pub fn Study.new(field: Area, seed: Int, is_demonstrating: Bool = true) -> Study {
+pub fn Study.new(
+  field: Area,
+  seed: Int,
+  is_demonstrating: Bool = true,
+  kept: Notebook = Notebook(),
+) -> Study {
   claim is_four_squares_apart(result.creature.route.convoy) and not is_spreading(result)
 
-  Study { creature: Creature(field, seed), is_demonstrating }
+  // It goes on from what was kept, with a fresh margin, on the trial after the last finished one.
+  claim identical(result.notebook(), kept) and result.journal.notes.is_empty()
+  claim result.trial.number == (kept.results.rows.first()?.number else 0) + 1
+
+  Study {
+    creature: Creature(field, seed, day: kept.day),
+    trial: Trial(kept.results.latest() + 1, day: kept.day),
+    journal: Journal(fondness: kept.fondness),
+    results: kept.results,
+    is_demonstrating,
+  }
+}
+
+pub fn Study.notebook(self) -> Notebook {
+  claim result.day == @trial.day and result.fondness == @journal.fondness
+  claim identical(result.results, @results)
+
+  Notebook { day: @trial.day, fondness: @journal.fondness, results: @results }
 }
 
 pub fn Study.seconds(self) -> F64 { F64(@ticks) / 60.0 }

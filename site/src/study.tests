@@ -463,5 +463,24 @@ test "whatever a visitor does, the rows are the second observer's, and queues su
     }
 
     expect study.results.rows == clerk.rows[..min(50, clerk.rows.size)]
+    expect Notebook.read(study.notebook().write()) == study.notebook()
   }
+}
+
+test "a study goes on from its notebook, on the trial after the last finished one" {
+  var study = Study(laptop.field, 1), visitor = new_visitor(1)
+  for _ in 0..2 {
+    visitor.finish_trial(edit study)
+    study.space_out()
+  }
+
+  for _ in 0..10 * 60 { visitor.lead(edit study) }
+  study.change_day()
+  expect study.trial.number == 4
+  var reopened = Study(laptop.field, 2, kept: study.notebook())
+  expect reopened.trial.number == 3 and reopened.trial.day == :market
+  expect reopened.gaps() == neat_gaps and reopened.results == study.results
+  visitor.finish_trial(edit reopened)
+  expect reopened.journal.notes.last()?.text
+    == "Nothing pulls them together. I have checked. They just stop for people."
 }

@@ -27,7 +27,7 @@ pub type Journal {
   pub readonly notes: List<Note> = [],
   pub readonly findings: Int = 0,
   // How many times the observer has seen them find each other.
-  pub readonly fondness: Int = 0,
+  pub readonly fondness: Int,
   // This changes whenever there's something new to see.
   pub readonly revision: Int = 0,
   pub readonly said_this_trial: List<Remark> = [],
@@ -37,7 +37,7 @@ pub type Journal {
     if @said_this_trial[i] == :latecomer { @said_this_trial[..i].has(:grazing) }
   }
 
-pub fn Journal.new() -> Journal { Journal {} }
+pub fn Journal.new(fondness: Int = 0) -> Journal { Journal { fondness } }
 
 pub fn Journal.begin_trial(edit self) { @said_this_trial.clear() }
 

@@ -1,5 +1,6 @@
 // The table of finished trials.
 import fields
+import json { Json }
 import ../rules/day { Day }
 import ./trial { Trial }
 
@@ -8,13 +9,16 @@ const most_rows = 50
 // `tenths` is the time of the finding, in tenths of a second. It's none if they stayed apart.
 pub data Row { key number: Int, day: Day, tenths: Int?, picked_up: List<Int> }
 pub Row is fields.Fields
+pub Row is Json
 
-pub type Results { pub readonly rows: List<Row> = [] }
+pub type Results { pub readonly rows: List<Row> }
   claim @rows.size <= 50
   // The newest comes first, and no trial is listed twice.
   claim every i in 1..@rows.size { @rows[i].number < @rows[i - 1].number }
 
-pub fn Results.new() -> Results { Results {} }
+pub Results is Json
+
+pub fn Results.new() -> Results { Results { rows: [] } }
 
 // The number of the last finished trial, or 0 if there's none.
 pub fn Results.latest(self) -> Int { @rows.first()?.number else 0 }

@@ -1,4 +1,5 @@
 // The day of a trial, which decides how many people come to the stops, and nothing else about them.
+import json { Json }
 import random { Rng }
 import ./stop { Crowd }
 
@@ -7,6 +8,8 @@ pub table Day | title: Str {
   market      | "Market day"
   sunday      | "Sunday"
 }
+
+pub Day is Json
 
 pub table Day.next(self) -> Day {
   :weekday => :market

@@ -1,0 +1,13 @@
+// Where the notebook is kept between visits. Nothing else uses the browser's storage.
+import ./observer/notebook { Notebook }
+
+const storage_key = "notebook"
+
+// If there's none, or it can't be read, this is a new one.
+pub fn take_down() -> Notebook {
+  text = Storage.get(:local, storage_key) else return Notebook()
+  Notebook.read(text) else Notebook()
+}
+
+// Returns false if the browser refuses it.
+pub fn put_back(notebook: Notebook) -> Bool { Storage.set(:local, storage_key, notebook.write()) }
