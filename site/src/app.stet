@@ -1,5 +1,6 @@
 // Field Notes on Buses: a notebook page on which six buses fail to stay evenly spaced.
 import browser
+import widgets/dialog
 import ./draw/graph
 import ./draw/heading
 import ./handwritten { Handwritten }
@@ -8,6 +9,7 @@ import ./luck { Luck, RandomLuck }
 import ./observer/trial { in_squares }
 import ./session
 import ./sheets { keep_drawn }
+import ./shelf
 import ./sound
 import ./study { Study }
 
@@ -16,6 +18,10 @@ with Luck = RandomLuck {}
 // Only the pointer, a key or a button can space the buses out. No timer or window event does.
 claim never uses Study.space_out except [session.pointer_up, session.key_down, Controls]
 claim never uses Study.change_day except [Controls]
+
+// The notebook is only erased once the visitor has agreed to it.
+claim before session.begin_new_notebook() { dialog.confirm returned true }
+claim never uses shelf.throw_away except [session.begin_new_notebook]
 
 view Page() {
   <main class="light" on.keydown={session.key_down(event)} on.keyup={session.key_up(event)}>
@@ -35,6 +41,7 @@ view Page() {
     <Transcript/>
     <Controls/>
     if session.is_sheet_open { <LooseSheet/> }
+    <dialog.ConfirmDialog/>
   </main>
 }
 

@@ -1049,3 +1049,61 @@ test "of 51 trials, the sheet lists 51 down to 2, and every row can be reached a
     tab.click("Close")
   }
 }
+
+test "a new notebook is only begun if the visitor agrees, and then it lasts" {
+  set_time_limit(240s)
+  tab = open_saved(notebook_after(2).write())
+  hand = each(Hand.all)
+  wait(250ms)
+  press_button(tab, "Results", hand)
+  (before, saved) = (rows(tab), tab.stored(:local, "notebook"))
+  press_button(tab, "New notebook", hand)
+  press_button(tab, "Keep this one", hand)
+  press_button(tab, "New notebook", hand)
+  tab.press("escape")
+  wait(250ms)
+  expect before.size == 2 and rows(tab) == before and tab.stored(:local, "notebook") == saved
+  expect is_on_trial(tab, 3, day: "Sunday") and says_creature(tab)
+
+  press_button(tab, "New notebook", hand)
+  press_button(tab, "Erase and begin again", hand)
+  wait(250ms)
+  expect tab.has_text(sheet, no_trials) and is_on_trial(tab, 1) and not says_creature(tab)
+  tab.reload()
+  wait(250ms)
+  expect is_on_trial(tab, 1) and listed(tab).is_empty() and not says_creature(tab)
+}
+
+test "the old notebook is erased even if the new one can't be saved" {
+  set_time_limit(120s)
+  tab = open_saved(notebook_after(2).write())
+  tab.set_storage_full(true)
+  for label in ["Results", "New notebook", "Erase and begin again"] { tab.click(label) }
+  tab.reload()
+  expect is_on_trial(tab, 1) and listed(tab).is_empty()
+}
+
+test "after twenty Weekdays and twenty Market days, the sheet's means are those of its rows" {
+  set_time_limit(240s)
+  var study = Study(laptop.field, known_seed)
+  for trial in 1..=40 {
+    while not study.trial.is_over() { study.tick() }
+    if trial == 20 { study.change_day() } else { study.space_out() }
+  }
+
+  tab = open_saved(study.notebook().write())
+  tab.click("Results")
+  (all_rows, summaries) = (rows(tab), tab.texts(css("dialog li")))
+  for i, day in ["Weekday", "Market day"] {
+    times = all_rows.filter_map(row => seconds_after(row, "{day} "))
+    mean = seconds_after(summaries[i], "{day}: 20 trials, mean ") else panic("there's no mean")
+    expect times.size == 20 and mean.is_near(times.sum() / 20.0, 0.051)
+  }
+
+  expect summaries[2] == "Sunday: 0 trials."
+}
+
+fn seconds_after(text: Str, opening: Str) -> F64? {
+  rest = try text.cut_text(opening).1
+  rest.cut(' ').0.to_float()
+}

@@ -10,6 +10,19 @@ import ./session
 const headings: List<Text> =
   ["Trial", "Day", "Time"] + List.filled_by(bus_count, bus => "No. {bus + 1}")
 
+action ask_for_new_notebook() {
+  skip if running
+
+  is_agreed = await dialog.confirm(
+    "Begin a new notebook?",
+    detail: "This erases the results, the day and the observer's fondness.",
+    accept: "Erase and begin again",
+    decline: "Keep this one",
+    is_destructive: true,
+  )
+  if is_agreed { session.begin_new_notebook() }
+}
+
 pub view LooseSheet() {
   live results = session.today.results
 
@@ -22,7 +35,10 @@ pub view LooseSheet() {
   >
     <header>
       <h2><Handwritten text="Results"/></h2>
-      <button on.click={session.close_sheet()}><Handwritten text="Close"/></button>
+      <button on.click={ask_for_new_notebook()}><Handwritten text="New notebook"/></button>
+      <button autofocus={@results.rows.is_empty()} on.click={session.close_sheet()}>
+        <Handwritten text="Close"/>
+      </button>
     </header>
     if not session.is_notebook_kept {
       <p class="unkept">

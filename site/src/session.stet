@@ -19,6 +19,9 @@ pub var today = new_study(shelf.take_down())
 // Whether the browser took the notebook, the last time that it was offered.
 pub var is_notebook_kept = true
 
+// A new notebook's ticks start again from 0, so this tells its drawings from the old one's.
+pub var notebooks_begun = 0
+
 // Where the sign can't follow the pointer, the ordinary cursor has to show.
 pub var is_sign_at_pointer = false
 
@@ -82,6 +85,13 @@ pub fn open_sheet() {
 }
 
 pub fn close_sheet() { @is_sheet_open = false }
+
+pub fn begin_new_notebook() {
+  shelf.throw_away()
+  @today = new_study(Notebook())
+  @notebooks_begun += 1
+  @is_sign_at_pointer = false
+}
 
 pub fn pointer_down(event: PointerEvent) {
   if event.button != 0 or is_second_pointer(event) { return }

@@ -15,9 +15,9 @@ pub type Sheet = paper | notes | field
 
 pub fn keep_drawn(canvas: HTMLCanvasElement, sheet: Sheet) {
   pen = canvas.get_context("2d") else return
-  var drawn: (Layout, F64, Int)? = none
+  var drawn: (Layout, F64, Int, Int)? = none
   loop {
-    wanted = (session.plan, sharpness(), revision(sheet))
+    wanted = (session.plan, sharpness(), session.notebooks_begun, revision(sheet))
     if drawn != wanted {
       wipe(pen)
       draw(pen, sheet, session.plan, session.today)

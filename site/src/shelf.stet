@@ -11,3 +11,6 @@ pub fn take_down() -> Notebook {
 
 // Returns false if the browser refuses it.
 pub fn put_back(notebook: Notebook) -> Bool { Storage.set(:local, storage_key, notebook.write()) }
+
+// Storage that's too full to take a new notebook will still let the old one go.
+pub fn throw_away() { _ = Storage.set(:local, storage_key, none) }
