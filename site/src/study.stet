@@ -31,6 +31,7 @@ pub type Study {
   claim if @creature.activity is :spreading(_) {
     @trial.readings.is_empty() and not @trial.is_over() and @trial.picked_up == [0, 0, 0, 0, 0, 0]
   }
+  claim if @creature.activity is :spreading(_) { @creature.pace == 0 }
   // However it's led, a tick of grazing costs no bus more ground than it costs the leader.
   claim @creature.activity is :spreading(_) or grazing_costs_leader_most(@creature)
   // The leader never runs off the end of its track.

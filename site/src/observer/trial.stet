@@ -42,6 +42,9 @@ pub fn Trial.record(edit self, buses: Convoy) {
   spec is_due = if (old @day) == :sunday { old @ticks >= 1200 } else { is_nose_to_tail(buses) }
   claim @is_over() == (old @is_over() or is_due)
 
+  // The finding's time is the one on the graph's clock.
+  claim if @is_over() and not old @is_over() { @found_at == old @ticks }
+
   // Until it's over, the latest reading is of the gaps as they are now.
   claim if not old @is_over() {
     @ticks == old @ticks + 1

@@ -5,7 +5,8 @@ import ./coil { Coil }
 import ./convoy { Convoy, bus_length, is_four_squares_apart, is_nose_to_tail, square }
 import ./day { Day }
 import ./route {
-  Route, all_leave_by_bus, is_empty_stretch, nobody_is_passed, only_passengers_delay,
+  Route, all_leave_by_bus, boards_as_foreseen, is_empty_stretch, nobody_is_passed,
+  only_passengers_delay, waiting_at,
 }
 import ./track { Track }
 import ./trail { Trail }
@@ -174,6 +175,8 @@ pub fn Creature.tick(edit self) {
       and if is_nose_to_tail(old @route.convoy) { is_nose_to_tail(@route.convoy) }
   }
 
+  claim if old @activity is not :spreading(_) { boards_as_foreseen(old @route, @route) }
+
   // The pace that it chooses for the next tick is both fair and safe.
   claim @activity is :spreading(_) or grazing_costs_leader_most(self)
   claim if has_track_to_go_on(old self) { has_track_to_go_on(self) }
@@ -222,6 +225,12 @@ spec fn only_gains_stops(before: Route, after: Route) -> Bool {
 
 fn Creature.plan(edit self) {
   claim only_gains_stops(old @route, @route)
+  claim every place: Int {
+    if place <= @route.convoy.noses[0] {
+      waiting_at(@route.stops, place) == waiting_at(old @route.stops, place)
+    }
+  }
+
   claim @day == old @day and if @day == :sunday { identical(@route, old @route) }
   claim if @activity is :spreading(_) { old @activity is :spreading(_) }
 

@@ -40,12 +40,14 @@ pub fn Route.is_any_grazing(self) -> Bool {
 
 // For each bus, how many passengers will finish getting on it in the next tick.
 pub fn Route.nearly_aboard(self) -> List<Int> {
-  List.filled_by(bus_count, bus => {
-    @stops.count(stop => stop.place == @convoy.noses[bus] and stop.is_nearly_aboard())
-  })
+  List.filled_by(bus_count, bus => nearly_aboard_at(@stops, @convoy.noses[bus]))
 }
 
-spec fn waiting_at(stops: [Stop], place: Int) -> Int {
+fn nearly_aboard_at(stops: [Stop], place: Int) -> Int {
+  stops.count(stop => stop.place == place and stop.is_nearly_aboard())
+}
+
+pub spec fn waiting_at(stops: [Stop], place: Int) -> Int {
   stops.sum(stop => if stop.place == place { stop.waiting.size } else { 0 })
 }
 
@@ -53,6 +55,13 @@ spec fn waiting_at(stops: [Stop], place: Int) -> Int {
 pub spec fn taken_aboard(before: Route, after: Route, bus: Int) -> Int {
   door = before.convoy.noses[bus]
   waiting_at(before.stops, door) - waiting_at(after.stops, door)
+}
+
+// Whether those who were nearly aboard each bus, and no others, have left the queue at its door.
+pub spec fn boards_as_foreseen(before: Route, after: Route) -> Bool {
+  every bus in 0..6 {
+    taken_aboard(before, after, bus) == nearly_aboard_at(before.stops, before.convoy.noses[bus])
+  }
 }
 
 // Whether nobody is waiting from the last bus to `ahead` in front of the first.
@@ -112,6 +121,7 @@ pub fn Route.tick(edit self, stride: Stride) {
   claim only_passengers_delay(old self, self, stride)
   claim nobody_is_passed(old self, self)
   claim all_leave_by_bus(old self, self)
+  claim boards_as_foreseen(old self, self)
 
   // Once they have found each other, no passenger can part them.
   claim if is_nose_to_tail(old @convoy) { is_nose_to_tail(@convoy) }
@@ -125,8 +135,44 @@ pub fn Route.tick(edit self, stride: Stride) {
     stop.tick(traffic_at(stop.place, noses_before, @convoy))
   }
 
+  // A queue at a door loses just whoever was nearly aboard, and only empty stops are forgotten.
+  spec tended = @stops
+  prove every bus in 0..6 {
+    waiting_at(old @stops, noses_before[bus]) - waiting_at(tended, noses_before[bus])
+      == nearly_aboard_at(old @stops, noses_before[bus])
+  } by {
+    queues_shorten(old @stops, tended, noses_before[bus])
+  }
+
   rear = @convoy.rear()
   @stops.retain(stop => stop.place >= rear)
+  prove every bus in 0..6 {
+    waiting_at(@stops, noses_before[bus]) == waiting_at(tended, noses_before[bus])
+  } by {
+    forgetting_loses_nobody(tended, rear, noses_before[bus])
+  }
+}
+
+proof fn queues_shorten(before: [Stop], after: [Stop], door: Int) {
+  require after.size == before.size
+  require every i in 0..before.size {
+    after[i].place == before[i].place
+      and if before[i].place == door {
+        after[i].waiting.size
+          == before[i].waiting.size - (if before[i].is_nearly_aboard() { 1 } else { 0 })
+      }
+  }
+
+  claim waiting_at(before, door) - waiting_at(after, door) == nearly_aboard_at(before, door)
+
+  if before.size > 0 { queues_shorten(before[1..], after[1..], door) }
+}
+
+proof fn forgetting_loses_nobody(stops: [Stop], rear: Int, door: Int) {
+  require every stop in stops { stop.place >= rear or stop.is_empty() }
+  claim waiting_at(stops.filter(stop => stop.place >= rear), door) == waiting_at(stops, door)
+
+  if stops.size > 0 { forgetting_loses_nobody(stops[1..], rear, door) }
 }
 
 // What a tick does to one stop, given where the buses were and where they now are.
