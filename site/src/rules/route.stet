@@ -122,6 +122,7 @@ pub fn Route.tick(edit self, stride: Stride) {
   claim nobody_is_passed(old self, self)
   claim all_leave_by_bus(old self, self)
   claim boards_as_foreseen(old self, self)
+  claim @stops.size <= old @stops.size
 
   // Once they have found each other, no passenger can part them.
   claim if is_nose_to_tail(old @convoy) { is_nose_to_tail(@convoy) }
@@ -202,6 +203,7 @@ fn traffic_at(place: Int, noses_before: [Int], buses: Convoy) -> Traffic {
 pub fn Route.spread(edit self, step: Stride) {
   // Only latecomers are rubbed out, and never a crowd that the leader has yet to finish.
   claim crowds_leave_by_bus(old self, self)
+  claim @stops.size <= old @stops.size
 
   @convoy.spread(step)
   @stops.retain(stop => not stop.is_grazed)
