@@ -10,7 +10,7 @@ A notebook page on which six buses, believed to be one animal, cannot bear to st
 
 The results, the day and the observer's fondness are kept in the browser, and a reload goes on from the trial after the last finished one. "New notebook", on the sheet, asks and then erases them. If what's saved can't be read, a new notebook is begun, and if nothing can be saved, the sheet says so.
 
-The margin graphs the five gaps, stacked, with the top line of the previous finished trial in pencil. Under the graph the observer takes notes, and by the ninth finding is past being objective.
+The margin graphs the five gaps, stacked, with the top line of the previous finished trial in pencil. Under the graph the observer takes notes, and by the ninth time that they find each other is past being objective.
 
     stet run --watch    # serves it at http://127.0.0.1:8080, and needs Node 22.15 or later
     stet test           # the page's tests need Chromium
@@ -23,16 +23,22 @@ It's written in Stet, whose pages are experimental. This one has only been tried
 
 Nothing draws one bus toward another. All six are given the same stride, and a bus loses ground by standing while people get on. Even curling up closes no gap, since the ring is cut to fit the creature.
 
-**These are proved,** of the `Study` that the page keeps, through every tick, move of the sign, resize and click.
+**These are proved,** of the `Study` that the page keeps, through every tick, move of the sign, resize, click and change of day.
 
 - There are always six, and none overtakes or runs into the one ahead. The leader never runs off the end of its track.
 - It never stands idle. It only rests while the sign counts as still, and otherwise the shared stride is more than nothing, except while the buses are being spaced out and for one tick after.
 - On a stretch where nobody is waiting, the gaps hold exactly, unless you're spacing them out. Moving the sign or resizing the page moves no bus along its track.
 - As they drive, no bus goes further than the shared stride. One falls short of it only where someone is waiting, or against the bumper ahead, and none drives past someone who's waiting.
-- Nobody is left behind, or leaves except by bus, and each takes the same time to board. The one exception is that spacing out rubs out the latecomers.
+- Nobody is left behind, or leaves except by bus, and each takes the same time to board. The exceptions are that spacing out rubs out the latecomers, and changing the day rubs out everyone.
 - At least two are waiting at every stop ahead of the leader, and at most one at any stop behind it. As they drive, a tick of grazing always costs the leader the same ground, and never costs another bus more.
-- The buses are never spaced out by time alone, and always in a new trial. That takes less than a second's ticks, and doesn't end until every gap is four squares.
-- While the buses drive, each tick's reading is of the real gaps. A trial ends at the first in which all six are nose to tail, and gets one finding, with its own number. They then stay together until the next trial.
+- The buses are never spaced out by time alone, and always before a trial's first reading. That takes less than a second's ticks, and doesn't end until every gap is four squares.
+- A trial has one day, which a click keeps. Changing the day leaves nobody waiting, restarts the clock and the counts, and raises the trial's number just when a click would.
+- On Sunday there are no stops, and once the buses have been spaced out, every gap stays at four squares.
+- While the buses drive, each tick's reading is of the real gaps. A trial ends at the first in which all six are nose to tail, and they then stay together until the next trial. A Sunday's ends when the clock reads 20 seconds. Each gets one finding, with its own number, and the observer grows fonder at each but a Sunday's.
+- A trial gets one row as it ends, with its number, day, time and counts. No row changes, or goes unless it's the oldest of more than 50.
+- From the end of spacing out to the finding, a bus's count goes up by just as many as leave the queue at its door. At any other time it stays as it is.
+- The trial that's kept for the pencil line is the latest finished one before this.
+- A study that's opened from a notebook has its results, day and fondness, neat gaps and no notes, and is on the trial after its top row.
 - In each trial, the remark on latecomers is only begun after the one on grazing.
 
 **Where the proofs stop.**
@@ -42,9 +48,11 @@ Nothing draws one bus toward another. All six are given the same stride, and a b
 - Only the latest reading is proved. Keeping the earlier ones for the graph is only tested, and so are wording a finding and writing it out.
 - A remark is proved to be true of the creature that the journal is shown, at the tick when the note is begun. Showing it the right creature, each remark's wording, and writing the notes in order are only tested. The pen is slow, so the remark on an empty stretch is in the past tense.
 - The list of what to draw is proved to have six buses, and as many people as are waiting. Painting them is only tested.
+- A day's crowd is proved to be drawn from the right range. That the queues then keep to it is only tested.
+- The rows are proved as the study holds them. The day's totals and means, writing them on the sheet, pausing, and saving and reading the notebook are only tested.
 - A proof says nothing of a call that panics.
 
-**The compiler checks** that only a lifted pointer, a pressed key or one of the buttons can space the buses out, and that nothing uses the browser's storage.
+**The compiler checks** that only a lifted pointer, a pressed key or one of the buttons can space the buses out, that only a button changes the day, and that only shelf.stet uses the browser's storage. It's proved that a new notebook is only begun from the sheet after a yes.
 
 **These are checked as it runs,** by a panic: a stop only opens ahead of the leader, and no sigh begins while the sound is off.
 
@@ -55,13 +63,17 @@ Nothing draws one bus toward another. All six are given the same stride, and a b
 - Wherever the sign is waved about, they keep walking and meeting passengers. When it's carried away, they follow.
 - After generated moves, clicks and resizes, they're still on their track, and holding still ends with the creature curled round the sign. A twitch of the hand doesn't wake it.
 - In a window of 1366 by 768, it typically rests within 8 seconds of holding still, and within 12 at worst.
-- Wherever the creature is led, people wait inside the field.
+- Wherever the creature is led, people wait inside the field, on a Weekday or on Market day.
+- Led alike for twenty trials each, Market day's median time is at most four fifths of a Weekday's. It's typically two thirds. The crowds fall by chance, and one such run in 200 came to 0.82.
+- After generated leading, naps, clicks and changes of day, the rows match those of a second observer, who follows each passenger.
+- The sheet pauses the page, and its 50 rows can be reached by wheel, finger or keys, in windows down to 320 by 568 and 800 by 360. The four buttons are whole, and clear of the writing.
+- The notebook survives a reload. Nonsense, a refusal to save and a second tab are dealt with as is said here.
 - A caterpillar ripples and puts its feelers out, and the front climbs over the back.
 - The mouse, touch and keys do what's said above. An interrupted touch, other keys, a resize or a hidden tab doesn't start a trial or the study over.
 - The heading and the instructions fit in the field, in a window of any shape.
 - Older notes leave the margin whole, and the pen keeps clear of the buttons.
 - The finding is written in red, with its trial's number.
-- The buses, both apart and together, the passengers and their hop, the near and far doors, the sign, its dotted trail, the tire prints, the smudges, the puffs of breath, the graph and its figures are drawn where they should be. The tests read the canvas's pixels.
+- The buses, both apart and together, the passengers and their hop, the near and far doors, the sign, its dotted trail, the tire prints, the smudges, the puffs of breath, the graph with its figures and pencil line are drawn where they should be. The tests read the canvas's pixels, and know a passenger behind a balloon by their legs.
 
 A test plays the sigh without an error. Its level was measured by hand, and it swells once and fades over three and a half seconds, but nobody has listened to it.
 
@@ -88,6 +100,11 @@ A test plays the sigh without an error. Its level was measured by hand, and it s
 - The sign counts as still once it has moved less than three fifths of a square in three quarters of a second, so the creature may curl up round one that only creeps.
 - A note that's taller than the whole margin, in a tiny window, shows its last lines.
 - The graph's clock stops while they sleep.
+- A Sunday's graph stops at its finding, with the red ring on the top line. The axes grow to hold the pencil line too.
+- Someone who was waiting at a click counts in the next trial, if they finish getting on after its clock has started.
+- A mean is of the times as they're listed. With no rows, the sheet gives no totals.
+- A click beside the sheet does nothing, and it stays open after a new notebook is begun. A sigh that can already be heard plays to its end.
+- The notebook is saved as the page opens, and whenever it changes. So one that can't be read is replaced at once. That includes one whose figures make no sense, such as a count below zero.
 
 ## The code
 
@@ -96,12 +113,14 @@ It's all in site/src.
 | Where | What |
 |-|-|
 | rules/ | The buses, the stops and the track. Begin with convoy.stet and route.stet. |
-| observer/ | The trials, the journal and its wording. |
+| observer/ | The trials, their results, the journal and its wording, and the notebook that's saved. |
 | study.stet | Those two, with the gait and the smudges, as one value that moves a tick at a time. Its claims sum up the rules. |
 | handwriting.stet, alphabet.txt | The observer's letters, which are pen strokes and not a font. |
 | draw/, sheets.stet | The drawings, and the three canvases that they go on. |
+| loose_sheet.stet | The sheet of results. |
+| shelf.stet | The browser's storage. If the notebook's type changes, run `stet accept`, which records it in saved/. |
 | luck.stet | The seed, which a page test can choose. |
 | press.stet, arrows.stet | What counts as a click, and how far the arrow keys carry the sign. |
 | session.stet, app.stet | The state, the input and the markup, which repeats the writing for screen readers. |
 
-The page uses the starter's look. It leaves out widgets/shortcuts, which runs a command for each press of a key, because the arrows here have to be held.
+The page uses the starter's look, widgets/dialog and extra/data_table. It leaves out widgets/shortcuts, which runs a command for each press of a key, because the arrows here have to be held. It also leaves out `storage.slot`, which follows what other tabs save, because a study's rows mustn't change under it.
