@@ -4,11 +4,12 @@ A notebook page on which six buses, believed to be one animal, cannot bear to st
 
 - **Lead it.** Your pointer is a bus stop sign, and the buses follow its trail. A finger or the arrow keys will do too, and the briefest tap of an arrow moves the sign a square. The first bus stops for the crowds, the rest find only latecomers, and in twenty or thirty seconds they're a caterpillar. If it catches up with a sign that's still moving, it walks round it, and goes on grazing.
 - **Hold still,** and it curls round the sign, opens its doors and sighs. After two seconds it skips the rest of the trail, and all six hurry alike. Turn the sound on to hear the sigh.
-- **Click,** tap or press Space to space the buses out and begin the next trial.
+- **Put the sign on a bus,** and it takes fright. It stands stock-still for half a second with its mirrors tucked in, and its blush fades within two. No bus takes another fright for ten seconds, or any while they're being spaced out, which also ends one. If the pen is free the observer notes it, at most once in a trial. The page doesn't mention this, so that visitors find it for themselves.
+- **Click,** tap or press Space to space the buses out and begin the next trial. Space only presses a button that was reached by keyboard.
 - **Change the day,** to test the observer's theory. A Weekday's crowds grow to between three and five, and Market day's to between six and eight. On Sunday nobody comes, and after 20 seconds on the graph's clock the trial ends with the buses still apart. Changing the day rubs out everyone who's waiting, spaces the buses out and restarts the clock. It raises the trial's number only if a click would have.
 - **Open the results,** for the latest 50 finished trials: each one's day, its time, and how many passengers each bus picked up between the clock's start and the finding. The page is paused until Escape or the Close button puts the sheet away.
 
-The results, the day and the observer's fondness are kept in the browser, and a reload goes on from the trial after the last finished one. "New notebook", on the sheet, asks and then erases them. If what's saved can't be read, a new notebook is begun, and if nothing can be saved, the sheet says so.
+The results, the day and the observer's fondness are kept in the browser, and a reload goes on from the trial after the last finished one. "New notebook", on the sheet, asks in the observer's hand and then erases them. If what's saved can't be read, a new notebook is begun, and if nothing can be saved, the sheet says so.
 
 The margin graphs the five gaps, stacked, with the top line of the previous finished trial in pencil. Under the graph the observer takes notes, and by the ninth time that they find each other is past being objective.
 
@@ -19,9 +20,13 @@ The margin graphs the five gaps, stacked, with the top line of the previous fini
 
 It's written in Stet, whose pages are experimental. This one has only been tried in Chromium.
 
+## A question for the owner
+
+Should the other five stand too when one takes fright? They do, because a bus that stood alone would close the gap behind it with nobody to pick up, even on Sunday. The exception is a bus that's at a stop, which is standing anyway, so the rest come on as usual.
+
 ## The rules that it keeps
 
-Nothing draws one bus toward another. All six are given the same stride, and a bus loses ground by standing while people get on. Even curling up closes no gap, since the ring is cut to fit the creature.
+Nothing draws one bus toward another. All six are given the same stride, and a bus loses ground by standing while people get on. Even curling up closes no gap, since the ring is cut to fit the creature. Nor does a fright. Only the visitor's moving the sign onto a bus causes one, there are never two within ten seconds, and each one ends.
 
 **These are proved,** of the `Study` that the page keeps, through every tick, move of the sign, resize, click and change of day.
 
@@ -100,6 +105,10 @@ A test plays the sigh without an error. Its level was measured by hand, and it s
 - The sign counts as still once it has moved less than three fifths of a square in three quarters of a second, so the creature may curl up round one that only creeps.
 - A note that's taller than the whole margin, in a tiny window, shows its last lines.
 - The graph's clock stops while they sleep.
+- The sign is on a bus if its foot is anywhere in the bus's picture, from the wheels to the roof. If the two meet on the move, the bus takes fright when the sign is coming at least as fast as it is.
+- People go on boarding during a fright. So the leader loses less at a stop if another bus halts the creature meanwhile.
+- The ten seconds between frights begin when the half second is up. Spacing out, a change of day and a new notebook don't shorten them, but a reload forgets them.
+- Spacing out ends the blush too. A click that does nothing, at neat gaps, leaves a fright alone.
 - A Sunday's graph stops at its finding, with the red ring on the top line. The axes grow to hold the pencil line too.
 - Someone who was waiting at a click counts in the next trial, if they finish getting on after its clock has started.
 - A mean is of the times as they're listed. With no rows, the sheet gives no totals.
