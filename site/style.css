@@ -12,6 +12,9 @@ main {
   -webkit-tap-highlight-color: transparent;
 }
 
+/* These only hold the focus so that no button does. */
+#page, #sheet { outline: none }
+
 canvas {
   position: absolute;
   inset: 0;

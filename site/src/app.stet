@@ -24,7 +24,13 @@ claim before session.begin_new_notebook() { dialog.confirm returned true }
 claim never uses shelf.throw_away except [session.begin_new_notebook]
 
 view Page() {
-  <main class="light" on.keydown={session.key_down(event)} on.keyup={session.key_up(event)}>
+  <main
+    id="page"
+    class="light"
+    tabindex="-1"
+    on.keydown={session.key_down(event)}
+    on.keyup={session.key_up(event)}
+  >
     <canvas id="paper" aria-hidden="true" on.mount={await keep_drawn(element, :paper)}></canvas>
     <canvas id="notes" aria-hidden="true" on.mount={await keep_drawn(element, :notes)}></canvas>
     <canvas
@@ -48,12 +54,14 @@ view Page() {
 view Controls() {
   live day = session.today.trial.day
 
-  // Space presses the button that has the focus, and mustn't reach the page as well.
+  // Space presses the button that has the focus, and mustn't reach the page as well. A mouse or a
+  // finger leaves the focus with the page, so that Space then spaces the buses out.
   <div
     class="controls"
     class.two-rows={session.plan.is_wide()}
     style.width="{session.plan.margin_width() - 26.0}px"
     on.keydown={if event.key == " " { event.stop_propagation() }}
+    on.mousedown.prevent={Window.focus("page")}
   >
     <button title="Change the day" on.click={session.change_day()}>
       <Handwritten text={@day.title}/>

@@ -817,7 +817,57 @@ test "the sheet opens and closes by mouse, finger or keyboard, and says if there
   press_button(tab, "Results", hand)
   expect tab.is_visible(role(:dialog, "Results")) and tab.has_text(sheet, no_trials)
   press_button(tab, "Close", hand)
-  expect tab.count(sheet) == 0 and tab.is_focused("Results")
+  expect tab.count(sheet) == 0
+  expect tab.is_focused(if hand is :mouse | :finger { css("main") } else { "Results" })
+}
+
+fn wait_for_a_gap_to_change(tab: BrowserTab) {
+  wait(1s)
+  expect becomes_true(20s, () => gaps(tab) != neat)
+}
+
+test "after a mouse or a finger has used a button Space spaces them out, and after Tab it presses" {
+  set_time_limit(120s)
+  tab = open_saved(Notebook().write())
+  hand = each(Hand.mouse, Hand.finger)
+  press_button(tab, "Weekday", hand)
+  expect is_on_trial(tab, 1, day: "Market day")
+  for i, labels in [[], ["Results", "Close"], ["Sound: off"]] {
+    for label in labels { press_button(tab, label, hand) }
+    wait_for_a_gap_to_change(tab)
+    tab.press("space")
+    expect is_on_trial(tab, i + 2, day: "Market day") and tab.count(sheet) == 0
+  }
+
+  expect tab.is_visible("Sound: on")
+  for key in ["tab", "space"] { tab.press(key) }
+  expect is_on_trial(tab, 4, day: "Sunday")
+}
+
+test "Space spaces them out if a pointer opened the sheet or closed it, and a key did the other" {
+  set_time_limit(120s)
+  tab = open_and_let_graze()
+  hand = each(Hand.mouse, Hand.finger)
+  press_button(tab, "Results", hand)
+  for key in ["escape", "space"] { tab.press(key) }
+  expect is_on_trial(tab, 2) and tab.count(sheet) == 0
+
+  wait_for_a_gap_to_change(tab)
+  tab.press_in("Results", "space")
+  press_button(tab, "Close", hand)
+  tab.press("space")
+  expect is_on_trial(tab, 3) and tab.count(sheet) == 0
+}
+
+test "Space doesn't bring back a question that a pointer asked for and declined" {
+  set_time_limit(120s)
+  tab = open_notebook()
+  hand = each(Hand.mouse, Hand.finger)
+  for label in ["Results", "New notebook", "Keep this one"] { press_button(tab, label, hand) }
+  tab.press("space")
+  expect tab.count(css("dialog")) == 1
+  for key in ["tab", "space"] { tab.press(key) }
+  expect tab.is_visible("Keep this one")
 }
 
 test "the sheet pauses everything, even a passenger in mid-hop, who then counts once"

@@ -23,20 +23,29 @@ action ask_for_new_notebook() {
   if is_agreed { session.begin_new_notebook() }
 }
 
+// The focus would go back to "Results" if a key had opened the sheet, and only a key wants that.
+fn close_by_button(event: PointerEvent) {
+  session.close_sheet()
+  if event.click_count > 0 { Window.focus("page") }
+}
+
 pub view LooseSheet() {
   live results = session.today.results
 
   // A click beside it does nothing, or a double click on "Results" would put it away again.
   <dialog.AlertDialog
+    id="sheet"
     role="dialog"
+    tabindex="-1"
     class="loose-sheet"
     aria-label="Results"
     on.close={session.close_sheet()}
   >
-    <header>
+    // As on the page, a mouse or a finger doesn't leave a button for Space to press again.
+    <header on.mousedown.prevent={Window.focus("sheet")}>
       <h2><Handwritten text="Results"/></h2>
       <button on.click={ask_for_new_notebook()}><Handwritten text="New notebook"/></button>
-      <button autofocus={@results.rows.is_empty()} on.click={session.close_sheet()}>
+      <button autofocus={@results.rows.is_empty()} on.click={close_by_button(event)}>
         <Handwritten text="Close"/>
       </button>
     </header>
