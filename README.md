@@ -126,10 +126,10 @@ It's all in site/src.
 | study.stet | Those two, with the gait and the smudges, as one value that moves a tick at a time. Its claims sum up the rules. |
 | handwriting.stet, alphabet.txt | The observer's letters, which are pen strokes and not a font. |
 | draw/, sheets.stet | The drawings, and the three canvases that they go on. |
-| loose_sheet.stet | The sheet of results. |
+| loose_sheet.stet, question.stet | The sheet of results, and the question before a new notebook. |
 | shelf.stet | The browser's storage. If the notebook's type changes, run `stet accept`, which records it in saved/. |
 | luck.stet | The seed, which a page test can choose. |
 | press.stet, arrows.stet | What counts as a click, and how far the arrow keys carry the sign. |
 | session.stet, app.stet | The state, the input and the markup, which repeats the writing for screen readers. |
 
-The page uses the starter's look, widgets/dialog and extra/data_table. It leaves out widgets/shortcuts, which runs a command for each press of a key, because the arrows here have to be held. It also leaves out `storage.slot`, which follows what other tabs save, because a study's rows mustn't change under it.
+The page uses the starter's look, widgets/dialog and extra/data_table. It leaves out widgets/shortcuts, which runs a command for each press of a key, because the arrows here have to be held. It asks its question in an `AlertDialog`, since `dialog.confirm` only shows plain type. It also leaves out `storage.slot`, which follows what other tabs save, because a study's rows mustn't change under it.

@@ -111,9 +111,11 @@ button:hover { background: #f9e7a8 }
 .loose-sheet .legend { color: #5f5b57 }
 .loose-sheet .unkept { color: #bf3b2f }
 
-dialog.confirm { color: #25304f; background: #fffcf2; border-radius: 2px 5px 3px 14px }
-dialog.confirm button { padding: 0 12px }
-dialog.confirm .danger { color: #bf3b2f }
+.question { color: #25304f; background: #fffcf2; border-radius: 2px 5px 3px 14px }
+.question h2 .handwritten { height: 30px }
+.question footer { display: flex; flex-wrap: wrap; justify-content: end; gap: 8px }
+.question button { padding: 0 12px }
+.question .erase { color: #bf3b2f }
 
 /* Only the rows scroll, under their headings. */
 .loose-sheet .trials { flex: initial; min-height: 80px; border: 0; background: none }

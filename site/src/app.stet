@@ -1,12 +1,12 @@
 // Field Notes on Buses: a notebook page on which six buses fail to stay evenly spaced.
 import browser
-import widgets/dialog
 import ./draw/graph
 import ./draw/heading
 import ./handwritten { Handwritten }
 import ./loose_sheet { LooseSheet }
 import ./luck { Luck, RandomLuck }
 import ./observer/trial { in_squares }
+import ./question { Question }
 import ./session
 import ./sheets { keep_drawn }
 import ./shelf
@@ -20,7 +20,7 @@ claim never uses Study.space_out except [session.pointer_up, session.key_down, C
 claim never uses Study.change_day except [Controls]
 
 // The notebook is only erased once the visitor has agreed to it.
-claim before session.begin_new_notebook() { dialog.confirm returned true }
+claim before session.begin_new_notebook() { question.ask returned true }
 claim never uses shelf.throw_away except [session.begin_new_notebook]
 
 view Page() {
@@ -47,7 +47,7 @@ view Page() {
     <Transcript/>
     <Controls/>
     if session.is_sheet_open { <LooseSheet/> }
-    <dialog.ConfirmDialog/>
+    <Question/>
   </main>
 }
 

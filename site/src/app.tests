@@ -1,5 +1,7 @@
 import codec
-import test_tabs { BrowserTab, TestColor, becomes_true, css, open_blank_tab, role, wait }
+import test_tabs {
+  BoundingBox, BrowserTab, TestColor, becomes_true, css, open_blank_tab, role, wait,
+}
 import ./draw/heading
 import ./draw/passengers { Person }
 import ./gait { Pose }
@@ -1122,6 +1124,60 @@ test "a new notebook is only begun if the visitor agrees, and then it lasts" {
   tab.reload()
   wait(250ms)
   expect is_on_trial(tab, 1) and listed(tab).is_empty() and not says_creature(tab)
+}
+
+fn lies_within(inner: BoundingBox, outer: BoundingBox) -> Bool {
+  outer.x <= inner.x
+    and inner.x + inner.width <= outer.x + outer.width
+    and outer.y <= inner.y
+    and inner.y + inner.height <= outer.y + outer.height
+}
+
+test "the question and its answers are handwritten and whole, and a screen reader is given them" {
+  set_time_limit(120s)
+  (width, height) = each((1366, 768), (390, 800), (800, 360), (320, 568))
+  tab = open_window(width, height)
+  for label in ["Results", "New notebook"] { tab.click(label) }
+  wait(500ms)
+  asked = css(".question")
+  wording: List<Text> = [
+    "Begin a new notebook?",
+    "This erases the results, the day and the observer's fondness.",
+    "Keep this one",
+    "Erase and begin again",
+  ]
+
+  // All of its type is hidden from sight, and each word or label is there in strokes.
+  expect tab.texts(css(".question .sr-only")) == wording
+  expect tab.texts(asked) == [wording.join(" ")] and wording.all(handwriting.can_write)
+  expect tab.name_of(asked) == wording[0] and tab.is_focused(role(:button, wording[2]))
+  expect tab.attribute(asked, "aria-describedby") == tab.attribute(css(".question p"), "id")
+  (frame, writing) = (tab.bounding_box(asked), tab.bounding_boxes(css(".question svg")))
+  expect writing.size == 4 + 10 + 2 and lies_within(frame, tab.bounding_box(css("main")))
+  expect writing.all(box => lies_within(box, frame) and box.height >= 20.0)
+  for i, answer in wording[2..] {
+    box = writing[14 + i]
+    expect lies_within(box, tab.bounding_box(role(:button, answer)))
+
+    // It hasn't been shrunk to fit.
+    expect (box.width / box.height).is_near((handwriting.width(answer) + 5.0) / 30.0, 0.01)
+  }
+}
+
+test "a click beside the question doesn't answer it, and an earlier yes isn't taken for a new one" {
+  set_time_limit(120s)
+  tab = open_notebook()
+  for label in ["Results", "New notebook", "Erase and begin again", "Close", "Weekday", "Results"] {
+    tab.click(label)
+  }
+
+  tab.click("New notebook")
+  tab.point_at(css(".question"), -100.0, -100.0)
+  tab.pointer_down()
+  tab.pointer_up()
+  expect tab.is_visible("Keep this one")
+  tab.press("escape")
+  expect tab.count(css("dialog")) == 1 and is_on_trial(tab, 1, day: "Market day")
 }
 
 test "the old notebook is erased even if the new one can't be saved" {

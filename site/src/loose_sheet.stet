@@ -3,6 +3,7 @@ import extra/data_table { Query }
 import widgets/dialog
 import ./handwritten { Handwritten, HandwrittenWords }
 import ./observer/results { Results, Row }
+import ./question
 import ./rules/convoy { bus_count }
 import ./rules/day { Day }
 import ./session
@@ -13,14 +14,7 @@ const headings: List<Text> =
 action ask_for_new_notebook() {
   skip if running
 
-  is_agreed = await dialog.confirm(
-    "Begin a new notebook?",
-    detail: "This erases the results, the day and the observer's fondness.",
-    accept: "Erase and begin again",
-    decline: "Keep this one",
-    is_destructive: true,
-  )
-  if is_agreed { session.begin_new_notebook() }
+  if await question.ask() { session.begin_new_notebook() }
 }
 
 // The focus would go back to "Results" if a key had opened the sheet, and only a key wants that.

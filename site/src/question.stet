@@ -1,0 +1,36 @@
+// The question that's asked before the notebook is erased. `dialog.confirm` only shows plain type.
+import widgets/dialog
+import ./handwritten { Handwritten, HandwrittenWords }
+
+type State = asking | agreed | declined
+
+var state: State? = none
+
+// Waits for the answer, and returns true if the visitor agrees.
+pub fn ask() -> Bool {
+  @state = :asking
+  await until @state != :asking
+  @state == :agreed
+}
+
+pub view Question() {
+  if @state == :asking {
+    <dialog.AlertDialog
+      class="question"
+      aria-labelledby="question"
+      aria-describedby="consequence"
+      on.close={@state = :declined}
+    >
+      <h2 id="question"><HandwrittenWords text="Begin a new notebook?"/></h2>
+      <p id="consequence">
+        <HandwrittenWords text="This erases the results, the day and the observer's fondness."/>
+      </p>
+      <footer>
+        <button autofocus on.click={@state = :declined}><Handwritten text="Keep this one"/></button>
+        <button class="erase" on.click={@state = :agreed}>
+          <Handwritten text="Erase and begin again"/>
+        </button>
+      </footer>
+    </dialog.AlertDialog>
+  }
+}
