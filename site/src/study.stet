@@ -185,9 +185,14 @@ pub fn Study.tick(edit self) {
     }
   }
 
-  // It never stands idle. Unless it's asleep by a still sign, it has a stride to take next.
+  // It never stands idle. Unless it's asleep by a still sign, or in the first half second of a
+  // fright, it has a stride to take next.
   claim if not is_spreading(old self) {
-    if @creature.activity is :resting(_) { @creature.trail.is_still() } else { @creature.pace > 0 }
+    if @creature.activity is :resting(_) {
+      @creature.trail.is_still()
+    } else {
+      @creature.pace > 0 or (@creature.fright.bus is some(_) and @creature.fright.age < 30)
+    }
   }
 
   // The bunching comes from the time that's spent picking people up.

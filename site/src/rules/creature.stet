@@ -4,6 +4,7 @@ import ../geometry { Area, Point, direction }
 import ./coil { Coil }
 import ./convoy { Convoy, bus_length, is_four_squares_apart, is_nose_to_tail, square }
 import ./day { Day }
+import ./fright { Bus, Fright }
 import ./route {
   Route, all_leave_by_bus, boards_as_foreseen, is_empty_stretch, nobody_is_passed,
   only_passengers_delay, waiting_at,
@@ -71,6 +72,7 @@ pub type Creature {
   pub readonly day: Day,
   pub readonly activity: Activity = :following,
   pub readonly pace: Pace = 0,
+  pub readonly fright: Fright = Fright(),
   next_stop: Int,
   rng: Rng,
 }
@@ -107,10 +109,12 @@ pub fn Creature.expects_passengers(self) -> Bool {
 }
 
 // Whether a tick of grazing costs the leader a fixed length of road, and no other bus more than
-// that. It's what makes a bus that finds fewer passengers gain ground.
+// that. It's what makes a bus that finds fewer passengers gain ground. While a follower's fright
+// has stopped all six, grazing costs none of them anything.
 pub spec fn grazing_costs_leader_most(animal: Creature) -> Bool {
   noses = animal.route.convoy.noses
-  every stop in animal.route.stops {
+  is_stopped_by_follower = animal.fright.standing() is some(bus) and bus > 0 and animal.pace == 0
+  is_stopped_by_follower or every stop in animal.route.stops {
     if stop.waiting.size > 0 and noses.has(stop.place) {
       if stop.place == noses[0] {
         0 < animal.pace == grazing_pace
@@ -150,6 +154,24 @@ pub fn Creature.resize(edit self, field: Area) {
 pub fn Creature.space_out(edit self) {
   @activity = :spreading(spreading_ticks)
   @pace = 0
+  @fright = @fright.cut_short()
+}
+
+pub fn Creature.can_take_fright(self) -> Bool {
+  @fright.has_worn_off() and @activity is not :spreading(_)
+}
+
+pub fn Creature.frighten(edit self, bus: Bus) {
+  proved require @can_take_fright()
+
+  @fright = Fright.of(bus)
+  if @is_frozen() { @pace = 0 }
+}
+
+// If a frightened bus stood alone, the gap behind it would close with nobody to pick up. So all six
+// stand, unless that one is at a stop and would be standing anyway.
+pub fn Creature.is_frozen(self) -> Bool {
+  @fright.standing() is some(bus) and not @route.is_grazing(bus)
 }
 
 // Whoever was waiting belonged to the old day. The track that's laid is then empty, so the next
@@ -181,9 +203,9 @@ pub fn Creature.tick(edit self) {
   claim @activity is :spreading(_) or grazing_costs_leader_most(self)
   claim if has_track_to_go_on(old self) { has_track_to_go_on(self) }
 
-  // It only stands to rest, and only rests while the sign is still.
+  // It only stands to rest or in a fright, and only rests while the sign is still.
   claim if old @activity is not :spreading(_) {
-    if @activity is :resting(_) { @trail.is_still() } else { @pace > 0 }
+    if @activity is :resting(_) { @trail.is_still() } else { @pace > 0 or @is_frozen() }
   }
 
   // The day never changes by itself, and on Sunday no stop opens.
@@ -199,6 +221,7 @@ pub fn Creature.tick(edit self) {
   }
 
   @trail.tick()
+  @fright.tick()
   if @activity is :spreading(ticks_left) {
     @route.spread(max(shuffle, @route.convoy.unevenness().ceil_div(ticks_left)))
 
@@ -324,7 +347,7 @@ fn Creature.gear(self) -> Gear {
 
 // All six share one pace. It slackens while any of them grazes, and as the track runs out.
 fn Creature.next_pace(self) -> Pace {
-  if @activity is :spreading(_) { return 0 }
+  if @activity is :spreading(_) or @is_frozen() { return 0 }
 
   // A leader that's standing needs no track, so the rest come on however little of it is left.
   if @route.is_grazing(0) { return grazing_pace }

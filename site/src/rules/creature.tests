@@ -334,3 +334,80 @@ test "given time, a Weekday's crowds are three to five, Market day's six to eigh
   expect queues_found(:market) == Set.of([6, 7, 8])
   expect queues_found(:sunday).is_empty()
 }
+
+fn lead_a_tick(edit creature: Creature, edit tick: Int) {
+  creature.move_sign(meadow.center() + direction(F64(-tick) / 80.0) * 260.0)
+  creature.tick()
+  tick += 1
+}
+
+test "on an empty stretch all six stand for a fright's half second, and go on with the same gaps" {
+  var creature = Creature(meadow, 1, day: :sunday), tick = 0
+  for _ in 0..60 { lead_a_tick(edit creature, edit tick) }
+  buses = copy creature.route.convoy
+  creature.frighten(each(0..6))
+  for _ in 0..30 { lead_a_tick(edit creature, edit tick) }
+  expect creature.route.convoy == buses
+  lead_a_tick(edit creature, edit tick)
+  expect creature.route.convoy.front() > buses.front()
+  for _ in 0..60 { lead_a_tick(edit creature, edit tick) }
+  expect creature.route.convoy.is_neat() and creature.route.convoy.front() > buses.front() + square
+}
+
+test "a fright in the middle of a caterpillar doesn't part it" {
+  var creature = Creature(meadow, 1), tick = 0
+  _ = lead_until_together(edit creature)
+  creature.frighten(each(0..6))
+  for _ in 0..120 {
+    lead_a_tick(edit creature, edit tick)
+    expect creature.route.convoy.is_together()
+  }
+}
+
+fn leaders_queue(creature: Creature) -> Int {
+  front = creature.route.convoy.front()
+  creature.route.stops.filter(stop => stop.place == front).sum(stop => stop.waiting.size)
+}
+
+// The leader has just pulled up at a queue of at least four.
+fn at_a_long_queue() -> Creature {
+  var creature = Creature(meadow, 1), tick = 0
+  while leaders_queue(creature) < 4 { lead_a_tick(edit creature, edit tick) }
+  creature
+}
+
+test "a leader that takes fright at a stop goes on boarding, and the rest gain just as much" {
+  var calm = at_a_long_queue(), frightened = at_a_long_queue()
+  frightened.frighten(0)
+  for _ in 0..120 {
+    calm.tick()
+    frightened.tick()
+    expect frightened.route == calm.route
+  }
+}
+
+test "a follower's fright stops all six while the leader grazes, but not the boarding" {
+  var creature = at_a_long_queue()
+  (buses, queue) = (copy creature.route.convoy, leaders_queue(creature))
+  creature.frighten(5)
+  for _ in 0..30 { creature.tick() }
+  expect creature.route.convoy == buses and leaders_queue(creature) == queue - 2
+}
+
+test "spacing out ends a fright, and the next still waits until ten seconds after its half second" {
+  var creature = Creature(meadow, 1)
+  creature.frighten(2)
+  if each(false, true) {
+    creature.space_out()
+    expect creature.fright.bus is none
+  }
+
+  for _ in 0..630 {
+    expect not creature.can_take_fright()
+    creature.tick()
+  }
+
+  expect creature.can_take_fright()
+  creature.space_out()
+  expect not creature.can_take_fright()
+}
