@@ -5,6 +5,8 @@ import ./rules/convoy { Convoy, bus_count, bus_length, neat_gap }
 import ./rules/creature { Creature }
 import ./rules/stop { boarding_ticks }
 
+pub const half_length = 29.0
+pub const half_width = 10.0
 pub const bus_height = 24.0
 const ripple_height = 11.0
 
@@ -38,6 +40,22 @@ pub fn Pose.ground(self, along: F64, across: F64) -> Point {
 // The page is seen from above and a little in front, so a height is drawn straight up it.
 pub fn Pose.at(self, along: F64, across: F64, up: F64) -> Point {
   @ground(along, across) - point(0, up * @stature + @lift + @tilt * along)
+}
+
+// What's lower on the page is nearer the reader, and so is a bus that has climbed on another.
+pub fn Pose.nearness(self) -> F64 { @center.y + 4.0 * @climb }
+
+// Whether a spot is in the bus's picture. That's its floor plan, at each height up to the roof.
+pub fn Pose.covers(self, spot: Point) -> Bool {
+  (ahead, right) = (@forward - point(0, @tilt), @forward.perpendicular())
+  area = ahead.cross(right)
+  for level in 0..=12 {
+    offset = spot - @at(0, 0, bus_height * F64(level) / 12.0)
+    (along, across) = (offset.cross(right) / area, ahead.cross(offset) / area)
+    if along.abs() <= half_length and across.abs() <= half_width { return true }
+  }
+
+  false
 }
 
 // The parts of a pose that change gradually.

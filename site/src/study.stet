@@ -1,6 +1,7 @@
 // Everything on the page that changes with time, as one plain value.
 import ./gait { Gait, Pose }
 import ./geometry { Area, Point }
+import ./landing { Landing, bus_at }
 import ./observer/journal { Journal }
 import ./observer/notebook { Notebook }
 import ./observer/remarks
@@ -26,6 +27,8 @@ pub type Study {
   pub readonly ticks: Int = 0,
   pub readonly smudges: List<Smudge> = [],
   gait: Gait = Gait(),
+  // The visitor's latest move of the sign.
+  landing: Landing? = none,
 }
   // The buses are never spaced out in the middle of a trial.
   claim if @creature.activity is :spreading(_) {
@@ -105,8 +108,18 @@ spec fn is_undisturbed(before: Study, after: Study) -> Bool {
 pub fn Study.move_sign(edit self, to: Point) {
   claim is_undisturbed(old self, self)
 
+  (from, poses) = (@creature.trail.sign, @poses())
   @is_demonstrating = false
   @creature.move_sign(to)
+  foot = @creature.trail.sign
+  if foot == from { return }
+
+  landed = Landing { from, bus: bus_at(poses, foot), tick: @ticks }
+  if @creature.can_take_fright() and landed.bus_reached(poses, @landing) is some(bus) {
+    @creature.frighten(bus)
+  }
+
+  @landing = landed
 }
 
 pub fn Study.resize(edit self, field: Area) {
@@ -191,7 +204,7 @@ pub fn Study.tick(edit self) {
     if @creature.activity is :resting(_) {
       @creature.trail.is_still()
     } else {
-      @creature.pace > 0 or (@creature.fright.bus is some(_) and @creature.fright.age < 30)
+      @creature.pace > 0 or (@creature.fright.bus is not none and @creature.fright.age < 30)
     }
   }
 

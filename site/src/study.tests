@@ -1,5 +1,5 @@
 import random { Rng }
-import ./geometry { point }
+import ./geometry { distance, point }
 import ./layout { Layout }
 import ./observer/journal { reaching_ticks }
 import ./observer/results { Row }
@@ -483,4 +483,156 @@ test "a study goes on from its notebook, on the trial after the last finished on
   visitor.finish_trial(edit reopened)
   expect reopened.journal.notes.last()?.text
     == "Nothing pulls them together. I have checked. They just stop for people."
+}
+
+// The middle of a bus's picture.
+fn middle_of(study: Study, bus: Int) -> Point { study.poses()[bus].at(0, 0, 12) }
+
+fn frightened(study: Study) -> Int? { study.creature.fright.standing() }
+
+// Carries the sign on along the observer's path, but never lands it on a bus.
+fn lead_gently(edit study: Study, ticks: Int = 1) {
+  for _ in 0..ticks {
+    spot = figure_of_eight(study.creature.range(), study.seconds())
+    if study.poses().all(pose => distance(pose.center, spot) > 70.0) { study.move_sign(spot) }
+    study.tick()
+  }
+}
+
+// It's walking well inside the field, nobody is waiting, and the pen is free.
+fn walking_caterpillar() -> Study {
+  var study = Study(laptop.field, 1)
+  while not study.trial.is_over()
+      or study.creature.pace < 200
+      or count_waiting(study) > 0
+      or not study.journal.notes.all(note => note.ticks_since_written() >= 50)
+      or not study.poses().all(pose => study.creature.range().inset(20).has(pose.center)) {
+    lead_gently(edit study)
+  }
+
+  expect study.creature.fright.bus is none
+  study
+}
+
+test "the sign frightens the bus that it lands on, and none that it passes over" {
+  var study = walking_caterpillar()
+  bus = each(0..6)
+  for side in [1.0, -1.0] {
+    study.move_sign(
+      middle_of(study, bus) + study.poses()[bus].forward.perpendicular() * 50.0 * side
+    )
+  }
+
+  expect frightened(study) is none
+  study.move_sign(middle_of(study, bus))
+  expect frightened(study) == bus
+}
+
+test "a second fright doesn't come at five seconds, but does at eleven" {
+  var study = walking_caterpillar()
+  study.move_sign(middle_of(study, 0))
+  lead_gently(edit study, ticks: 5 * 60)
+  study.move_sign(middle_of(study, 0))
+  expect frightened(study) is none and study.creature.fright.age == 5 * 60
+  lead_gently(edit study, ticks: 6 * 60)
+  study.move_sign(middle_of(study, 0))
+  expect frightened(study) == 0
+}
+
+test "the graph's clock runs on through a fright" {
+  var study = Study(laptop.field, 1)
+  lead_gently(edit study, ticks: 60)
+  study.move_sign(middle_of(study, 1))
+  (buses, ticks) = (copy study.creature.route.convoy, study.trial.ticks)
+  lead_gently(edit study, ticks: 30)
+  expect study.creature.route.convoy == buses and study.trial.ticks == ticks + 30
+}
+
+test "four who are waiting when No. 1 takes fright all get on, and each counts once" {
+  var study = Study(laptop.field, 1), visitor = new_visitor(1), clerk = Clerk {}
+  while count_boarding(study, 0) != 4 {
+    visitor.ticks_to_move = 1
+    clerk.watch_tick(edit study, edit visitor)
+  }
+
+  counts = copy study.trial.picked_up
+  study.move_sign(middle_of(study, 0))
+  expect frightened(study) == 0
+  while count_boarding(study, 0) > 0 { clerk.watch_tick(edit study, edit visitor) }
+  expect study.trial.picked_up[0] == counts[0] + 4
+  while not study.trial.is_over() { clerk.watch_tick(edit study, edit visitor) }
+  expect study.results.rows == clerk.rows
+}
+
+test "the observer's sign frightens nobody, even where it crosses a bus" {
+  var study = Study(laptop.field, 1), crossings = 0
+  for _ in 0..60 * 60 {
+    study.tick()
+    if bus_at(study.poses(), study.creature.trail.sign) is not none { crossings += 1 }
+  }
+
+  expect crossings > 0 and study.creature.fright.bus is none
+}
+
+test "a bus that drives under the sign isn't frightened, even if the sign then stirs" {
+  var study = walking_caterpillar()
+  ahead = study.creature.route.convoy.front() + 3000
+  spot = study.creature.track.point_at(ahead) - point(0, 12)
+  study.move_sign(spot)
+  while distance(middle_of(study, 0), spot) > 15.0 { study.tick() }
+  study.move_sign(middle_of(study, 0))
+  expect study.creature.fright.bus is none
+}
+
+// Carries the sign so far in each tick, back along the track from a little way ahead of No. 1,
+// until it's well inside that bus.
+fn meet_head_on(edit study: Study, ahead: Int, step: Int) {
+  var place = study.creature.route.convoy.front() + ahead
+  while place > study.creature.route.convoy.front() - 2000 and frightened(study) is none {
+    study.move_sign(study.creature.track.point_at(place) - point(0, 12))
+    study.tick()
+    place -= step
+  }
+}
+
+test "a sign that meets a bus head on at an arrow key's pace always frightens it" {
+  walking = walking_caterpillar()
+  for ahead in 4000..5000 by 50 {
+    var study = copy walking
+    meet_head_on(edit study, ahead, 400)
+    expect frightened(study) == 0
+  }
+}
+
+test "a bus that overtakes a creeping sign isn't frightened" {
+  walking = walking_caterpillar()
+  for ahead in 2000..3000 by 50 {
+    var study = copy walking
+    meet_head_on(edit study, ahead, -30)
+    expect study.creature.fright.bus is none
+  }
+}
+
+test "there's no fright while they're being spaced out, and spacing them out ends one" {
+  var study = walking_caterpillar()
+  if each(false, true) {
+    study.move_sign(middle_of(study, 0))
+    lead_gently(edit study, ticks: 6)
+    expect frightened(study) == 0
+  }
+
+  study.space_out()
+  lead_gently(edit study, ticks: 6)
+  study.move_sign(middle_of(study, 0))
+  expect study.creature.fright.bus is none and study.trial.number == 2
+  lead_gently(edit study, ticks: 44)
+  expect study.gaps() == neat_gaps
+}
+
+test "a window that shrinks the sign onto a bus frightens nobody" {
+  var study = walking_caterpillar()
+  spot = middle_of(study, 0)
+  study.move_sign(laptop.field.at(1, 1))
+  study.resize(Area { ..laptop.field, right: spot.x + 64.0, bottom: spot.y + 64.0 })
+  expect distance(study.creature.trail.sign, spot) < 1.0 and study.creature.fright.bus is none
 }

@@ -1,13 +1,11 @@
 // One bus, in ink and watercolor. It's a box, of which only the faces toward the reader are drawn.
 import browser
 import math { pi }
-import ../gait { Pose, bus_height }
+import ../gait { Pose, bus_height, half_length, half_width }
 import ../geometry { Point, direction, point, scatter }
 import ./ink { Pen, blue_black, brass, cream, curve, dot, line, liveries, round, shape, wash }
 import ./script
 
-const half_length = 29.0
-const half_width = 10.0
 const corner = 5.0
 
 // These are heights above the road.

@@ -13,10 +13,10 @@ import ./sign
 
 type Figure = bus(Pose) | person(Person) | sign(Point)
 
-// What's lower on the page is nearer the reader, and so is a bus that has climbed on another.
+// What's lower on the page is nearer the reader.
 fn nearness(figure: Figure) -> F64 {
   match figure {
-    :bus(pose) => pose.center.y + 4.0 * pose.climb
+    :bus(pose) => pose.nearness()
     :person(who) => who.feet.y
     :sign(foot) => foot.y
   }
