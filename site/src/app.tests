@@ -1213,3 +1213,48 @@ fn seconds_after(text: Str, opening: Str) -> F64? {
   rest = try text.cut_text(opening).1
   rest.cut(' ').0.to_float()
 }
+
+const blush_pink = TestColor { r: 255, g: 158, b: 196, a: 255 }
+
+// Whether a bus is full pink, on its roof or on a face below the windows.
+fn is_blushing(tab: BrowserTab, pose: Pose) -> Bool {
+  [pose.at(-26, 0, 24), pose.at(-8.5, 10, 10), pose.at(-8.5, -10, 10)].any(
+    spot => color_on_laptop(tab, spot) == blush_pink
+  )
+}
+
+// Whether anything shows where the leader's mirrors are when they aren't tucked in.
+fn has_feelers_out(tab: BrowserTab, pose: Pose) -> Bool {
+  List
+    .filled_by(60, i => pose.at(34.0 + F64(i / 4), [-13.0, -10.0, 10.0, 13.0][i % 4], 28))
+    .any(spot => color_on_laptop(tab, spot).a == 255)
+}
+
+// In screen pixels.
+fn middle_of(twin: Study, bus: Int) -> Point {
+  spot = twin.poses()[bus].at(0, 0, 12) * laptop.scale
+  point(spot.x.round(), spot.y.round())
+}
+
+fn put_sign(tab: BrowserTab, edit twin: Study, spot: Point) {
+  lead_both(tab, edit twin, spot.x, spot.y)
+}
+
+const far_corner = point(900, 100)
+
+test "each of the six blushes by itself when the sign is put on it, and is its own color again"
+    with Luck = KnownLuck {} {
+  set_time_limit(120s)
+  tab = open_window(1366, 768)
+  var twin = Study(laptop.field, known_seed)
+  bus = each(0..6)
+  pass_a_frame(edit twin)
+  put_sign(tab, edit twin, middle_of(twin, bus))
+  put_sign(tab, edit twin, far_corner)
+  pass_a_frame(edit twin)
+  expect twin.poses().filter(pose => is_blushing(tab, pose)).map(pose => pose.bus) == [bus]
+  expect twin.poses().all(pose => is_painted(tab, laptop, pose) == (pose.bus != bus))
+  expect has_feelers_out(tab, twin.poses()[0]) == (bus != 0)
+  for _ in 0..7 { pass_a_frame(edit twin) }
+  expect is_painted(tab, laptop, twin.poses()[bus])
+}

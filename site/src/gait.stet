@@ -3,6 +3,7 @@ import math { pi, tau }
 import ./geometry { Point, distance, ease, point }
 import ./rules/convoy { Convoy, bus_count, bus_length, neat_gap }
 import ./rules/creature { Creature }
+import ./rules/fright { standing_ticks }
 import ./rules/stop { boarding_ticks }
 
 pub const half_length = 29.0
@@ -13,6 +14,10 @@ const ripple_height = 11.0
 // The sigh is a short breath in, and then a long one out.
 pub const breath_in_ticks = 24
 pub const sigh_ticks = 190
+
+// A frightened bus has its mirrors out again, and has lost its blush, this long after it began.
+const untucked_ticks = standing_ticks + 15
+const blush_ticks = 115
 
 pub data Pose {
   // The leader is bus 0.
@@ -30,6 +35,9 @@ pub data Pose {
   // These go from 0, for shut or folded, to 1.
   doors: F64 = 0.0,
   feelers: F64 = 0.0,
+  // These are 1 while it stands in a fright, and then fade to 0.
+  tuck: F64 = 0.0,
+  blush: F64 = 0.0,
 }
 
 // The point on the paper that's so far toward the bus's nose, and so far to its right.
@@ -71,6 +79,9 @@ pub type Gait {
 pub fn Gait.new() -> Gait { Gait {} }
 
 pub fn Gait.tick(edit self, animal: Creature) {
+  // Neighbors share a joint, so for one to be stock-still, the whole ripple has to wait.
+  if animal.fright.standing() is not none { return }
+
   @phase += 0.05 + F64(animal.pace) / 4500.0
   @vigor += (ease(0.0, 120.0, F64(animal.pace)) - @vigor) * 0.12
 
@@ -109,18 +120,26 @@ fn Gait.pose(self, animal: Creature, bus: Int) -> Pose {
   // Both axles stay on the track.
   front = animal.track.point_at(nose - bus_length / 6)
   back = animal.track.point_at(nose - bus_length * 5 / 6)
+  tuck = fading_fright(animal, bus, untucked_ticks)
   nose_lift = @ripple(bus) * @contentment[bus]
-  tail_lift = @ripple(bus + 1) * @contentment[bus] + nibble(animal, nose)
+  tail_lift = @ripple(bus + 1) * @contentment[bus] + nibble(animal, nose) * (1.0 - tuck)
   Pose {
     bus,
     center: front.mix(back, 0.5),
     forward: (front - back).normalize_or_zero(),
     lift: (nose_lift + tail_lift) / 2.0,
     tilt: (nose_lift - tail_lift) / 60.0,
-    stature: @stature(F64(animal.ticks_resting())),
+    stature: @stature(if tuck == 1.0 { 0.0 } else { F64(animal.ticks_resting()) }),
     doors: ease(0.0, 1.0, @doors),
-    feelers: @contentment[bus],
+    feelers: @contentment[bus] * (1.0 - tuck),
+    tuck,
+    blush: fading_fright(animal, bus, blush_ticks),
   }
+}
+
+fn fading_fright(animal: Creature, bus: Int, gone_at: Int) -> F64 {
+  if animal.fright.bus != bus { return 0.0 }
+  ease(F64(gone_at), F64(standing_ticks), F64(animal.fright.age))
 }
 
 // The height of the joint in front of a bus. Neighbors share a joint, so they move as one body.

@@ -104,3 +104,43 @@ test "a bus climbs over one that lies across its way, and not one that's clear o
   expect climb_over(leader, across) == bus_height
   expect climb_over(leader, Pose { ..across, center: point(70, 0) }) == 0.0
 }
+
+type Pastime = rippling | grazing | sleeping
+
+fn is_at(animal: Creature, pastime: Pastime) -> Bool {
+  match pastime {
+    :rippling => animal.route.convoy.is_together() and animal.pace > 200
+    :grazing =>
+      animal.route.is_grazing(0) and animal.route.stops.any(stop => stop.ticks_boarding == 3)
+    :sleeping => animal.ticks_resting() > 200
+  }
+}
+
+test "whatever it was doing, a frightened bus is stock-still, and only it blushes, for two seconds" {
+  (pastime, bus) = (each(Pastime.all), each(0, 3))
+  var animal = Creature(meadow, 1), gait = Gait(), tick = 0
+  while not is_at(animal, pastime) {
+    if pastime == :sleeping {
+      pass(edit animal, edit gait, 1)
+    } else {
+      lead(edit animal, edit gait, tick)
+    }
+
+    tick += 1
+  }
+
+  animal.frighten(bus)
+  first = gait.poses(animal)[bus]
+  expect first.tuck == 1.0 and first.feelers == 0.0
+  expect gait.poses(animal).map(pose => pose.blush)
+    == List.filled_by(6, i => if i == bus { 1.0 } else { 0.0 })
+  for _ in 1..30 {
+    pass(edit animal, edit gait, 1)
+    expect gait.poses(animal)[bus] == first
+  }
+
+  pass(edit animal, edit gait, 41)
+  expect gait.poses(animal)[bus].tuck == 0.0 and 0.4 < gait.poses(animal)[bus].blush < 0.6
+  pass(edit animal, edit gait, 50)
+  expect gait.poses(animal).all(pose => pose.blush == 0.0)
+}

@@ -3,7 +3,9 @@ import browser
 import math { pi }
 import ../gait { Pose, bus_height, half_length, half_width }
 import ../geometry { Point, direction, point, scatter }
-import ./ink { Pen, blue_black, brass, cream, curve, dot, line, liveries, round, shape, wash }
+import ./ink {
+  Pen, blue_black, brass, cream, curve, dot, faintly, line, liveries, round, shape, wash,
+}
 import ./script
 
 const corner = 5.0
@@ -15,6 +17,10 @@ const lintel = 21.0
 const roof = bus_height
 
 const glass = "#dcecee"
+
+// The blush is much paler than No. 1's red, so that it shows there too.
+const pink = "#ff9ec4"
+const rose = "#e8337c"
 const sides = [-1.0, 1.0]
 
 // Where the middle of the doorway is along a side, and the width of each of its two leaves.
@@ -71,14 +77,32 @@ fn silhouette(pose: Pose, plan: [Point]) -> List<Point> {
 fn draw_body(pen: Pen, pose: Pose) {
   plan = floor_plan(pose.bus)
   body = silhouette(pose, plan)
+  top = plan.map(spot => pose.at(spot.x, spot.y, roof))
   livery = liveries[pose.bus]
 
   // The paint has strayed a little outside the lines.
   wash(pen, body.map(spot => spot + point(1.8, 1.4)), "{livery}66")
   shape(pen, body, livery, width: 1.5)
-  shape(pen, plan.map(spot => pose.at(spot.x, spot.y, roof)), "rgb(255 250 225 / 0.3)", width: 1.0)
+  shape(pen, top, "rgb(255 250 225 / 0.3)", width: 1.0)
   wash(pen, plan.map(spot => pose.at(spot.x * 0.84, spot.y * 0.68, roof + 0.8)), "{cream}dd")
+  if pose.blush > 0.0 {
+    faintly(pen, pose.blush, () => draw_blush(pen, pose, body, top))
+  }
+
   script.write_centered(pen, "{pose.bus + 1}", pose.at(0, 0, roof + 1.0), 0.58)
+}
+
+// It goes pink all over. Its cheeks are on the roof, which shows whichever way it faces.
+fn draw_blush(pen: Pen, pose: Pose, body: [Point], top: [Point]) {
+  shape(pen, body, pink, width: 1.5)
+  shape(pen, top, pink, width: 1.0)
+  for along in [-16.0, 16.0] {
+    cheek = pose.at(along, 0, roof + 1.0)
+    wash(pen, round(cheek, 7.0), "{rose}66")
+    for x in [-3.4, 0.0, 3.4] {
+      line(pen, [cheek + point(x + 1.2, -2.8), cheek + point(x - 1.2, 2.8)], color: rose)
+    }
+  }
 }
 
 // An upright rectangle, between two points of the floor plan and two heights.
@@ -142,13 +166,16 @@ fn draw_door(pen: Pen, pose: Pose, side: F64) {
   }
 }
 
-// A contented bus puts its mirrors out, and the leader's are as long as feelers.
+// A contented bus puts its mirrors out, and the leader's are as long as feelers. A frightened one
+// folds them back against its sides.
 fn draw_mirror(pen: Pen, pose: Pose, side: F64, seconds: F64) {
   is_leader = pose.bus == 0
-  reach = if is_leader { 10.0 + 14.0 * pose.feelers } else { 5.0 + 6.0 * pose.feelers }
-  alertness = 1.0 - 0.8 * pose.doors
+  usual = if is_leader { 10.0 + 14.0 * pose.feelers } else { 5.0 + 6.0 * pose.feelers }
+  reach = usual + (3.0 - usual) * pose.tuck
+  alertness = (1.0 - 0.8 * pose.doors) * (1.0 - pose.tuck)
   sway = 0.25 * alertness * (seconds * (3.6 + 0.5 * side) - F64(pose.bus)).sin()
-  out = direction(side * (if is_leader { 0.55 } else { 1.25 }) + sway) * reach
+  splay = if is_leader { 0.55 } else { 1.25 }
+  out = direction(side * (splay + (pi - splay) * pose.tuck) + sway) * reach
   root = point(half_length - 3.0, side * (half_width - 1.5))
   tip = pose.at(root.x + out.x, root.y + out.y, lintel + reach * (alertness - 0.5))
   bend = pose.at(root.x + out.x * 0.3, root.y + out.y * 0.3, roof + reach * 0.7 * alertness)
