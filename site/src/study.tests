@@ -505,7 +505,7 @@ fn walking_caterpillar() -> Study {
   while not study.trial.is_over()
       or study.creature.pace < 200
       or count_waiting(study) > 0
-      or not study.journal.notes.all(note => note.ticks_since_written() >= 50)
+      or not is_pen_free(study)
       or not study.poses().all(pose => study.creature.range().inset(20).has(pose.center)) {
     lead_gently(edit study)
   }
@@ -635,4 +635,41 @@ test "a window that shrinks the sign onto a bus frightens nobody" {
   study.move_sign(laptop.field.at(1, 1))
   study.resize(Area { ..laptop.field, right: spot.x + 64.0, bottom: spot.y + 64.0 })
   expect distance(study.creature.trail.sign, spot) < 1.0 and study.creature.fright.bus is none
+}
+
+fn notes_on_frights(study: Study) -> List<Text> {
+  study.journal.notes.map(note => note.text).filter(text => text.contains("fright"))
+}
+
+fn is_pen_free(study: Study) -> Bool {
+  study.journal.notes.all(note => note.ticks_since_written() >= 50)
+}
+
+// Waits until there can be a fright and the pen is free, and then puts the sign on a bus.
+fn frighten(edit study: Study, bus: Int) {
+  while frightened(study) != bus {
+    lead_gently(edit study)
+    spot = middle_of(study, bus)
+    if is_pen_free(study) and bus_at(study.poses(), spot) == bus { study.move_sign(spot) }
+  }
+
+  lead_gently(edit study, ticks: 60)
+}
+
+test "the observer notes the first fright of each trial, with the bus's number" {
+  var study = walking_caterpillar()
+  for bus in [3, 0] { frighten(edit study, bus) }
+  expect notes_on_frights(study) == ["No. 4 took fright. I must not crowd them."]
+  study.space_out()
+  frighten(edit study, 5)
+  expect notes_on_frights(study)[1..] == ["No. 6 took fright. I must not crowd them."]
+}
+
+test "a fright goes unnoted if the pen is busy, and then a later one in that trial is noted" {
+  var study = Study(laptop.field, 1)
+  lead_gently(edit study, ticks: 10)
+  study.move_sign(middle_of(study, 2))
+  expect frightened(study) == 2
+  frighten(edit study, 1)
+  expect notes_on_frights(study) == ["No. 2 took fright. I must not crowd them."]
 }

@@ -46,7 +46,7 @@ pub fn Journal.observe(edit self, animal: Creature, poses: [Pose], trial: Int) {
   claim @findings == old @findings and @fondness == old @fondness
   claim identical(self, old self) or any remark: Remark {
     remark.is_borne_out(animal, poses)
-      and @notes.last()?.text == remark.wording(trial)
+      and @notes.last()?.text == remark.wording(trial, frightened: animal.fright.bus)
       and @said_this_trial == old @said_this_trial + [remark]
   }
 
@@ -54,7 +54,7 @@ pub fn Journal.observe(edit self, animal: Creature, poses: [Pose], trial: Int) {
   due = Remark.all.filter(remark => @may_say(remark))
   chosen = due.first_where(remark => remark.is_true(animal, poses)) else return
   @said_this_trial.push(chosen)
-  @add(chosen.wording(trial))
+  @add(chosen.wording(trial, frightened: animal.fright.bus))
 }
 
 fn Journal.may_say(self, remark: Remark) -> Bool {

@@ -6,6 +6,7 @@ import ../rules/day { Day }
 
 // If several are true at once, the earliest is written first.
 pub type Remark =
+  | frightened
   | neat
   | sighing
   | apart
@@ -20,6 +21,7 @@ pub type Remark =
 pub spec fn Remark.is_borne_out(self, animal: Creature, poses: [Pose]) -> Bool {
   (buses, stops) = (animal.route.convoy, animal.route.stops)
   match self {
+    :frightened => animal.fright.bus is not none and animal.fright.age < 30
     :neat => is_four_squares_apart(buses)
     :sighing => animal.activity is :resting(_)
     :apart => animal.activity is :resting(_) and not is_nose_to_tail(buses)
@@ -46,26 +48,34 @@ pub fn Remark.is_true(self, animal: Creature, poses: [Pose]) -> Bool {
   // A mere lull between two passengers would be over before the pen had reached the paper.
   is_deserted = route.stops.all(stop => stop.is_empty()) and not animal.expects_passengers()
   match self {
+    :frightened => animal.fright.standing() is not none
     :neat => buses.is_neat()
     :sighing => animal.ticks_resting() > breath_in_ticks
     :apart => animal.ticks_resting() > breath_in_ticks and not buses.is_together()
     :clambering => poses[0].climb > bus_height / 2.0
     :latecomer => route.is_any_grazing() and not route.is_grazing(0)
-    :grazing => route.is_grazing(0) and not buses.is_together() and not is_spreading
+    :grazing => route.is_grazing(0)
+      and not buses.is_together()
+      and not is_spreading
+      and not animal.is_frozen()
     :nudging => buses.gap(1) == 0 and is_uneven
     :steady => is_walking and is_uneven and is_deserted
     :rippling => is_walking and buses.is_together()
   }
 }
 
-// Each trial takes the next way of putting it.
-pub fn Remark.wording(self, trial: Int) -> Text {
-  choices = @wordings()
+// Each trial takes the next way of putting it. A remark on a fright has to be told whose it was.
+pub fn Remark.wording(self, trial: Int, frightened: Int? = none) -> Text {
+  choices = @wordings(frightened)
   choices[(trial - 1) % choices.size]
 }
 
-fn Remark.wordings(self) -> List<Text> {
+fn Remark.wordings(self, frightened: Int?) -> List<Text> {
   match self {
+    :frightened => {
+      bus = frightened else panic("no bus took fright")
+      ["No. {bus + 1} took fright. I must not crowd them."]
+    }
     :neat => [
       "Released at neat intervals.",
       "Spaced them out again, with a ruler.",

@@ -1,4 +1,4 @@
-import ../geometry { Area }
+import ../geometry { Area, point }
 import ../gait { Gait }
 import ../handwriting { can_write }
 
@@ -12,7 +12,9 @@ test "the observer has a letter for everything that they might write" {
     expect Day.all.all(day => can_write(finding(trial, day)))
     expect can_write(afterthought(trial - 1)) and can_write(sunday_afterthought(trial))
     expect endearments(trial).all(word => can_write(word))
-    for remark in Remark.all { expect can_write(remark.wording(trial)) }
+    for remark in Remark.all {
+      expect can_write(remark.wording(trial, frightened: trial % 6))
+    }
   }
 }
 
@@ -32,4 +34,13 @@ test "of a creature that naps before it has fed, only that much is said" {
   expect true_of(animal) == [:neat]
   for _ in 0..600 { animal.tick() }
   expect true_of(animal) == [:neat, :sighing, :apart]
+}
+
+test "the rest aren't said to gain on No. 1 while a fright has stopped them" {
+  var animal = Creature(Area { left: 0, top: 0, right: 900, bottom: 700 }, 1)
+  animal.move_sign(point(100, 100))
+  while not animal.route.is_grazing(0) { animal.tick() }
+  expect true_of(animal).has(:grazing)
+  animal.frighten(3)
+  expect true_of(animal).has(:frightened) and not true_of(animal).has(:grazing)
 }
