@@ -1258,3 +1258,22 @@ test "each of the six blushes by itself when the sign is put on it, and is its o
   for _ in 0..7 { pass_a_frame(edit twin) }
   expect is_painted(tab, laptop, twin.poses()[bus])
 }
+
+test "a new notebook ends a fright, and doesn't bring the next one sooner"
+    with Luck = KnownLuck {} {
+  set_time_limit(120s)
+  tab = open_window(1366, 768)
+  var twin = Study(laptop.field, known_seed)
+  put_sign(tab, edit twin, middle_of(twin, 0))
+  pass_a_frame(edit twin)
+  expect is_blushing(tab, twin.poses()[0])
+  for label in ["Results", "New notebook", "Erase and begin again", "Close"] { tab.click(label) }
+
+  // This twin is never frightened.
+  twin = Study(laptop.field, known_seed)
+  spot = middle_of(twin, 0)
+  tab.point_at(field, spot.x, spot.y)
+  put_sign(tab, edit twin, far_corner)
+  pass_a_frame(edit twin)
+  expect twin.poses().all(pose => is_painted(tab, laptop, pose))
+}

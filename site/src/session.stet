@@ -5,6 +5,7 @@ import ./layout { Layout }
 import ./luck { Luck }
 import ./observer/notebook { Notebook }
 import ./press { Press }
+import ./rules/fright { Fright }
 import ./shelf
 import ./study { Study }
 
@@ -36,9 +37,15 @@ fn window_layout() -> Layout {
   Layout(F64(width), F64(height))
 }
 
-fn new_study(kept: Notebook) -> Study {
+fn new_study(kept: Notebook, last_fright: Fright = Fright()) -> Study {
   prefers_calm = Window.matches_media("(prefers-reduced-motion: reduce)")
-  Study(window_layout().field, Luck.seed(), is_demonstrating: not prefers_calm, kept: kept)
+  Study(
+    window_layout().field,
+    Luck.seed(),
+    is_demonstrating: not prefers_calm,
+    kept: kept,
+    last_fright: last_fright,
+  )
 }
 
 live notebook = @today.notebook()
@@ -88,7 +95,9 @@ pub fn close_sheet() { @is_sheet_open = false }
 
 pub fn begin_new_notebook() {
   shelf.throw_away()
-  @today = new_study(Notebook())
+
+  // Even a new notebook doesn't allow two frights within ten seconds.
+  @today = new_study(Notebook(), last_fright: @today.creature.fright)
   @notebooks_begun += 1
   @is_sign_at_pointer = false
 }

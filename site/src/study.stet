@@ -9,6 +9,7 @@ import ./observer/results { Results, gains_one_row, is_row_of }
 import ./observer/trial { Trial }
 import ./rules/convoy { are_gaps_of, is_four_squares_apart, is_nose_to_tail }
 import ./rules/creature { Creature, grazing_costs_leader_most, has_track_to_go_on }
+import ./rules/fright { Fright }
 import ./rules/route {
   all_leave_by_bus, crowds_leave_by_bus, is_empty_stretch, nobody_is_passed, only_passengers_delay,
   taken_aboard,
@@ -60,6 +61,7 @@ pub fn Study.new(
   seed: Int,
   is_demonstrating: Bool = true,
   kept: Notebook = Notebook(),
+  last_fright: Fright = Fright(),
 ) -> Study {
   claim is_four_squares_apart(result.creature.route.convoy) and not is_spreading(result)
 
@@ -68,7 +70,7 @@ pub fn Study.new(
   claim result.trial.number == (kept.results.rows.first()?.number else 0) + 1
 
   Study {
-    creature: Creature(field, seed, day: kept.day),
+    creature: Creature(field, seed, day: kept.day, last_fright: last_fright),
     trial: Trial(kept.results.latest() + 1, day: kept.day),
     journal: Journal(fondness: kept.fondness),
     results: kept.results,

@@ -72,7 +72,7 @@ pub type Creature {
   pub readonly day: Day,
   pub readonly activity: Activity = :following,
   pub readonly pace: Pace = 0,
-  pub readonly fright: Fright = Fright(),
+  pub readonly fright: Fright,
   next_stop: Int,
   rng: Rng,
 }
@@ -85,7 +85,12 @@ fn first_track(field: Area) -> Track {
   Track(nose, neat_length, corners: [box.at(0, 1), box.at(0, 0), box.at(1, 0), nose])
 }
 
-pub fn Creature.new(field: Area, seed: Int, day: Day = :weekday) -> Creature {
+pub fn Creature.new(
+  field: Area,
+  seed: Int,
+  day: Day = :weekday,
+  last_fright: Fright = Fright(),
+) -> Creature {
   line = first_track(field)
   Creature {
     route: Route(line.end()),
@@ -94,6 +99,7 @@ pub fn Creature.new(field: Area, seed: Int, day: Day = :weekday) -> Creature {
     trail: Trail(field.inset(verge).at(1.0, 0.5)),
     field,
     day,
+    fright: last_fright.cut_short(),
     rng: random.new(seed),
   }
 }
