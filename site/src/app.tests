@@ -1223,11 +1223,14 @@ fn is_blushing(tab: BrowserTab, pose: Pose) -> Bool {
   )
 }
 
-// Whether anything shows where the leader's mirrors are when they aren't tucked in.
+// Whether the leader has a mirror at the end of a feeler, which sways. They're 24 units long in a
+// caterpillar, and otherwise 10.
 fn has_feelers_out(tab: BrowserTab, pose: Pose) -> Bool {
-  List
-    .filled_by(60, i => pose.at(34.0 + F64(i / 4), [-13.0, -10.0, 10.0, 13.0][i % 4], 28))
-    .any(spot => color_on_laptop(tab, spot).a == 255)
+  [10.0, 24.0].any(reach => {
+    [0.35, 0.55, 0.75]
+      .map(angle => point(26, 8.5) + direction(angle) * reach)
+      .any(tip => color_on_laptop(tab, pose.at(tip.x, tip.y, 21.0 + reach / 2.0)) == mirror_glass)
+  })
 }
 
 // In screen pixels.
@@ -1276,4 +1279,129 @@ test "a new notebook ends a fright, and doesn't bring the next one sooner"
   put_sign(tab, edit twin, far_corner)
   pass_a_frame(edit twin)
   expect twin.poses().all(pose => is_painted(tab, laptop, pose))
+}
+
+// Carries the sign round a wide oval for a frame, but never lands it on a bus.
+fn lead_gently(tab: BrowserTab, edit twin: Study) {
+  angle = twin.seconds() * -0.5
+  spot = point((500.0 + 360.0 * angle.cos()).round(), (400.0 + 230.0 * angle.sin()).round())
+  if twin.poses().all(pose => distance(pose.center, spot / laptop.scale) > 70.0) {
+    put_sign(tab, edit twin, spot)
+  }
+
+  pass_a_frame(edit twin)
+}
+
+// Leads them until they're a caterpillar that's walking, with nobody waiting.
+fn lead_to_a_caterpillar(tab: BrowserTab, needs_pen: Bool = false) -> Study {
+  var twin = Study(laptop.field, known_seed)
+  while not twin.trial.is_over()
+      or twin.creature.pace < 200
+      or twin.creature.route.stops.any(stop => not stop.is_empty())
+      or (needs_pen and twin.journal.notes.any(note => note.ticks_since_written() < 50)) {
+    lead_gently(tab, edit twin)
+  }
+
+  expect gaps(tab) == "0, 0, 0, 0, 0" and twin.creature.fright.bus is none
+  twin
+}
+
+type Carrier = mouse | finger | arrows
+
+// Puts the sign on No. 1 from bare paper beside it, and takes it back there. The twin is only shown
+// where it stops.
+fn poke_the_leader(tab: BrowserTab, edit twin: Study, carrier: Carrier) {
+  (pose, bus) = (twin.poses()[0], middle_of(twin, 0))
+  way = if pose.forward.x.abs() > 0.7 { point(0, 1) } else { point(1, 0) }
+  beside = bus + way * 70.0
+  put_sign(tab, edit twin, beside)
+  match carrier {
+    :mouse => for spot in [bus, beside] { tab.point_at(field, spot.x, spot.y) }
+    :finger => {
+      tab.finger_down(field, beside.x, beside.y)
+      for spot in [bus, beside] { tab.finger_move(field, spot.x, spot.y) }
+      tab.finger_up()
+    }
+    :arrows => for key in if way.x == 0.0 { ["up", "down"] } else { ["left", "right"] } {
+      for _ in 0..3 { tab.press(key) }
+    }
+  }
+
+  for spot in [bus, beside] { twin.move_sign(spot / laptop.scale) }
+}
+
+const fright_note = "No. 1 took fright. I must not crowd them."
+
+test "by mouse, finger or arrows, No. 1 takes fright, not again at five seconds, but at eleven"
+    with Luck = KnownLuck {} {
+  set_time_limit(480s)
+  tab = open_saved(Notebook().write())
+  carrier = each(Carrier.all)
+  var twin = lead_to_a_caterpillar(tab, needs_pen: true)
+  expect has_feelers_out(tab, twin.poses()[0])
+  poke_the_leader(tab, edit twin, carrier)
+  stood = twin.poses()[0]
+  for _ in 0..2 {
+    pass_a_frame(edit twin)
+    expect is_blushing(tab, stood) and not has_feelers_out(tab, stood)
+  }
+
+  expect notes(tab).last() == fright_note
+  for _ in 2..8 { lead_gently(tab, edit twin) }
+  expect distance(twin.poses()[0].center, stood.center) > 30.0
+  expect is_painted(tab, laptop, twin.poses()[0])
+
+  for (frames, takes_fright) in [(12, false), (23, true)] {
+    for _ in 0..frames { lead_gently(tab, edit twin) }
+    poke_the_leader(tab, edit twin, carrier)
+    pass_a_frame(edit twin)
+    expect is_blushing(tab, twin.poses()[0]) == takes_fright
+    expect is_painted(tab, laptop, twin.poses()[0]) != takes_fright
+  }
+
+  wait(2s)
+  expect notes(tab).count(note => note == fright_note) == 1 and is_on_trial(tab, 1)
+}
+
+// From here on, there's a frame in each tenth of a second.
+fn pass_tenths(tab: BrowserTab, edit twin: Study, tenths: Int) {
+  tab.set_frame_rate(10)
+  wait(100ms * tenths)
+  for _ in 0..6 * tenths { twin.tick() }
+}
+
+test "Space ends a fright, and the gaps are neat within a second" with Luck = KnownLuck {} {
+  set_time_limit(240s)
+  tab = open_window(1366, 768)
+  var twin = lead_to_a_caterpillar(tab)
+  poke_the_leader(tab, edit twin, :mouse)
+  pass_tenths(tab, edit twin, 1)
+  expect is_blushing(tab, twin.poses()[0])
+  tab.press("space")
+  twin.space_out()
+  pass_tenths(tab, edit twin, 1)
+  expect is_on_trial(tab, 2) and is_painted(tab, laptop, twin.poses()[0])
+  expect becomes_true(900ms, () => gaps(tab) == neat)
+}
+
+test "the sheet pauses a fright, and the ten seconds after it" with Luck = KnownLuck {} {
+  set_time_limit(240s)
+  tab = open_window(1366, 768)
+  var twin = lead_to_a_caterpillar(tab)
+  poke_the_leader(tab, edit twin, :mouse)
+  stood = twin.poses()[0]
+  pass_tenths(tab, edit twin, 1)
+  tab.click("Results")
+  wait(12s)
+  tab.press("escape")
+  for _ in 0..4 {
+    pass_tenths(tab, edit twin, 1)
+    expect is_blushing(tab, stood) and not has_feelers_out(tab, stood)
+  }
+
+  pass_tenths(tab, edit twin, 20)
+  expect distance(twin.poses()[0].center, stood.center) > 30.0
+  poke_the_leader(tab, edit twin, :mouse)
+  pass_tenths(tab, edit twin, 1)
+  expect is_painted(tab, laptop, twin.poses()[0])
 }

@@ -673,3 +673,34 @@ test "a fright goes unnoted if the pen is busy, and then a later one in that tri
   frighten(edit study, 1)
   expect notes_on_frights(study) == ["No. 2 took fright. I must not crowd them."]
 }
+
+type Teasing = poke(u8) | lead(u8) | wait(u8) | click | change_day
+
+test "however it's teased, frights are brief and ten seconds apart, and it ends up round the sign" (
+  teasings: List<Teasing>,
+  seed: u8,
+) {
+  set_time_limit(120s)
+  var study = Study(laptop.field, seed), visitor = new_visitor(seed), ticks_frightened = List<Int>()
+  visitor.lead(edit study)
+  for teasing in teasings {
+    match teasing {
+      :poke(bus) => study.move_sign(middle_of(study, Int(bus) % 6))
+      :click => study.space_out()
+      :change_day => study.change_day()
+      :lead(time) | :wait(time) => for _ in 0..2 * Int(time) {
+        if teasing is :wait(_) { visitor.ticks_to_move = 1 }
+        (bus, noses) = (frightened(study), copy study.creature.route.convoy.noses)
+        visitor.lead(edit study)
+        standing = bus else continue
+        expect study.creature.route.convoy.noses[standing] == noses[standing]
+        expect ticks_frightened.all(tick => not (30 <= study.ticks - tick < 600))
+        ticks_frightened.push(study.ticks)
+      }
+    }
+  }
+
+  pass(edit study, 13)
+  expect study.creature.activity is :resting(_)
+  expect study.poses().all(pose => distance(pose.center, study.creature.trail.sign) < 400.0)
+}
