@@ -7,6 +7,7 @@ import ./loose_sheet { LooseSheet }
 import ./luck { Luck, RandomLuck }
 import ./observer/trial { in_squares }
 import ./question { Question }
+import ./rules/creature { Creature }
 import ./session
 import ./sheets { keep_drawn }
 import ./shelf
@@ -18,6 +19,10 @@ with Luck = RandomLuck {}
 // Only the pointer, a key or a button can space the buses out. No timer or window event does.
 claim never uses Study.space_out except [session.pointer_up, session.key_down, Controls]
 claim never uses Study.change_day except [Controls]
+
+// Only the visitor's pointer or arrow keys can frighten a bus.
+claim never uses Creature.frighten except [Study.move_sign]
+claim never uses Study.move_sign except [session.pointer_move, session.carry_sign]
 
 // The notebook is only erased once the visitor has agreed to it.
 claim before session.begin_new_notebook() { question.ask returned true }

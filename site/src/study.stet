@@ -8,7 +8,9 @@ import ./observer/remarks
 import ./observer/results { Results, gains_one_row, is_row_of }
 import ./observer/trial { Trial }
 import ./rules/convoy { are_gaps_of, is_four_squares_apart, is_nose_to_tail }
-import ./rules/creature { Creature, grazing_costs_leader_most, has_track_to_go_on }
+import ./rules/creature {
+  Creature, grazing_costs_leader_most, has_track_to_go_on, holds_frightened_bus,
+}
 import ./rules/fright { Fright }
 import ./rules/route {
   all_leave_by_bus, crowds_leave_by_bus, is_empty_stretch, nobody_is_passed, only_passengers_delay,
@@ -38,6 +40,9 @@ pub type Study {
   claim if @creature.activity is :spreading(_) { @creature.pace == 0 }
   // However it's led, a tick of grazing costs no bus more ground than it costs the leader.
   claim @creature.activity is :spreading(_) or grazing_costs_leader_most(@creature)
+  // No bus is frightened while they're being spaced out.
+  claim if @creature.activity is :spreading(_) { @creature.fright.bus is none }
+  claim holds_frightened_bus(@creature)
   // The leader never runs off the end of its track.
   claim has_track_to_go_on(@creature)
   // Once they have found each other, they stay together until the next trial.
@@ -67,6 +72,7 @@ pub fn Study.new(
 
   // It goes on from what was kept, with a fresh margin, on the trial after the last finished one.
   claim identical(result.notebook(), kept) and result.journal.notes.is_empty()
+  claim result.creature.fright.bus is none and result.creature.fright.age == last_fright.age
   claim result.trial.number == (kept.results.rows.first()?.number else 0) + 1
 
   Study {
@@ -107,8 +113,44 @@ spec fn is_undisturbed(before: Study, after: Study) -> Bool {
     and identical(after.results, before.results)
 }
 
+// Whether they aren't being spaced out, and it's ten seconds since the last fright's half second.
+spec fn is_ready_for_fright(study: Study) -> Bool {
+  study.creature.fright.age >= 30 + 10 * 60 and not is_spreading(study)
+}
+
+// Whether the sign has been moved, and its foot is now on this bus.
+spec fn has_landed_on(bus: Int, before: Study, after: Study) -> Bool {
+  foot = after.creature.trail.sign
+  foot != before.creature.trail.sign and bus_at(before.poses(), foot) == bus
+}
+
+spec fn is_sign_off(bus: Int, study: Study) -> Bool {
+  bus_at(study.poses(), study.creature.trail.sign) != bus
+}
+
+spec fn has_just_landed_off(bus: Int, study: Study) -> Bool {
+  study.landing is some(last) and last.bus != bus and study.ticks - last.tick <= 2
+}
+
 pub fn Study.move_sign(edit self, to: Point) {
   claim is_undisturbed(old self, self)
+
+  // A bus takes fright when the sign is moved onto it.
+  claim every bus in 0..6 {
+    if is_ready_for_fright(old self)
+        and is_sign_off(bus, old self)
+        and has_landed_on(bus, old self, self) {
+      @creature.fright.bus == bus and @creature.fright.age == 0
+    }
+  }
+
+  // No other move begins a fright, or makes one last longer.
+  claim identical(@creature.fright, old @creature.fright)
+    or (@creature.fright.bus is some(bus)
+      and @creature.fright.age == 0
+      and is_ready_for_fright(old self)
+      and has_landed_on(bus, old self, self)
+      and (is_sign_off(bus, old self) or has_just_landed_off(bus, old self)))
 
   (from, poses) = (@creature.trail.sign, @poses())
   @is_demonstrating = false
@@ -125,7 +167,7 @@ pub fn Study.move_sign(edit self, to: Point) {
 }
 
 pub fn Study.resize(edit self, field: Area) {
-  claim is_undisturbed(old self, self)
+  claim is_undisturbed(old self, self) and identical(@creature.fright, old @creature.fright)
 
   @creature.resize(field)
 }
@@ -159,6 +201,8 @@ pub fn Study.space_out(edit self) {
   }
 
   claim identical(@previous, previous_after(old self))
+  claim @creature.fright.age == old @creature.fright.age
+  claim if is_fresh(old self) { identical(@creature.fright, old @creature.fright) }
 
   if not @has_got_anywhere() { return }
   @creature.space_out()
@@ -174,6 +218,7 @@ pub fn Study.change_day(edit self) {
   claim is_spreading(self) and @trial.ticks == 0
   claim identical(@previous, previous_after(old self))
   claim @journal.fondness == old @journal.fondness and identical(@results, old @results)
+  claim @creature.fright.age == old @creature.fright.age
 
   // Nobody is left over from the old day, and no bus has moved yet.
   claim @creature.route.stops.is_empty()
@@ -192,6 +237,15 @@ pub fn Study.tick(edit self) {
   // Time alone never spaces the buses out, begins a trial or changes the day.
   claim if is_spreading(self) { is_spreading(old self) }
   claim @trial.number == old @trial.number and @trial.day == old @trial.day
+
+  // Nor does it frighten a bus, whoever has the sign. Every tick brings a fright nearer its end.
+  claim @creature.fright.bus == old @creature.fright.bus
+  claim @creature.fright.age == old @creature.fright.age + 1
+
+  // For half a second, the frightened bus goes nowhere.
+  claim if old @creature.fright.bus is some(bus) and old @creature.fright.age < 30 {
+    @creature.route.convoy.noses[bus] == before.convoy.noses[bus]
+  }
 
   // On an empty stretch every bus goes the same distance, so the gaps hold steady.
   claim if not is_spreading(old self) and is_empty_stretch(before, stride) {

@@ -32,6 +32,8 @@ pub type Journal {
   pub readonly revision: Int = 0,
   pub readonly said_this_trial: List<Remark> = [],
 }
+  // No remark is made twice in a trial.
+  claim every i in 0..@said_this_trial.size { not @said_this_trial[..i].has(@said_this_trial[i]) }
   // Latecomers are only mentioned once the reader has been told about grazing.
   claim every i in 0..@said_this_trial.size {
     if @said_this_trial[i] == :latecomer { @said_this_trial[..i].has(:grazing) }

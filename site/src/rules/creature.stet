@@ -138,6 +138,17 @@ pub spec fn has_track_to_go_on(animal: Creature) -> Bool {
   nose + (if is_halted { 0 } else { animal.pace }) <= animal.track.end()
 }
 
+// Whether a bus that's standing in a fright will still be where it is after the next stride.
+pub spec fn holds_frightened_bus(animal: Creature) -> Bool {
+  if animal.fright.standing() is some(bus) {
+    animal.pace == 0 or any stop in animal.route.stops {
+      stop.place == animal.route.convoy.noses[bus] and stop.waiting.size > 0
+    }
+  } else {
+    true
+  }
+}
+
 // Where the sign may be put.
 pub fn Creature.range(self) -> Area { @field.inset(verge) }
 
@@ -208,6 +219,8 @@ pub fn Creature.tick(edit self) {
   // The pace that it chooses for the next tick is both fair and safe.
   claim @activity is :spreading(_) or grazing_costs_leader_most(self)
   claim if has_track_to_go_on(old self) { has_track_to_go_on(self) }
+  claim holds_frightened_bus(self)
+  claim @fright.bus == old @fright.bus and @fright.age == old @fright.age + 1
 
   // It only stands to rest or in a fright, and only rests while the sign is still.
   claim if old @activity is not :spreading(_) {
@@ -260,6 +273,7 @@ fn Creature.plan(edit self) {
     }
   }
 
+  claim identical(@fright, old @fright)
   claim @day == old @day and if @day == :sunday { identical(@route, old @route) }
   claim if @activity is :spreading(_) { old @activity is :spreading(_) }
 
