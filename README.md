@@ -31,11 +31,13 @@ Nothing draws one bus toward another. All six are given the same stride, and a b
 **These are proved,** of the `Study` that the page keeps, through every tick, move of the sign, resize, click and change of day.
 
 - There are always six, and none overtakes or runs into the one ahead. The leader never runs off the end of its track.
-- It never stands idle. It only rests while the sign counts as still, and otherwise the shared stride is more than nothing, except while the buses are being spaced out and for one tick after.
+- It never stands idle. It only rests while the sign counts as still, and otherwise the shared stride is more than nothing, except while the buses are being spaced out and for one tick after, and in a fright's first half second.
 - On a stretch where nobody is waiting, the gaps hold exactly, unless you're spacing them out. Moving the sign or resizing the page moves no bus along its track.
 - As they drive, no bus goes further than the shared stride. One falls short of it only where someone is waiting, or against the bumper ahead, and none drives past someone who's waiting.
 - Nobody is left behind, or leaves except by bus, and each takes the same time to board. The exceptions are that spacing out rubs out the latecomers, and changing the day rubs out everyone.
-- At least two are waiting at every stop ahead of the leader, and at most one at any stop behind it. As they drive, a tick of grazing always costs the leader the same ground, and never costs another bus more.
+- At least two are waiting at every stop ahead of the leader, and at most one at any stop behind it. As they drive, a tick of grazing always costs the leader the same ground, and never costs another bus more. They aren't driving while a follower's fright has stopped all six.
+- A bus takes fright when the visitor moves the sign onto it, unless they're being spaced out or it's less than ten seconds since the last fright's half second was up. The sign must have been off that bus, or have landed off it in the last two ticks. Nothing else begins a fright or prolongs one, and nothing shortens the ten seconds.
+- The frightened bus goes nowhere for half a second, and spacing out ends its fright. The rules above about the gaps and the passengers hold throughout.
 - The buses are never spaced out by time alone, and always before a trial's first reading. That takes less than a second's ticks, and doesn't end until every gap is four squares.
 - A trial has one day, which a click keeps. Changing the day leaves nobody waiting, restarts the clock and the counts, and raises the trial's number just when a click would.
 - On Sunday there are no stops, and once the buses have been spaced out, every gap stays at four squares.
@@ -44,12 +46,13 @@ Nothing draws one bus toward another. All six are given the same stride, and a b
 - From the end of spacing out to the finding, a bus's count goes up by just as many as leave the queue at its door. At any other time it stays as it is.
 - The trial that's kept for the pencil line is the latest finished one before this.
 - A study that's opened from a notebook has its results, day and fondness, neat gaps and no notes, and is on the trial after its top row.
-- In each trial, the remark on latecomers is only begun after the one on grazing.
+- In each trial, no remark is made twice, and the one on latecomers is only begun after the one on grazing.
 
 **Where the proofs stop.**
 
 - They're about places along the track. Its shape, and where a bus or a passenger goes on the page, are only tested.
 - They'd hold of a creature that barely moved, or never met a stop, and of one that gained too slowly to notice. What counts as a still sign is only tested.
+- Which bus is under the sign's foot is only tested, and so are the blush, the mirrors, and handing the ten seconds on to a new notebook.
 - Only the latest reading is proved. Keeping the earlier ones for the graph is only tested, and so are wording a finding and writing it out.
 - A remark is proved to be true of the creature that the journal is shown, at the tick when the note is begun. Showing it the right creature, each remark's wording, and writing the notes in order are only tested. The pen is slow, so the remark on an empty stretch is in the past tense.
 - The list of what to draw is proved to have six buses, and as many people as are waiting. Painting them is only tested.
@@ -57,7 +60,7 @@ Nothing draws one bus toward another. All six are given the same stride, and a b
 - The rows are proved as the study holds them. The day's totals and means, writing them on the sheet, pausing, and saving and reading the notebook are only tested.
 - A proof says nothing of a call that panics.
 
-**The compiler checks** that only a lifted pointer, a pressed key or one of the buttons can space the buses out, that only a button changes the day, and that only shelf.stet uses the browser's storage. It's proved that a new notebook is only begun from the sheet after a yes.
+**The compiler checks** that only a lifted pointer, a pressed key or one of the buttons can space the buses out, that only a button changes the day, that only the pointer and the arrow keys can frighten a bus, and that only shelf.stet uses the browser's storage. It's proved that a new notebook is only begun once its question has been answered yes. Which button says yes is only tested.
 
 **These are checked as it runs,** by a panic: a stop only opens ahead of the leader, and no sigh begins while the sound is off.
 
@@ -75,6 +78,9 @@ Nothing draws one bus toward another. All six are given the same stride, and a b
 - The notebook survives a reload. Nonsense, a refusal to save and a second tab are dealt with as is said here.
 - A caterpillar ripples and puts its feelers out, and the front climbs over the back.
 - The mouse, touch and keys do what's said above. An interrupted touch, other keys, a resize or a hidden tab doesn't start a trial or the study over.
+- Mouse, finger and arrow keys each frighten a bus. It's stock-still whether it was rippling, grazing or asleep, and the blush shows on all six. The sheet pauses a fright, the graph's clock doesn't stop for one, and after generated teasing the creature still comes to rest by the sign.
+- Space spaces the buses out after a mouse or a finger has used a button, and presses one that was reached by Tab.
+- The question about a new notebook is handwritten and whole, in windows down to 320 by 568 and 800 by 360, and its words are there for a screen reader.
 - The heading and the instructions fit in the field, in a window of any shape.
 - Older notes leave the margin whole, and the pen keeps clear of the buttons.
 - The finding is written in red, with its trial's number.
@@ -101,13 +107,14 @@ A test plays the sigh without an error. Its level was measured by hand, and it s
 - The observer doesn't call it an empty stretch if someone is about to arrive.
 - The sign keeps a little way inside the field, and stays put while the pointer is in the margin.
 - The buses are slower than a pointer, so they skip the oldest part of a long scribble. Where the trail crosses itself, the front of the creature climbs over the back.
-- While the leader grazes, the rest come on at one steady amble, however fast or slowly you're leading. They go no faster than that while any other bus does.
+- While the leader grazes, the rest come on at one steady amble, however fast or slowly you're leading, unless one of them takes fright. They go no faster than that while any other bus does.
 - The sign counts as still once it has moved less than three fifths of a square in three quarters of a second, so the creature may curl up round one that only creeps.
 - A note that's taller than the whole margin, in a tiny window, shows its last lines.
 - The graph's clock stops while they sleep.
-- The sign is on a bus if its foot is anywhere in the bus's picture, from the wheels to the roof. If the two meet on the move, the bus takes fright when the sign is coming at least as fast as it is.
+- The sign is on a bus if its foot is anywhere in the bus's picture, from the wheels to the roof. If the two meet on the move, the bus is sure to take fright if the sign is coming faster than it is. With a slower sign, it depends on whose step closed the gap.
 - People go on boarding during a fright. So the leader loses less at a stop if another bus halts the creature meanwhile.
 - The ten seconds between frights begin when the half second is up. Spacing out, a change of day and a new notebook don't shorten them, but a reload forgets them.
+- A fright is noted if the pen is free at any time in its half second. One that's missed leaves the note for a later one.
 - Spacing out ends the blush too. A click that does nothing, at neat gaps, leaves a fright alone.
 - A Sunday's graph stops at its finding, with the red ring on the top line. The axes grow to hold the pencil line too.
 - Someone who was waiting at a click counts in the next trial, if they finish getting on after its clock has started.
@@ -121,13 +128,14 @@ It's all in site/src.
 
 | Where | What |
 |-|-|
-| rules/ | The buses, the stops and the track. Begin with convoy.stet and route.stet. |
+| rules/ | The buses, the stops, the track and a fright's timing. Begin with convoy.stet and route.stet. |
 | observer/ | The trials, their results, the journal and its wording, and the notebook that's saved. |
 | study.stet | Those two, with the gait and the smudges, as one value that moves a tick at a time. Its claims sum up the rules. |
 | handwriting.stet, alphabet.txt | The observer's letters, which are pen strokes and not a font. |
 | draw/, sheets.stet | The drawings, and the three canvases that they go on. |
 | loose_sheet.stet, question.stet | The sheet of results, and the question before a new notebook. |
 | shelf.stet | The browser's storage. If the notebook's type changes, run `stet accept`, which records it in saved/. |
+| landing.stet | Which bus the sign has been put on. |
 | luck.stet | The seed, which a page test can choose. |
 | press.stet, arrows.stet | What counts as a click, and how far the arrow keys carry the sign. |
 | session.stet, app.stet | The state, the input and the markup, which repeats the writing for screen readers. |
