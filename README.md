@@ -52,7 +52,7 @@ Nothing draws one bus toward another. All six are given the same stride, and a b
 
 - They're about places along the track. Its shape, and where a bus or a passenger goes on the page, are only tested.
 - They'd hold of a creature that barely moved, or never met a stop, and of one that gained too slowly to notice. What counts as a still sign is only tested.
-- Which bus is under the sign's foot is only tested, and so are the blush, the mirrors, and handing the ten seconds on to a new notebook.
+- Which bus is under the sign's foot, or was a moment ago, is only tested, and so are the blush, the mirrors, and handing the ten seconds on to a new notebook.
 - Only the latest reading is proved. Keeping the earlier ones for the graph is only tested, and so are wording a finding and writing it out.
 - A remark is proved to be true of the creature that the journal is shown, at the tick when the note is begun. Showing it the right creature, each remark's wording, and writing the notes in order are only tested. The pen is slow, so the remark on an empty stretch is in the past tense.
 - The list of what to draw is proved to have six buses, and as many people as are waiting. Painting them is only tested.
@@ -111,7 +111,7 @@ A test plays the sigh without an error. Its level was measured by hand, and it s
 - The sign counts as still once it has moved less than three fifths of a square in three quarters of a second, so the creature may curl up round one that only creeps.
 - A note that's taller than the whole margin, in a tiny window, shows its last lines.
 - The graph's clock stops while they sleep.
-- The sign is on a bus if its foot is anywhere in the bus's picture, from the wheels to the roof. If the two meet on the move, the bus is sure to take fright if the sign is coming faster than it is. With a slower sign, it depends on whose step closed the gap.
+- The sign is on a bus if its foot is anywhere in the bus's picture, from the wheels to the roof. If the two meet head on, an arrow key or a brisk pointer frightens the bus. With a slow pointer, it depends on whose step closed the gap.
 - People go on boarding during a fright. So the leader loses less at a stop if another bus halts the creature meanwhile.
 - The ten seconds between frights begin when the half second is up. Spacing out, a change of day and a new notebook don't shorten them, but a reload forgets them.
 - A fright is noted if the pen is free at any time in its half second. One that's missed leaves the note for a later one.

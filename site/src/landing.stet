@@ -17,7 +17,7 @@ pub fn bus_at(poses: [Pose], spot: Point) -> Int? {
 //
 // The sign and the buses move in turns, so when they meet head on, the step that closes the gap is
 // as likely to be the bus's. A sign that's on the move is therefore judged from a step further back
-// too, which only helps if it's coming faster than the bus is.
+// too, which does nothing for one that the bus is overtaking.
 pub fn Landing.bus_reached(self, poses: [Pose], earlier: Landing?) -> Int? {
   is_from_elsewhere = bus_at(poses, @from) != @bus
   was_coming = earlier is some(last)

@@ -17,11 +17,11 @@ const lintel = 21.0
 const roof = bus_height
 
 const glass = "#dcecee"
+const sides = [-1.0, 1.0]
 
 // The blush is much paler than No. 1's red, so that it shows there too.
 const pink = "#ff9ec4"
 const rose = "#e8337c"
-const sides = [-1.0, 1.0]
 
 // Where the middle of the doorway is along a side, and the width of each of its two leaves.
 const doorway = 0.0
