@@ -38,7 +38,7 @@ fn margin_of(screen: Screen) -> (F64, F64) {
 fn written_up(said: [Remark]) -> List<Note> {
   List.filled_by(said.size, id => Note {
     id,
-    text: said[id].wording(id + 1),
+    text: said[id].wording(id + 1, frightened: 0),
     is_finding: false,
     ticks: 500,
   })
