@@ -6,7 +6,7 @@ A notebook page on which six buses, believed to be one animal, cannot bear to st
 - **Hold still,** and it curls round the sign, opens its doors and sighs. After two seconds it skips the rest of the trail, and all six hurry alike. Turn the sound on to hear the sigh.
 - **Put the sign on a bus,** and it takes fright. It stands stock-still for half a second with its mirrors tucked in, and its blush fades within two. No bus takes another fright for ten seconds, or any while they're being spaced out, which also ends one. If the pen is free the observer notes it, at most once in a trial. The page doesn't mention this, so that visitors find it for themselves.
 - **Click,** tap or press Space to space the buses out and begin the next trial. Space only presses a button that was reached by keyboard.
-- **Change the day,** to test the observer's theory. A Weekday's crowds grow to between three and five, and Market day's to between six and eight. On Sunday nobody comes, and after 20 seconds on the graph's clock the trial ends with the buses still apart. Changing the day rubs out everyone who's waiting, spaces the buses out and restarts the clock. It raises the trial's number only if a click would have.
+- **Change the day,** to test the observer's theory. A Weekday's crowds grow to between three and five, and Market day's to between six and eight, if the buses give them time. On Sunday nobody comes, and after 20 seconds on the graph's clock the trial ends with the buses still apart. Changing the day rubs out everyone who's waiting, spaces the buses out and restarts the clock. It raises the trial's number only if a click would have.
 - **Open the results,** for the latest 50 finished trials: each one's day, its time, and how many passengers each bus picked up between the clock's start and the finding. The page is paused until Escape or the Close button puts the sheet away.
 
 The results, the day and the observer's fondness are kept in the browser, and a reload goes on from the trial after the last finished one. "New notebook", on the sheet, asks in the observer's hand and then erases them. If what's saved can't be read, a new notebook is begun, and if nothing can be saved, the sheet says so.
@@ -28,39 +28,46 @@ Should the other five stand too when one takes fright? They do, because a bus th
 
 Nothing draws one bus toward another. All six are given the same stride, and a bus loses ground by standing while people get on. Even curling up closes no gap, since the ring is cut to fit the creature. Nor does a fright. Only the visitor's moving the sign onto a bus causes one, there are never two within ten seconds, and each one ends.
 
-**These are proved,** of the `Study` that the page keeps, through every tick, move of the sign, resize, click and change of day.
+**These are proved,** of the `Study` that the page keeps, through every move of the sign, resize, click, change of day and tick. A tick is a sixtieth of a second, and the stride is how far a bus may go in one.
 
 - There are always six, and none overtakes or runs into the one ahead. The leader never runs off the end of its track.
-- It never stands idle. It only rests while the sign counts as still, and otherwise the shared stride is more than nothing, except while the buses are being spaced out and for one tick after, and in a fright's first half second.
+- It never stands idle. It always has a stride to take, except while it rests by a still sign, in a fright's first half second, and while it's being spaced out and for one tick after.
 - On a stretch where nobody is waiting, the gaps hold exactly, unless you're spacing them out. Moving the sign or resizing the page moves no bus along its track.
 - As they drive, no bus goes further than the shared stride. One falls short of it only where someone is waiting, or against the bumper ahead, and none drives past someone who's waiting.
 - Nobody is left behind, or leaves except by bus, and each takes the same time to board. The exceptions are that spacing out rubs out the latecomers, and changing the day rubs out everyone.
-- At least two are waiting at every stop ahead of the leader, and at most one at any stop behind it. As they drive, a tick of grazing always costs the leader the same ground, and never costs another bus more. They aren't driving while a follower's fright has stopped all six.
-- A bus takes fright when the visitor moves the sign onto it, unless they're being spaced out or it's less than ten seconds since the last fright's half second was up. The sign must have been off that bus, or have landed off it in the last two ticks. Nothing else begins a fright or prolongs one, and nothing shortens the ten seconds.
-- The frightened bus goes nowhere for half a second, and spacing out ends its fright. The rules above about the gaps and the passengers hold throughout.
-- The buses are never spaced out by time alone, and always before a trial's first reading. That takes less than a second's ticks, and doesn't end until every gap is four squares.
+- At least two are waiting at every stop ahead of the leader, and at most one at any stop behind it.
+- A tick of grazing always costs the leader the same ground, and never costs another bus more. The exceptions are while they're being spaced out, and while a follower's fright has stopped all six.
+- A bus takes fright when a move of the visitor's takes the sign from off it to on it. None does while they're being spaced out, or until ten seconds after the last fright's half second.
+- Only the visitor's move of the sign begins a fright. The sign must land on that bus, and have been off it just before the move or within the last two ticks.
+- The frightened bus keeps its place on the track for half a second. Nothing prolongs a fright, and spacing out ends it. The rules above about the gaps and the passengers hold throughout.
+- Time alone never spaces the buses out. Spacing out takes less than a second, leaves every gap at four squares, and is over before the trial's first reading.
 - A trial has one day, which a click keeps. Changing the day leaves nobody waiting, restarts the clock and the counts, and raises the trial's number just when a click would.
 - On Sunday there are no stops, and once the buses have been spaced out, every gap stays at four squares.
-- While the buses drive, each tick's reading is of the real gaps. A trial ends at the first in which all six are nose to tail, and they then stay together until the next trial. A Sunday's ends when the clock reads 20 seconds. Each gets one finding, with its own number, and the observer grows fonder at each but a Sunday's.
-- A trial gets one row as it ends, with its number, day, time and counts. No row changes, or goes unless it's the oldest of more than 50.
+- As they drive in a trial, the observer reads the real gaps at every tick. The trial ends as soon as all six are nose to tail, and they then stay together until the next. A Sunday's ends when the graph's clock reads 20 seconds.
+- Each trial that ends gets one finding, with its own number, and the observer grows fonder at each but a Sunday's.
+- It gets one row too, with its number, day, counts and the time on the graph's clock. No row in a notebook ever changes, and only the oldest of more than 50 is dropped.
 - From the end of spacing out to the finding, a bus's count goes up by just as many as leave the queue at its door. At any other time it stays as it is.
-- The trial that's kept for the pencil line is the latest finished one before this.
+- When a trial begins, the latest finished one is kept for the pencil line. That it's still there later in the trial is only tested.
 - A study that's opened from a notebook has its results, day and fondness, neat gaps and no notes, and is on the trial after its top row.
-- In each trial, no remark is made twice, and the one on latecomers is only begun after the one on grazing.
+- No remark is made twice in a trial, and the one on latecomers is only begun after the one on grazing. That's proved of the observer's list of what's been said. That only a new trial wipes the list is only tested.
 
 **Where the proofs stop.**
 
-- They're about places along the track. Its shape, and where a bus or a passenger goes on the page, are only tested.
+- They're about places along the track. Its shape, and where the sign, a bus or a passenger goes on the page, are only tested.
+- They count time in ticks. That the page runs sixty a second, and that the graph's clock keeps time and stops for a nap, are only tested.
 - They'd hold of a creature that barely moved, or never met a stop, and of one that gained too slowly to notice. What counts as a still sign is only tested.
-- Which bus is under the sign's foot, or was a moment ago, is only tested, and so are the blush, the mirrors, and handing the ten seconds on to a new notebook.
+- If a bus drives under a sign that's moving, or even trembling, they allow it to take fright or not. So they don't promise a fright when the two meet head on.
+- Which bus is under the sign's foot, or was a moment ago, is only tested. So are the blush, the mirrors, holding the bus's picture still, and handing the ten seconds on to a new notebook. A reload forgets the ten seconds.
 - Only the latest reading is proved. Keeping the earlier ones for the graph is only tested, and so are wording a finding and writing it out.
 - A remark is proved to be true of the creature that the journal is shown, at the tick when the note is begun. Showing it the right creature, each remark's wording, and writing the notes in order are only tested. The pen is slow, so the remark on an empty stretch is in the past tense.
 - The list of what to draw is proved to have six buses, and as many people as are waiting. Painting them is only tested.
-- A day's crowd is proved to be drawn from the right range. That the queues then keep to it is only tested.
+- The size that a crowd may grow to is proved to suit the day. That no queue outgrows it is only tested, and the leader may come when just two are there.
 - The rows are proved as the study holds them. The day's totals and means, writing them on the sheet, pausing, and saving and reading the notebook are only tested.
 - A proof says nothing of a call that panics.
 
-**The compiler checks** that only a lifted pointer, a pressed key or one of the buttons can space the buses out, that only a button changes the day, that only the pointer and the arrow keys can frighten a bus, and that only shelf.stet uses the browser's storage. It's proved that a new notebook is only begun once its question has been answered yes. Which button says yes is only tested.
+**The compiler checks** that only a lifted pointer, a pressed key or one of the buttons can space the buses out, that only a button changes the day, that only the pointer and the arrow keys can frighten a bus, and that only shelf.stet uses the browser's storage.
+
+It's proved that "New notebook" erases nothing until its question reports a yes. Showing the question, and what counts as a yes, are only tested. A notebook that can't be read is replaced without asking, and a second tab can save over one.
 
 **These are checked as it runs,** by a panic: a stop only opens ahead of the leader, and no sigh begins while the sound is off.
 
