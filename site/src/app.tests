@@ -1058,6 +1058,96 @@ test "with two tabs open, each keeps its own results, and the last to save wins"
   expect is_on_trial(first, 2) and listed(first).size == 1
 }
 
+// The notebook after so many trials, all on a Weekday.
+fn weekdays(trials: Int) -> Notebook {
+  var study = Study(laptop.field, known_seed)
+  for _ in 0..trials {
+    while not study.trial.is_over() { study.tick() }
+    study.space_out()
+  }
+
+  study.notebook()
+}
+
+fn saved_notebook(tab: BrowserTab) -> Notebook {
+  text = tab.stored(:local, "notebook") else panic("nothing is saved")
+  Notebook.read(text) else panic("what's saved can't be read")
+}
+
+fn saved_trials(tab: BrowserTab) -> List<Int> {
+  saved_notebook(tab).results.rows.map(row => row.number)
+}
+
+fn listed_trials(tab: BrowserTab) -> List<Int> {
+  listed(tab).filter_map(row => row.cut(' ').0.to_int())
+}
+
+const other_tab_notice = "Another tab has the notebook. Reload to take it up."
+
+fn mentions_another_tab(tab: BrowserTab) -> Bool {
+  tab.click("Results")
+  is_mentioned = tab.has_text(sheet, other_tab_notice)
+  tab.click("Close")
+  is_mentioned
+}
+
+fn finish_next_trial(tab: BrowserTab) {
+  tab.click("Space them out")
+  wait(1s)
+  finish_trial(tab)
+}
+
+// Two tabs open on trials 1 to 3. The first is hidden while the second finishes trials 4 to 6.
+fn open_old_and_new_tabs() -> (BrowserTab, BrowserTab) {
+  older = open_saved(weekdays(3).write())
+  older.hide()
+  newer = open_window(1366, 768)
+  older.show()
+  expect not mentions_another_tab(older) and not mentions_another_tab(newer)
+  older.hide()
+  finish_trial(newer)
+  for _ in 5..=6 { finish_next_trial(newer) }
+  newer.hide()
+  older.show()
+  (older, newer)
+}
+
+test "an old tab goes on with its own copy, saves nothing over a newer one's, and says so" {
+  set_time_limit(480s)
+  (older, newer) = open_old_and_new_tabs()
+  saved = saved_notebook(newer)
+  expect saved_trials(newer) == [6, 5, 4, 3, 2, 1] and saved.day == :weekday and saved.fondness == 6
+  was_mentioned = mentions_another_tab(older)
+  finish_trial(older)
+  older.click("Weekday")
+  expect listed_trials(older) == [4, 3, 2, 1] and is_on_trial(older, 5, day: "Market day")
+  expect saved_trials(older) == [6, 5, 4, 3, 2, 1] and saved_notebook(older) == saved
+  expect was_mentioned and mentions_another_tab(older)
+
+  older.reload()
+  expect is_on_trial(older, 7) and listed_trials(older) == [6, 5, 4, 3, 2, 1]
+  expect not mentions_another_tab(older)
+  newer.show()
+  expect not mentions_another_tab(newer)
+}
+
+test "an old tab can still erase the notebook, and is then the one that saves" {
+  set_time_limit(480s)
+  (older, newer) = open_old_and_new_tabs()
+  for label in ["Results", "New notebook", "Erase and begin again"] { older.click(label) }
+  expect saved_trials(older).is_empty() and not older.has_text(sheet, other_tab_notice)
+
+  newer.show()
+  finish_next_trial(newer)
+  expect listed_trials(newer) == [7, 6, 5, 4, 3, 2, 1]
+  expect saved_trials(newer).is_empty() and mentions_another_tab(newer)
+
+  newer.hide()
+  older.click("Close")
+  finish_trial(older)
+  expect saved_trials(older) == [1]
+}
+
 // Whether an element is wholly in the table's box, below its headings, and inside the window.
 fn is_readable(tab: BrowserTab, target: Str, width: Int, height: Int) -> Bool {
   (box, frame) = (tab.bounding_box(target), tab.bounding_box(css(".trials")))
