@@ -28,6 +28,9 @@ claim never uses Study.move_sign except [session.pointer_move, session.carry_sig
 claim before session.begin_new_notebook() { question.ask returned true }
 claim never uses shelf.throw_away except [session.begin_new_notebook]
 
+// Any other write goes through `put_back`, which claims to lose no results.
+claim never uses Storage.set except [shelf.put_back, shelf.throw_away]
+
 view Page() {
   <main
     id="page"

@@ -42,6 +42,11 @@ pub spec fn gains_one_row(before: Results, after: Results) -> Bool {
     and every i in 1..after.rows.size { after.rows[i] == before.rows[i - 1] }
 }
 
+// Whether every one of the earlier rows is still here, unless there are fifty newer ones.
+pub fn Results.keeps(self, earlier: Results) -> Bool {
+  earlier.rows.all(row => @rows.has(row) or (@rows.size == 50 and row.number < @rows[49].number))
+}
+
 pub fn Results.add(edit self, run: Trial) {
   proved require run.is_over() and run.number > @latest()
   claim gains_one_row(old self, self) and is_row_of(@rows[0], run)

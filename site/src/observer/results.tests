@@ -28,6 +28,24 @@ test "after 51 trials, the rows go from 51 down to 2" {
   expect results.rows.map(row => row.number) == List.filled_by(50, i => 51 - i)
 }
 
+fn after_trials(last: Int, day: Day = :weekday) -> Results {
+  var results = Results()
+  for number in 1..=last { results.add(finished_trial(number, day, 1)) }
+  results
+}
+
+test "results keep earlier ones only if they have each row as it was, or fifty newer ones" {
+  for (earlier, later) in [(0, 0), (3, 3), (3, 4), (50, 51), (3, 60)] {
+    expect after_trials(later).keeps(after_trials(earlier))
+  }
+
+  for (earlier, later) in [(1, 0), (6, 4), (51, 50)] {
+    expect not after_trials(later).keeps(after_trials(earlier))
+  }
+
+  expect not after_trials(50, day: :market).keeps(after_trials(1))
+}
+
 test "each day's summary counts and averages only its own listed trials" {
   var results = Results()
   results.add(finished_trial(1, :market, 6000))
