@@ -11,6 +11,8 @@ A notebook page on which six buses, believed to be one animal, cannot bear to st
 
 The results, the day and the observer's fondness are kept in the browser, and a reload goes on from the trial after the last finished one. "New notebook", on the sheet, asks in the observer's hand and then erases them. If what's saved can't be read, a new notebook is begun, and if nothing can be saved, the sheet says so.
 
+Once another tab has changed the saved notebook, this one saves nothing over it. It goes on with its own copy, and its sheet says so until a reload takes the other up. Merely opening a tab isn't a change. Agreeing to "New notebook" erases from any tab, and that tab then saves again.
+
 The margin graphs the five gaps, stacked, with the top line of the previous finished trial in pencil. Under the graph the observer takes notes, and by the ninth time that they find each other is past being objective.
 
     stet run --watch    # serves it at http://127.0.0.1:8080, and needs Node 22.15 or later
@@ -67,9 +69,11 @@ Nothing draws one bus toward another. All six are given the same stride, and a b
 
 **The compiler checks** that only a lifted pointer, a pressed key or one of the buttons can space the buses out, that only a button changes the day, that only the pointer and the arrow keys can frighten a bus, and that only shelf.stet uses the browser's storage.
 
-It's proved that "New notebook" erases nothing until its question reports a yes. Showing the question, and what counts as a yes, are only tested. A notebook that can't be read is replaced without asking, and a second tab can save over one.
+It's proved that "New notebook" erases nothing until its question reports a yes. Showing the question, and what counts as a yes, are only tested. A notebook that can't be read is replaced without asking.
 
-**These are checked as it runs,** by a panic: a stop only opens ahead of the leader, and no sigh begins while the sound is off.
+It's proved that any other save has just read what it replaces, and keeps each of its rows unless there are 50 newer ones. It's also proved that a save is held back just when the tab has found a notebook there that isn't the one it left. The first relies on a tab's notebook having the rows that it last saved or opened with, which is checked on every call. What counts as readable, and saving at each change, are only tested.
+
+**These are checked as it runs,** by a panic: a stop only opens ahead of the leader, no sigh begins while the sound is off, and a tab never saves a notebook that has lost rows of its own.
 
 **These are only tested.**
 
@@ -82,7 +86,7 @@ It's proved that "New notebook" erases nothing until its question reports a yes.
 - Led alike for twenty trials each, Market day's median time is at most four fifths of a Weekday's. It's typically two thirds. The crowds fall by chance, and one such run in 200 came to 0.82.
 - After generated leading, naps, clicks and changes of day, the rows match those of a second observer, who follows each passenger.
 - The sheet pauses the page, and its 50 rows can be reached by wheel, finger or keys, in windows down to 320 by 568 and 800 by 360. The four buttons are whole, and clear of the writing.
-- The notebook survives a reload. Nonsense, a refusal to save and a second tab are dealt with as is said here.
+- The notebook survives a reload. Nonsense, a refusal to save and a second tab are dealt with as is said here. Whatever three tabs do by turns, every saved row stays until it's erased.
 - A caterpillar ripples and puts its feelers out, and the front climbs over the back.
 - The mouse, touch and keys do what's said above. An interrupted touch, other keys, a resize or a hidden tab doesn't start a trial or the study over.
 - Mouse, finger and arrow keys each frighten a bus. It's stock-still whether it was rippling, grazing or asleep, and the blush shows on all six. The sheet pauses a fright, the graph's clock doesn't stop for one, and after generated teasing the creature still comes to rest by the sign.
@@ -103,7 +107,6 @@ A test plays the sigh without an error. Its level was measured by hand, and it s
 - A trial with a nap after each small move may take minutes, since no stop opens while it's curling up.
 - A click in the margin does nothing.
 - Shrinking the window may leave an open stop outside the field.
-- With two tabs open, each goes on with its own copy of the notebook, and the last to save wins.
 - A reload forgets the graph's pencil line.
 
 ## Where the brief was silent
@@ -128,6 +131,9 @@ A test plays the sigh without an error. Its level was measured by hand, and it s
 - A mean is of the times as they're listed. With no rows, the sheet gives no totals.
 - A click beside the sheet does nothing, and it stays open after a new notebook is begun. A sigh that can already be heard plays to its end.
 - The notebook is saved as the page opens, and whenever it changes. So one that can't be read is replaced at once. That includes one whose figures make no sense, such as a count below zero.
+- A change of day in another tab is a change, even if it's changed back. So is a trial that the observer finishes there alone.
+- No tab has a notebook that's missing or can't be read. The first to save replaces it, even one that had been told of another tab, or has only just opened.
+- A browser has no lock on its storage. If two tabs save within a few milliseconds, neither sees the other's save in time, and the later one stands.
 
 ## The code
 
@@ -141,7 +147,7 @@ It's all in site/src.
 | handwriting.stet, alphabet.txt | The observer's letters, which are pen strokes and not a font. |
 | draw/, sheets.stet | The drawings, and the three canvases that they go on. |
 | loose_sheet.stet, question.stet | The sheet of results, and the question before a new notebook. |
-| shelf.stet | The browser's storage. If the notebook's type changes, run `stet accept`, which records it in saved/. |
+| shelf.stet | The browser's storage, and whether another tab has the notebook. If the notebook's type changes, run `stet accept`, which records it in saved/. |
 | landing.stet | Which bus the sign has been put on. |
 | luck.stet | The seed, which a page test can choose. |
 | press.stet, arrows.stet | What counts as a click, and how far the arrow keys carry the sign. |

@@ -10,7 +10,7 @@ import ./question { Question }
 import ./rules/creature { Creature }
 import ./session
 import ./sheets { keep_drawn }
-import ./shelf
+import ./shelf { Shelf }
 import ./sound
 import ./study { Study }
 
@@ -26,10 +26,10 @@ claim never uses Study.move_sign except [session.pointer_move, session.carry_sig
 
 // The notebook is only erased once the visitor has agreed to it.
 claim before session.begin_new_notebook() { question.ask returned true }
-claim never uses shelf.throw_away except [session.begin_new_notebook]
+claim never uses Shelf.throw_away except [session.begin_new_notebook]
 
 // Any other write goes through `put_back`, which claims to lose no results.
-claim never uses Storage.set except [shelf.put_back, shelf.throw_away]
+claim never uses Storage.set except [Shelf.put_back, Shelf.throw_away]
 
 view Page() {
   <main

@@ -1045,7 +1045,7 @@ test "in a browser that refuses to save, a trial still gets its row, and the she
   expect listed(tab).size == 1
 }
 
-test "with two tabs open, each keeps its own results, and the last to save wins" {
+test "with two tabs open, each keeps its own results, and the first to change the notebook has it" {
   set_time_limit(120s)
   first = open_saved(notebook_after(1).write())
   second = open_window(1366, 768)
@@ -1055,7 +1055,7 @@ test "with two tabs open, each keeps its own results, and the last to save wins"
   second.click("Sunday")
   expect is_on_trial(first, 2, day: "Sunday")
   first.reload()
-  expect is_on_trial(first, 2) and listed(first).size == 1
+  expect is_on_trial(first, 2, day: "Sunday") and listed(first).size == 1
 }
 
 // The notebook after so many trials, all on a Weekday.
@@ -1146,6 +1146,58 @@ test "an old tab can still erase the notebook, and is then the one that saves" {
   older.click("Close")
   finish_trial(older)
   expect saved_trials(older) == [1]
+}
+
+test "an open sheet says when another tab takes the notebook, and putting it back doesn't undo that" {
+  set_time_limit(120s)
+  first = open_saved(weekdays(1).write())
+  first.click("Results")
+  second = open_window(1366, 768)
+  expect not first.has_text(sheet, other_tab_notice)
+  for day in Day.all {
+    second.click(day.title)
+    expect becomes_true(1s, () => first.has_text(sheet, other_tab_notice))
+  }
+
+  for label in ["Close", "Weekday"] { first.click(label) }
+  expect saved_notebook(first) == weekdays(1) and handwriting.can_write(other_tab_notice)
+}
+
+test "a tab that wasn't told of another's save still finds it, before saving or showing the sheet" {
+  set_time_limit(120s)
+  tab = open_saved(weekdays(1).write())
+  tab.store(:local, "notebook", weekdays(2).write(), is_heard: false)
+  if each(false, true) { tab.click("Weekday") }
+  expect mentions_another_tab(tab) and saved_notebook(tab) == weekdays(2)
+}
+
+test "a notebook that goes missing or turns to nonsense is replaced, even if another tab had it" {
+  set_time_limit(120s)
+  tab = open_saved(weekdays(1).write())
+  if each(false, true) { tab.store(:local, "notebook", weekdays(2).write()) }
+  tab.store(:local, "notebook", each(none, some("nonsense")))
+  tab.click("Weekday")
+  expect saved_notebook(tab) == Notebook { ..weekdays(1), day: :market }
+  expect not mentions_another_tab(tab)
+}
+
+test "opening a tab isn't a change, though it writes the notebook out in its own way" {
+  set_time_limit(120s)
+  first = open_saved(weekdays(1).write())
+  first.store(:local, "notebook", weekdays(1).write().replace(",", ", "))
+  expect not mentions_another_tab(first) and not mentions_another_tab(open_window(1366, 768))
+  first.click("Weekday")
+  expect saved_notebook(first).day == :market
+}
+
+test "an erasure lasts even if it's made in a tab whose own notebook was blank" {
+  set_time_limit(120s)
+  blank = open_window(1366, 768)
+  blank.store(:local, "notebook", weekdays(1).write())
+  other = open_window(1366, 768)
+  for label in ["Results", "New notebook", "Erase and begin again"] { blank.click(label) }
+  other.click("Weekday")
+  expect saved_notebook(other) == Notebook() and mentions_another_tab(other)
 }
 
 // Whether an element is wholly in the table's box, below its headings, and inside the window.

@@ -43,7 +43,11 @@ pub view LooseSheet() {
         <Handwritten text="Close"/>
       </button>
     </header>
-    if not session.is_notebook_kept {
+    if session.storage.is_taken {
+      <p class="unkept">
+        <HandwrittenWords text="Another tab has the notebook. Reload to take it up."/>
+      </p>
+    } else if session.storage.is_refusing {
       <p class="unkept">
         <HandwrittenWords text="This browser won't save, so the notebook isn't being kept."/>
       </p>

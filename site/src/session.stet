@@ -6,7 +6,7 @@ import ./luck { Luck }
 import ./observer/notebook { Notebook }
 import ./press { Press }
 import ./rules/fright { Fright }
-import ./shelf
+import ./shelf { Shelf }
 import ./study { Study }
 
 const tick_ms = 1000.0 / 60.0
@@ -15,10 +15,8 @@ const tick_ms = 1000.0 / 60.0
 const longest_frame_ms = 260.0
 
 pub var plan = window_layout()
-pub var today = new_study(shelf.take_down())
-
-// Whether the browser took the notebook, the last time that it was offered.
-pub var is_notebook_kept = true
+pub var storage = Shelf()
+pub var today = new_study(@storage.known)
 
 // A new notebook's ticks start again from 0, so this tells its drawings from the old one's.
 pub var notebooks_begun = 0
@@ -54,7 +52,15 @@ live notebook = @today.notebook()
 task keep_notebook {
   restart on @notebook
 
-  @is_notebook_kept = shelf.put_back(@notebook)
+  @storage.put_back(@notebook)
+}
+
+// A tab that's frozen in the background isn't told what the others save.
+task watch_other_tabs {
+  loop {
+    await Window.wait_for(["storage", "visibilitychange"])
+    @storage.look()
+  }
 }
 
 task follow_window {
@@ -86,6 +92,7 @@ pub fn change_day() { @today.change_day() }
 
 // A key or a finger that's already down is forgotten, so that lifting it does nothing.
 pub fn open_sheet() {
+  @storage.look()
   @is_sheet_open = true
   @held_arrows = Arrows()
   @pressed = none
@@ -94,7 +101,7 @@ pub fn open_sheet() {
 pub fn close_sheet() { @is_sheet_open = false }
 
 pub fn begin_new_notebook() {
-  shelf.throw_away()
+  @storage.throw_away()
 
   // Even a new notebook doesn't allow two frights within ten seconds.
   @today = new_study(Notebook(), last_fright: @today.creature.fright)
