@@ -1268,6 +1268,42 @@ test "a new notebook is only begun if the visitor agrees, and then it lasts" {
   expect is_on_trial(tab, 1) and listed(tab).is_empty() and not says_creature(tab)
 }
 
+// Presses the mouse or a finger on a button, slides off it, and lets go.
+fn abandon_press(tab: BrowserTab, label: Str, hand: Hand = :mouse) {
+  if hand == :finger {
+    tab.finger_down(label, 20.0, 20.0)
+    tab.finger_move(label, 20.0, 70.0)
+    tab.finger_up()
+  } else {
+    tab.hover(label)
+    tab.pointer_down()
+    tab.point_at(label, 20.0, -12.0)
+    tab.pointer_up()
+  }
+}
+
+test "after an abandoned press on Erase, Space or Enter keeps the notebook, but Tab reaches it" {
+  set_time_limit(120s)
+  tab = open_saved(weekdays(3).write())
+  for label in ["Results", "New notebook"] { tab.click(label) }
+  abandon_press(tab, "Erase and begin again")
+  tab.press(each("space", "enter"))
+  expect tab.count(css(".question")) == 0 and rows(tab).size == 3 and saved_trials(tab) == [3, 2, 1]
+
+  tab.click("New notebook")
+  for key in ["tab", "space"] { tab.press(key) }
+  expect tab.has_text(sheet, no_trials) and saved_trials(tab).is_empty()
+}
+
+test "after an abandoned press on New notebook, Space asks nothing and leaves the sheet open" {
+  set_time_limit(120s)
+  tab = open_saved(weekdays(each(0, 3)).write())
+  tab.click("Results")
+  abandon_press(tab, "New notebook")
+  tab.press("space")
+  expect tab.count(css(".question")) == 0 and tab.is_visible(sheet)
+}
+
 fn lies_within(inner: BoundingBox, outer: BoundingBox) -> Bool {
   outer.x <= inner.x
     and inner.x + inner.width <= outer.x + outer.width
