@@ -1272,7 +1272,7 @@ test "a new notebook is only begun if the visitor agrees, and then it lasts" {
 fn abandon_press(tab: BrowserTab, label: Str, hand: Hand = :mouse) {
   if hand == :finger {
     tab.finger_down(label, 20.0, 20.0)
-    tab.finger_move(label, 20.0, 70.0)
+    tab.finger_move(label, 20.0, -40.0)
     tab.finger_up()
   } else {
     tab.hover(label)
@@ -1302,6 +1302,43 @@ test "after an abandoned press on New notebook, Space asks nothing and leaves th
   abandon_press(tab, "New notebook")
   tab.press("space")
   expect tab.count(css(".question")) == 0 and tab.is_visible(sheet)
+}
+
+// Each set of buttons, with the trials that are saved and the presses that lead to it.
+table Screen  | buttons: Str          | trials: Int | way_in: Str {
+  page        | ".controls button"    | 0           | ""
+  blank_sheet | ".loose-sheet button" | 0           | "Results"
+  full_sheet  | ".loose-sheet button" | 1           | "Results"
+  question    | ".question button"    | 1           | "Results,New notebook"
+}
+
+// Space and Enter go to whatever has the focus, in whichever dialog is on top.
+fn keyboard_target(tab: BrowserTab) -> (List<BoundingBox>, Int) {
+  (tab.bounding_boxes(css(":focus")), tab.count(css("dialog")))
+}
+
+test "wherever the focus is, an abandoned press on any button leaves it there" {
+  set_time_limit(240s)
+  (screen, opener) = (each(Screen.all), each(Hand.mouse, Hand.enter))
+  tab = open_saved(weekdays(screen.trials).write())
+  for label in screen.way_in.split(',') {
+    if not label.is_empty() { press_button(tab, label, opener) }
+  }
+
+  if screen == :page { press_button(tab, "Sound: off", opener) }
+  wait(500ms)
+  labels = tab.texts(css(screen.buttons))
+  expect labels.size >= 2
+  for focused in [none] + labels.map(label => some(label)) {
+    if focused is some(label) { tab.focus(label) }
+    before = keyboard_target(tab)
+    for label in labels {
+      for hand in [Hand.mouse, Hand.finger] {
+        abandon_press(tab, label, hand: hand)
+        expect keyboard_target(tab) == before
+      }
+    }
+  }
 }
 
 fn lies_within(inner: BoundingBox, outer: BoundingBox) -> Bool {
