@@ -5,7 +5,7 @@ A notebook page on which six buses, believed to be one animal, cannot bear to st
 - **Lead it.** Your pointer is a bus stop sign, and the buses follow its trail. A finger or the arrow keys will do too, and the briefest tap of an arrow moves the sign a square. The first bus stops for the crowds, the rest find only latecomers, and in twenty or thirty seconds they're a caterpillar. If it catches up with a sign that's still moving, it walks round it, and goes on grazing.
 - **Hold still,** and it curls round the sign, opens its doors and sighs. After two seconds it skips the rest of the trail, and all six hurry alike. Turn the sound on to hear the sigh.
 - **Put the sign on a bus,** and it takes fright. It stands stock-still for half a second with its mirrors tucked in, and its blush fades within two. No bus takes another fright for ten seconds, or any while they're being spaced out, which also ends one. If the pen is free the observer notes it, at most once in a trial. The page doesn't mention this, so that visitors find it for themselves.
-- **Click,** tap or press Space to space the buses out and begin the next trial. Space only presses a button that was reached by keyboard.
+- **Click,** tap or press Space to space the buses out and begin the next trial. A mouse or a finger never leaves a button for Space or Enter to press, and a press that's abandoned makes no difference to them.
 - **Change the day,** to test the observer's theory. A Weekday's crowds grow to between three and five, and Market day's to between six and eight, if the buses give them time. On Sunday nobody comes, and after 20 seconds on the graph's clock the trial ends with the buses still apart. Changing the day rubs out everyone who's waiting, spaces the buses out and restarts the clock. It raises the trial's number only if a click would have.
 - **Open the results,** for the latest 50 finished trials: each one's day, its time, and how many passengers each bus picked up between the clock's start and the finding. The page is paused until Escape or the Close button puts the sheet away.
 
@@ -90,7 +90,7 @@ It's proved that any other save has just read what it replaces, and keeps each o
 - A caterpillar ripples and puts its feelers out, and the front climbs over the back.
 - The mouse, touch and keys do what's said above. An interrupted touch, other keys, a resize or a hidden tab doesn't start a trial or the study over.
 - Mouse, finger and arrow keys each frighten a bus. It's stock-still whether it was rippling, grazing or asleep, and the blush shows on all six. The sheet pauses a fright, the graph's clock doesn't stop for one, and after generated teasing the creature still comes to rest by the sign.
-- Space spaces the buses out after a mouse or a finger has used a button, and presses one that was reached by Tab.
+- Space spaces the buses out after a mouse or a finger has used a button, and presses one that was reached by Tab. An abandoned press, on any button, leaves the focus where it was.
 - The question about a new notebook is handwritten and whole, in windows down to 320 by 568 and 800 by 360, and its words are there for a screen reader.
 - The heading and the instructions fit in the field, in a window of any shape.
 - Older notes leave the margin whole, and the pen keeps clear of the buttons.
@@ -129,6 +129,7 @@ A test plays the sigh without an error. Its level was measured by hand, and it s
 - A Sunday's graph stops at its finding, with the red ring on the top line. The axes grow to hold the pencil line too.
 - Someone who was waiting at a click counts in the next trial, if they finish getting on after its clock has started.
 - A mean is of the times as they're listed. With no rows, the sheet gives no totals.
+- The question opens with the focus on "Keep this one". A sheet with no rows has it on Close if a key opened it, or if its rows have just been erased.
 - A click beside the sheet does nothing, and it stays open after a new notebook is begun. A sigh that can already be heard plays to its end.
 - The notebook is saved as the page opens, and whenever it changes. So one that can't be read is replaced at once. That includes one whose figures make no sense, such as a count below zero.
 - A change of day in another tab is a change, even if it's changed back. So is a trial that the observer finishes there alone.
@@ -150,6 +151,7 @@ It's all in site/src.
 | shelf.stet | The browser's storage, and whether another tab has the notebook. If the notebook's type changes, run `stet accept`, which records it in saved/. |
 | landing.stet | Which bus the sign has been put on. |
 | luck.stet | The seed, which a page test can choose. |
+| button.stet | Every button, and what a pointer's press does to the focus. |
 | press.stet, arrows.stet | What counts as a click, and how far the arrow keys carry the sign. |
 | session.stet, app.stet | The state, the input and the markup, which repeats the writing for screen readers. |
 

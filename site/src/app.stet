@@ -1,8 +1,8 @@
 // Field Notes on Buses: a notebook page on which six buses fail to stay evenly spaced.
 import browser
+import ./button { Button }
 import ./draw/graph
 import ./draw/heading
-import ./handwritten { Handwritten }
 import ./loose_sheet { LooseSheet }
 import ./luck { Luck, RandomLuck }
 import ./observer/trial { in_squares }
@@ -69,16 +69,15 @@ view Controls() {
     class.two-rows={session.plan.is_wide()}
     style.width="{session.plan.margin_width() - 26.0}px"
     on.keydown={if event.key == " " { event.stop_propagation() }}
-    on.mousedown.prevent={Window.focus("page")}
   >
-    <button title="Change the day" on.click={session.change_day()}>
-      <Handwritten text={@day.title}/>
-    </button>
-    <button on.click={session.open_sheet()}><Handwritten text="Results"/></button>
-    <button on.click={session.space_out()}><Handwritten text="Space them out"/></button>
-    <button on.click={sound.toggle()}>
-      <Handwritten text={if sound.is_on { "Sound: on" } else { "Sound: off" }}/>
-    </button>
+    <Button label={@day.title} home="page" title="Change the day" on.press={session.change_day()}/>
+    <Button label="Results" home="page" on.press={loose_sheet.open(is_by_pointer: value)}/>
+    <Button label="Space them out" home="page" on.press={session.space_out()}/>
+    <Button
+      label={if sound.is_on { "Sound: on" } else { "Sound: off" }}
+      home="page"
+      on.press={sound.toggle()}
+    />
   </div>
 }
 

@@ -1,6 +1,7 @@
 // The loose sheet of results, which lies over the page while it's open.
 import extra/data_table { Query }
 import widgets/dialog
+import ./button { Button }
 import ./handwritten { Handwritten, HandwrittenWords }
 import ./observer/results { Results, Row }
 import ./question
@@ -17,10 +18,16 @@ action ask_for_new_notebook() {
   if await question.ask() { session.begin_new_notebook() }
 }
 
+// With no rows to scroll, the focus would begin on "Close", and only a key wants that.
+pub fn open(is_by_pointer: Bool) {
+  session.open_sheet()
+  if is_by_pointer and session.today.results.rows.is_empty() { Window.focus("sheet") }
+}
+
 // The focus would go back to "Results" if a key had opened the sheet, and only a key wants that.
-fn close_by_button(event: PointerEvent) {
+fn close(is_by_pointer: Bool) {
   session.close_sheet()
-  if event.click_count > 0 { Window.focus("page") }
+  if is_by_pointer { Window.focus("page") }
 }
 
 pub view LooseSheet() {
@@ -35,13 +42,14 @@ pub view LooseSheet() {
     aria-label="Results"
     on.close={session.close_sheet()}
   >
-    // As on the page, a mouse or a finger doesn't leave a button for Space to press again.
-    <header on.mousedown.prevent={Window.focus("sheet")}>
+    <header>
       <h2><Handwritten text="Results"/></h2>
-      <button on.click={ask_for_new_notebook()}><Handwritten text="New notebook"/></button>
-      <button autofocus={@results.rows.is_empty()} on.click={close_by_button(event)}>
-        <Handwritten text="Close"/>
-      </button>
+      <Button label="New notebook" home="sheet" on.press={ask_for_new_notebook()}/>
+      <Button
+        label="Close"
+        autofocus={@results.rows.is_empty()}
+        on.press={close(is_by_pointer: value)}
+      />
     </header>
     if session.storage.is_taken {
       <p class="unkept">

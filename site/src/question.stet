@@ -1,6 +1,7 @@
 // The question that's asked before the notebook is erased. `dialog.confirm` only shows plain type.
 import widgets/dialog
-import ./handwritten { Handwritten, HandwrittenWords }
+import ./button { Button }
+import ./handwritten { HandwrittenWords }
 
 type State = asking | agreed | declined
 
@@ -26,10 +27,8 @@ pub view Question() {
         <HandwrittenWords text="This erases the results, the day and the observer's fondness."/>
       </p>
       <footer>
-        <button autofocus on.click={@state = :declined}><Handwritten text="Keep this one"/></button>
-        <button class="erase" on.click={@state = :agreed}>
-          <Handwritten text="Erase and begin again"/>
-        </button>
+        <Button label="Keep this one" autofocus on.press={@state = :declined}/>
+        <Button label="Erase and begin again" class="erase" on.press={@state = :agreed}/>
       </footer>
     </dialog.AlertDialog>
   }
