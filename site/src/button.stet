@@ -7,6 +7,8 @@ import ./handwritten { Handwritten }
 // `on.press` is told whether it was a pointer's.
 pub view Button(label: Str, home: Str? = none, on.press: Bool, ...button) {
   <button
+    // A finger's long press would take the focus too, with no mousedown.
+    on.pointerdown.prevent={}
     on.mousedown.prevent={}
     on.click={
       is_by_pointer = event.click_count > 0
