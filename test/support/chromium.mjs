@@ -73,26 +73,40 @@ class Page {
 
   text(selector) { return this.ask(it => document.querySelector(it)?.textContent, selector) }
 
-  // The middle of a button, in the part of the page that shows.
+  zoom() { return this.ask(() => visualViewport.scale) }
+
+  // The middle of a button, on the screen.
   middleOf(label) {
     return this.ask(label => {
       const box = [...document.querySelectorAll("button")]
         .find(button => button.textContent === label).getBoundingClientRect()
-      const { offsetLeft, offsetTop } = visualViewport
+      const { offsetLeft, offsetTop, scale } = visualViewport
       return [box.x + box.width / 2 - offsetLeft, box.y + box.height / 2 - offsetTop]
+        .map(length => length * scale)
     }, label)
   }
 
-  // Each finger is an [x, y], and `type` is Start, Move, End or Cancel.
-  touch(type, ...fingers) {
-    const touchPoints = fingers.map(([x, y], id) => ({ x, y, id }))
-    return this.send("Input.dispatchTouchEvent", { type: `touch${type}`, touchPoints })
+  // `type` is Start, Move or End, and each finger is an [x, y] on the screen.
+  async touch(type, ...fingers) {
+    const zoom = await this.zoom()
+    const touchPoints = fingers.map(([x, y], id) => ({ x: x / zoom, y: y / zoom, id }))
+    await this.send("Input.dispatchTouchEvent", { type: `touch${type}`, touchPoints })
   }
 
-  async tap(label) {
-    await Promise.all([this.touch("Start", await this.middleOf(label)), this.touch("End")])
+  // Puts fingers down, slides each of them to its place in `to`, and lifts them.
+  async slide(from, to, steps = 10) {
+    await this.touch("Start", ...from)
+    for (let step = 1; step <= steps; step++) {
+      const along = (start, i) => start.map((at, axis) => at + (to[i][axis] - at) * step / steps)
+      await this.touch("Move", ...from.map(along))
+      await this.ask(() => new Promise(done => requestAnimationFrame(() => setTimeout(done))))
+    }
+
+    await this.touch("End")
     await sleep(500)
   }
+
+  async tap(label) { await this.slide([await this.middleOf(label)], [], 0) }
 }
 
 // Opens the page on a notebook with so many trials, and gives it to `test`.
