@@ -32,3 +32,24 @@ await withPage({ width: 390, height: 800, trials: 20, isPhone: true }, async pag
   await page.until(isSignAt, 250, 400)
   assert.deepEqual(await view(page), wholePage)
 })
+
+// Any one element that refuses a pinch could fill the screen, once the page is enlarged.
+const refusingPinch = () => [...document.querySelectorAll("*")]
+  .filter(element => !/auto|manipulation|pinch-zoom/.test(getComputedStyle(element).touchAction))
+  .map(element => element.id || element.tagName)
+
+await withPage({ width: 390, height: 800, trials: 20, isPhone: true }, async page => {
+  for (const label of [null, "Results", "New notebook"]) {
+    if (label) await page.tap(label)
+    assert.deepEqual(await page.ask(refusingPinch), [])
+    for (const y of [15, 250, 450, 650, 770]) {
+      const [together, apart] = [[[150, y], [240, y]], [[70, y], [320, y]]]
+      await page.slide(together, apart)
+      assert.ok(await page.zoom() > 1.2, `it's enlarged at ${y}, after ${label}`)
+      await page.slide([[10, y], [380, y]], together)
+      assert.deepEqual(await view(page), wholePage, `it's whole again at ${y}, after ${label}`)
+    }
+  }
+
+  assert.match(await page.text("section h2"), /^Trial 21, Weekday/)
+})

@@ -109,6 +109,32 @@ test "lifting a finger that was leading, holding still or interrupted isn't a cl
   expect is_on_trial(tab, 2)
 }
 
+test "two fingers never space the buses out, wherever they land and however little they move" {
+  set_time_limit(240s)
+  tab = open_and_let_graze()
+
+  // These are in the field, in the margin, and on "Space them out".
+  spots = [point(700, 560), point(900, 400), point(900, 620)]
+  for first in spots {
+    for second in spots.map(spot => spot + point(40, 10)) {
+      for (mover, last) in [(0, 1), (0, 2), (1, 1), (1, 2), (2, 1), (2, 2)] {
+        tab.finger_down(css("main"), first.x, first.y)
+        tab.finger_down(css("main"), second.x, second.y, finger: 2)
+        if mover == 1 { tab.finger_move(css("main"), first.x - 60.0, first.y) }
+        if mover == 2 {
+          tab.finger_move(css("main"), second.x + 60.0, second.y, finger: 2)
+        }
+
+        for finger in [3 - last, last] { tab.finger_up(finger: finger) }
+        expect is_on_trial(tab, 1)
+      }
+    }
+  }
+
+  tab.tap(field)
+  expect is_on_trial(tab, 2)
+}
+
 test "a mouse can be clicked on the move, but a long drag or a right click isn't a click" {
   set_time_limit(120s)
   tab = open_and_let_graze()
