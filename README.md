@@ -6,6 +6,7 @@ A notebook page on which six buses, believed to be one animal, cannot bear to st
 - **Hold still,** and it curls round the sign, opens its doors and sighs. After two seconds it skips the rest of the trail, and all six hurry alike. Turn the sound on to hear the sigh.
 - **Put the sign on a bus,** and it takes fright. It stands stock-still for half a second with its mirrors tucked in, and its blush fades within two. No bus takes another fright for ten seconds, or any while they're being spaced out, which also ends one. If the pen is free the observer notes it, at most once in a trial. The page doesn't mention this, so that visitors find it for themselves.
 - **Click,** tap or press Space to space the buses out and begin the next trial. A mouse or a finger never leaves a button for Space or Enter to press, and a press that's abandoned makes no difference to them.
+- **Pinch** anywhere to enlarge the page or the results, or to bring the whole of it back. One finger still leads the buses, and two never space them out.
 - **Change the day,** to test the observer's theory. A Weekday's crowds grow to between three and five, and Market day's to between six and eight, if the buses give them time. On Sunday nobody comes, and after 20 seconds on the graph's clock the trial ends with the buses still apart. Changing the day rubs out everyone who's waiting, spaces the buses out and restarts the clock. It raises the trial's number only if a click would have.
 - **Open the results,** for the latest 50 finished trials: each one's day, its time, and how many passengers each bus picked up between the clock's start and the finding. The page is paused until Escape or the Close button puts the sheet away.
 
@@ -17,6 +18,7 @@ The margin graphs the five gaps, stacked, with the top line of the previous fini
 
     stet run --watch    # serves it at http://127.0.0.1:8080, and needs Node 22.15 or later
     stet test           # the page's tests need Chromium
+    stet test --scripts # also drives the built page, for what a page test can't do
     stet prove
     stet release        # writes the site to site/dist
 
@@ -89,6 +91,7 @@ It's proved that any other save has just read what it replaces, and keeps each o
 - The notebook survives a reload. Nonsense, a refusal to save and a second tab are dealt with as is said here. Whatever three tabs do by turns, every saved row stays until it's erased.
 - A caterpillar ripples and puts its feelers out, and the front climbs over the back.
 - The mouse, touch and keys do what's said above. An interrupted touch, other keys, a resize or a hidden tab doesn't start a trial or the study over.
+- On an emulated phone, a pinch anywhere undoes an enlargement, and is never taken for a tap.
 - Mouse, finger and arrow keys each frighten a bus. It's stock-still whether it was rippling, grazing or asleep, and the blush shows on all six. The sheet pauses a fright, the graph's clock doesn't stop for one, and after generated teasing the creature still comes to rest by the sign.
 - Space spaces the buses out after a mouse or a finger has used a button, and presses one that was reached by Tab. An abandoned press, on any button, leaves the focus where it was.
 - The question about a new notebook is handwritten and whole, in windows down to 320 by 568 and 800 by 360, and its words are there for a screen reader.
@@ -115,6 +118,7 @@ A test plays the sigh without an error. Its level was measured by hand, and it s
 - A click does nothing while the gaps are already neat, unless a Sunday's trial has ended. A long drag isn't a click.
 - Spacing out rubs out the stops that the leader has finished with, so that the next trial has none of this one's latecomers. A crowd goes on boarding meanwhile, so the leader may lose little at that trial's first stop.
 - The observer doesn't call it an empty stretch if someone is about to arrive.
+- A pinch's first finger moves the sign, if it lands in the field.
 - The sign keeps a little way inside the field, and stays put while the pointer is in the margin.
 - The buses are slower than a pointer, so they skip the oldest part of a long scribble. Where the trail crosses itself, the front of the creature climbs over the back.
 - While the leader grazes, the rest come on at one steady amble, however fast or slowly you're leading, unless one of them takes fright. They go no faster than that while any other bus does.

@@ -20,7 +20,8 @@ canvas {
   inset: 0;
   width: 100%;
   height: 100%;
-  touch-action: none;
+  /* One finger leads the buses. Two are the browser's, or an enlarged page could never shrink. */
+  touch-action: pinch-zoom;
 }
 
 canvas.holding-sign { cursor: none }

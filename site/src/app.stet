@@ -38,6 +38,7 @@ view Page() {
     tabindex="-1"
     on.keydown={session.key_down(event)}
     on.keyup={session.key_up(event)}
+    on.pointerdown={session.notice_pinch(event)}
   >
     <canvas id="paper" aria-hidden="true" on.mount={await keep_drawn(element, :paper)}></canvas>
     <canvas id="notes" aria-hidden="true" on.mount={await keep_drawn(element, :notes)}></canvas>

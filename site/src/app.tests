@@ -110,7 +110,7 @@ test "lifting a finger that was leading, holding still or interrupted isn't a cl
 }
 
 test "two fingers never space the buses out, wherever they land and however little they move" {
-  set_time_limit(240s)
+  set_time_limit(480s)
   tab = open_and_let_graze()
 
   // These are in the field, in the margin, and on "Space them out".

@@ -12,6 +12,8 @@ pub data Press {
   start: Point,
   began_ms: F64,
   has_strayed: Bool = false,
+  // Whether another finger has been on the page at the same time.
+  is_pinch: Bool = false,
 }
 
 pub fn Press.move(edit self, to: Point) {
@@ -20,6 +22,7 @@ pub fn Press.move(edit self, to: Point) {
 
 // A mouse is often clicked on the move, or slowly.
 pub fn Press.is_click(self, ended_ms: F64) -> Bool {
+  if @is_pinch { return false }
   is_brief = ended_ms - @began_ms <= brief
   if @is_mouse { is_brief or not @has_strayed } else { is_brief and not @has_strayed }
 }

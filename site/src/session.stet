@@ -1,4 +1,5 @@
 // The page's state, the input that changes it, and the clock that moves it on.
+import browser
 import ./arrows { Arrow, Arrows }
 import ./geometry { Point, point }
 import ./layout { Layout }
@@ -120,6 +121,13 @@ pub fn pointer_down(event: PointerEvent) {
   }
 
   pointer_move(event)
+}
+
+// The browser only takes a pinch over once it has moved, so until then a lifted finger would count
+// as a tap. Any finger that joins another isn't "primary", wherever the two are.
+pub fn notice_pinch(event: PointerEvent) {
+  finger = browser.event_of(event.handle)?.as<browser.PointerEvent>() else return
+  if not finger.is_primary and edit @pressed is some(held) { held.is_pinch = true }
 }
 
 // A pointer in the margin is reading the notes, and leaves the sign where it is.

@@ -1,7 +1,8 @@
 // Drives the built page in a real Chromium, by DevTools, for what a page test can't do.
 import { spawn, spawnSync } from "node:child_process"
 import { once } from "node:events"
-import { mkdtempSync, readFileSync, rmSync } from "node:fs"
+import { mkdtempSync, readFileSync } from "node:fs"
+import { rm } from "node:fs/promises"
 import { createServer } from "node:http"
 import { tmpdir } from "node:os"
 import { extname, join } from "node:path"
@@ -94,7 +95,7 @@ class Page {
   }
 
   // Puts fingers down, slides each of them to its place in `to`, and lifts them.
-  async slide(from, to, steps = 10) {
+  async slide(from, to, steps = 6) {
     await this.touch("Start", ...from)
     for (let step = 1; step <= steps; step++) {
       const along = (start, i) => start.map((at, axis) => at + (to[i][axis] - at) * step / steps)
@@ -103,7 +104,7 @@ class Page {
     }
 
     await this.touch("End")
-    await sleep(500)
+    await sleep(400)
   }
 
   async tap(label) { await this.slide([await this.middleOf(label)], [], 0) }
@@ -144,9 +145,11 @@ export async function withPage({ width, height, trials, isPhone = false, flags =
   try {
     await Promise.race([run(), ended.then(() => { throw new Error("Chromium ended early") })])
   } finally {
-    browser.kill()
+    send("Browser.close")
     await ended
     server.close()
-    rmSync(profile, { recursive: true, force: true, maxRetries: 10 })
+
+    // Chromium's helpers may still be writing there for a moment.
+    await rm(profile, { recursive: true, force: true, maxRetries: 10 })
   }
 }
