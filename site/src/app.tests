@@ -1646,3 +1646,64 @@ test "the sheet pauses a fright, and the ten seconds after it" with Luck = Known
   pass_tenths(tab, edit twin, 1)
   expect is_painted(tab, laptop, twin.poses()[0])
 }
+
+// The rows of pixels above the buttons at which a canvas has a color that passes the test.
+fn rows_with(tab: BrowserTab, canvas: Str, x: F64, is_wanted: fn(TestColor) -> Bool) -> List<F64> {
+  foot = tab.bounding_box(css(".controls")).y.to_int_clamped(0, 10_000)
+  List.filled_by(foot, y => F64(y)).filter(y => is_wanted(tab.color_at(canvas, x, y)))
+}
+
+// The rows of the graph's bands, which are a thinner wash than anything else in the margin.
+fn band_rows(tab: BrowserTab, x: F64) -> List<F64> {
+  rows_with(tab, field, x, seen => seen.a == 176).filter(y => bus_painted_at(tab, x, y) is not none)
+}
+
+// In screen pixels. In a short window the upright axis is 16 from here.
+fn margin_left(width: Int, height: Int) -> F64 {
+  plan = Layout(F64(width), F64(height))
+  plan.notes.left * plan.scale
+}
+
+test "in a short window the graph falls, above the latest line of notes and the buttons"
+    with Luck = KnownLuck {} {
+  set_time_limit(480s)
+  (width, height) = each((740, 280), (640, 256), (568, 232), (320, 230))
+  tab = open_window(width, height)
+  finish_trial(tab)
+  left = margin_left(width, height)
+  (early, late) = (band_rows(tab, left + 18.0), band_rows(tab, (left + F64(width)) / 2.0))
+  (some(top), some(bottom)) = (early.first(), early.last()) else panic("the graph is flat")
+
+  // The top line and the level axis each cover up to two of the 24 pixels.
+  expect bottom - top + 1.0 >= 20.0 and late.first() is some(later_top) and later_top > top + 4.0
+  expect [top, bottom].map(y => bus_painted_at(tab, left + 18.0, y)) == [6, 2]
+
+  // The first of the little buses is the lowest thing in the graph.
+  graph_foot = rows_with(tab, field, left + 3.0, seen => seen.a > 0).last() else panic("no key")
+  for _ in 0..6 {
+    wait(1s)
+    ink = [2.0, 5.0, 8.0].flat_map(x => rows_with(tab, css("#notes"), left + x, seen => seen.a > 0))
+    expect not ink.is_empty() and ink.all(y => y > graph_foot)
+    expect colors_above_buttons(tab, 0.0).all(seen => seen.a == 0)
+  }
+
+  window = tab.bounding_box(css("main"))
+  expect tab.bounding_boxes(css(".controls button")).count(box => lies_within(box, window)) == 4
+  expect not tab.overflows_horizontally(css(".controls button"))
+}
+
+test "a window that's too short for the graph has none, and enlarging it shows the whole trial"
+    with Luck = KnownLuck {} {
+  set_time_limit(240s)
+  (width, height) = each((455, 208), (640, 156))
+  tab = open_window(width, height)
+  wait(10s)
+  expect band_rows(tab, margin_left(width, height) + 18.0).is_empty()
+  tab.resize(1366, 768)
+  wait(250ms)
+
+  // The graph's origin is now at (1056, 235). It has 14 pixels to a second, and 8.5 to a square.
+  expect is_on_trial(tab, 1) and bus_painted_at(tab, 1060.0, 72.0) == 6
+  expect List.filled_by(10, second => band_rows(tab, 1060.0 + 14.0 * F64(second)).size > 40)
+    == List.filled(10, true)
+}
