@@ -11,8 +11,10 @@ import ./ink {
 }
 import ./script { write, write_centered }
 
-// The axes run from 0 to `seconds` and `squares`.
+// The axes run from 0 to `seconds` and `squares`. In an area that was inside out, closing gaps
+// would seem to grow.
 data Plot { area: Area, seconds: Int, squares: Int }
+  where area.top < area.bottom and area.left < area.right
 
 fn Plot.new(area: Area, run: Trial, previous: Trial? = none) -> Plot {
   var plot = Plot { area, seconds: 20, squares: 20 }
@@ -39,10 +41,15 @@ fn Plot.edge(self, run: Trial, count: Int) -> List<Point> {
 
 pub fn title(run: Trial) -> Text { "Trial {run.number}, {run.day.title}: gaps, in squares" }
 
+// The title goes above the axes, and the key below. This is in units of the lettering.
+fn axes_in(area: Area, lettering: F64) -> Area {
+  (width, height) = (area.width() / lettering, area.height() / lettering)
+  Area { left: 20, top: 34, right: width - 4.0, bottom: height - 50.0 }
+}
+
 pub fn draw(pen: Pen, area: Area, lettering: F64, run: Trial, previous: Trial?, gaps: [Int]) {
   (width, height) = (area.width() / lettering, area.height() / lettering)
-  axes = Area { left: 20, top: 34, right: width - 4.0, bottom: height - 50.0 }
-  plot = Plot(axes, run, previous: previous)
+  plot = Plot(axes_in(area, lettering), run, previous: previous)
   placed(pen, area.at(0, 0), 0.0, lettering, () => {
     write(pen, title(run), point(0, 17), min(0.82, width / handwriting.width(title(run))))
     draw_bands(pen, plot, run)

@@ -1,3 +1,4 @@
+import ../layout { Layout }
 import ../rules/convoy { Convoy }
 
 test "the bands are stacked to scale, with time across and squares up" {
@@ -27,4 +28,31 @@ test "the axes hold the pencil line too" {
   for _ in 0..31 * 60 { earlier.record(buses) }
   plot = Plot(Area { left: 0, top: 0, right: 400, bottom: 200 }, Trial(2), previous: earlier)
   expect plot.seconds == 40 and plot.squares == 23
+}
+
+// The lines are 0 at the bottom, and the axis is long enough to keep its two figures apart.
+fn expect_readable_graph(width: Int, height: Int) {
+  plan = Layout(F64(width), F64(height))
+  area = plan.graph
+  plot = Plot(axes_in(area, plan.lettering), Trial(1))
+  (closed, neat) = (plot.at(0, 0), plot.at(0, 20 * square))
+  expect (closed.y - neat.y) * plan.lettering * plan.scale >= 24.0
+  expect plan.page.has(area.at(0, 0)) and plan.page.has(area.at(1, 1))
+  expect area.bottom < plan.notes.top or area.right < plan.notes.left
+
+  // The buttons take 104 pixels in two rows, or 54 in one.
+  buttons_top = F64(height) - (if plan.is_wide() { 104.0 } else { 54.0 })
+  expect max(area.bottom, plan.notes.bottom) * plan.scale < buttons_top
+}
+
+test "in every small window, the graph is 24 pixels tall or more, the right way up, and in the clear" {
+  for width in 0..=900 by 4 {
+    for height in 0..=420 { expect_readable_graph(width, height) }
+  }
+}
+
+type Pixels = Int where 0 <= it <= 8000
+
+test "the same is true of the graph in a window of any size" (width: Pixels, height: Pixels) {
+  expect_readable_graph(width, height)
 }

@@ -93,3 +93,28 @@ test "the margin has room for all of a Sunday's finding, with its afterthought" 
     expect shown.map(row => row.text).join(" ").ends_with(texts.join(" "))
   }
 }
+
+type Width = Int where 320 <= it <= 1400
+type Height = Int where 230 <= it <= 500
+
+test "in a short window, the latest line is always whole, and the pen stays in the margin" (
+  said: Remark,
+  next: Remark,
+  window: (Width, Height),
+) {
+  plan = Layout(F64(window.0), F64(window.1))
+  (width, height) = (plan.notes.width() / plan.lettering, plan.notes.height() / plan.lettering)
+  var notes = written_up([said, next])
+  for ticks in 1..300 {
+    notes[1].ticks = ticks
+    shown = set_out(notes, width, height)
+    latest = set_out(notes, width, 10_000).last() else panic("the first note is finished")
+    expect shown.last() is some(row)
+      and (row.text, row.letters_written) == (latest.text, latest.letters_written)
+      and 16.0 <= row.baseline <= height - 6.0
+
+    grip = grip_for(shown, notes[1], height)
+    expect lowest(shadow, grip.nib, grip.slope + shadow_angle) <= height
+    expect -lowest(barrel, -grip.nib, -grip.slope) >= -6.0
+  }
+}
