@@ -14,7 +14,7 @@ The results, the day and the observer's fondness are kept in the browser, and a 
 
 Once another tab has changed the saved notebook, this one saves nothing over it. It goes on with its own copy, and its sheet says so until a reload takes the other up. Merely opening a tab isn't a change. Agreeing to "New notebook" erases from any tab, and that tab then saves again.
 
-The margin graphs the five gaps, stacked, with the top line of the previous finished trial in pencil. Under the graph the observer takes notes, and by the ninth time that they find each other is past being objective.
+The margin graphs the five gaps, stacked, with the top line of the previous finished trial in pencil. Under the graph the observer takes notes, and by the ninth time that they find each other is past being objective. Any window of at least 320 by 230 has the graph, with an upright axis of 24 pixels or more, and at least the latest line of notes. A smaller one may have no room for the graph, which is then left out until the window grows.
 
     stet run --watch    # serves it at http://127.0.0.1:8080, and needs Node 22.15 or later
     stet test           # the page's tests need Chromium
@@ -75,7 +75,7 @@ It's proved that "New notebook" erases nothing until its question reports a yes.
 
 It's proved that any other save has just read what it replaces, and keeps each of its rows unless there are 50 newer ones. It's also proved that a save is held back just when the tab has found a notebook there that isn't the one it left. The first relies on a tab's notebook having the rows that it last saved or opened with, which is checked on every call. What counts as readable, and saving at each change, are only tested.
 
-**These are checked as it runs,** by a panic: a stop only opens ahead of the leader, no sigh begins while the sound is off, and a tab never saves a notebook that has lost rows of its own.
+**These are checked as it runs,** by a panic: a stop only opens ahead of the leader, no sigh begins while the sound is off, the graph's axes are never inside out, and a tab never saves a notebook that has lost rows of its own.
 
 **These are only tested.**
 
@@ -96,6 +96,7 @@ It's proved that any other save has just read what it replaces, and keeps each o
 - Space spaces the buses out after a mouse or a finger has used a button, and presses one that was reached by Tab. An abandoned press, on any button, leaves the focus where it was.
 - The question about a new notebook is handwritten and whole, in windows down to 320 by 568 and 800 by 360, and its words are there for a screen reader.
 - The heading and the instructions fit in the field, in a window of any shape.
+- In a window of any size, a graph that's drawn has 0 at the bottom, and is clear of its title, the notes and the buttons. From 320 by 230 up it's always drawn, and the latest line of notes is whole.
 - Older notes leave the margin whole, and the pen keeps clear of the buttons.
 - The finding is written in red, with its trial's number.
 - The buses, both apart and together, the passengers and their hop, the near and far doors, the sign, its dotted trail, the tire prints, the smudges, the puffs of breath, the graph with its figures and pencil line are drawn where they should be. The tests read the canvas's pixels, and know a passenger behind a balloon by their legs.
@@ -123,7 +124,7 @@ A test plays the sigh without an error. Its level was measured by hand, and it s
 - The buses are slower than a pointer, so they skip the oldest part of a long scribble. Where the trail crosses itself, the front of the creature climbs over the back.
 - While the leader grazes, the rest come on at one steady amble, however fast or slowly you're leading, unless one of them takes fright. They go no faster than that while any other bus does.
 - The sign counts as still once it has moved less than three fifths of a square in three quarters of a second, so the creature may curl up round one that only creeps.
-- A note that's taller than the whole margin, in a tiny window, shows its last lines.
+- A note that's taller than the whole margin, in a short window, moves up a line at a time as it's written. The pen is smaller there too.
 - The graph's clock stops while they sleep.
 - The sign is on a bus if its foot is anywhere in the bus's picture, from the wheels to the roof. If the two meet head on, an arrow key or a brisk pointer frightens the bus. With a slow pointer, it depends on whose step closed the gap.
 - People go on boarding during a fright. So the leader loses less at a stop if another bus halts the creature meanwhile.

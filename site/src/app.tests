@@ -956,11 +956,12 @@ test "all four buttons are whole, below the margin's writing, and stay put as th
   (width, height) = each((1366, 768), (390, 800), (800, 360), (320, 568), (500, 480))
   tab = open_window(width, height)
   plan = Layout(F64(width), F64(height))
+  graph = plan.graph else panic("there's no graph")
   buttons = tab.bounding_boxes(css(".controls button"))
   expect buttons.size == 4
   for box in buttons {
     expect box.x >= (if plan.is_wide() { plan.field.right * plan.scale } else { 0.0 })
-    expect box.y >= max(plan.notes.bottom, plan.graph.bottom) * plan.scale
+    expect box.y >= max(plan.notes.bottom, graph.bottom) * plan.scale
     expect box.x + box.width <= F64(width) and box.y + box.height <= F64(height)
     expect min(box.width, box.height) >= 44.0 and buttons.count(other => other.overlaps(box)) == 1
   }

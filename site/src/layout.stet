@@ -6,6 +6,12 @@ import ./geometry { Area, Point, point }
 const one_row_of_buttons = 62.0
 const two_rows_of_buttons = 112.0
 
+// These are in units of the lettering, each of which is at least 0.8 of a screen pixel. They leave
+// the graph an upright axis of over 24 pixels, and the notes one line.
+const least_graph_width = 100.0
+const least_graph_height = 115.0
+const least_notes_height = 23.0
+
 pub data Layout {
   // Screen pixels to a page unit.
   scale: F64,
@@ -13,7 +19,8 @@ pub data Layout {
   lettering: F64,
   page: Area,
   field: Area,
-  graph: Area,
+  // It's none in a window that has no room for it. The notes then have the whole margin.
+  graph: Area?,
   notes: Area,
 }
 
@@ -43,15 +50,16 @@ fn with_margin_beside(page: Area, scale: F64) -> Layout {
     bottom: page.bottom - two_rows_of_buttons / scale,
   }
 
-  graph = Area { ..margin, bottom: margin.top + min(230.0 * lettering, margin.height() * 0.5) }
-  Layout {
-    scale,
-    lettering,
-    page,
-    field,
-    graph,
-    notes: Area { ..margin, top: graph.bottom + 16.0 },
+  // In a short window the graph takes more than its half, and then moves up to leave the notes
+  // room.
+  height = (margin.height() * 0.5).clamp(least_graph_height * lettering, 230.0 * lettering)
+  notes_top = min(margin.top + height + 16.0, margin.bottom - least_notes_height * lettering)
+  graph = Area { ..margin, top: notes_top - 16.0 - height, bottom: notes_top - 16.0 }
+  if graph.top < 0.0 or graph.width() < least_graph_width * lettering {
+    return Layout { scale, lettering, page, field, graph: none, notes: margin }
   }
+
+  Layout { scale, lettering, page, field, graph, notes: Area { ..margin, top: notes_top } }
 }
 
 fn with_margin_below(page: Area, scale: F64) -> Layout {
@@ -60,6 +68,11 @@ fn with_margin_below(page: Area, scale: F64) -> Layout {
   field = Area { ..page, bottom: max(bottom - 240.0 * lettering, page.bottom / 2.0) }
   margin = Area { left: 18.0, top: field.bottom + 18.0, right: page.right - 14.0, bottom }
   graph = Area { ..margin, right: margin.at(0.44, 0.0).x }
+  if graph.height() < least_graph_height * lettering
+      or graph.width() < least_graph_width * lettering {
+    return Layout { scale, lettering, page, field, graph: none, notes: margin }
+  }
+
   Layout {
     scale,
     lettering,

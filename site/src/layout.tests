@@ -3,7 +3,8 @@ fn are_apart(a: Area, b: Area) -> Bool { a.right <= b.left or a.bottom <= b.top 
 test "on phones and monitors, the field, the graph and the notes each have room of their own" {
   (width, height) = each((320, 568), (390, 800), (844, 390), (800, 800), (1280, 720), (3440, 1440))
   layout = Layout(F64(width), F64(height))
-  expect are_apart(layout.field, layout.graph) and are_apart(layout.graph, layout.notes)
+  graph = layout.graph else panic("there's no graph")
+  expect are_apart(layout.field, graph) and are_apart(graph, layout.notes)
   expect layout.page.has(layout.notes.at(1.0, 1.0))
   expect min(layout.field.width(), layout.field.height()) >= 500.0
   expect layout.notes.height() >= 150.0 * layout.lettering
@@ -22,9 +23,8 @@ test "making room in a short window leaves the layout of these four alone" {
   (width, height) = each((800, 360), (320, 568), (390, 800), (1366, 768))
   layout = Layout(F64(width), F64(height))
   var edges: List<F64> = [layout.field.right, layout.field.bottom]
-  for area in [layout.graph, layout.notes] {
-    edges += [area.left, area.top, area.right, area.bottom]
-  }
+  graph = layout.graph else panic("there's no graph")
+  for area in [graph, layout.notes] { edges += [area.left, area.top, area.right, area.bottom] }
 
   expect edges.map(edge => (edge * layout.scale).round()) == corners(width, height)
 }

@@ -48,7 +48,10 @@ fn draw(pen: Pen, sheet: Sheet, plan: Layout, today: Study) {
       notes.draw(pen, plan.notes, plan.lettering, today.journal.begun())
     }
     :field => {
-      graph.draw(pen, plan.graph, plan.lettering, today.trial, today.previous, today.gaps())
+      if plan.graph is some(area) {
+        graph.draw(pen, area, plan.lettering, today.trial, today.previous, today.gaps())
+      }
+
       field.draw(pen, today)
     }
   }

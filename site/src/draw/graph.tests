@@ -30,10 +30,14 @@ test "the axes hold the pencil line too" {
   expect plot.seconds == 40 and plot.squares == 23
 }
 
-// The lines are 0 at the bottom, and the axis is long enough to keep its two figures apart.
+// Only a window that's under 320 by 230 may go without one.
 fn expect_readable_graph(width: Int, height: Int) {
   plan = Layout(F64(width), F64(height))
-  area = plan.graph
+  area = plan.graph else {
+    expect width < 320 or height < 230
+    return
+  }
+
   plot = Plot(axes_in(area, plan.lettering), Trial(1))
   (closed, neat) = (plot.at(0, 0), plot.at(0, 20 * square))
   expect (closed.y - neat.y) * plan.lettering * plan.scale >= 24.0

@@ -14,6 +14,9 @@ const note_spacing = 10.0
 const usual_slope = 0.66
 const shadow_angle = 0.2
 
+// A margin that's shorter than this has a smaller pen, which can tip up without reaching the graph.
+const pen_room = 56.0
+
 const barrel = taper(42, 6.2, 135, 4.6)
 const shadow = taper(0, 0.5, 128, 8)
 
@@ -33,17 +36,20 @@ fn set_out(notes: [Note], width: F64, height: F64) -> List<Line> {
     }
 
     // They leave whole, and only a note that's taller than the margin loses its first lines.
-    needed = tops.first_where(top => y - top <= height) else (y - height)
+    needed = tops.first_where(top => y - top <= height) else (y - height + height % line_height)
     scroll += (needed - scroll) * ease(0.0, F64(reaching_ticks), F64(note.ticks))
     y += note_spacing
   }
 
+  // The latest line stays on the paper until the next is begun.
+  lines.retain(row => row.letters_written > 0.0)
+  if lines.last() is some(latest) { scroll = min(scroll, latest.baseline - 16.0) }
   for edit row in lines { row.baseline -= scroll }
-  lines.filter(row => row.baseline > 0.0 and row.letters_written > 0.0)
+  lines.filter(row => row.baseline > 0.0)
 }
 
 // How the pen is held. `away` goes from 0, on the paper, to 1, out of sight.
-data Grip { nib: Point, slope: F64, away: F64 }
+data Grip { nib: Point, slope: F64, size: F64, away: F64 }
 
 fn grip_for(lines: [Line], latest: Note, height: F64) -> Grip {
   var nib = lines.last().map(row => end_of(row)) else point(0, -line_height)
@@ -54,7 +60,8 @@ fn grip_for(lines: [Line], latest: Note, height: F64) -> Grip {
 
   // The buttons are below the margin, so toward its foot the pen tips up to keep clear of them.
   nib.y = min(nib.y, height - 1.0)
-  Grip { nib, slope: min(usual_slope, (height - nib.y - 40.0) / 115.0), away }
+  size = min(1.0, height / pen_room)
+  Grip { nib, slope: min(usual_slope, ((height - nib.y) / size - 40.0) / 115.0), size, away }
 }
 
 // The point where the writing leaves off.
@@ -66,6 +73,7 @@ fn end_of(row: Line) -> Point {
 pub fn draw(pen: Pen, area: Area, lettering: F64, notes: [Note]) {
   latest = notes.last() else return
   height = area.height() / lettering
+  if height < line_height { return }
   lines = set_out(notes, area.width() / lettering, height)
   grip = grip_for(lines, latest, height)
   placed(pen, area.at(0, 0), 0.0, lettering, () => {
@@ -83,11 +91,11 @@ fn draw_line(pen: Pen, row: Line) {
 }
 
 fn draw_fountain_pen(pen: Pen, grip: Grip) {
-  placed(pen, grip.nib, grip.slope + shadow_angle, 1.0, () => {
+  placed(pen, grip.nib, grip.slope + shadow_angle, grip.size, () => {
     wash(pen, shadow, "rgb(60 62 90 / 0.12)")
   })
 
-  placed(pen, grip.nib, grip.slope, 1.0, () => {
+  placed(pen, grip.nib, grip.slope, grip.size, () => {
     shape(
       pen,
       [point(0, 0), point(14, -4.5), point(21, -3), point(21, 3), point(14, 4.5)],

@@ -114,7 +114,9 @@ test "in a short window, the latest line is always whole, and the pen stays in t
       and 16.0 <= row.baseline <= height - 6.0
 
     grip = grip_for(shown, notes[1], height)
-    expect lowest(shadow, grip.nib, grip.slope + shadow_angle) <= height
-    expect -lowest(barrel, -grip.nib, -grip.slope) >= -6.0
+    (held, cast) = (barrel.map(spot => spot * grip.size), shadow.map(spot => spot * grip.size))
+    expect lowest(cast, grip.nib, grip.slope + shadow_angle) <= height
+    expect lowest(held, grip.nib, grip.slope) <= height
+    expect -lowest(held, -grip.nib, -grip.slope) >= -6.0
   }
 }
