@@ -59,4 +59,12 @@ await withPage({ width: 1366, height: 768, trials: 3, flags }, async (page, brow
   // The sleeping buses breathe, and their smudges fade.
   assert.ok(after.field.painted > 0.8 * before.field.painted)
   assert.deepEqual(await trialAndGaps(page), trial)
+
+  // Behind the results nothing moves, so every canvas has to be just as it was, however often.
+  await page.tap("Results")
+  const paused = await page.ask(measureCanvases)
+  for (const time of ["second", "third"]) {
+    await restartGraphics(page, browser)
+    assert.deepEqual(await page.ask(measureCanvases), paused, `after the ${time} restart`)
+  }
 })
