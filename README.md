@@ -95,6 +95,7 @@ It's proved that any other save has just read what it replaces, and keeps each o
 - Mouse, finger and arrow keys each frighten a bus. It's stock-still whether it was rippling, grazing or asleep, and the blush shows on all six. The sheet pauses a fright, the graph's clock doesn't stop for one, and after generated teasing the creature still comes to rest by the sign.
 - Space spaces the buses out after a mouse or a finger has used a button, and presses one that was reached by Tab. An abandoned press, on any button, leaves the focus where it was.
 - The question about a new notebook is handwritten and whole, in windows down to 320 by 568 and 800 by 360, and its words are there for a screen reader.
+- When the browser's graphics restart, every canvas is redrawn within two frames of its recovering, even behind the sheet, and the trial goes on.
 - The heading and the instructions fit in the field, in a window of any shape.
 - In a window of any size, a graph that's drawn has 0 at the bottom, and is clear of its title, the notes and the buttons. From 320 by 230 up it's always drawn, and the latest line of notes is whole.
 - Older notes leave the margin whole, and the pen keeps clear of the buttons.

@@ -13,11 +13,15 @@ import ./study { Study }
 
 pub type Sheet = paper | notes | field
 
+// When the browser's graphics restart, it gives each canvas back blank.
+var restorations = 0
+
 pub fn keep_drawn(canvas: HTMLCanvasElement, sheet: Sheet) {
   pen = canvas.get_context("2d") else return
-  var drawn: (Layout, F64, Int, Int)? = none
+  canvas.on_contextrestored(_ => @restorations += 1)
+  var drawn: (Layout, F64, Int, Int, Int)? = none
   loop {
-    wanted = (session.plan, sharpness(), session.notebooks_begun, revision(sheet))
+    wanted = (session.plan, sharpness(), @restorations, session.notebooks_begun, revision(sheet))
     if drawn != wanted {
       wipe(pen)
       draw(pen, sheet, session.plan, session.today)
