@@ -4,8 +4,8 @@ A notebook page on which six buses, believed to be one animal, cannot bear to st
 
 - **Lead it.** Your pointer is a bus stop sign, and the buses follow its trail. A finger or the arrow keys will do too, and the briefest tap of an arrow moves the sign a square. The first bus stops for the crowds, the rest find only latecomers, and in twenty or thirty seconds they're a caterpillar. If it catches up with a sign that's still moving, it walks round it, and goes on grazing.
 - **Hold still,** and it curls round the sign, opens its doors and sighs. After two seconds it skips the rest of the trail, and all six hurry alike. Turn the sound on to hear the sigh.
-- **Put the sign on a bus,** and it takes fright. It stands stock-still for half a second with its mirrors tucked in, and its blush fades within two. No bus takes another fright for ten seconds, or any while they're being spaced out, which also ends one. If the pen is free the observer notes it, at most once in a trial. The page doesn't mention this, so that visitors find it for themselves.
-- **Click,** tap or press Space to space the buses out and begin the next trial. A mouse or a finger never leaves a button for Space or Enter to press, and a press that's abandoned makes no difference to them.
+- **Put the sign on a bus,** and it takes fright. It stands for half a second with its mirrors tucked in, and its blush fades within two. The other five stand too, unless it's at a stop, where it was standing anyway. No bus takes another fright for ten seconds, or any while they're being spaced out, which also ends one. If the pen is free the observer notes it, at most once in a trial. The page doesn't mention this, so that visitors find it for themselves.
+- **Click,** tap or press Space to space the buses out and begin the next trial. Space doesn't press a button again after a mouse or a finger has used it, and a press that's abandoned makes no difference to Space or Enter.
 - **Pinch** anywhere to enlarge the page or the results, or to bring the whole of it back. One finger still leads the buses, and two never space them out.
 - **Change the day,** to test the observer's theory. A Weekday's crowds grow to between three and five, and Market day's to between six and eight, if the buses give them time. On Sunday nobody comes, and after 20 seconds on the graph's clock the trial ends with the buses still apart. Changing the day rubs out everyone who's waiting, spaces the buses out and restarts the clock. It raises the trial's number only if a click would have.
 - **Open the results,** for the latest 50 finished trials: each one's day, its time, and how many passengers each bus picked up between the clock's start and the finding. The page is paused until Escape or the Close button puts the sheet away.
@@ -24,13 +24,11 @@ The margin graphs the five gaps, stacked, with the top line of the previous fini
 
 It's written in Stet, whose pages are experimental. This one has only been tried in Chromium.
 
-## A question for the owner
-
-Should the other five stand too when one takes fright? They do, because a bus that stood alone would close the gap behind it with nobody to pick up, even on Sunday. The exception is a bus that's at a stop, which is standing anyway, so the rest come on as usual.
-
 ## The rules that it keeps
 
-Nothing draws one bus toward another. All six are given the same stride, and a bus loses ground by standing while people get on. Even curling up closes no gap, since the ring is cut to fit the creature. Nor does a fright. Only the visitor's moving the sign onto a bus causes one, there are never two within ten seconds, and each one ends.
+Nothing draws one bus toward another. All six are given the same stride, and a bus loses ground by standing while people get on. Even curling up closes no gap, since the ring is cut to fit the creature. Nor does a fright. Only the visitor's moving the sign causes one, there are never two within ten seconds, and each one ends.
+
+The page drops saved results only if the visitor agrees, they pass 50 rows, or they can't be read. The graph never shows closing gaps as growing.
 
 **These are proved,** of the `Study` that the page keeps, through every move of the sign, resize, click, change of day and tick. A tick is a sixtieth of a second, and the stride is how far a bus may go in one.
 
@@ -73,7 +71,7 @@ Nothing draws one bus toward another. All six are given the same stride, and a b
 
 It's proved that "New notebook" erases nothing until its question reports a yes. Showing the question, and what counts as a yes, are only tested. A notebook that can't be read is replaced without asking.
 
-It's proved that any other save has just read what it replaces, and keeps each of its rows unless there are 50 newer ones. It's also proved that a save is held back just when the tab has found a notebook there that isn't the one it left. The first relies on a tab's notebook having the rows that it last saved or opened with, which is checked on every call. What counts as readable, and saving at each change, are only tested.
+It's proved that any other save has just read what it replaces, and keeps each of its rows unless there are 50 newer ones. It's also proved that a save is held back just when the tab has found a notebook there that isn't the one it left. The first relies on a tab's notebook having the rows that it last saved or opened with, which is checked on every call. What counts as readable or as keeping a row, saving at each change, and the sheet's notice are only tested. No proof covers two tabs that save at the same instant.
 
 **These are checked as it runs,** by a panic: a stop only opens ahead of the leader, no sigh begins while the sound is off, the graph's axes are never inside out, and a tab never saves a notebook that has lost rows of its own.
 
@@ -92,7 +90,7 @@ It's proved that any other save has just read what it replaces, and keeps each o
 - A caterpillar ripples and puts its feelers out, and the front climbs over the back.
 - The mouse, touch and keys do what's said above. An interrupted touch, other keys, a resize or a hidden tab doesn't start a trial or the study over.
 - On an emulated phone, a pinch anywhere undoes an enlargement, and is never taken for a tap.
-- Mouse, finger and arrow keys each frighten a bus. It's stock-still whether it was rippling, grazing or asleep, and the blush shows on all six. The sheet pauses a fright, the graph's clock doesn't stop for one, and after generated teasing the creature still comes to rest by the sign.
+- Mouse, finger and arrow keys each frighten a bus. Unless another passes beneath it, it's stock-still whether it was rippling, grazing or asleep, and the blush shows on all six. The sheet pauses a fright, the graph's clock doesn't stop for one, and after generated teasing the creature still comes to rest by the sign.
 - Space spaces the buses out after a mouse or a finger has used a button, and presses one that was reached by Tab. An abandoned press, on any button, leaves the focus where it was.
 - The question about a new notebook is handwritten and whole, in windows down to 320 by 568 and 800 by 360, and its words are there for a screen reader.
 - When the browser's graphics restart, every canvas is redrawn within two frames of its recovering, even behind the sheet, and the trial goes on.
@@ -113,6 +111,11 @@ A test plays the sigh without an error. Its level was measured by hand, and it s
 - A click in the margin does nothing.
 - Shrinking the window may leave an open stop outside the field.
 - A reload forgets the graph's pencil line.
+- A bus that drives under a moving or trembling sign, even head on, may take fright or not.
+- A frightened bus keeps its place on the track, but may rise or settle as another passes beneath it.
+- A tap on a bus is still a click, and so is the second half of a double click on Close.
+- A resize may wake the creature, and the graph's clock then runs.
+- A screen reader gets the heading without its corrections.
 
 ## Where the brief was silent
 
@@ -127,7 +130,7 @@ A test plays the sigh without an error. Its level was measured by hand, and it s
 - The sign counts as still once it has moved less than three fifths of a square in three quarters of a second, so the creature may curl up round one that only creeps.
 - A note that's taller than the whole margin, in a short window, moves up a line at a time as it's written. The pen is smaller there too.
 - The graph's clock stops while they sleep.
-- The sign is on a bus if its foot is anywhere in the bus's picture, from the wheels to the roof. If the two meet head on, an arrow key or a brisk pointer frightens the bus. With a slow pointer, it depends on whose step closed the gap.
+- The sign is on a bus if its foot is anywhere in the bus's picture, from the wheels to the roof.
 - People go on boarding during a fright. So the leader loses less at a stop if another bus halts the creature meanwhile.
 - The ten seconds between frights begin when the half second is up. Spacing out, a change of day and a new notebook don't shorten them, but a reload forgets them.
 - A fright is noted if the pen is free at any time in its half second. One that's missed leaves the note for a later one.
@@ -144,7 +147,7 @@ A test plays the sigh without an error. Its level was measured by hand, and it s
 
 ## The code
 
-It's all in site/src.
+It's all in site/src. The scripts in test/ try a pinch, a long press and a restart of the graphics, in Chromium.
 
 | Where | What |
 |-|-|
@@ -159,6 +162,6 @@ It's all in site/src.
 | luck.stet | The seed, which a page test can choose. |
 | button.stet | Every button, and what a pointer's press does to the focus. |
 | press.stet, arrows.stet | What counts as a click, and how far the arrow keys carry the sign. |
-| session.stet, app.stet | The state, the input and the markup, which repeats the writing for screen readers. |
+| session.stet, app.stet | The state, the input and the markup, which repeats the writing for screen readers, but for the heading's corrections. |
 
 The page uses the starter's look, widgets/dialog and extra/data_table. It leaves out widgets/shortcuts, which runs a command for each press of a key, because the arrows here have to be held. It asks its question in an `AlertDialog`, since `dialog.confirm` only shows plain type. It also leaves out `storage.slot`, which follows what other tabs save, because a study's rows mustn't change under it.

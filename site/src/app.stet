@@ -82,7 +82,7 @@ view Controls() {
   </div>
 }
 
-// The handwriting again, as text for a screen reader.
+// The handwriting again, as text for a screen reader. It leaves out the heading's corrections.
 view Transcript() {
   live graph_title = graph.title(session.today.trial)
   live in_pencil = session.today.previous.map(graph.pencil_label)
