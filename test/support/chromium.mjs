@@ -66,10 +66,9 @@ class Page {
     throw new Error(`it never came true that ${question}`)
   }
 
-  async load(address) {
-    await this.ask(() => { window.isStale = true })
-    await (address ? this.send("Page.navigate", { url: address }) : this.send("Page.reload"))
-    await this.until(() => !window.isStale && document.querySelector("#gaps") !== null)
+  async load(url) {
+    await this.send("Page.navigate", { url })
+    await this.until(() => document.querySelector("#gaps") !== null)
   }
 
   text(selector) { return this.ask(it => document.querySelector(it)?.textContent, selector) }
@@ -136,9 +135,10 @@ export async function withPage({ width, height, trials, isPhone = false, flags =
     const screen = { width, height, deviceScaleFactor: 1, mobile: isPhone }
     await page.send("Emulation.setDeviceMetricsOverride", screen)
     await page.send("Emulation.setTouchEmulationEnabled", { enabled: true, maxTouchPoints: 5 })
-    await page.load(`http://127.0.0.1:${server.address().port}/`)
+    const address = `http://127.0.0.1:${server.address().port}/`
+    await page.load(address)
     await page.ask(text => localStorage.setItem("notebook", text), notebookAfter(trials))
-    await page.load()
+    await page.load(address)
     await test(page, send)
   }
 

@@ -1,5 +1,6 @@
 import ../layout { Layout }
 import ../rules/convoy { Convoy }
+import ../rules/day { Day }
 
 test "the bands are stacked to scale, with time across and squares up" {
   var run = Trial(1), buses = Convoy(0)
@@ -53,6 +54,12 @@ test "in every small window, the graph is 24 pixels tall or more, the right way 
   for width in 0..=900 by 4 {
     for height in 0..=420 { expect_readable_graph(width, height) }
   }
+}
+
+test "the title's lowest stroke is above the axis, its top figure and a Sunday's ring" {
+  axes = axes_in(Area { left: 0, top: 0, right: 266, bottom: 115 }, 1.0)
+  strokes = handwriting.strokes(title(Trial(1, day: each(Day.all))))
+  expect strokes.all(stroke => stroke.all(spot => 17.0 + 0.82 * spot.y < axes.top - 8.0))
 }
 
 type Pixels = Int where 0 <= it <= 8000
