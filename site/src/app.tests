@@ -18,7 +18,6 @@ with test_tabs
 
 const field = css("#field")
 const neat = "4, 4, 4, 4, 4"
-const sign_red = TestColor { r: 191, g: 59, b: 47, a: 255 }
 const lamplight = TestColor { r: 242, g: 201, b: 76, a: 255 }
 const paper_white = TestColor { r: 252, g: 247, b: 232, a: 255 }
 const pencil_gray = TestColor { r: 95, g: 91, b: 87, a: 255 }
@@ -50,195 +49,14 @@ fn open_and_let_graze() -> BrowserTab {
   tab
 }
 
-fn is_sign_at(tab: BrowserTab, x: F64, y: F64) -> Bool {
-  tab.color_at(field, x, y - 58.0) == sign_red
-}
-
-test "the sign is drawn at the pointer, and stays put while the pointer is in the margin" {
-  set_time_limit(120s)
-  tab = open_notebook()
-  tab.point_at(field, 300.0, 200.0)
-  wait(750ms)
-  expect is_sign_at(tab, 300.0, 200.0) and tab.count(css(".holding-sign")) == 1
-  tab.point_at(field, 1000.0, 400.0)
-  wait(500ms)
-  expect is_sign_at(tab, 300.0, 200.0) and tab.count(css(".holding-sign")) == 0
-}
-
 test "a screen reader is given the same heading and instructions as are on the paper" {
   set_time_limit(120s)
   expect open_notebook().texts(css("section > h1, h1 ~ p:not(#gaps)"))
     == [heading.title, heading.description, heading.method.join(" ")]
 }
 
-type Way = click | double_click | tap | button | space
-
-test "each way of spacing the buses out begins one new trial" {
-  set_time_limit(120s)
-  tab = open_and_let_graze()
-  match each(Way.all) {
-    :click => tab.click(field)
-    :double_click => tab.double_click(field)
-    :tap => tab.tap(field)
-    :button => tab.click("Space them out")
-    :space => tab.press("space")
-  }
-
-  expect is_on_trial(tab, 2)
-  expect becomes_true(1s, () => gaps(tab) == neat)
-}
-
-test "lifting a finger that was leading, holding still or interrupted isn't a click" {
-  set_time_limit(120s)
-  tab = open_and_let_graze()
-  tab.finger_down(field, 300.0, 300.0)
-  tab.finger_move(field, 400.0, 300.0)
-  tab.finger_move(field, 300.0, 300.0)
-  tab.finger_up()
-
-  tab.finger_down(field, 300.0, 300.0)
-  tab.finger_down(field, 500.0, 300.0, finger: 2)
-  tab.finger_up(finger: 2)
-  wait(1s)
-  tab.finger_up()
-
-  tab.finger_down(field, 300.0, 300.0)
-  tab.cancel_touch()
-  expect is_on_trial(tab, 1)
-  tab.tap(field)
-  expect is_on_trial(tab, 2)
-}
-
-test "two fingers never space the buses out, wherever they land and however little they move" {
-  set_time_limit(480s)
-  tab = open_and_let_graze()
-
-  // These are in the field, in the margin, and on "Space them out".
-  spots = [point(700, 560), point(900, 400), point(900, 620)]
-  for first in spots {
-    for second in spots.map(spot => spot + point(40, 10)) {
-      for (mover, last) in [(0, 1), (0, 2), (1, 1), (1, 2), (2, 1), (2, 2)] {
-        tab.finger_down(css("main"), first.x, first.y)
-        tab.finger_down(css("main"), second.x, second.y, finger: 2)
-        if mover == 1 { tab.finger_move(css("main"), first.x - 60.0, first.y) }
-        if mover == 2 {
-          tab.finger_move(css("main"), second.x + 60.0, second.y, finger: 2)
-        }
-
-        for finger in [3 - last, last] { tab.finger_up(finger: finger) }
-        expect is_on_trial(tab, 1)
-      }
-    }
-  }
-
-  tab.tap(field)
-  expect is_on_trial(tab, 2)
-}
-
-test "a mouse can be clicked on the move, but a long drag or a right click isn't a click" {
-  set_time_limit(120s)
-  tab = open_and_let_graze()
-  tab.right_click(field)
-  tab.pointer_down()
-  tab.point_at(field, 200.0, 200.0)
-  wait(1s)
-  tab.pointer_up()
-  expect is_on_trial(tab, 1)
-  tab.pointer_down()
-  tab.point_at(field, 260.0, 200.0)
-  tab.pointer_up()
-  expect is_on_trial(tab, 2)
-}
-
-test "a mouse can be clicked slowly, but a click in the margin is only reading" {
-  set_time_limit(120s)
-  tab = open_and_let_graze()
-  tab.point_at(field, 1000.0, 400.0)
-  tab.pointer_down()
-  tab.pointer_up()
-  expect is_on_trial(tab, 1)
-  tab.point_at(field, 300.0, 300.0)
-  tab.pointer_down()
-  wait(1s)
-  tab.pointer_up()
-  expect is_on_trial(tab, 2)
-}
-
-test "other keys, a resize and a spell in the background leave the trial running" {
-  set_time_limit(120s)
-  tab = open_and_let_graze()
-  tab.press("space")
-  wait(5s)
-  expect gaps(tab) != neat and is_on_trial(tab, 2)
-  for key in ["enter", "escape", "left", "ctrl+space"] { tab.press(key) }
-  tab.resize(700, 900)
-  wait(500ms)
-  tab.hide()
-  wait(10m)
-  tab.show()
-  wait(500ms)
-
-  // Had those minutes counted, the buses would have found each other.
-  expect is_on_trial(tab, 2) and gaps(tab) != "0, 0, 0, 0, 0"
-  tab.reload()
-  expect is_on_trial(tab, 1)
-}
-
-test "holding Space down begins only one trial" {
-  set_time_limit(120s)
-  tab = open_and_let_graze()
-  tab.key_down("space")
-  wait(5s)
-  expect gaps(tab) != neat
-  tab.key_repeat("space")
-  expect is_on_trial(tab, 2)
-}
-
-test "an arrow key carries the sign until it's let go" {
-  set_time_limit(120s)
-  tab = open_notebook()
-  tab.point_at(field, 100.0, 200.0)
-  wait(500ms)
-  tab.key_down("right")
-  wait(1s)
-  tab.key_up("right")
-  wait(500ms)
-  expect is_sign_at(tab, 340.0, 200.0)
-}
-
 // The pole is only a few pixels wide, so this is more exact than `is_sign_at`.
 fn has_pole_at(tab: BrowserTab, foot: Point) -> Bool { opacity_at(tab, foot - point(0, 10)) == 255 }
-
-test "an arrow key that's tapped between two frames moves the sign one square" {
-  set_time_limit(120s)
-  tab = open_window(1366, 768)
-  tab.point_at(field, 500.0, 384.0)
-  wait(12s)
-  expect has_pole_at(tab, point(500, 384)) and gaps(tab) != neat
-  tab.key_down("right")
-  tab.key_up("right")
-
-  // Here a square is 23.3 pixels.
-  for _ in 0..4 {
-    wait(500ms)
-    expect has_pole_at(tab, point(523.3, 384)) and is_on_trial(tab, 1)
-  }
-}
-
-test "the other arrows go their own ways, and leaving the page lets go of them" {
-  set_time_limit(120s)
-  tab = open_notebook()
-  tab.point_at(field, 300.0, 200.0)
-  wait(500ms)
-  for (key, x, y) in [("down", 300.0, 320.0), ("left", 180.0, 320.0), ("up", 180.0, 200.0)] {
-    tab.key_down(key)
-    wait(500ms)
-    tab.hide()
-    tab.show()
-    wait(500ms)
-    expect is_sign_at(tab, x, y)
-  }
-}
 
 test "Space on the sound button turns the sound on, and leaves the buses alone" {
   set_time_limit(120s)
@@ -675,22 +493,6 @@ test "two rows of faint dashes lie behind the last bus, and there are none off i
   expect elsewhere.size > 200 and elsewhere.all(spot => color_on_laptop(tab, spot).a == 0)
 }
 
-test "on a phone, the buttons fit and the sign is still drawn at the finger" {
-  set_time_limit(120s)
-  tab = open_notebook()
-  tab.resize(348, 700)
-  wait(500ms)
-  expect tab.bounding_box("Space them out").x >= 0.0
-  tab.finger_down(field, 150.0, 200.0)
-  wait(500ms)
-
-  // Here a page unit is 0.6 of a pixel.
-  expect tab.color_at(field, 150.0, 165.0) == sign_red
-  tab.finger_move(field, 346.0, 200.0)
-  wait(500ms)
-  expect tab.color_at(field, 348.0 - 64.0 * 0.6, 165.0) == sign_red
-}
-
 // Whether there's ink or pencil on a short stretch of the paper, going right from this point.
 fn has_writing(tab: BrowserTab, x: Int, y: Int) -> Bool {
   List.filled_by(16, i => tab.color_at(css("#paper"), F64(x + i), F64(y))).any(seen => seen.r < 170)
@@ -706,15 +508,6 @@ test "in a small window, the heading and the instructions stay out of the margin
   for y in [41, 428] {
     expect has_writing(tab, 20, y) and not has_writing(tab, 255, y)
   }
-}
-
-test "on a sharp screen, the sign is still drawn at the pointer" {
-  set_time_limit(120s)
-  tab = open_notebook()
-  tab.resize(1120, 660, pixel_ratio: each(1.5, 3.0))
-  tab.point_at(field, 300.0, 200.0)
-  wait(750ms)
-  expect is_sign_at(tab, 300.0, 200.0)
 }
 
 type Hand = mouse | finger | enter | space

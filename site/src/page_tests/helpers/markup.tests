@@ -1,0 +1,12 @@
+// Finds the page's elements, and reads their text.
+import test_tabs { BrowserTab, css }
+
+pub const field = css("#field")
+pub const sheet = css("dialog.loose-sheet")
+pub const neat = "4, 4, 4, 4, 4"
+
+pub fn gaps(tab: BrowserTab) -> Text { tab.texts(css("#gaps")).join("") }
+
+pub fn is_on_trial(tab: BrowserTab, number: Int, day: Str = "Weekday") -> Bool {
+  tab.texts(css("section h2")) == ["Trial {number}, {day}: gaps, in squares"]
+}
