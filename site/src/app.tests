@@ -865,19 +865,6 @@ test "in a browser that refuses to save, a trial still gets its row, and the she
   expect listed(tab).size == 1
 }
 
-test "with two tabs open, each keeps its own results, and the first to change the notebook has it" {
-  set_time_limit(120s)
-  first = open_saved(notebook_after(1).write())
-  second = open_window(1366, 768)
-  first.click("Market day")
-  expect is_on_trial(second, 2, day: "Market day")
-  second.click("Market day")
-  second.click("Sunday")
-  expect is_on_trial(first, 2, day: "Sunday")
-  first.reload()
-  expect is_on_trial(first, 2, day: "Sunday") and listed(first).size == 1
-}
-
 // The notebook after so many trials, all on a Weekday.
 fn weekdays(trials: Int) -> Notebook {
   var study = Study(laptop.field, known_seed)
@@ -896,128 +883,6 @@ fn saved_notebook(tab: BrowserTab) -> Notebook {
 
 fn saved_trials(tab: BrowserTab) -> List<Int> {
   saved_notebook(tab).results.rows.map(row => row.number)
-}
-
-fn listed_trials(tab: BrowserTab) -> List<Int> {
-  listed(tab).filter_map(row => row.cut(' ').0.to_int())
-}
-
-const other_tab_notice = "Another tab has the notebook. Reload to take it up."
-
-fn mentions_another_tab(tab: BrowserTab) -> Bool {
-  tab.click("Results")
-  is_mentioned = tab.has_text(sheet, other_tab_notice)
-  tab.click("Close")
-  is_mentioned
-}
-
-fn finish_next_trial(tab: BrowserTab) {
-  tab.click("Space them out")
-  wait(1s)
-  finish_trial(tab)
-}
-
-// Two tabs open on trials 1 to 3. The first is hidden while the second finishes trials 4 to 6.
-fn open_old_and_new_tabs() -> (BrowserTab, BrowserTab) {
-  older = open_saved(weekdays(3).write())
-  older.hide()
-  newer = open_window(1366, 768)
-  older.show()
-  expect not mentions_another_tab(older) and not mentions_another_tab(newer)
-  older.hide()
-  finish_trial(newer)
-  for _ in 5..=6 { finish_next_trial(newer) }
-  newer.hide()
-  older.show()
-  (older, newer)
-}
-
-test "an old tab goes on with its own copy, saves nothing over a newer one's, and says so" {
-  set_time_limit(480s)
-  (older, newer) = open_old_and_new_tabs()
-  saved = saved_notebook(newer)
-  expect saved_trials(newer) == [6, 5, 4, 3, 2, 1] and saved.day == :weekday and saved.fondness == 6
-  was_mentioned = mentions_another_tab(older)
-  finish_trial(older)
-  older.click("Weekday")
-  expect listed_trials(older) == [4, 3, 2, 1] and is_on_trial(older, 5, day: "Market day")
-  expect saved_trials(older) == [6, 5, 4, 3, 2, 1] and saved_notebook(older) == saved
-  expect was_mentioned and mentions_another_tab(older)
-
-  older.reload()
-  expect is_on_trial(older, 7) and listed_trials(older) == [6, 5, 4, 3, 2, 1]
-  expect not mentions_another_tab(older)
-  newer.show()
-  expect not mentions_another_tab(newer)
-}
-
-test "an old tab can still erase the notebook, and is then the one that saves" {
-  set_time_limit(480s)
-  (older, newer) = open_old_and_new_tabs()
-  for label in ["Results", "New notebook", "Erase and begin again"] { older.click(label) }
-  expect saved_trials(older).is_empty() and not older.has_text(sheet, other_tab_notice)
-
-  newer.show()
-  finish_next_trial(newer)
-  expect listed_trials(newer) == [7, 6, 5, 4, 3, 2, 1]
-  expect saved_trials(newer).is_empty() and mentions_another_tab(newer)
-
-  newer.hide()
-  older.click("Close")
-  finish_trial(older)
-  expect saved_trials(older) == [1]
-}
-
-test "an open sheet says when another tab takes the notebook, and putting it back doesn't undo that" {
-  set_time_limit(120s)
-  first = open_saved(weekdays(1).write())
-  first.click("Results")
-  second = open_window(1366, 768)
-  expect not first.has_text(sheet, other_tab_notice)
-  for day in Day.all {
-    second.click(day.title)
-    expect becomes_true(1s, () => first.has_text(sheet, other_tab_notice))
-  }
-
-  for label in ["Close", "Weekday"] { first.click(label) }
-  expect saved_notebook(first) == weekdays(1) and handwriting.can_write(other_tab_notice)
-}
-
-test "a tab that wasn't told of another's save still finds it, before saving or showing the sheet" {
-  set_time_limit(120s)
-  tab = open_saved(weekdays(1).write())
-  tab.store(:local, "notebook", weekdays(2).write(), is_heard: false)
-  if each(false, true) { tab.click("Weekday") }
-  expect mentions_another_tab(tab) and saved_notebook(tab) == weekdays(2)
-}
-
-test "a notebook that goes missing or turns to nonsense is replaced, even if another tab had it" {
-  set_time_limit(120s)
-  tab = open_saved(weekdays(1).write())
-  if each(false, true) { tab.store(:local, "notebook", weekdays(2).write()) }
-  tab.store(:local, "notebook", each(none, some("nonsense")))
-  tab.click("Weekday")
-  expect saved_notebook(tab) == Notebook { ..weekdays(1), day: :market }
-  expect not mentions_another_tab(tab)
-}
-
-test "opening a tab isn't a change, though it writes the notebook out in its own way" {
-  set_time_limit(120s)
-  first = open_saved(weekdays(1).write())
-  first.store(:local, "notebook", weekdays(1).write().replace(",", ", "))
-  expect not mentions_another_tab(first) and not mentions_another_tab(open_window(1366, 768))
-  first.click("Weekday")
-  expect saved_notebook(first).day == :market
-}
-
-test "an erasure lasts even if it's made in a tab whose own notebook was blank" {
-  set_time_limit(120s)
-  blank = open_window(1366, 768)
-  blank.store(:local, "notebook", weekdays(1).write())
-  other = open_window(1366, 768)
-  for label in ["Results", "New notebook", "Erase and begin again"] { blank.click(label) }
-  other.click("Weekday")
-  expect saved_notebook(other) == Notebook() and mentions_another_tab(other)
 }
 
 // Whether an element is wholly in the table's box, below its headings, and inside the window.

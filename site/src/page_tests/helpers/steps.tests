@@ -1,6 +1,6 @@
 // What a visitor does on the page, and waits for.
 import test_tabs { BrowserTab, wait }
-import ./markup { gaps, neat }
+import ./markup { gaps, neat, rows }
 import ./opening { open_page, unscaled }
 
 pub fn open_and_let_graze() -> BrowserTab {
@@ -8,4 +8,42 @@ pub fn open_and_let_graze() -> BrowserTab {
   wait(4s)
   expect gaps(tab) != neat
   tab
+}
+
+pub type Hand = mouse | finger | enter | space
+
+pub fn press_button(tab: BrowserTab, label: Str, hand: Hand) {
+  match hand {
+    :mouse => tab.click(label)
+    :finger => tab.tap(label)
+    :enter | :space => tab.press_in(label, hand.name)
+  }
+}
+
+// This begins with the sheet closed, and leaves it open.
+pub fn erase_notebook(tab: BrowserTab) {
+  for label in ["Results", "New notebook", "Erase and begin again"] { tab.click(label) }
+}
+
+// Opens the sheet to read its rows, and closes it again.
+pub fn listed(tab: BrowserTab) -> List<Text> {
+  tab.click("Results")
+  found = rows(tab)
+  tab.click("Close")
+  found
+}
+
+pub fn finish_trial(tab: BrowserTab) {
+  for _ in 0..90 {
+    if gaps(tab) == "0, 0, 0, 0, 0" { return }
+    wait(1s)
+  }
+
+  panic("the buses never found each other")
+}
+
+pub fn finish_next_trial(tab: BrowserTab) {
+  tab.click("Space them out")
+  wait(1s)
+  finish_trial(tab)
 }
