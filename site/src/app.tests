@@ -58,13 +58,6 @@ test "a screen reader is given the same heading and instructions as are on the p
 // The pole is only a few pixels wide, so this is more exact than `is_sign_at`.
 fn has_pole_at(tab: BrowserTab, foot: Point) -> Bool { opacity_at(tab, foot - point(0, 10)) == 255 }
 
-test "Space on the sound button turns the sound on, and leaves the buses alone" {
-  set_time_limit(120s)
-  tab = open_and_let_graze()
-  tab.press_in("Sound: off", "space")
-  expect tab.is_visible("Sound: on") and is_on_trial(tab, 1)
-}
-
 test "held still, the creature curls up and sighs, and the observer writes it down" {
   set_time_limit(120s)
   tab = open_notebook()
@@ -520,18 +513,6 @@ fn press_button(tab: BrowserTab, label: Str, hand: Hand) {
   }
 }
 
-test "the day button steps through the days, by mouse, finger or keyboard" {
-  set_time_limit(120s)
-  tab = open_and_let_graze()
-  hand = each(Hand.all)
-  for (from, to) in [("Weekday", "Market day"), ("Market day", "Sunday"), ("Sunday", "Weekday")] {
-    press_button(tab, from, hand)
-    expect is_on_trial(tab, 2, day: to)
-  }
-
-  expect becomes_true(1s, () => gaps(tab) == neat)
-}
-
 // Whether there's ink at every point of a line of writing on the field's canvas.
 fn is_written(tab: BrowserTab, text: Str, start: Point, size: F64) -> Bool {
   handwriting.strokes(text).all(stroke => opacity_at(tab, start + stroke[1] * size) > 0)
@@ -631,66 +612,6 @@ fn listing(twin: Study) -> Text {
   "{run.number} {run.day.title} {seconds.to_fixed(1)} s {counts}"
 }
 
-test "the sheet opens and closes by mouse, finger or keyboard, and says if there are no trials" {
-  set_time_limit(120s)
-  tab = open_notebook()
-  hand = each(Hand.all)
-  press_button(tab, "Results", hand)
-  expect tab.is_visible(role(:dialog, "Results")) and tab.has_text(sheet, no_trials)
-  press_button(tab, "Close", hand)
-  expect tab.count(sheet) == 0
-  expect tab.is_focused(if hand is :mouse | :finger { css("main") } else { "Results" })
-}
-
-fn wait_for_a_gap_to_change(tab: BrowserTab) {
-  wait(1s)
-  expect becomes_true(20s, () => gaps(tab) != neat)
-}
-
-test "after a mouse or a finger has used a button Space spaces them out, and after Tab it presses" {
-  set_time_limit(120s)
-  tab = open_saved(Notebook().write())
-  hand = each(Hand.mouse, Hand.finger)
-  press_button(tab, "Weekday", hand)
-  expect is_on_trial(tab, 1, day: "Market day")
-  for i, labels in [[], ["Results", "Close"], ["Sound: off"]] {
-    for label in labels { press_button(tab, label, hand) }
-    wait_for_a_gap_to_change(tab)
-    tab.press("space")
-    expect is_on_trial(tab, i + 2, day: "Market day") and tab.count(sheet) == 0
-  }
-
-  expect tab.is_visible("Sound: on")
-  for key in ["tab", "space"] { tab.press(key) }
-  expect is_on_trial(tab, 4, day: "Sunday")
-}
-
-test "Space spaces them out if a pointer opened the sheet or closed it, and a key did the other" {
-  set_time_limit(120s)
-  tab = open_and_let_graze()
-  hand = each(Hand.mouse, Hand.finger)
-  press_button(tab, "Results", hand)
-  for key in ["escape", "space"] { tab.press(key) }
-  expect is_on_trial(tab, 2) and tab.count(sheet) == 0
-
-  wait_for_a_gap_to_change(tab)
-  tab.press_in("Results", "space")
-  press_button(tab, "Close", hand)
-  tab.press("space")
-  expect is_on_trial(tab, 3) and tab.count(sheet) == 0
-}
-
-test "Space doesn't bring back a question that a pointer asked for and declined" {
-  set_time_limit(120s)
-  tab = open_notebook()
-  hand = each(Hand.mouse, Hand.finger)
-  for label in ["Results", "New notebook", "Keep this one"] { press_button(tab, label, hand) }
-  tab.press("space")
-  expect tab.count(css("dialog")) == 1
-  for key in ["tab", "space"] { tab.press(key) }
-  expect tab.is_visible("Keep this one")
-}
-
 test "the sheet pauses everything, even a passenger in mid-hop, who then counts once"
     with Luck = KnownLuck {} {
   set_time_limit(240s)
@@ -742,28 +663,6 @@ test "a key or a finger that's down when the sheet opens does nothing when it's 
   tab.press("escape")
   wait(500ms)
   expect has_pole_at(tab, point(300, 300)) and is_on_trial(tab, 1)
-}
-
-test "all four buttons are whole, below the margin's writing, and stay put as their labels change" {
-  set_time_limit(120s)
-  (width, height) = each((1366, 768), (390, 800), (800, 360), (320, 568), (500, 480))
-  tab = open_window(width, height)
-  plan = Layout(F64(width), F64(height))
-  graph = plan.graph else panic("there's no graph")
-  buttons = tab.bounding_boxes(css(".controls button"))
-  expect buttons.size == 4
-  for box in buttons {
-    expect box.x >= (if plan.is_wide() { plan.field.right * plan.scale } else { 0.0 })
-    expect box.y >= max(plan.notes.bottom, graph.bottom) * plan.scale
-    expect box.x + box.width <= F64(width) and box.y + box.height <= F64(height)
-    expect min(box.width, box.height) >= 44.0 and buttons.count(other => other.overlaps(box)) == 1
-  }
-
-  for label in ["Sound: off", "Weekday", "Market day"] {
-    tab.press_in(label, "enter")
-    expect tab.bounding_boxes(css(".controls button")) == buttons
-    expect not tab.overflows_horizontally(css(".controls button"))
-  }
 }
 
 // "Creature" is written in red, under the word that it replaces.
@@ -865,26 +764,6 @@ test "in a browser that refuses to save, a trial still gets its row, and the she
   expect listed(tab).size == 1
 }
 
-// The notebook after so many trials, all on a Weekday.
-fn weekdays(trials: Int) -> Notebook {
-  var study = Study(laptop.field, known_seed)
-  for _ in 0..trials {
-    while not study.trial.is_over() { study.tick() }
-    study.space_out()
-  }
-
-  study.notebook()
-}
-
-fn saved_notebook(tab: BrowserTab) -> Notebook {
-  text = tab.stored(:local, "notebook") else panic("nothing is saved")
-  Notebook.read(text) else panic("what's saved can't be read")
-}
-
-fn saved_trials(tab: BrowserTab) -> List<Int> {
-  saved_notebook(tab).results.rows.map(row => row.number)
-}
-
 // Whether an element is wholly in the table's box, below its headings, and inside the window.
 fn is_readable(tab: BrowserTab, target: Str, width: Int, height: Int) -> Bool {
   (box, frame) = (tab.bounding_box(target), tab.bounding_box(css(".trials")))
@@ -951,79 +830,6 @@ test "a new notebook is only begun if the visitor agrees, and then it lasts" {
   tab.reload()
   wait(250ms)
   expect is_on_trial(tab, 1) and listed(tab).is_empty() and not says_creature(tab)
-}
-
-// Presses the mouse or a finger on a button, slides off it, and lets go.
-fn abandon_press(tab: BrowserTab, label: Str, hand: Hand = :mouse) {
-  if hand == :finger {
-    tab.finger_down(label, 20.0, 20.0)
-    tab.finger_move(label, 20.0, -40.0)
-    tab.finger_up()
-  } else {
-    tab.hover(label)
-    tab.pointer_down()
-    tab.point_at(label, 20.0, -12.0)
-    tab.pointer_up()
-  }
-}
-
-test "after an abandoned press on Erase, Space or Enter keeps the notebook, but Tab reaches it" {
-  set_time_limit(120s)
-  tab = open_saved(weekdays(3).write())
-  for label in ["Results", "New notebook"] { tab.click(label) }
-  abandon_press(tab, "Erase and begin again")
-  tab.press(each("space", "enter"))
-  expect tab.count(css(".question")) == 0 and rows(tab).size == 3 and saved_trials(tab) == [3, 2, 1]
-
-  tab.click("New notebook")
-  for key in ["tab", "space"] { tab.press(key) }
-  expect tab.has_text(sheet, no_trials) and saved_trials(tab).is_empty()
-}
-
-test "after an abandoned press on New notebook, Space asks nothing and leaves the sheet open" {
-  set_time_limit(120s)
-  tab = open_saved(weekdays(each(0, 3)).write())
-  tab.click("Results")
-  abandon_press(tab, "New notebook")
-  tab.press("space")
-  expect tab.count(css(".question")) == 0 and tab.is_visible(sheet)
-}
-
-// Each set of buttons, with the trials that are saved and the presses that lead to it.
-table Screen  | buttons: Str          | trials: Int | way_in: Str {
-  page        | ".controls button"    | 0           | ""
-  blank_sheet | ".loose-sheet button" | 0           | "Results"
-  full_sheet  | ".loose-sheet button" | 1           | "Results"
-  question    | ".question button"    | 1           | "Results,New notebook"
-}
-
-// Space and Enter go to whatever has the focus, in whichever dialog is on top.
-fn keyboard_target(tab: BrowserTab) -> (List<BoundingBox>, Int) {
-  (tab.bounding_boxes(css(":focus")), tab.count(css("dialog")))
-}
-
-test "wherever the focus is, an abandoned press on any button leaves it there" {
-  set_time_limit(240s)
-  (screen, opener) = (each(Screen.all), each(Hand.mouse, Hand.enter))
-  tab = open_saved(weekdays(screen.trials).write())
-  for label in screen.way_in.split(',') {
-    if not label.is_empty() { press_button(tab, label, opener) }
-  }
-
-  if screen == :page { press_button(tab, "Sound: off", opener) }
-  wait(500ms)
-  labels = tab.texts(css(screen.buttons))
-  expect labels.size >= 2
-  for focused in [none] + labels.map(label => some(label)) {
-    if focused is some(label) { tab.focus(label) }
-    before = keyboard_target(tab)
-    for label in labels {
-      for hand in [Hand.mouse, Hand.finger] {
-        abandon_press(tab, label, hand: hand)
-        expect keyboard_target(tab) == before
-      }
-    }
-  }
 }
 
 fn lies_within(inner: BoundingBox, outer: BoundingBox) -> Bool {

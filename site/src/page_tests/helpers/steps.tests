@@ -1,5 +1,5 @@
 // What a visitor does on the page, and waits for.
-import test_tabs { BrowserTab, wait }
+import test_tabs { BrowserTab, becomes_true, wait }
 import ./markup { gaps, neat, rows }
 import ./opening { open_page, unscaled }
 
@@ -46,4 +46,9 @@ pub fn finish_next_trial(tab: BrowserTab) {
   tab.click("Space them out")
   wait(1s)
   finish_trial(tab)
+}
+
+pub fn wait_for_a_gap_to_change(tab: BrowserTab) {
+  wait(1s)
+  expect becomes_true(20s, () => gaps(tab) != neat)
 }
