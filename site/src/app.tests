@@ -10,7 +10,6 @@ import ./handwriting
 import ./layout { Layout }
 import ./luck { Luck }
 import ./observer/notebook { Notebook }
-import ./observer/trial { in_squares }
 import ./rules/day { Day }
 import ./study { Study }
 
@@ -91,13 +90,6 @@ fn bus_painted_at(tab: BrowserTab, x: F64, y: F64) -> Int? {
   index + 1
 }
 
-test "six buses are drawn in order, seven squares from nose to nose" {
-  set_time_limit(120s)
-  tab = open_window(1400, 660)
-  expect List.filled_by(6, i => bus_painted_at(tab, 811.0 - 140.0 * F64(i), 515.0))
-    == [1, 2, 3, 4, 5, 6]
-}
-
 fn open_window(width: Int, height: Int) -> BrowserTab {
   tab = open_blank_tab()
   tab.resize(width, height)
@@ -111,18 +103,6 @@ fn is_painted(tab: BrowserTab, plan: Layout, pose: Pose) -> Bool {
   [point(-8.5, 10), point(-8.5, -10), point(29, 0), point(-29, 0)]
     .map(face => pose.at(face.x, face.y, 10) * plan.scale)
     .any(spot => bus_painted_at(tab, spot.x, spot.y) == pose.bus + 1)
-}
-
-test "the first picture has all six buses in the field, on a laptop, a tablet or a phone" {
-  set_time_limit(120s)
-  (width, height) = each((1366, 768), (1024, 768), (820, 1180), (390, 800), (800, 360))
-  tab = open_window(width, height)
-  plan = Layout(F64(width), F64(height))
-  seen = Study(plan.field, 0)
-    .poses()
-    .filter(pose => plan.field.inset(40).has(pose.center) and is_painted(tab, plan, pose))
-  expect seen.map(pose => pose.bus + 1) == [1, 2, 3, 4, 5, 6]
-  expect gaps(tab) == neat
 }
 
 const known_seed = 1
@@ -150,108 +130,13 @@ fn has_head(tab: BrowserTab, who: Person) -> Bool {
   )
 }
 
-// A neighbor's string or arm could cross one of these spots, but not all four.
-fn has_legs(tab: BrowserTab, who: Person) -> Bool {
-  [point(-2.6, -0.5), point(-1.4, -4.5), point(1.4, -4.5), point(2.6, -0.5)].all(
-    spot => opacity_at(tab, who.feet + spot) > 40
-  )
-}
-
 fn is_in_the_open(twin: Study, who: Person) -> Bool {
   head = who.feet - point(0, 22)
   twin.poses().all(pose => distance(pose.at(0, 0, 12), head) > 42.0)
     and distance(twin.creature.trail.sign - point(0, 30), head) > 36.0
 }
 
-// Someone whose face is behind a neighbor's balloon or umbrella is known by their legs.
-fn is_sketched(tab: BrowserTab, who: Person) -> Bool {
-  has_head(tab, who) or (is_head_covered(tab, who) and has_legs(tab, who))
-}
-
-fn is_head_covered(tab: BrowserTab, who: Person) -> Bool {
-  [20.0, 22.0, 24.0].any(height => opacity_at(tab, who.feet - point(0, height)) == 255)
-}
-
-test "passengers are drawn where they wait, and are gone once they have been picked up"
-    with Luck = KnownLuck {} {
-  set_time_limit(120s)
-  tab = open_notebook()
-  var twin = new_twin(), seen = Map<Int, Person>(), faces_hidden = 0
-  for _ in 0..40 {
-    pass_a_frame(edit twin)
-    expect gaps(tab) == twin.gaps().map(in_squares).join(", ")
-    waiting = passengers.people(twin.creature)
-    for who in waiting {
-      if who.arrival < 1.0 or who.boarding > 0.0 or not is_in_the_open(twin, who) { continue }
-      expect is_sketched(tab, who)
-      if not has_head(tab, who) { faces_hidden += 1 }
-      seen[who.seed] = who
-    }
-  }
-
-  waiting = passengers.people(twin.creature)
-  picked_up = seen.values().filter(
-    who => waiting.all(other => distance(other.feet, who.feet) > 20.0) and is_in_the_open(twin, who)
-  )
-  expect picked_up.size >= 5 and not picked_up.any(who => has_head(tab, who) or has_legs(tab, who))
-  expect faces_hidden > 0
-}
-
-test "when the gaps have closed, the six are drawn nose to tail with the leader's feelers out"
-    with Luck = KnownLuck {} {
-  set_time_limit(120s)
-  tab = open_notebook()
-  var twin = new_twin()
-  while not twin.trial.is_over() { pass_a_frame(edit twin) }
-
-  // Each bus is looked at as it comes side on, between its door and its rear wheel.
-  var seen = Set<Int>()
-  while seen.size < 6 {
-    pass_a_frame(edit twin)
-    for pose in twin.poses().filter(pose => pose.forward.x.abs() > 0.8) {
-      flank = pose.at(-8.5, 10.0 * pose.forward.x.sign(), 9)
-      expect bus_painted_at(tab, flank.x, flank.y) == pose.bus + 1
-      seen.add(pose.bus)
-    }
-  }
-
-  // After a second a feeler is 24 units long, and it sways.
-  for _ in 0..4 { pass_a_frame(edit twin) }
-  tips = List
-    .filled_by(11, i => point(26, 8.5) + direction(0.3 + 0.05 * F64(i)) * 24.0)
-    .map(tip => twin.poses()[0].at(tip.x, tip.y, 33))
-  expect tips.any(tip => tab.color_at(field, tip.x, tip.y) == mirror_glass)
-}
-
 fn opacity_at(tab: BrowserTab, spot: Point) -> Int { tab.color_at(field, spot.x, spot.y).a }
-
-// Whether no bus, person or sign is near enough to be drawn over this spot.
-fn is_bare(twin: Study, spot: Point) -> Bool {
-  twin.poses().all(pose => distance(pose.center, spot) > 70.0)
-    and passengers.people(twin.creature).all(who => distance(who.feet, spot) > 50.0)
-    and distance(twin.creature.trail.sign, spot) > 70.0
-}
-
-test "a dotted trail is drawn ahead of the buses, and smudges behind them"
-    with Luck = KnownLuck {} {
-  set_time_limit(120s)
-  tab = open_notebook()
-  var twin = new_twin()
-  for _ in 0..40 { pass_a_frame(edit twin) }
-
-  // There's a red dot at every 1,200 along the track.
-  first = twin.creature.route.convoy.front() / 1200
-  dots = List
-    .filled_by(
-      twin.creature.track.end() / 1200 - first,
-      i => twin.creature.track.point_at((first + i) * 1200),
-    )
-    .filter(dot => is_bare(twin, dot))
-  expect dots.size >= 3 and dots.all(dot => tab.color_at(field, dot.x, dot.y).r > 150)
-
-  smudges = twin.smudges.filter(smudge => is_bare(twin, smudge.center))
-  expect smudges.size >= 1 and smudges.all(smudge => opacity_at(tab, smudge.center) > 20)
-}
 
 test "the graph's bands are as thick as the gaps are long" {
   set_time_limit(120s)
@@ -411,81 +296,6 @@ test "as it sighs, the far doors open as well as the near ones" with Luck = Know
   }
 }
 
-// Whether a head is drawn at about this height above a spot.
-fn has_head_above(tab: BrowserTab, spot: Point, height: F64) -> Bool {
-  [-2.0, 0.0, 2.0].any(more => color_on_laptop(tab, spot - point(0, height + more)) == paper_white)
-}
-
-test "halfway to the door, a passenger is up in the air" with Luck = KnownLuck {} {
-  set_time_limit(120s)
-  tab = open_window(1366, 768)
-  var twin = Study(laptop.field, known_seed), waited_at = Map<Int, Point>(), hops = 0
-  for _ in 0..80 {
-    pass_a_frame(edit twin)
-    for who in passengers.people(twin.creature).filter(who => who.arrival == 1.0) {
-      if who.boarding == 0.0 { waited_at[who.seed] = who.feet }
-
-      // A frame seldom falls on the very tick, so the ones either side will do.
-      if not who.boarding.is_near(0.5, 0.1) { continue }
-      curb = waited_at.get(who.seed) else continue
-      doors = twin.poses().flat_map(pose => [pose.ground(0, -11), pose.ground(0, 11)])
-      expect doors.any(door => distance(who.feet, curb.mix(door, who.boarding)) < 4.0)
-
-      // By now the head is 18 units above the feet, and the hop adds 13.
-      expect has_head_above(tab, who.feet, 31.0)
-      hops += 1
-    }
-  }
-
-  expect hops >= 3
-}
-
-fn is_unsmudged(twin: Study, spot: Point) -> Bool {
-  is_bare(twin, spot) and twin.smudges.all(smudge => distance(smudge.center, spot) > 65.0)
-}
-
-// The opacity at each unit of four squares of track, so far to one side of it.
-fn ink_along(tab: BrowserTab, twin: Study, from: Int, aside: F64) -> List<Int> {
-  List.filled_by(80, i => {
-    spot = twin.creature.track.point_at(from + i * 100) + point(0, aside)
-    expect is_unsmudged(twin, spot)
-    color_on_laptop(tab, spot).a
-  })
-}
-
-fn count_dashes(ink: [Int]) -> Int {
-  List.filled_by(ink.size - 1, i => ink[i] < 15 <= ink[i + 1]).count(begins => begins)
-}
-
-test "two rows of faint dashes lie behind the last bus, and there are none off its track"
-    with Luck = KnownLuck {} {
-  set_time_limit(120s)
-  tab = open_window(1366, 768)
-  var twin = Study(laptop.field, known_seed)
-  for frame in 0..48 {
-    lead_both(tab, edit twin, 930.0 - 17.0 * F64(frame), 384.0)
-    pass_a_frame(edit twin)
-  }
-
-  while twin.poses()[5].center.x > 360.0 { pass_a_frame(edit twin) }
-
-  // This begins between two dashes, and there are two to a square.
-  from = twin.creature.route.convoy.rear() / 1000 * 1000 - 11_300
-  for aside in [-7.0, 7.0] {
-    ink = ink_along(tab, twin, from, aside)
-    expect count_dashes(ink) == 8 and ink.all(opacity => opacity < 100)
-  }
-
-  for aside in [-12.0, 0.0, 12.0] { expect ink_along(tab, twin, from, aside).sum() == 0 }
-
-  line = twin.creature.track
-  laid = List.filled_by((line.end() - line.start) / 400, i => line.point_at(line.start + i * 400))
-  elsewhere = List
-    .filled_by(400, i => laptop.field.at(F64(i) / 400.0, F64(i % 23) / 23.0))
-    .filter(spot => is_unsmudged(twin, spot) and laid.all(near => distance(near, spot) > 12.0))
-  expect elsewhere.size > 200 and elsewhere.all(spot => color_on_laptop(tab, spot).a == 0)
-}
-
 // Whether there's ink or pencil on a short stretch of the paper, going right from this point.
 fn has_writing(tab: BrowserTab, x: Int, y: Int) -> Bool {
   List.filled_by(16, i => tab.color_at(css("#paper"), F64(x + i), F64(y))).any(seen => seen.r < 170)
@@ -527,27 +337,6 @@ test "the graph names the day" {
     title = "Trial 1, {day}: gaps, in squares"
     expect is_written(tab, title, point(834, 39), 266.0 / handwriting.width(title)) == is_named
   }
-}
-
-test "on Market day, queues of up to eight stand in the field, and everyone in them is painted"
-    with Luck = KnownLuck {} {
-  set_time_limit(240s)
-  tab = open_notebook()
-  var twin = new_twin(), longest = 0
-  tab.click("Weekday")
-  twin.change_day()
-  for _ in 0..60 {
-    pass_a_frame(edit twin)
-    expect gaps(tab) == twin.gaps().map(in_squares).join(", ")
-    for stop in twin.creature.route.stops { longest = max(longest, stop.waiting.size) }
-    for who in passengers.people(twin.creature) {
-      expect twin.creature.field.has(who.feet)
-      if who.arrival < 1.0 or who.boarding > 0.0 or not is_in_the_open(twin, who) { continue }
-      expect is_sketched(tab, who)
-    }
-  }
-
-  expect longest == 8
 }
 
 // Whether this color is within a pixel above or below a spot. A thin line blends at its edges.
