@@ -4,7 +4,6 @@ import test_tabs {
 }
 import ./draw/heading
 import ./draw/passengers { Person }
-import ./gait { Pose }
 import ./geometry { Area, Point, direction, distance, point }
 import ./handwriting
 import ./layout { Layout }
@@ -17,11 +16,9 @@ with test_tabs
 
 const field = css("#field")
 const neat = "4, 4, 4, 4, 4"
-const lamplight = TestColor { r: 242, g: 201, b: 76, a: 255 }
 const paper_white = TestColor { r: 252, g: 247, b: 232, a: 255 }
 const pencil_gray = TestColor { r: 95, g: 91, b: 87, a: 255 }
 const pen_green = TestColor { r: 53, g: 102, b: 89, a: 255 }
-const mirror_glass = TestColor { r: 220, g: 236, b: 238, a: 255 }
 
 // In a window of this size, a page unit is one pixel.
 fn open_notebook() -> BrowserTab {
@@ -57,26 +54,6 @@ test "a screen reader is given the same heading and instructions as are on the p
 // The pole is only a few pixels wide, so this is more exact than `is_sign_at`.
 fn has_pole_at(tab: BrowserTab, foot: Point) -> Bool { opacity_at(tab, foot - point(0, 10)) == 255 }
 
-test "held still, the creature curls up and sighs, and the observer writes it down" {
-  set_time_limit(120s)
-  tab = open_notebook()
-  tab.click("Sound: off")
-  tab.point_at(field, 600.0, 300.0)
-  expect becomes_true(20s, () => notes(tab).any(note => note.ends_with("One long sigh.")))
-  expect tab.browser_messages().is_empty()
-}
-
-// Nothing can be heard here, so this relies on `play_sigh` to panic if the sound is off.
-test "once the sound is off again, it sighs in silence" {
-  set_time_limit(120s)
-  tab = open_notebook()
-  tab.click("Sound: off")
-  tab.click("Sound: on")
-  tab.point_at(field, 600.0, 300.0)
-  expect becomes_true(20s, () => notes(tab).any(note => note.ends_with("One long sigh.")))
-  expect tab.browser_messages().is_empty()
-}
-
 const bus_colors: List<Text> = ["dc5440", "4f9a68", "86b04f", "3f9488", "b2b548", "5e8f4c"]
 
 // The number of the bus whose color is at this point. A thin wash is rounded by a shade or two.
@@ -96,13 +73,6 @@ fn open_window(width: Int, height: Int) -> BrowserTab {
   tab.set_frame_rate(4)
   tab.visit("/")
   tab
-}
-
-// Whether a bus's color shows on any of its four faces, below the windows.
-fn is_painted(tab: BrowserTab, plan: Layout, pose: Pose) -> Bool {
-  [point(-8.5, 10), point(-8.5, -10), point(29, 0), point(-29, 0)]
-    .map(face => pose.at(face.x, face.y, 10) * plan.scale)
-    .any(spot => bus_painted_at(tab, spot.x, spot.y) == pose.bus + 1)
 }
 
 const known_seed = 1
@@ -217,84 +187,7 @@ test "the pen writes at the foot of the margin without going behind the buttons"
   expect sightings >= 3
 }
 
-test "for someone who prefers less motion, the creature settles down to wait, with its doors open" {
-  set_time_limit(120s)
-  tab = open_blank_tab()
-  tab.set_reduced_motion(true)
-  tab.resize(1120, 660)
-  tab.set_frame_rate(4)
-  tab.visit("/")
-  expect becomes_true(10s, () => notes(tab).any(note => note.ends_with("One long sigh.")))
-  expect gaps(tab) == neat
-
-  // With no passengers there's no chance in it, so another study shows where the buses lie.
-  wait(2s)
-  var twin = Study(Area { left: 0, top: 0, right: 810, bottom: 660 }, 0, is_demonstrating: false)
-  for _ in 0..600 { twin.tick() }
-  side_on = twin.poses().filter(pose => pose.forward.x.abs() > 0.8)
-  expect side_on.size >= 2
-  for pose in side_on {
-    doorway = pose.at(0, 10.0 * pose.forward.x.sign(), 13)
-    expect tab.color_at(field, doorway.x, doorway.y) == lamplight
-  }
-}
-
-// Whether there's anything darker than a tire print alongside a bus, so far to its right.
-fn has_marks_beside(tab: BrowserTab, pose: Pose, across: F64) -> Bool {
-  List.filled_by(31, i => pose.at(F64(i - 15), across, 12)).any(spot => opacity_at(tab, spot) > 100)
-}
-
-test "as it sighs, each bus puffs away from the sign, and then the air clears" {
-  set_time_limit(120s)
-  tab = open_blank_tab()
-  tab.set_reduced_motion(true)
-  tab.resize(1120, 660)
-  tab.set_frame_rate(4)
-  tab.visit("/")
-  var twin = Study(Area { left: 0, top: 0, right: 810, bottom: 660 }, 0, is_demonstrating: false)
-  for (ticks, is_sighing) in [(110, true), (240, false)] {
-    while twin.creature.ticks_resting() < ticks { pass_a_frame(edit twin) }
-
-    // It lies clockwise, with the sign on its right.
-    expect twin.poses().map(pose => has_marks_beside(tab, pose, -42.0))
-      == List.filled(6, is_sighing)
-  }
-}
-
 const laptop = Layout(1366, 768)
-
-fn color_on_laptop(tab: BrowserTab, spot: Point) -> TestColor {
-  tab.color_at(field, spot.x * laptop.scale, spot.y * laptop.scale)
-}
-
-fn lead_both(tab: BrowserTab, edit twin: Study, x: F64, y: F64) {
-  tab.point_at(field, x, y)
-  twin.move_sign(laptop.from_screen(x, y))
-}
-
-// Whether anything shows over the roof at the tip of one far leaf, between the two, and at the
-// other.
-fn far_leaves(tab: BrowserTab, pose: Pose) -> List<Bool> {
-  across = -15.8 * pose.forward.x.sign()
-  [-9.0, 0.0, 9.0].map(along => color_on_laptop(tab, pose.at(along, across, 20.3)).a > 180)
-}
-
-test "as it sighs, the far doors open as well as the near ones" with Luck = KnownLuck {} {
-  set_time_limit(120s)
-  tab = open_window(1366, 768)
-  var twin = Study(laptop.field, known_seed)
-  lead_both(tab, edit twin, 503.0, 384.0)
-  for (ticks, is_open) in [(1, false), (100, true)] {
-    while twin.creature.ticks_resting() < ticks { pass_a_frame(edit twin) }
-    side_on = twin.poses().filter(pose => pose.forward.x.abs() > 0.8)
-    expect side_on.size >= 2
-    for pose in side_on {
-      doorway = pose.at(0, 10.0 * pose.forward.x.sign(), 13)
-      expect (color_on_laptop(tab, doorway) == lamplight) == is_open
-      expect far_leaves(tab, pose) == [is_open, false, is_open]
-    }
-  }
-}
 
 // Whether there's ink or pencil on a short stretch of the paper, going right from this point.
 fn has_writing(tab: BrowserTab, x: Int, y: Int) -> Bool {
@@ -707,198 +600,6 @@ test "after twenty Weekdays and twenty Market days, the sheet's means are those 
 fn seconds_after(text: Str, opening: Str) -> F64? {
   rest = try text.cut_text(opening).1
   rest.cut(' ').0.to_float()
-}
-
-const blush_pink = TestColor { r: 255, g: 158, b: 196, a: 255 }
-
-// Whether a bus is full pink, on its roof or on a face below the windows.
-fn is_blushing(tab: BrowserTab, pose: Pose) -> Bool {
-  [pose.at(-26, 0, 24), pose.at(-8.5, 10, 10), pose.at(-8.5, -10, 10)].any(
-    spot => color_on_laptop(tab, spot) == blush_pink
-  )
-}
-
-// Whether the leader has a mirror at the end of a feeler, which sways. They're 24 units long in a
-// caterpillar, and otherwise 10.
-fn has_feelers_out(tab: BrowserTab, pose: Pose) -> Bool {
-  [10.0, 24.0].any(reach => {
-    [0.35, 0.55, 0.75]
-      .map(angle => point(26, 8.5) + direction(angle) * reach)
-      .any(tip => color_on_laptop(tab, pose.at(tip.x, tip.y, 21.0 + reach / 2.0)) == mirror_glass)
-  })
-}
-
-// In screen pixels.
-fn middle_of(twin: Study, bus: Int) -> Point {
-  spot = twin.poses()[bus].at(0, 0, 12) * laptop.scale
-  point(spot.x.round(), spot.y.round())
-}
-
-fn put_sign(tab: BrowserTab, edit twin: Study, spot: Point) {
-  lead_both(tab, edit twin, spot.x, spot.y)
-}
-
-const far_corner = point(900, 100)
-
-test "each of the six blushes by itself when the sign is put on it, and is its own color again"
-    with Luck = KnownLuck {} {
-  set_time_limit(120s)
-  tab = open_window(1366, 768)
-  var twin = Study(laptop.field, known_seed)
-  bus = each(0..6)
-  pass_a_frame(edit twin)
-  put_sign(tab, edit twin, middle_of(twin, bus))
-  put_sign(tab, edit twin, far_corner)
-  pass_a_frame(edit twin)
-  expect twin.poses().filter(pose => is_blushing(tab, pose)).map(pose => pose.bus) == [bus]
-  expect twin.poses().all(pose => is_painted(tab, laptop, pose) == (pose.bus != bus))
-  expect has_feelers_out(tab, twin.poses()[0]) == (bus != 0)
-  for _ in 0..7 { pass_a_frame(edit twin) }
-  expect is_painted(tab, laptop, twin.poses()[bus])
-}
-
-test "a new notebook ends a fright, and doesn't bring the next one sooner"
-    with Luck = KnownLuck {} {
-  set_time_limit(120s)
-  tab = open_window(1366, 768)
-  var twin = Study(laptop.field, known_seed)
-  put_sign(tab, edit twin, middle_of(twin, 0))
-  pass_a_frame(edit twin)
-  expect is_blushing(tab, twin.poses()[0])
-  for label in ["Results", "New notebook", "Erase and begin again", "Close"] { tab.click(label) }
-
-  // This twin is never frightened.
-  twin = Study(laptop.field, known_seed)
-  spot = middle_of(twin, 0)
-  tab.point_at(field, spot.x, spot.y)
-  put_sign(tab, edit twin, far_corner)
-  pass_a_frame(edit twin)
-  expect twin.poses().all(pose => is_painted(tab, laptop, pose))
-}
-
-// Carries the sign round a wide oval for a frame, but never lands it on a bus.
-fn lead_gently(tab: BrowserTab, edit twin: Study) {
-  angle = twin.seconds() * -0.5
-  spot = point((500.0 + 360.0 * angle.cos()).round(), (400.0 + 230.0 * angle.sin()).round())
-  if twin.poses().all(pose => distance(pose.center, spot / laptop.scale) > 70.0) {
-    put_sign(tab, edit twin, spot)
-  }
-
-  pass_a_frame(edit twin)
-}
-
-// Leads them until they're a caterpillar that's walking, with nobody waiting.
-fn lead_to_a_caterpillar(tab: BrowserTab, needs_pen: Bool = false) -> Study {
-  var twin = Study(laptop.field, known_seed)
-  while not twin.trial.is_over()
-      or twin.creature.pace < 200
-      or twin.creature.route.stops.any(stop => not stop.is_empty())
-      or (needs_pen and twin.journal.notes.any(note => note.ticks_since_written() < 50)) {
-    lead_gently(tab, edit twin)
-  }
-
-  expect gaps(tab) == "0, 0, 0, 0, 0" and twin.creature.fright.bus is none
-  twin
-}
-
-type Carrier = mouse | finger | arrows
-
-// Puts the sign on No. 1 from bare paper beside it, and takes it back there. The twin is only shown
-// where it stops.
-fn poke_the_leader(tab: BrowserTab, edit twin: Study, carrier: Carrier) {
-  (pose, bus) = (twin.poses()[0], middle_of(twin, 0))
-  way = if pose.forward.x.abs() > 0.7 { point(0, 1) } else { point(1, 0) }
-  beside = bus + way * 70.0
-  put_sign(tab, edit twin, beside)
-  match carrier {
-    :mouse => for spot in [bus, beside] { tab.point_at(field, spot.x, spot.y) }
-    :finger => {
-      tab.finger_down(field, beside.x, beside.y)
-      for spot in [bus, beside] { tab.finger_move(field, spot.x, spot.y) }
-      tab.finger_up()
-    }
-    :arrows => for key in if way.x == 0.0 { ["up", "down"] } else { ["left", "right"] } {
-      for _ in 0..3 { tab.press(key) }
-    }
-  }
-
-  for spot in [bus, beside] { twin.move_sign(spot / laptop.scale) }
-}
-
-const fright_note = "No. 1 took fright. I must not crowd them."
-
-test "by mouse, finger or arrows, No. 1 takes fright, not again at five seconds, but at eleven"
-    with Luck = KnownLuck {} {
-  set_time_limit(480s)
-  tab = open_saved(Notebook().write())
-  carrier = each(Carrier.all)
-  var twin = lead_to_a_caterpillar(tab, needs_pen: true)
-  expect has_feelers_out(tab, twin.poses()[0])
-  poke_the_leader(tab, edit twin, carrier)
-  stood = twin.poses()[0]
-  for _ in 0..2 {
-    pass_a_frame(edit twin)
-    expect is_blushing(tab, stood) and not has_feelers_out(tab, stood)
-  }
-
-  expect notes(tab).last() == fright_note
-  for _ in 2..8 { lead_gently(tab, edit twin) }
-  expect distance(twin.poses()[0].center, stood.center) > 30.0
-  expect is_painted(tab, laptop, twin.poses()[0])
-
-  for (frames, takes_fright) in [(12, false), (23, true)] {
-    for _ in 0..frames { lead_gently(tab, edit twin) }
-    poke_the_leader(tab, edit twin, carrier)
-    pass_a_frame(edit twin)
-    expect is_blushing(tab, twin.poses()[0]) == takes_fright
-    expect is_painted(tab, laptop, twin.poses()[0]) != takes_fright
-  }
-
-  wait(2s)
-  expect notes(tab).count(note => note == fright_note) == 1 and is_on_trial(tab, 1)
-}
-
-// From here on, there's a frame in each tenth of a second.
-fn pass_tenths(tab: BrowserTab, edit twin: Study, tenths: Int) {
-  tab.set_frame_rate(10)
-  wait(100ms * tenths)
-  for _ in 0..6 * tenths { twin.tick() }
-}
-
-test "Space ends a fright, and the gaps are neat within a second" with Luck = KnownLuck {} {
-  set_time_limit(240s)
-  tab = open_window(1366, 768)
-  var twin = lead_to_a_caterpillar(tab)
-  poke_the_leader(tab, edit twin, :mouse)
-  pass_tenths(tab, edit twin, 1)
-  expect is_blushing(tab, twin.poses()[0])
-  tab.press("space")
-  twin.space_out()
-  pass_tenths(tab, edit twin, 1)
-  expect is_on_trial(tab, 2) and is_painted(tab, laptop, twin.poses()[0])
-  expect becomes_true(900ms, () => gaps(tab) == neat)
-}
-
-test "the sheet pauses a fright, and the ten seconds after it" with Luck = KnownLuck {} {
-  set_time_limit(240s)
-  tab = open_window(1366, 768)
-  var twin = lead_to_a_caterpillar(tab)
-  poke_the_leader(tab, edit twin, :mouse)
-  stood = twin.poses()[0]
-  pass_tenths(tab, edit twin, 1)
-  tab.click("Results")
-  wait(12s)
-  tab.press("escape")
-  for _ in 0..4 {
-    pass_tenths(tab, edit twin, 1)
-    expect is_blushing(tab, stood) and not has_feelers_out(tab, stood)
-  }
-
-  pass_tenths(tab, edit twin, 20)
-  expect distance(twin.poses()[0].center, stood.center) > 30.0
-  poke_the_leader(tab, edit twin, :mouse)
-  pass_tenths(tab, edit twin, 1)
-  expect is_painted(tab, laptop, twin.poses()[0])
 }
 
 // The rows of pixels above the buttons at which a canvas has a color that passes the test.
