@@ -1,9 +1,6 @@
-import codec
 import test_tabs {
   BoundingBox, BrowserTab, TestColor, becomes_true, css, open_blank_tab, role, wait,
 }
-import ./draw/heading
-import ./draw/passengers { Person }
 import ./geometry { Area, Point, direction, distance, point }
 import ./handwriting
 import ./layout { Layout }
@@ -16,9 +13,6 @@ with test_tabs
 
 const field = css("#field")
 const neat = "4, 4, 4, 4, 4"
-const paper_white = TestColor { r: 252, g: 247, b: 232, a: 255 }
-const pencil_gray = TestColor { r: 95, g: 91, b: 87, a: 255 }
-const pen_green = TestColor { r: 53, g: 102, b: 89, a: 255 }
 
 // In a window of this size, a page unit is one pixel.
 fn open_notebook() -> BrowserTab {
@@ -45,27 +39,8 @@ fn open_and_let_graze() -> BrowserTab {
   tab
 }
 
-test "a screen reader is given the same heading and instructions as are on the paper" {
-  set_time_limit(120s)
-  expect open_notebook().texts(css("section > h1, h1 ~ p:not(#gaps)"))
-    == [heading.title, heading.description, heading.method.join(" ")]
-}
-
 // The pole is only a few pixels wide, so this is more exact than `is_sign_at`.
 fn has_pole_at(tab: BrowserTab, foot: Point) -> Bool { opacity_at(tab, foot - point(0, 10)) == 255 }
-
-const bus_colors: List<Text> = ["dc5440", "4f9a68", "86b04f", "3f9488", "b2b548", "5e8f4c"]
-
-// The number of the bus whose color is at this point. A thin wash is rounded by a shade or two.
-fn bus_painted_at(tab: BrowserTab, x: F64, y: F64) -> Int? {
-  seen = tab.color_at(field, x, y)
-  index = try bus_colors.find_where(color => {
-    paint = codec.from_hex(color) else panic("that isn't a color")
-    [seen.r - paint[0], seen.g - paint[1], seen.b - paint[2]].all(error => error.abs() <= 2)
-  })
-
-  index + 1
-}
 
 fn open_window(width: Int, height: Int) -> BrowserTab {
   tab = open_blank_tab()
@@ -83,128 +58,14 @@ KnownLuck is Luck {
   fn seed(self) -> Int { known_seed }
 }
 
-// A study with the page's luck, which shows what the page should draw.
-fn new_twin() -> Study {
-  Study(Area { left: 0, top: 0, right: 810, bottom: 660 }, known_seed)
-}
-
 fn pass_a_frame(edit twin: Study) {
   wait(250ms)
   for _ in 0..15 { twin.tick() }
 }
 
-// People differ a little in height, and sway.
-fn has_head(tab: BrowserTab, who: Person) -> Bool {
-  [20.0, 22.0, 24.0].any(
-    height => tab.color_at(field, who.feet.x, who.feet.y - height) == paper_white
-  )
-}
-
-fn is_in_the_open(twin: Study, who: Person) -> Bool {
-  head = who.feet - point(0, 22)
-  twin.poses().all(pose => distance(pose.at(0, 0, 12), head) > 42.0)
-    and distance(twin.creature.trail.sign - point(0, 30), head) > 36.0
-}
-
 fn opacity_at(tab: BrowserTab, spot: Point) -> Int { tab.color_at(field, spot.x, spot.y).a }
 
-test "the graph's bands are as thick as the gaps are long" {
-  set_time_limit(120s)
-  tab = open_and_let_graze()
-
-  // The graph's origin is at (854, 202), and it has 7.3 pixels to a square.
-  var x = 880.0, y = 202.0
-  while tab.color_at(field, x + 2.0, 196.0).a > 0 { x += 1.0 }
-  for i, figure in gaps(tab).split_text(", ").list() {
-    thickness = 7.3 * (figure.to_float() else panic("a gap isn't a number"))
-    if thickness > 6.0 { expect bus_painted_at(tab, x, y - thickness / 2.0) == i + 2 }
-    y -= thickness
-  }
-
-  expect bus_painted_at(tab, x, y + 4.0) == 6 and bus_painted_at(tab, x, y - 6.0) is none
-  expect 895.0 <= x <= 903.0  // Four seconds are 48 pixels.
-}
-
-test "under the graph, each gap is written between its two buses" {
-  set_time_limit(120s)
-  tab = open_and_let_graze()
-  for i, figure in gaps(tab).split_text(", ").list() {
-    left = 866.8 + 49.6 * F64(i) - 0.33 * handwriting.width(figure)
-    for stroke in handwriting.strokes(figure) {
-      expect stroke.all(
-        spot => tab.color_at(field, left + 0.66 * spot.x, 243.3 + 0.66 * spot.y).a > 0
-      )
-    }
-  }
-}
-
-fn has_red_ink(tab: BrowserTab) -> Bool {
-  for y in 270..600 by 2 {
-    seen = tab.color_at(css("#notes"), 839.0, F64(y))
-    if seen.a > 100 and seen.r > 180 and seen.g < 70 { return true }
-  }
-
-  false
-}
-
-test "the finding is written in red once every gap has closed, and not before" {
-  set_time_limit(240s)
-  tab = open_and_let_graze()
-  finding = "Trial one. They have found each other."
-  expect not has_red_ink(tab)
-  for _ in 0..160 {
-    if gaps(tab) == "0, 0, 0, 0, 0" { break }
-    expect not notes(tab).has(finding)
-    wait(250ms)
-  }
-
-  wait(3s)
-  expect notes(tab).has(finding) and has_red_ink(tab)
-}
-
-// What's on the sheet of notes, along a line that's this far above the buttons.
-fn colors_above_buttons(tab: BrowserTab, above: F64) -> List<TestColor> {
-  buttons = tab.bounding_box(css(".controls"))
-  List.filled_by(
-    (buttons.width / 8.0).to_int_clamped(1, 100),
-    i => tab.color_at(css("#notes"), buttons.x + 8.0 * F64(i), buttons.y - above),
-  )
-}
-
-test "the pen writes at the foot of the margin without going behind the buttons"
-    with Luck = KnownLuck {} {
-  set_time_limit(240s)
-  (width, height, two_lines_up) = each((1366, 768, 61.0), (390, 800, 44.0))
-  tab = open_window(width, height)
-  while notes(tab).size < 5 { wait(1s) }
-  var sightings = 0
-  for _ in 0..80 {
-    wait(250ms)
-    expect colors_above_buttons(tab, 0.0).all(seen => seen.a == 0)
-    if colors_above_buttons(tab, two_lines_up).has(pen_green) { sightings += 1 }
-  }
-
-  expect sightings >= 3
-}
-
 const laptop = Layout(1366, 768)
-
-// Whether there's ink or pencil on a short stretch of the paper, going right from this point.
-fn has_writing(tab: BrowserTab, x: Int, y: Int) -> Bool {
-  List.filled_by(16, i => tab.color_at(css("#paper"), F64(x + i), F64(y))).any(seen => seen.r < 170)
-}
-
-test "in a small window, the heading and the instructions stay out of the margin" {
-  set_time_limit(120s)
-  tab = open_notebook()
-  tab.resize(500, 480)
-  wait(500ms)
-
-  // The margin begins 250 pixels across.
-  for y in [41, 428] {
-    expect has_writing(tab, 20, y) and not has_writing(tab, 255, y)
-  }
-}
 
 type Hand = mouse | finger | enter | space
 
@@ -214,70 +75,6 @@ fn press_button(tab: BrowserTab, label: Str, hand: Hand) {
     :finger => tab.tap(label)
     :enter | :space => tab.press_in(label, hand.name)
   }
-}
-
-// Whether there's ink at every point of a line of writing on the field's canvas.
-fn is_written(tab: BrowserTab, text: Str, start: Point, size: F64) -> Bool {
-  handwriting.strokes(text).all(stroke => opacity_at(tab, start + stroke[1] * size) > 0)
-}
-
-test "the graph names the day" {
-  set_time_limit(120s)
-  tab = open_notebook()
-  tab.click("Weekday")
-  wait(500ms)
-  for (day, is_named) in [("Market day", true), ("Weekday", false)] {
-    title = "Trial 1, {day}: gaps, in squares"
-    expect is_written(tab, title, point(834, 39), 266.0 / handwriting.width(title)) == is_named
-  }
-}
-
-// Whether this color is within a pixel above or below a spot. A thin line blends at its edges.
-fn has_line_at(tab: BrowserTab, spot: Point, color: TestColor) -> Bool {
-  [-1.0, 0.0, 1.0].any(down => {
-    seen = tab.color_at(field, spot.x, spot.y + down)
-    [seen.r - color.r, seen.g - color.g, seen.b - color.b].all(error => error.abs() <= 20)
-  })
-}
-
-test "on Sunday the top line is level, and the last trial's falls away beneath it in pencil"
-    with Luck = KnownLuck {} {
-  set_time_limit(240s)
-  tab = open_notebook()
-  var twin = new_twin()
-  while not twin.trial.is_over() or twin.creature.route.stops.all(stop => stop.is_empty()) {
-    pass_a_frame(edit twin)
-  }
-
-  expect tab.count(css("#pencil")) == 0
-  waiting = passengers.people(twin.creature).filter(who => is_in_the_open(twin, who))
-  tab.double_click("Weekday")
-  expect is_on_trial(tab, 2, day: "Sunday")
-  for _ in 0..2 { twin.change_day() }
-  for _ in 0..4 { pass_a_frame(edit twin) }
-  expect gaps(tab) == neat and not waiting.any(who => has_head(tab, who))
-  tab.click("Space them out")
-  finding = "Trial two. Nobody came. They have not found each other."
-  while not twin.trial.is_over() {
-    expect gaps(tab) == neat and not notes(tab).has(finding)
-    pass_a_frame(edit twin)
-  }
-
-  // The graph's origin is at (854, 202). It's 30 seconds across, and has 7.3 pixels to a square.
-  earlier = twin.previous else panic("trial 1 was finished")
-  expect 20 * 60 < earlier.ticks <= 30 * 60
-  for reading in earlier.readings.filter(reading => reading.ticks % 120 == 0)[2..9] {
-    x = 854.0 + 242.0 * F64(reading.ticks) / 1800.0
-    expect has_line_at(tab, point(x, 202.0 - 7.3 * F64(reading.gaps.sum()) / 2000.0), pencil_gray)
-    expect bus_painted_at(tab, x, 60.0) == 6 and opacity_at(tab, point(x, 52)) == 0
-  }
-
-  expect is_written(tab, "Trial 1, Weekday", point(875, 221), 0.62)
-  expect tab.texts(css("#pencil")) == ["In pencil: Trial 1, Weekday"]
-  wait(7s)
-  expect notes(tab).reversed()[..2] == ["Perfectly on time, and nobody to see it.", finding]
-  tab.click(field)
-  expect is_on_trial(tab, 3, day: "Sunday")
 }
 
 const sheet = css("dialog.loose-sheet")
@@ -600,65 +397,4 @@ test "after twenty Weekdays and twenty Market days, the sheet's means are those 
 fn seconds_after(text: Str, opening: Str) -> F64? {
   rest = try text.cut_text(opening).1
   rest.cut(' ').0.to_float()
-}
-
-// The rows of pixels above the buttons at which a canvas has a color that passes the test.
-fn rows_with(tab: BrowserTab, canvas: Str, x: F64, is_wanted: fn(TestColor) -> Bool) -> List<F64> {
-  foot = tab.bounding_box(css(".controls")).y.to_int_clamped(0, 10_000)
-  List.filled_by(foot, y => F64(y)).filter(y => is_wanted(tab.color_at(canvas, x, y)))
-}
-
-// The rows of the graph's bands, which are a thinner wash than anything else in the margin.
-fn band_rows(tab: BrowserTab, x: F64) -> List<F64> {
-  rows_with(tab, field, x, seen => seen.a == 176).filter(y => bus_painted_at(tab, x, y) is not none)
-}
-
-// In screen pixels. In a short window the upright axis is 16 from here.
-fn margin_left(width: Int, height: Int) -> F64 {
-  plan = Layout(F64(width), F64(height))
-  plan.notes.left * plan.scale
-}
-
-test "in a short window the graph falls, above the latest line of notes and the buttons"
-    with Luck = KnownLuck {} {
-  set_time_limit(480s)
-  (width, height) = each((740, 280), (640, 256), (568, 232), (320, 230))
-  tab = open_window(width, height)
-  finish_trial(tab)
-  left = margin_left(width, height)
-  (early, late) = (band_rows(tab, left + 18.0), band_rows(tab, (left + F64(width)) / 2.0))
-  (some(top), some(bottom)) = (early.first(), early.last()) else panic("the graph is flat")
-
-  // The top line and the level axis each cover up to two of the 24 pixels.
-  expect bottom - top + 1.0 >= 20.0 and late.first() is some(later_top) and later_top > top + 4.0
-  expect [top, bottom].map(y => bus_painted_at(tab, left + 18.0, y)) == [6, 2]
-
-  // The first of the little buses is the lowest thing in the graph.
-  graph_foot = rows_with(tab, field, left + 3.0, seen => seen.a > 0).last() else panic("no key")
-  for _ in 0..6 {
-    wait(1s)
-    ink = [2.0, 5.0, 8.0].flat_map(x => rows_with(tab, css("#notes"), left + x, seen => seen.a > 0))
-    expect not ink.is_empty() and ink.all(y => y > graph_foot)
-    expect colors_above_buttons(tab, 0.0).all(seen => seen.a == 0)
-  }
-
-  window = tab.bounding_box(css("main"))
-  expect tab.bounding_boxes(css(".controls button")).count(box => lies_within(box, window)) == 4
-  expect not tab.overflows_horizontally(css(".controls button"))
-}
-
-test "a window that's too short for the graph has none, and enlarging it shows the whole trial"
-    with Luck = KnownLuck {} {
-  set_time_limit(240s)
-  (width, height) = each((455, 208), (640, 156))
-  tab = open_window(width, height)
-  wait(10s)
-  expect band_rows(tab, margin_left(width, height) + 18.0).is_empty()
-  tab.resize(1366, 768)
-  wait(250ms)
-
-  // The graph's origin is now at (1056, 235). It has 14 pixels to a second, and 8.5 to a square.
-  expect is_on_trial(tab, 1) and bus_painted_at(tab, 1060.0, 72.0) == 6
-  expect List.filled_by(10, second => band_rows(tab, 1060.0 + 14.0 * F64(second)).size > 40)
-    == List.filled(10, true)
 }

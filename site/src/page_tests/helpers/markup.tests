@@ -1,5 +1,5 @@
 // Finds the page's elements, and reads their text.
-import test_tabs { BrowserTab, css }
+import test_tabs { BoundingBox, BrowserTab, css }
 
 pub const field = css("#field")
 pub const sheet = css("dialog.loose-sheet")
@@ -15,3 +15,10 @@ pub fn is_on_trial(tab: BrowserTab, number: Int, day: Str = "Weekday") -> Bool {
 pub fn notes(tab: BrowserTab) -> List<Text> { tab.texts(css("[role=log] p")) }
 
 pub fn rows(tab: BrowserTab) -> List<Text> { tab.texts(css("tbody tr")) }
+
+pub fn lies_within(inner: BoundingBox, outer: BoundingBox) -> Bool {
+  outer.x <= inner.x
+    and inner.x + inner.width <= outer.x + outer.width
+    and outer.y <= inner.y
+    and inner.y + inner.height <= outer.y + outer.height
+}

@@ -1,9 +1,10 @@
 // Reads what's drawn on the canvases.
 import codec
-import test_tabs { BrowserTab, TestColor }
+import test_tabs { BrowserTab, TestColor, css }
 import ../../draw/passengers { Person }
 import ../../gait { Pose }
 import ../../geometry { Point, point }
+import ../../handwriting
 import ./markup { field }
 import ./opening { OpenPage }
 
@@ -51,4 +52,18 @@ pub fn is_painted(page: OpenPage, pose: Pose) -> Bool {
 // Whether a head is drawn at about this height above the feet. People differ a little, and sway.
 pub fn has_head(page: OpenPage, who: Person, height: F64 = 22.0) -> Bool {
   [-2.0, 0.0, 2.0].any(more => color_at(page, who.feet - point(0, height + more)) == paper_white)
+}
+
+// Whether there's ink at every point of a line of writing on the field's canvas.
+pub fn is_written(page: OpenPage, text: Str, start: Point, size: F64) -> Bool {
+  handwriting.strokes(text).all(stroke => opacity_at(page, start + stroke[1] * size) > 0)
+}
+
+// What's on the notes' canvas, along a line that's this far above the buttons.
+pub fn colors_above_buttons(tab: BrowserTab, above: F64) -> List<TestColor> {
+  buttons = tab.bounding_box(css(".controls"))
+  List.filled_by(
+    (buttons.width / 8.0).to_int_clamped(1, 100),
+    i => tab.color_at(css("#notes"), buttons.x + 8.0 * F64(i), buttons.y - above),
+  )
 }
