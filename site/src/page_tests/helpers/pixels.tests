@@ -67,3 +67,11 @@ pub fn colors_above_buttons(tab: BrowserTab, above: F64) -> List<TestColor> {
     i => tab.color_at(css("#notes"), buttons.x + 8.0 * F64(i), buttons.y - above),
   )
 }
+
+// "Creature" is written in red, under the word that it replaces.
+pub fn says_creature(page: OpenPage) -> Bool {
+  handwriting.strokes("Creature").all(stroke => {
+    spot = (point(42, 122) + stroke[1] * 0.78) * page.device.scale
+    page.tab.color_at(css("#notes"), spot.x, spot.y).r > 150
+  })
+}

@@ -1,0 +1,59 @@
+// What's kept over a reload, and what happens if it can't be saved or read.
+import test_tabs { wait }
+import ./helpers/markup { gaps, is_on_trial, neat, notes, rows, sheet }
+import ./helpers/notebooks { notebook_after }
+import ./helpers/opening { Device, laptop, open_page, touch_laptop }
+import ./helpers/pixels { says_creature }
+import ./helpers/steps { finish_trial, listed }
+
+with test_tabs
+
+test "the results, the day and the observer's fondness survive a reload" {
+  set_time_limit(240s)
+  page = open_page(laptop)
+  finish_trial(page.tab)
+  page.tab.click("Space them out")
+  wait(1s)
+  expect not says_creature(page)
+  finish_trial(page.tab)
+  page.tab.click("Weekday")
+  wait(5s)
+  before = listed(page.tab)
+  expect before.size == 2 and says_creature(page)
+
+  page.tab.reload()
+  expect is_on_trial(page.tab, 3, day: "Market day") and page.tab.is_visible("Market day")
+  expect gaps(page.tab) == neat and listed(page.tab) == before
+  wait(500ms)
+  expect says_creature(page) and notes(page.tab) == ["Spaced out. No. 4 gave me a look."]
+  expect page.tab.stored_keys(:local) == ["notebook"]
+}
+
+test "if what's saved is nonsense, a new notebook is begun" {
+  set_time_limit(120s)
+  tab = open_page(touch_laptop, saved: notebook_after(1, trials_a_day: 1)).tab
+  expect is_on_trial(tab, 2, day: "Market day")
+  tab.store(:local, "notebook", "nonsense")
+  tab.reload()
+  expect is_on_trial(tab, 1) and listed(tab).is_empty()
+}
+
+test "in a browser that refuses to save, a trial still gets its row, and the sheet says so" {
+  set_time_limit(240s)
+  warning = "the notebook isn't being kept"
+  tab = open_page(Device(1280, 800), is_storage_full: true).tab
+  tab.click("Results")
+  expect tab.has_text(sheet, warning)
+  tab.click("Close")
+  finish_trial(tab)
+  tab.click("Results")
+  expect rows(tab).size == 1 and tab.has_text(sheet, warning)
+  tab.click("Close")
+
+  tab.set_storage_full(false)
+  tab.click("Weekday")
+  tab.click("Results")
+  expect not tab.has_text(sheet, warning)
+  tab.reload()
+  expect listed(tab).size == 1
+}
