@@ -3,7 +3,7 @@ import test_tabs { BoundingBox, BrowserTab, css, role, wait }
 import ../observer/notebook { Notebook }
 import ./helpers/markup { is_on_trial, no_trials, rows, sheet }
 import ./helpers/notebooks { notebook_after, saved_trials }
-import ./helpers/opening { open_page, touch_laptop, unscaled }
+import ./helpers/opening { laptop, open_page, touch_laptop, unscaled }
 import ./helpers/steps { Hand, open_and_let_graze, press_button, wait_for_a_gap_to_change }
 
 with test_tabs
@@ -141,4 +141,14 @@ test "wherever the focus is, an abandoned press on any button leaves it there" {
       }
     }
   }
+}
+
+test "Space opens an empty sheet with the focus on Close, and shuts it without beginning a trial" {
+  set_time_limit(120s)
+  tab = open_page(laptop).tab
+  wait_for_a_gap_to_change(tab)
+  tab.press_in("Results", "space")
+  expect tab.has_text(sheet, no_trials) and tab.is_focused("Close")
+  tab.press("space")
+  expect tab.count(sheet) == 0 and tab.is_focused("Results") and is_on_trial(tab, 1)
 }

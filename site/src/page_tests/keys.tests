@@ -1,10 +1,12 @@
 // How the arrow keys carry the sign, and Space spaces the buses out.
-import test_tabs { wait }
-import ../geometry { point }
+import test_tabs { BrowserTab, wait }
+import ../geometry { Point, distance, point }
+import ../luck { Luck }
 import ./helpers/markup { field, gaps, is_on_trial, neat }
 import ./helpers/opening { laptop, open_page, unscaled }
-import ./helpers/pixels { has_pole_at, is_sign_at }
+import ./helpers/pixels { has_pole_at, is_sign_at, sign_red }
 import ./helpers/steps { open_and_let_graze }
+import ./helpers/twin { KnownLuck }
 
 with test_tabs
 
@@ -79,4 +81,42 @@ test "Enter, Escape, an arrow, Ctrl+Space, a resize and being hidden leave the t
   expect is_on_trial(tab, 2) and gaps(tab) != "0, 0, 0, 0, 0"
   tab.reload()
   expect is_on_trial(tab, 1)
+}
+
+// The middle of the sign's red disc, in the unscaled window, if its foot is about here.
+fn disc_above(tab: BrowserTab, foot: Point) -> Point {
+  var total = point(0, 0), count = 0
+  for x in -18..=18 {
+    for y in -64..=-28 {
+      spot = foot + point(F64(x), F64(y))
+      if tab.color_at(field, spot.x, spot.y) != sign_red { continue }
+      total += spot
+      count += 1
+    }
+  }
+
+  expect count > 50
+  total / F64(count)
+}
+
+test "two arrows carry the sign no faster than one, and with Ctrl, Alt or Meta an arrow does nothing"
+    with Luck = KnownLuck {} {
+  set_time_limit(240s)
+  tab = open_page(unscaled).tab
+  (start, end) = (point(200, 200), point(370, 370))
+  tab.point_at(field, start.x, start.y)
+  wait(250ms)
+  disc_to_foot = start - disc_above(tab, start)
+  for key in ["right", "down"] { tab.key_down(key) }
+  wait(1s)
+  for key in ["right", "down"] { tab.key_up(key) }
+  wait(250ms)
+  expect distance(disc_above(tab, end) + disc_to_foot, end) <= 1.0
+
+  // Down and up would undo each other, so the sign is looked for after each.
+  for keys in ["ctrl+right", "alt+down", "meta+up"] {
+    tab.press(keys)
+    wait(250ms)
+    expect distance(disc_above(tab, end) + disc_to_foot, end) <= 1.0
+  }
 }

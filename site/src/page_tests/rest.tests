@@ -1,13 +1,14 @@
 // How the creature curls up, opens its doors and sighs.
 import test_tabs { BrowserTab, TestColor, becomes_true, wait }
 import ../gait { Pose }
-import ../geometry { point }
+import ../geometry { distance, point }
 import ../luck { Luck }
+import ../observer/notebook { Notebook }
 import ../study { Study }
-import ./helpers/markup { field, gaps, neat, notes }
-import ./helpers/opening { OpenPage, laptop, open_page, unscaled }
-import ./helpers/pixels { color_at, opacity_at }
-import ./helpers/twin { KnownLuck, new_twin, pass_a_frame, put_sign }
+import ./helpers/markup { field, gaps, is_on_trial, neat, notes }
+import ./helpers/opening { Device, OpenPage, laptop, open_page, unscaled }
+import ./helpers/pixels { color_at, has_pole_at, is_painted, opacity_at }
+import ./helpers/twin { KnownLuck, known_seed, new_twin, pass_a_frame, put_sign }
 
 with test_tabs
 
@@ -100,4 +101,32 @@ test "as the creature sighs, the far doors open as well as the near ones" with L
       expect far_leaves(page, pose) == [is_open, false, is_open]
     }
   }
+}
+
+test "a resize of one pixel wakes the creature, which curls up again in the same trial"
+    with Luck = KnownLuck {} {
+  set_time_limit(120s)
+  sunday = Notebook { ..Notebook(), day: :sunday }
+  page = open_page(laptop, saved: sunday)
+  var twin = Study(laptop.field, known_seed, kept: sunday)
+  put_sign(page, edit twin, point(500, 400))
+  for _ in 0..14 * 4 { pass_a_frame(edit twin) }
+  expect twin.creature.activity is :resting(_)
+  expect side_on(twin).all(pose => is_near_door_open(page, pose))
+  slept_at = twin.poses()[0].center
+
+  narrower = OpenPage { ..page, device: Device(1365, 768) }
+  page.tab.resize(1365, 768)
+  twin.resize(narrower.device.field)
+  for _ in 0..4 { pass_a_frame(edit twin) }
+  expect twin.creature.pace > 0 and distance(twin.poses()[0].center, slept_at) > 20.0
+  expect twin.poses().all(pose => is_painted(narrower, pose))
+  expect not side_on(twin).any(pose => is_near_door_open(narrower, pose))
+
+  for _ in 0..12 * 4 { pass_a_frame(edit twin) }
+  expect twin.creature.activity is :resting(_) and has_pole_at(page.tab, point(500, 400))
+  expect twin.poses().all(pose => distance(pose.center, twin.creature.trail.sign) < 200.0)
+  expect side_on(twin).all(pose => is_near_door_open(narrower, pose))
+  expect is_on_trial(page.tab, 1, day: "Sunday") and gaps(page.tab) == neat
+  expect count_sighs_noted(page.tab) == 1
 }

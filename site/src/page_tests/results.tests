@@ -2,6 +2,8 @@
 import test_tabs { BrowserTab, css, wait }
 import ../geometry { point }
 import ../luck { Luck }
+import ../observer/notebook { Notebook }
+import ../observer/results { Results, finished_trial }
 import ../rules/day { Day }
 import ../study { Study }
 import ./helpers/markup { field, gaps, is_on_trial, notes, rows, sheet }
@@ -137,4 +139,14 @@ test "after twenty Weekdays and twenty Market days, the sheet's means are those 
   }
 
   expect summaries[2] == "Sunday: 0 trials."
+}
+
+test "a mean that's halfway between two tenths is rounded up" {
+  set_time_limit(120s)
+  var results = Results()
+  for i, ticks in [1200, 1206] { results.add(finished_trial(i + 1, :weekday, ticks)) }
+  expect results.rows.map(row => row.time()) == ["20.1 s", "20.0 s"]
+  tab = open_page(laptop, saved: Notebook { day: :weekday, fondness: 2, results }).tab
+  tab.click("Results")
+  expect tab.texts(css("dialog li")).first() == "Weekday: 2 trials, mean 20.1 s."
 }

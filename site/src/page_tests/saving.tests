@@ -1,10 +1,11 @@
 // What's kept over a reload, and what happens if it can't be saved or read.
-import test_tabs { wait }
+import test_tabs { css, wait }
+import ../geometry { point }
 import ./helpers/markup { gaps, is_on_trial, neat, notes, rows, sheet }
 import ./helpers/notebooks { notebook_after }
 import ./helpers/opening { Device, laptop, open_page, touch_laptop }
-import ./helpers/pixels { says_creature }
-import ./helpers/steps { finish_trial, listed }
+import ./helpers/pixels { is_written, says_creature }
+import ./helpers/steps { erase_notebook, finish_trial, listed }
 
 with test_tabs
 
@@ -56,4 +57,27 @@ test "in a browser that refuses to save, a trial still gets its row, and the she
   expect not tab.has_text(sheet, warning)
   tab.reload()
   expect listed(tab).size == 1
+}
+
+test "a reload forgets the pencil line and turns the sound off, but a new notebook leaves it on" {
+  set_time_limit(240s)
+  page = open_page(laptop, saved: notebook_after(1))
+  (tab, label_start) = (page.tab, point(928.9, 221))
+  tab.click("Sound: off")
+  finish_trial(tab)
+  tab.press("space")
+  wait(250ms)
+  expect tab.texts(css("#pencil")) == ["In pencil: Trial 2, Weekday"]
+    and tab.is_visible("Sound: on")
+  expect is_written(page, "Trial 2, Weekday", label_start, 0.62)
+
+  tab.reload()
+  wait(250ms)
+  expect is_on_trial(tab, 3) and tab.count(css("#pencil")) == 0 and tab.is_visible("Sound: off")
+  expect not is_written(page, "Trial 2, Weekday", label_start, 0.62)
+
+  tab.click("Sound: off")
+  erase_notebook(tab)
+  tab.click("Close")
+  expect is_on_trial(tab, 1) and tab.is_visible("Sound: on")
 }

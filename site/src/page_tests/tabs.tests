@@ -1,5 +1,5 @@
 // What happens to the saved notebook when the page is open in more than one tab.
-import test_tabs { BrowserTab, becomes_true }
+import test_tabs { BrowserTab, becomes_true, css }
 import ../handwriting
 import ../observer/notebook { Notebook }
 import ../rules/day { Day }
@@ -137,4 +137,15 @@ test "an erasure lasts even if it's made in a tab whose own notebook was blank" 
   erase_notebook(blank)
   other.click("Weekday")
   expect saved_notebook(other) == Notebook() and mentions_another_tab(other)
+}
+
+test "on an open sheet, word of another tab takes the place of a refusal to save" {
+  set_time_limit(120s)
+  tab = open_page(laptop, saved: notebook_after(1)).tab
+  tab.set_storage_full(true)
+  for label in ["Weekday", "Results"] { tab.click(label) }
+  notices = css(".unkept")
+  expect tab.texts(notices) == ["This browser won't save, so the notebook isn't being kept."]
+  tab.store(:local, "notebook", notebook_after(2).write())
+  expect becomes_true(1s, () => tab.texts(notices) == [other_tab_notice])
 }

@@ -1,11 +1,14 @@
 // The observer's writing: the heading, the instructions and the notes.
 import test_tabs { BrowserTab, TestColor, css, wait }
 import ../draw/heading
+import ../geometry { Point, point }
+import ../handwriting
 import ../luck { Luck }
-import ./helpers/markup { gaps, notes }
-import ./helpers/opening { Device, open_page, unscaled }
-import ./helpers/pixels { colors_above_buttons }
-import ./helpers/steps { open_and_let_graze }
+import ./helpers/markup { gaps, is_on_trial, notes }
+import ./helpers/notebooks { notebook_after, saved_notebook }
+import ./helpers/opening { Device, OpenPage, laptop, open_page, unscaled }
+import ./helpers/pixels { colors_above_buttons, has_correction }
+import ./helpers/steps { finish_trial, open_and_let_graze }
 import ./helpers/twin { KnownLuck }
 
 with test_tabs
@@ -73,4 +76,58 @@ test "the pen writes at the foot of the margin without going behind the buttons"
   }
 
   expect sightings >= 3
+}
+
+// Whether a red line runs through a word of the heading, with no break between its letters.
+fn is_crossed_out(page: OpenPage, word: Str, start: Point) -> Bool {
+  for along in 0..(0.78 * handwriting.width(word)).to_int_clamped() {
+    column =
+      [2.0, 3.0, 4.0, 5.0, 6.0].map(up => (start + point(F64(along), -up)) * page.device.scale)
+    if column.all(spot => page.tab.color_at(css("#notes"), spot.x, spot.y).r <= 150) {
+      return false
+    }
+  }
+
+  true
+}
+
+test "at the ninth finding, Friend is crossed out like the words before it, and Mabel follows" {
+  set_time_limit(240s)
+  page = open_page(laptop, saved: notebook_after(8))
+  expect saved_notebook(page.tab).fondness == 8 and is_on_trial(page.tab, 9)
+  var words: List<(Text, Point)> = [("Specimen", point(42, 100))], start = point(42, 122)
+  for word in ["Creature", "Colleague", "Friend", "Mabel"] {
+    words.push((word, start))
+    start.x += 0.78 * handwriting.width("{word}  ")
+  }
+
+  wait(250ms)
+  expect words.map(((word, at)) => is_crossed_out(page, word, at))
+    == [true, true, true, false, false]
+  expect words[1..].map(((word, at)) => has_correction(page, word, at)) == [true, true, true, false]
+
+  finish_trial(page.tab)
+  wait(250ms)
+  expect words.map(((word, at)) => is_crossed_out(page, word, at))
+    == [true, true, true, true, false]
+  expect words[1..].all(((word, at)) => has_correction(page, word, at))
+}
+
+test "after trial twelve the findings are numbered in figures, and the fond remarks come round" {
+  set_time_limit(240s)
+  tab = open_page(laptop, saved: notebook_after(11)).tab
+  expect saved_notebook(tab).fondness == 11
+  for (opening, afterthought) in [
+    ("Trial twelve.", "Well done, Mabel."),
+    ("Trial 13.", "I never tire of it."),
+    ("Trial 14.", "Conclusion: some things are not late. They are together."),
+  ] {
+    finish_trial(tab)
+    wait(10s)
+    written = notes(tab)
+    finding = written.find("{opening} They have found each other.") else panic("there's no finding")
+    expect written.get(finding + 1) == afterthought
+    tab.click("Space them out")
+    wait(1s)
+  }
 }

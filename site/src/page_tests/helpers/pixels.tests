@@ -68,10 +68,13 @@ pub fn colors_above_buttons(tab: BrowserTab, above: F64) -> List<TestColor> {
   )
 }
 
-// "Creature" is written in red, under the word that it replaces.
-pub fn says_creature(page: OpenPage) -> Bool {
-  handwriting.strokes("Creature").all(stroke => {
-    spot = (point(42, 122) + stroke[1] * 0.78) * page.device.scale
+// Whether a correction to the heading is written in red, beginning at this spot.
+pub fn has_correction(page: OpenPage, word: Str, start: Point) -> Bool {
+  handwriting.strokes(word).all(stroke => {
+    spot = (start + stroke[1] * 0.78) * page.device.scale
     page.tab.color_at(css("#notes"), spot.x, spot.y).r > 150
   })
 }
+
+// "Creature" goes under the word that it replaces.
+pub fn says_creature(page: OpenPage) -> Bool { has_correction(page, "Creature", point(42, 122)) }

@@ -8,7 +8,7 @@ import ../../study { Study }
 import ./markup { field }
 import ./opening { OpenPage }
 
-const known_seed = 1
+pub const known_seed = 1
 
 pub data KnownLuck {}
 
