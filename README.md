@@ -155,7 +155,7 @@ It's all in site/src. The scripts in test/ try a pinch, a long press and a resta
 | observer/ | The trials, their results, the journal and its wording, and the notebook that's saved. |
 | study.stet | Those two, with the gait and the smudges, as one value that moves a tick at a time. Its claims sum up the rules. |
 | handwriting.stet, alphabet.txt | The observer's letters, which are pen strokes and not a font. |
-| draw/, sheets.stet | The drawings, and the three canvases that they go on. |
+| draw/, canvases.stet | The drawings, and the three canvases that they go on. |
 | loose_sheet.stet, question.stet | The sheet of results, and the question before a new notebook. |
 | shelf.stet | The browser's storage, and whether another tab has the notebook. If the notebook's type changes, run `stet accept`, which records it in saved/. |
 | landing.stet | Which bus the sign has been put on. |

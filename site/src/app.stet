@@ -1,6 +1,7 @@
 // Field Notes on Buses: a notebook page on which six buses fail to stay evenly spaced.
 import browser
 import ./button { Button }
+import ./canvases { keep_drawn }
 import ./draw/graph
 import ./draw/heading
 import ./loose_sheet { LooseSheet }
@@ -9,7 +10,6 @@ import ./observer/trial { in_squares }
 import ./question { Question }
 import ./rules/creature { Creature }
 import ./session
-import ./sheets { keep_drawn }
 import ./shelf { Shelf }
 import ./sound
 import ./study { Study }
@@ -61,7 +61,7 @@ view Page() {
 }
 
 view Controls() {
-  live day = session.today.trial.day
+  live day = session.study.trial.day
 
   // Space presses the button that has the focus, and mustn't reach the page as well. A mouse or a
   // finger leaves the focus with the page, so that Space then spaces the buses out.
@@ -84,9 +84,9 @@ view Controls() {
 
 // The handwriting again, as text for a screen reader. It leaves out the heading's corrections.
 view Transcript() {
-  live graph_title = graph.title(session.today.trial)
-  live in_pencil = session.today.previous.map(graph.pencil_label)
-  live gaps = session.today.gaps().map(in_squares).join(", ")
+  live graph_title = graph.title(session.study.trial)
+  live in_pencil = session.study.previous.map(graph.pencil_label)
+  live gaps = session.study.gaps().map(in_squares).join(", ")
 
   <section class="sr-only">
     <h1>{heading.title}</h1>
@@ -96,7 +96,7 @@ view Transcript() {
     <p id="gaps">{@gaps}</p>
     if @in_pencil is some(label) { <p id="pencil">"In pencil: {label}"</p> }
     <div role="log" aria-label="Notes">
-      for note in session.today.journal.begun() { <p>{note.text}</p> }
+      for note in session.study.journal.begun() { <p>{note.text}</p> }
     </div>
   </section>
 }

@@ -21,7 +21,7 @@ action ask_for_new_notebook() {
 // With no rows to scroll, the focus would begin on "Close", and only a key wants that.
 pub fn open(is_by_pointer: Bool) {
   session.open_sheet()
-  if is_by_pointer and session.today.results.rows.is_empty() { Window.focus("sheet") }
+  if is_by_pointer and session.study.results.rows.is_empty() { Window.focus("sheet") }
 }
 
 // The focus would go back to "Results" if a key had opened the sheet, and only a key wants that.
@@ -31,7 +31,7 @@ fn close(is_by_pointer: Bool) {
 }
 
 pub view LooseSheet() {
-  live results = session.today.results
+  live results = session.study.results
 
   // A click beside it does nothing, or a double click on "Results" would put it away again.
   <dialog.AlertDialog
@@ -51,11 +51,11 @@ pub view LooseSheet() {
         on.press={close(is_by_pointer: value)}
       />
     </header>
-    if session.storage.is_taken {
+    if session.shelf.is_taken {
       <p class="unkept">
         <HandwrittenWords text="Another tab has the notebook. Reload to take it up."/>
       </p>
-    } else if session.storage.is_refusing {
+    } else if session.shelf.is_refusing {
       <p class="unkept">
         <HandwrittenWords text="This browser won't save, so the notebook isn't being kept."/>
       </p>

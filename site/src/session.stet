@@ -16,8 +16,8 @@ const tick_ms = 1000.0 / 60.0
 const longest_frame_ms = 260.0
 
 pub var plan = window_layout()
-pub var storage = Shelf()
-pub var today = new_study(@storage.known)
+pub var shelf = Shelf()
+pub var study = new_study(@shelf.known)
 
 // A new notebook's ticks start again from 0, so this tells its drawings from the old one's.
 pub var notebooks_begun = 0
@@ -47,20 +47,20 @@ fn new_study(kept: Notebook, last_fright: Fright = Fright()) -> Study {
   )
 }
 
-live notebook = @today.notebook()
+live notebook = @study.notebook()
 
 // This runs as the page opens too, so the sheet can say from the start if nothing can be saved.
 task keep_notebook {
   restart on @notebook
 
-  @storage.put_back(@notebook)
+  @shelf.put_back(@notebook)
 }
 
 // A tab that's frozen in the background isn't told what the others save.
 task watch_other_tabs {
   loop {
     await Window.wait_for(["storage", "visibilitychange"])
-    @storage.look()
+    @shelf.look()
   }
 }
 
@@ -68,7 +68,7 @@ task follow_window {
   loop {
     await Window.wait_for(["resize"])
     @plan = window_layout()
-    @today.resize(@plan.field)
+    @study.resize(@plan.field)
   }
 }
 
@@ -81,19 +81,19 @@ task keep_time {
     last_frame = now
     while owed_ms > tick_ms / 2.0 {
       if @held_arrows.tick() is some(step) { carry_sign(step) }
-      @today.tick()
+      @study.tick()
       owed_ms -= tick_ms
     }
   }
 }
 
-pub fn space_out() { @today.space_out() }
+pub fn space_out() { @study.space_out() }
 
-pub fn change_day() { @today.change_day() }
+pub fn change_day() { @study.change_day() }
 
 // A key or a finger that's already down is forgotten, so that lifting it does nothing.
 pub fn open_sheet() {
-  @storage.look()
+  @shelf.look()
   @is_sheet_open = true
   @held_arrows = Arrows()
   @pressed = none
@@ -102,10 +102,10 @@ pub fn open_sheet() {
 pub fn close_sheet() { @is_sheet_open = false }
 
 pub fn begin_new_notebook() {
-  @storage.throw_away()
+  @shelf.throw_away()
 
   // Even a new notebook doesn't allow two frights within ten seconds.
-  @today = new_study(Notebook(), last_fright: @today.creature.fright)
+  @study = new_study(Notebook(), last_fright: @study.creature.fright)
   @notebooks_begun += 1
   @is_sign_at_pointer = false
 }
@@ -135,8 +135,8 @@ pub fn pointer_move(event: PointerEvent) {
   if @is_sheet_open or is_second_pointer(event) { return }
   if edit @pressed is some(held) { held.move(point(event.x, event.y)) }
   spot = @plan.from_screen(event.x, event.y)
-  if @plan.field.has(spot) { @today.move_sign(spot) }
-  @is_sign_at_pointer = @today.creature.trail.sign == spot
+  if @plan.field.has(spot) { @study.move_sign(spot) }
+  @is_sign_at_pointer = @study.creature.trail.sign == spot
 }
 
 pub fn pointer_up(event: PointerEvent) {
@@ -172,7 +172,7 @@ fn let_go(arrow: Arrow) {
   if @held_arrows.release(arrow) is some(step) { carry_sign(step) }
 }
 
-fn carry_sign(step: Point) { @today.move_sign(@today.creature.trail.sign + step) }
+fn carry_sign(step: Point) { @study.move_sign(@study.creature.trail.sign + step) }
 
 // What's let go in another window is never reported.
 task let_go_on_leaving {

@@ -11,7 +11,7 @@ pub var is_on = false
 // A browser allows sound only after a click or a key press, so this is made when it's turned on.
 var audio: AudioContext? = none
 
-live is_resting = session.today.creature.activity is :resting(_)
+live is_resting = session.study.creature.activity is :resting(_)
 
 pub fn toggle() {
   @is_on = not @is_on

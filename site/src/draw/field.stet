@@ -36,17 +36,17 @@ fn back_to_front(animal: Creature, poses: [Pose]) -> List<Figure> {
   figures
 }
 
-pub fn draw(pen: Pen, today: Study) {
-  animal = today.creature
-  poses = today.poses()
-  for smudge in today.smudges { marks.draw_smudge(pen, smudge) }
+pub fn draw(pen: Pen, study: Study) {
+  animal = study.creature
+  poses = study.poses()
+  for smudge in study.smudges { marks.draw_smudge(pen, smudge) }
   marks.draw_tire_prints(pen, animal)
   sign.draw_trail(pen, animal)
   for pose in poses { bus.draw_shadow(pen, pose) }
   for figure in back_to_front(animal, poses) {
     match figure {
-      :bus(pose) => bus.draw(pen, pose, today.seconds())
-      :person(who) => passengers.draw(pen, who, today.seconds())
+      :bus(pose) => bus.draw(pen, pose, study.seconds())
+      :person(who) => passengers.draw(pen, who, study.seconds())
       :sign(foot) => sign.draw(pen, foot)
     }
   }

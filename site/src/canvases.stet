@@ -11,20 +11,36 @@ import ./observer/remarks { endearments }
 import ./session
 import ./study { Study }
 
-pub type Sheet = paper | notes | field
+pub type Layer = paper | notes | field
+
+// A canvas is redrawn whenever one of these changes.
+data Version {
+  plan: Layout,
+  sharpness: F64,
+  restorations: Int,
+  notebooks_begun: Int,
+  revision: Int,
+}
 
 // When the browser's graphics restart, it gives each canvas back blank.
 var restorations = 0
 
-pub fn keep_drawn(canvas: HTMLCanvasElement, sheet: Sheet) {
+pub fn keep_drawn(canvas: HTMLCanvasElement, layer: Layer) {
   pen = canvas.get_context("2d") else return
   canvas.on_contextrestored(_ => @restorations += 1)
-  var drawn: (Layout, F64, Int, Int, Int)? = none
+  var drawn: Version? = none
   loop {
-    wanted = (session.plan, sharpness(), @restorations, session.notebooks_begun, revision(sheet))
+    wanted = Version {
+      plan: session.plan,
+      sharpness: sharpness(),
+      restorations: @restorations,
+      notebooks_begun: session.notebooks_begun,
+      revision: revision(layer),
+    }
+
     if drawn != wanted {
       wipe(pen)
-      draw(pen, sheet, session.plan, session.today)
+      draw(pen, layer, session.plan, session.study)
       drawn = wanted
     }
 
@@ -32,31 +48,31 @@ pub fn keep_drawn(canvas: HTMLCanvasElement, sheet: Sheet) {
   }
 }
 
-// A number that changes whenever what's on the sheet does.
-fn revision(sheet: Sheet) -> Int {
-  match sheet {
+// A number that changes whenever what's on the layer does.
+fn revision(layer: Layer) -> Int {
+  match layer {
     :paper => 0
-    :notes => session.today.journal.revision
-    :field => session.today.ticks
+    :notes => session.study.journal.revision
+    :field => session.study.ticks
   }
 }
 
-fn draw(pen: Pen, sheet: Sheet, plan: Layout, today: Study) {
-  match sheet {
+fn draw(pen: Pen, layer: Layer, plan: Layout, study: Study) {
+  match layer {
     :paper => {
       paper.draw(pen, plan)
       heading.draw(pen, plan)
     }
     :notes => {
-      heading.draw_corrections(pen, plan, endearments(today.journal.fondness))
-      notes.draw(pen, plan.notes, plan.lettering, today.journal.begun())
+      heading.draw_corrections(pen, plan, endearments(study.journal.fondness))
+      notes.draw(pen, plan.notes, plan.lettering, study.journal.begun())
     }
     :field => {
       if plan.graph is some(area) {
-        graph.draw(pen, area, plan.lettering, today.trial, today.previous, today.gaps())
+        graph.draw(pen, area, plan.lettering, study.trial, study.previous, study.gaps())
       }
 
-      field.draw(pen, today)
+      field.draw(pen, study)
     }
   }
 }
