@@ -2,11 +2,14 @@
 import browser
 import ./button { Button }
 import ./canvases { keep_drawn }
+import ./clock  // Its task starts with the page.
 import ./draw/graph
 import ./draw/heading
+import ./keys
 import ./loose_sheet { LooseSheet }
 import ./luck { Luck, RandomLuck }
 import ./observer/trial { in_squares }
+import ./pointer
 import ./question { Question }
 import ./rules/creature { Creature }
 import ./session
@@ -17,12 +20,12 @@ import ./study { Study }
 with Luck = RandomLuck {}
 
 // Only the pointer, a key or a button can space the buses out. No timer or window event does.
-claim never uses Study.space_out except [session.pointer_up, session.key_down, Controls]
+claim never uses Study.space_out except [pointer.up, keys.down, Controls]
 claim never uses Study.change_day except [Controls]
 
 // Only the visitor's pointer or arrow keys can frighten a bus.
 claim never uses Creature.frighten except [Study.move_sign]
-claim never uses Study.move_sign except [session.pointer_move, session.carry_sign]
+claim never uses Study.move_sign except [pointer.move, keys.carry_sign]
 
 // The notebook is only erased once the visitor has agreed to it.
 claim before session.begin_new_notebook() { question.ask returned true }
@@ -36,9 +39,9 @@ view Page() {
     id="page"
     class="light"
     tabindex="-1"
-    on.keydown={session.key_down(event)}
-    on.keyup={session.key_up(event)}
-    on.pointerdown={session.notice_pinch(event)}
+    on.keydown={keys.down(event)}
+    on.keyup={keys.up(event)}
+    on.pointerdown={pointer.notice_pinch(event)}
   >
     <canvas id="paper" aria-hidden="true" on.mount={await keep_drawn(element, :paper)}></canvas>
     <canvas id="notes" aria-hidden="true" on.mount={await keep_drawn(element, :notes)}></canvas>
@@ -47,11 +50,11 @@ view Page() {
       role="img"
       aria-label="Six buses follow a bus stop sign across squared paper."
       on.mount={await keep_drawn(element, :field)}
-      class.holding-sign={session.is_sign_at_pointer}
-      on.pointerdown={session.pointer_down(event)}
-      on.pointermove={session.pointer_move(event)}
-      on.pointerup={session.pointer_up(event)}
-      on.pointercancel={session.pointer_cancel(event)}
+      class.holding-sign={pointer.is_holding_sign}
+      on.pointerdown={pointer.down(event)}
+      on.pointermove={pointer.move(event)}
+      on.pointerup={pointer.up(event)}
+      on.pointercancel={pointer.cancel(event)}
     ></canvas>
     <Transcript/>
     <Controls/>

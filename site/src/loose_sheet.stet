@@ -3,10 +3,13 @@ import extra/data_table { Query }
 import widgets/dialog
 import ./button { Button }
 import ./handwritten { Handwritten, HandwrittenWords }
+import ./keys
 import ./observer/results { Results, Row }
+import ./pointer
 import ./question
 import ./rules/convoy { bus_count }
 import ./rules/day { Day }
+import ./saving
 import ./session
 
 const headings: List<Text> =
@@ -15,11 +18,17 @@ const headings: List<Text> =
 action ask_for_new_notebook() {
   skip if running
 
-  if await question.ask() { session.begin_new_notebook() }
+  if await question.ask() {
+    session.begin_new_notebook()
+    pointer.let_go_of_sign()
+  }
 }
 
 // With no rows to scroll, the focus would begin on "Close", and only a key wants that.
 pub fn open(is_by_pointer: Bool) {
+  saving.look_for_other_tabs()
+  keys.forget_held()
+  pointer.forget_press()
   session.open_sheet()
   if is_by_pointer and session.study.results.rows.is_empty() { Window.focus("sheet") }
 }
@@ -51,11 +60,11 @@ pub view LooseSheet() {
         on.press={close(is_by_pointer: value)}
       />
     </header>
-    if session.shelf.is_taken {
+    if saving.shelf.is_taken {
       <p class="unkept">
         <HandwrittenWords text="Another tab has the notebook. Reload to take it up."/>
       </p>
-    } else if session.shelf.is_refusing {
+    } else if saving.shelf.is_refusing {
       <p class="unkept">
         <HandwrittenWords text="This browser won't save, so the notebook isn't being kept."/>
       </p>
