@@ -20,12 +20,12 @@ import ./study { Study }
 with Luck = RandomLuck {}
 
 // Only the pointer, a key or a button can space the buses out. No timer or window event does.
-claim never uses Study.space_out except [pointer.up, keys.down, Controls]
+claim never uses Study.space_out except [pointer.end_press, keys.down, Controls]
 claim never uses Study.change_day except [Controls]
 
 // Only the visitor's pointer or arrow keys can frighten a bus.
 claim never uses Creature.frighten except [Study.move_sign]
-claim never uses Study.move_sign except [pointer.move, keys.carry_sign]
+claim never uses Study.move_sign except [pointer.carry_sign, keys.carry_sign]
 
 // The notebook is only erased once the visitor has agreed to it.
 claim before session.begin_new_notebook() { question.ask returned true }
@@ -41,7 +41,7 @@ view Page() {
     tabindex="-1"
     on.keydown={keys.down(event)}
     on.keyup={keys.up(event)}
-    on.pointerdown={pointer.notice_pinch(event)}
+    on.pointerdown={pointer.hear(:down, event)}
   >
     <canvas id="paper" aria-hidden="true" on.mount={await keep_drawn(element, :paper)}></canvas>
     <canvas id="notes" aria-hidden="true" on.mount={await keep_drawn(element, :notes)}></canvas>
@@ -51,10 +51,9 @@ view Page() {
       aria-label="Six buses follow a bus stop sign across squared paper."
       on.mount={await keep_drawn(element, :field)}
       class.holding-sign={pointer.is_holding_sign}
-      on.pointerdown={pointer.down(event)}
-      on.pointermove={pointer.move(event)}
-      on.pointerup={pointer.up(event)}
-      on.pointercancel={pointer.cancel(event)}
+      on.pointermove={pointer.hear(:move, event)}
+      on.pointerup={pointer.hear(:up, event)}
+      on.pointercancel={pointer.hear(:cancel, event)}
     ></canvas>
     <Transcript/>
     <Controls/>

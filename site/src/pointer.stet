@@ -4,14 +4,42 @@ import ./geometry { point }
 import ./press { Press }
 import ./session
 
+pub type Phase = down | move | up | cancel
+
 // Where the sign can't follow the pointer, the ordinary cursor has to show.
 pub var is_holding_sign = false
 
 var pressed: Press? = none
 
-pub fn down(event: PointerEvent) {
-  if event.button != 0 or is_second_pointer(event) { return }
-  if not session.plan.field.has(session.plan.from_screen(event.x, event.y)) { return }
+// This hears every pointer that goes down anywhere on the page, and the field's other events. It
+// alone deals with a second finger, so the functions that it calls only ever see one.
+pub fn hear(phase: Phase, event: PointerEvent) {
+  // A press belongs to the pointer that began it, and no other is heeded until it's over.
+  if @pressed is none or @pressed?.pointer == event.id {
+    match phase {
+      :down => begin_press(event)
+      :move => carry_sign(event)
+      :up => end_press(event)
+      :cancel => forget_press()
+    }
+  }
+
+  // The browser only takes a pinch over once it has moved, so until then a lifted finger would
+  // count as a tap. Any finger that joins another isn't "primary", wherever the two are.
+  if phase == :down and not in_full(event).is_primary and edit @pressed is some(held) {
+    held.is_pinch = true
+  }
+}
+
+fn in_full(event: PointerEvent) -> browser.PointerEvent {
+  browser.event_of(event.handle)?.as<browser.PointerEvent>() else panic("it's a pointer's event")
+}
+
+fn begin_press(event: PointerEvent) {
+  // A button or a sheet may lie over the field.
+  is_on_field = in_full(event).target?.as<HTMLCanvasElement>() is not none
+    and session.plan.field.has(session.plan.from_screen(event.x, event.y))
+  if event.button != 0 or not is_on_field { return }
   @pressed = Press {
     pointer: event.id,
     is_mouse: not event.touch and not event.pen,
@@ -19,37 +47,21 @@ pub fn down(event: PointerEvent) {
     began_ms: event.time_stamp,
   }
 
-  move(event)
-}
-
-// The browser only takes a pinch over once it has moved, so until then a lifted finger would count
-// as a tap. Any finger that joins another isn't "primary", wherever the two are.
-pub fn notice_pinch(event: PointerEvent) {
-  finger = browser.event_of(event.handle)?.as<browser.PointerEvent>() else return
-  if not finger.is_primary and edit @pressed is some(held) { held.is_pinch = true }
+  carry_sign(event)
 }
 
 // A pointer in the margin is reading the notes, and leaves the sign where it is.
-pub fn move(event: PointerEvent) {
-  if session.is_sheet_open or is_second_pointer(event) { return }
+fn carry_sign(event: PointerEvent) {
+  if session.is_sheet_open { return }
   if edit @pressed is some(held) { held.move(point(event.x, event.y)) }
   spot = session.plan.from_screen(event.x, event.y)
   if session.plan.field.has(spot) { session.move_sign(spot) }
   @is_holding_sign = session.study.creature.trail.sign == spot
 }
 
-pub fn up(event: PointerEvent) {
-  if is_second_pointer(event) { return }
+fn end_press(event: PointerEvent) {
   if @pressed is some(held) and held.is_click(event.time_stamp) { session.space_out() }
   forget_press()
-}
-
-pub fn cancel(event: PointerEvent) {
-  if not is_second_pointer(event) { forget_press() }
-}
-
-fn is_second_pointer(event: PointerEvent) -> Bool {
-  @pressed is some(held) and held.pointer != event.id
 }
 
 // Lifting a pointer that's down now will do nothing.
