@@ -5,6 +5,7 @@ import ./canvases { keep_drawn }
 import ./clock  // Its task starts with the page.
 import ./draw/graph
 import ./draw/heading
+import ./focus { Holder }
 import ./keys
 import ./loose_sheet { LooseSheet }
 import ./luck { Luck, RandomLuck }
@@ -36,7 +37,7 @@ claim never uses Storage.set except [Shelf.put_back, Shelf.throw_away]
 
 view Page() {
   <main
-    id="page"
+    id={Holder.page.id}
     class="light"
     tabindex="-1"
     on.keydown={keys.down(event)}
@@ -65,20 +66,24 @@ view Page() {
 view Controls() {
   live day = session.study.trial.day
 
-  // Space presses the button that has the focus, and mustn't reach the page as well. A mouse or a
-  // finger leaves the focus with the page, so that Space then spaces the buses out.
+  // Space presses the button that has the focus, and mustn't reach the page as well.
   <div
     class="controls"
     class.two-rows={session.plan.is_wide()}
     style.width="{session.plan.margin_width() - 26.0}px"
     on.keydown={if event.key == " " { event.stop_propagation() }}
   >
-    <Button label={@day.title} home="page" title="Change the day" on.press={session.change_day()}/>
-    <Button label="Results" home="page" on.press={loose_sheet.open(is_by_pointer: value)}/>
-    <Button label="Space them out" home="page" on.press={session.space_out()}/>
+    <Button
+      label={@day.title}
+      control={:margin}
+      title="Change the day"
+      on.press={session.change_day()}
+    />
+    <Button label="Results" control={:results} on.press={loose_sheet.open()}/>
+    <Button label="Space them out" control={:margin} on.press={session.space_out()}/>
     <Button
       label={if sound.is_on { "Sound: on" } else { "Sound: off" }}
-      home="page"
+      control={:margin}
       on.press={sound.toggle()}
     />
   </div>

@@ -1,21 +1,16 @@
-// A handwritten button. Space and Enter press whichever one has the focus, so a mouse or a finger
-// never gives it to one, and doesn't move it at all until its press has become a click.
-import browser
+// A handwritten button, which leaves it to focus.stet to say where the focus goes.
+import ./focus { Control }
 import ./handwritten { Handwritten }
 
-// A pointer's click leaves the focus with the element whose id is `home`, if there is one.
-// `on.press` is told whether it was a pointer's.
-pub view Button(label: Str, home: Str? = none, on.press: Bool, ...button) {
+pub view Button(label: Str, control: Control, on.press, ...button) {
   <button
-    // A finger's long press would take the focus too, with no mousedown.
+    autofocus={focus.begins_on(control)}
+    // A mouse's press would take the focus, and so would a finger's long one, with no mousedown.
     on.pointerdown.prevent={}
     on.mousedown.prevent={}
     on.click={
-      is_by_pointer = event.click_count > 0
-
-      // `Window.focus` would be too late for a dialog that this opens to give the focus back there.
-      if is_by_pointer and home is some(id) { document.element("#{id}").focus() }
-      on.press(is_by_pointer)
+      focus.follow_click(control, event)
+      on.press()
     }
     ...
   >

@@ -2,6 +2,7 @@
 import extra/data_table { Query }
 import widgets/dialog
 import ./button { Button }
+import ./focus { Holder }
 import ./handwritten { Handwritten, HandwrittenWords }
 import ./keys
 import ./observer/results { Results, Row }
@@ -24,19 +25,11 @@ action ask_for_new_notebook() {
   }
 }
 
-// With no rows to scroll, the focus would begin on "Close", and only a key wants that.
-pub fn open(is_by_pointer: Bool) {
+pub fn open() {
   saving.look_for_other_tabs()
   keys.forget_held()
   pointer.forget_press()
   session.open_sheet()
-  if is_by_pointer and session.study.results.rows.is_empty() { Window.focus("sheet") }
-}
-
-// The focus would go back to "Results" if a key had opened the sheet, and only a key wants that.
-fn close(is_by_pointer: Bool) {
-  session.close_sheet()
-  if is_by_pointer { Window.focus("page") }
 }
 
 pub view LooseSheet() {
@@ -44,7 +37,7 @@ pub view LooseSheet() {
 
   // A click beside it does nothing, or a double click on "Results" would put it away again.
   <dialog.AlertDialog
-    id="sheet"
+    id={Holder.sheet.id}
     role="dialog"
     tabindex="-1"
     class="loose-sheet"
@@ -53,12 +46,8 @@ pub view LooseSheet() {
   >
     <header>
       <h2><Handwritten text="Results"/></h2>
-      <Button label="New notebook" home="sheet" on.press={ask_for_new_notebook()}/>
-      <Button
-        label="Close"
-        autofocus={@results.rows.is_empty()}
-        on.press={close(is_by_pointer: value)}
-      />
+      <Button label="New notebook" control={:new_notebook} on.press={ask_for_new_notebook()}/>
+      <Button label="Close" control={:close} on.press={session.close_sheet()}/>
     </header>
     if saving.shelf.is_taken {
       <p class="unkept">
@@ -96,7 +85,7 @@ view Trials(results: Results) {
     cards={false}
     class="trials"
     tabindex="0"
-    autofocus
+    autofocus={focus.begins_on(:rows)}
   >
     view header(_index, column) {
       <th scope="col"><HandwrittenWords text={column.label}/></th>

@@ -27,8 +27,13 @@ pub view Question() {
         <HandwrittenWords text="This erases the results, the day and the observer's fondness."/>
       </p>
       <footer>
-        <Button label="Keep this one" autofocus on.press={@state = :declined}/>
-        <Button label="Erase and begin again" class="erase" on.press={@state = :agreed}/>
+        <Button label="Keep this one" control={:keep} on.press={@state = :declined}/>
+        <Button
+          label="Erase and begin again"
+          control={:erase}
+          class="erase"
+          on.press={@state = :agreed}
+        />
       </footer>
     </dialog.AlertDialog>
   }
