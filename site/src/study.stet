@@ -6,7 +6,7 @@ import ./observer/journal { Journal }
 import ./observer/notebook { Notebook }
 import ./observer/remarks
 import ./observer/results { Results, gains_one_row, is_row_of }
-import ./observer/trial { Trial }
+import ./observer/trial { Trial, has_just_ended, is_due_to_end }
 import ./rules/convoy { are_gaps_of, is_four_squares_apart, is_nose_to_tail }
 import ./rules/creature {
   Creature, grazing_costs_leader_most, has_track_to_go_on, holds_frightened_bus,
@@ -115,7 +115,7 @@ spec fn is_undisturbed(before: Study, after: Study) -> Bool {
 
 // Whether they aren't being spaced out, and it's ten seconds since the last fright's half second.
 spec fn is_ready_for_fright(study: Study) -> Bool {
-  study.creature.fright.age >= 30 + 10 * 60 and not is_spreading(study)
+  study.creature.fright.is_ten_seconds_past() and not is_spreading(study)
 }
 
 // Whether the sign has been moved, and its foot is now on this bus.
@@ -243,7 +243,8 @@ pub fn Study.tick(edit self) {
   claim @creature.fright.age == old @creature.fright.age + 1
 
   // For half a second, the frightened bus goes nowhere.
-  claim if old @creature.fright.bus is some(bus) and old @creature.fright.age < 30 {
+  claim if old @creature.fright.bus is some(bus)
+      and (old @creature.fright).is_in_first_half_second() {
     @creature.route.convoy.noses[bus] == before.convoy.noses[bus]
   }
 
@@ -260,7 +261,8 @@ pub fn Study.tick(edit self) {
     if @creature.activity is :resting(_) {
       @creature.trail.is_still()
     } else {
-      @creature.pace > 0 or (@creature.fright.bus is not none and @creature.fright.age < 30)
+      @creature.pace > 0
+        or (@creature.fright.bus is not none and @creature.fright.is_in_first_half_second())
     }
   }
 
@@ -286,13 +288,7 @@ pub fn Study.tick(edit self) {
   // While they drive, the observer reads the gaps at every tick, and sees the last one close.
   claim if @creature.activity is :following | :circling(_) | :curling(_)
       and not old @trial.is_over() {
-    is_due = if @trial.day == :sunday {
-      old @trial.ticks >= 20 * 60
-    } else {
-      is_nose_to_tail(@creature.route.convoy)
-    }
-
-    @trial.is_over() == is_due
+    @trial.is_over() == is_due_to_end(old @trial, @creature.route.convoy)
       and @trial.readings.last() is some(latest)
       and are_gaps_of(latest.gaps, @creature.route.convoy)
   }
@@ -300,21 +296,21 @@ pub fn Study.tick(edit self) {
   // Each trial that ends has one finding, and nothing else has any.
   claim if old @trial.is_over() { @trial.is_over() }
   claim @journal.findings - old @journal.findings
-    == if @trial.is_over() and not old @trial.is_over() { 1 } else { 0 }
+    == if has_just_ended(old @trial, @trial) { 1 } else { 0 }
 
   // The observer grows fonder each time that they find each other, and so never on Sunday.
   claim @journal.fondness - old @journal.fondness
     == if @trial.day == :sunday { 0 } else { @journal.findings - old @journal.findings }
 
   // The finding has that trial's number, even if some before it were given up.
-  claim if @trial.is_over() and not old @trial.is_over() {
+  claim if has_just_ended(old @trial, @trial) {
     any note in @journal.notes {
       note.is_finding and note.text == remarks.finding(@trial.number, @trial.day)
     }
   }
 
   // It has one row too, and no other row changes.
-  claim if @trial.is_over() and not old @trial.is_over() {
+  claim if has_just_ended(old @trial, @trial) {
     gains_one_row(old @results, @results)
   } else {
     identical(@results, old @results)

@@ -21,7 +21,7 @@ pub type Remark =
 pub spec fn Remark.is_borne_out(self, animal: Creature, poses: [Pose]) -> Bool {
   (buses, stops) = (animal.route.convoy, animal.route.stops)
   match self {
-    :frightened => animal.fright.bus is not none and animal.fright.age < 30
+    :frightened => animal.fright.bus is not none and animal.fright.is_in_first_half_second()
     :neat => is_four_squares_apart(buses)
     :sighing => animal.activity is :resting(_)
     :apart => animal.activity is :resting(_) and not is_nose_to_tail(buses)

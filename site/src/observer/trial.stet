@@ -37,13 +37,22 @@ pub fn Trial.count(edit self, boarded: [Int]) {
   @picked_up = List.filled_by(bus_count, bus => @picked_up[bus] + boarded[bus])
 }
 
+// Whether all six are nose to tail, or a Sunday's 20 seconds are up. It has a figure of its own, so
+// as not to share a slip in `sunday_ticks`.
+pub spec fn is_due_to_end(run: Trial, buses: Convoy) -> Bool {
+  if run.day == :sunday { run.ticks >= 20 * 60 } else { is_nose_to_tail(buses) }
+}
+
+pub spec fn has_just_ended(before: Trial, after: Trial) -> Bool {
+  after.is_over() and not before.is_over()
+}
+
 pub fn Trial.record(edit self, buses: Convoy) {
-  // A trial ends when all six are nose to tail, or after a Sunday's 20 seconds, and never sooner.
-  spec is_due = if (old @day) == :sunday { old @ticks >= 1200 } else { is_nose_to_tail(buses) }
-  claim @is_over() == (old @is_over() or is_due)
+  // A trial ends as soon as it's due to, and never sooner.
+  claim @is_over() == (old @is_over() or is_due_to_end(old self, buses))
 
   // The finding's time is the one on the graph's clock.
-  claim if @is_over() and not old @is_over() { @found_at == old @ticks }
+  claim if has_just_ended(old self, self) { @found_at == old @ticks }
 
   // Until it's over, the latest reading is of the gaps as they are now.
   claim if not old @is_over() {

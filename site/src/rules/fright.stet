@@ -27,6 +27,13 @@ pub fn Fright.standing(self) -> Bus? {
 
 pub fn Fright.has_worn_off(self) -> Bool { @age >= recovery_ticks }
 
+// These two are for claims, and have figures of their own so as not to share a slip in the code's.
+pub spec fn Fright.is_in_first_half_second(self) -> Bool { @age < half_second() }
+
+pub spec fn Fright.is_ten_seconds_past(self) -> Bool { @age >= half_second() + 10 * 60 }
+
+spec fn half_second() -> Int { 30 }
+
 pub fn Fright.tick(edit self) { @age += 1 }
 
 // The next fright comes no sooner for it.
