@@ -18,6 +18,9 @@ import ./rules/route {
 }
 import ./smudges { Smudge }
 
+// The spec functions that the claims below are written in.
+part study_specs
+
 pub type Study {
   pub readonly creature: Creature,
   pub readonly trial: Trial,
@@ -33,28 +36,30 @@ pub type Study {
   // The visitor's latest move of the sign.
   landing: Landing? = none,
 }
-  // The buses are never spaced out in the middle of a trial.
-  claim if @creature.activity is :spreading(_) {
-    @trial.readings.is_empty() and not @trial.is_over() and @trial.picked_up == [0, 0, 0, 0, 0, 0]
-  }
+  // Frights. None goes on while they're being spaced out, and a frightened bus keeps its place.
+  claim if @creature.activity is :spreading(_) { @creature.fright.bus is none }
+  claim holds_frightened_bus(@creature)
+
+  // Gaps. The leader never runs off the end of its track, and nobody drives during spacing out.
+  claim has_track_to_go_on(@creature)
   claim if @creature.activity is :spreading(_) { @creature.pace == 0 }
   // However it's led, a tick of grazing costs no bus more ground than it costs the leader.
   claim @creature.activity is :spreading(_) or grazing_costs_leader_most(@creature)
-  // No bus is frightened while they're being spaced out.
-  claim if @creature.activity is :spreading(_) { @creature.fright.bus is none }
-  claim holds_frightened_bus(@creature)
-  // The leader never runs off the end of its track.
-  claim has_track_to_go_on(@creature)
-  // Once they have found each other, they stay together until the next trial.
-  claim if @trial.is_over() and @trial.day != :sunday { is_nose_to_tail(@creature.route.convoy) }
-  // A trial is run on one day, from start to finish.
-  claim @trial.day == @creature.day
   // On Sunday nobody comes, and once they have been spaced out, every gap stays at four squares.
   claim if @trial.day == :sunday {
     @creature.route.stops.is_empty()
       and (@creature.activity is :spreading(_) or is_four_squares_apart(@creature.route.convoy))
   }
-  // The top row is this trial's as soon as it's over, and until then it has none.
+
+  // Trials and findings. A trial is run on one day, and they're never spaced out in its middle.
+  claim @trial.day == @creature.day
+  claim if @creature.activity is :spreading(_) {
+    @trial.readings.is_empty() and not @trial.is_over() and @trial.picked_up == [0, 0, 0, 0, 0, 0]
+  }
+  // Once they have found each other, they stay together until the next trial.
+  claim if @trial.is_over() and @trial.day != :sunday { is_nose_to_tail(@creature.route.convoy) }
+
+  // Rows. The top one is this trial's as soon as it's over, and until then it has none.
   claim if @trial.is_over() {
     @results.rows.first() is some(top) and is_row_of(top, @trial)
   } else {
@@ -101,37 +106,6 @@ pub fn Study.gaps(self) -> List<Int> {
 
 pub fn Study.poses(self) -> List<Pose> { @gait.poses(@creature) }
 
-spec fn is_spreading(study: Study) -> Bool { study.creature.activity is :spreading(_) }
-
-// Whether the buses, the passengers and the observer's records have all been left alone.
-spec fn is_undisturbed(before: Study, after: Study) -> Bool {
-  identical(after.creature.route, before.creature.route)
-    and is_spreading(after) == is_spreading(before)
-    and identical(after.trial, before.trial)
-    and identical(after.previous, before.previous)
-    and identical(after.journal, before.journal)
-    and identical(after.results, before.results)
-}
-
-// Whether they aren't being spaced out, and it's ten seconds since the last fright's half second.
-spec fn is_ready_for_fright(study: Study) -> Bool {
-  study.creature.fright.is_ten_seconds_past() and not is_spreading(study)
-}
-
-// Whether the sign has been moved, and its foot is now on this bus.
-spec fn has_landed_on(bus: Int, before: Study, after: Study) -> Bool {
-  foot = after.creature.trail.sign
-  foot != before.creature.trail.sign and bus_at(before.poses(), foot) == bus
-}
-
-spec fn is_sign_off(bus: Int, study: Study) -> Bool {
-  bus_at(study.poses(), study.creature.trail.sign) != bus
-}
-
-spec fn has_just_landed_off(bus: Int, study: Study) -> Bool {
-  study.landing is some(last) and last.bus != bus and study.ticks - last.tick <= 2
-}
-
 pub fn Study.move_sign(edit self, to: Point) {
   claim is_undisturbed(old self, self)
 
@@ -170,17 +144,6 @@ pub fn Study.resize(edit self, field: Area) {
   claim is_undisturbed(old self, self) and identical(@creature.fright, old @creature.fright)
 
   @creature.resize(field)
-}
-
-// Whether the trial has yet to get anywhere, so that there's nothing to give up or go on from.
-spec fn is_fresh(study: Study) -> Bool {
-  is_spreading(study)
-    or (is_four_squares_apart(study.creature.route.convoy) and not study.trial.is_over())
-}
-
-// A trial that's given up doesn't take the place of one that was finished.
-spec fn previous_after(study: Study) -> Trial? {
-  if study.trial.is_over() { study.trial } else { study.previous }
 }
 
 fn Study.has_got_anywhere(self) -> Bool {
@@ -231,101 +194,33 @@ pub fn Study.change_day(edit self) {
 }
 
 pub fn Study.tick(edit self) {
-  spec before = old @creature.route
-  spec stride = old @creature.pace
-
-  // Time alone never spaces the buses out, begins a trial or changes the day.
-  claim if is_spreading(self) { is_spreading(old self) }
-  claim @trial.number == old @trial.number and @trial.day == old @trial.day
-
-  // Nor does it frighten a bus, whoever has the sign. Every tick brings a fright nearer its end.
+  // Frights. Time alone never begins one, whoever has the sign, and brings each nearer its end.
   claim @creature.fright.bus == old @creature.fright.bus
   claim @creature.fright.age == old @creature.fright.age + 1
+  claim frightened_bus_stands(old self, self)
 
-  // For half a second, the frightened bus goes nowhere.
-  claim if old @creature.fright.bus is some(bus)
-      and (old @creature.fright).is_in_first_half_second() {
-    @creature.route.convoy.noses[bus] == before.convoy.noses[bus]
-  }
+  // Gaps. The bunching comes from the time that's spent picking people up.
+  claim gaps_hold_on_empty_stretch(old self, self)
+  claim only_boarding_delays(old self, self)
+  claim is_never_idle(old self, self)
 
-  // On an empty stretch every bus goes the same distance, so the gaps hold steady.
-  claim if not is_spreading(old self) and is_empty_stretch(before, stride) {
-    every bus in 0..6 {
-      @creature.route.convoy.noses[bus] == before.convoy.noses[bus] + stride
-    }
-  }
+  // Spacing out. Time alone never begins it.
+  claim if is_spreading(self) { is_spreading(old self) }
+  claim spacing_out_spares_crowds(old self, self)
+  claim spacing_out_counts_down(old self, self)
+  claim spacing_out_ends_neat(old self, self)
 
-  // It never stands idle. Unless it's asleep by a still sign, or in the first half second of a
-  // fright, it has a stride to take next.
-  claim if not is_spreading(old self) {
-    if @creature.activity is :resting(_) {
-      @creature.trail.is_still()
-    } else {
-      @creature.pace > 0
-        or (@creature.fright.bus is not none and @creature.fright.is_in_first_half_second())
-    }
-  }
-
-  // The bunching comes from the time that's spent picking people up.
-  claim if not is_spreading(old self) {
-    only_passengers_delay(before, @creature.route, stride)
-      and nobody_is_passed(before, @creature.route)
-      and all_leave_by_bus(before, @creature.route)
-  }
-
-  // Spacing out rubs out nobody but latecomers, and keeps nobody else from getting on.
-  claim if is_spreading(old self) { crowds_leave_by_bus(before, @creature.route) }
-
-  // It counts down from less than a second, and doesn't end until every gap is four squares.
-  claim if @creature.activity is :spreading(ticks_left) {
-    old @creature.activity is :spreading(had) and 0 < ticks_left < had < 60
-  }
-
-  claim if is_spreading(old self) and not is_spreading(self) {
-    is_four_squares_apart(@creature.route.convoy)
-  }
-
-  // While they drive, the observer reads the gaps at every tick, and sees the last one close.
-  claim if @creature.activity is :following | :circling(_) | :curling(_)
-      and not old @trial.is_over() {
-    @trial.is_over() == is_due_to_end(old @trial, @creature.route.convoy)
-      and @trial.readings.last() is some(latest)
-      and are_gaps_of(latest.gaps, @creature.route.convoy)
-  }
-
-  // Each trial that ends has one finding, and nothing else has any.
+  // Trials and findings. Time alone never begins a trial, reopens one or changes the day.
+  claim @trial.number == old @trial.number and @trial.day == old @trial.day
   claim if old @trial.is_over() { @trial.is_over() }
-  claim @journal.findings - old @journal.findings
-    == if has_just_ended(old @trial, @trial) { 1 } else { 0 }
+  claim observer_reads_gaps(old self, self)
+  claim ending_has_one_finding(old self, self)
+  claim finding_names_its_trial(old self, self)
+  claim finding_adds_fondness(old self, self)
 
-  // The observer grows fonder each time that they find each other, and so never on Sunday.
-  claim @journal.fondness - old @journal.fondness
-    == if @trial.day == :sunday { 0 } else { @journal.findings - old @journal.findings }
-
-  // The finding has that trial's number, even if some before it were given up.
-  claim if has_just_ended(old @trial, @trial) {
-    any note in @journal.notes {
-      note.is_finding and note.text == remarks.finding(@trial.number, @trial.day)
-    }
-  }
-
-  // It has one row too, and no other row changes.
-  claim if has_just_ended(old @trial, @trial) {
-    gains_one_row(old @results, @results)
-  } else {
-    identical(@results, old @results)
-  }
-
-  // From the end of spacing out to the finding, a bus's count goes up by just as many as leave the
-  // queue at its door. At any other time it stays as it is.
-  claim every bus in 0..6 {
-    @trial.picked_up[bus] - old @trial.picked_up[bus]
-      == if is_spreading(old self) or old @trial.is_over() {
-        0
-      } else {
-        taken_aboard(before, @creature.route, bus)
-      }
-  }
+  // Rows.
+  claim ending_has_one_row(old self, self)
+  claim counts_match_queues(old self, self)
 
   @ticks += 1
   if @is_demonstrating {
