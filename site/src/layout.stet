@@ -1,16 +1,12 @@
 // Where things go on a notebook page that fills the window.
+import ./draw/graph
+import ./draw/notes
 import ./geometry { Area, Point, point }
 
 // The buttons take this many screen pixels, in one row under a wide margin or two under a narrow
 // one.
 const one_row_of_buttons = 62.0
 const two_rows_of_buttons = 112.0
-
-// These are in units of the lettering, each of which is at least 0.8 of a screen pixel. They leave
-// the graph an upright axis of over 24 pixels, and the notes one line.
-const least_graph_width = 100.0
-const least_graph_height = 115.0
-const least_notes_height = 23.0
 
 pub data Layout {
   // Screen pixels to a page unit.
@@ -35,13 +31,34 @@ pub fn Layout.new(width: F64, height: F64) -> Layout {
 
   scale = max(fit, 0.3)
   page = Area { left: 0, top: 0, right: width / scale, bottom: height / scale }
-  if is_wide { with_margin_beside(page, scale) } else { with_margin_below(page, scale) }
+  lettering = max(1.0, 0.8 / scale)
+  parts = if is_wide {
+    with_margin_beside(page, scale, lettering)
+  } else {
+    with_margin_below(page, scale, lettering)
+  }
+
+  has_graph = can_hold_graph(parts.graph, lettering)
+  Layout {
+    scale,
+    lettering,
+    page,
+    field: parts.field,
+    graph: if has_graph { parts.graph } else { none },
+    notes: if has_graph { parts.notes } else { parts.margin },
+  }
 }
 
-fn lettering_at(scale: F64) -> F64 { max(1.0, 0.8 / scale) }
+// How the page would be divided, if it turns out to have room for the graph.
+data Parts { field: Area, margin: Area, graph: Area, notes: Area }
 
-fn with_margin_beside(page: Area, scale: F64) -> Layout {
-  lettering = lettering_at(scale)
+// Whether an area begins on the page, and is tall enough and wide enough.
+fn can_hold_graph(area: Area, lettering: F64) -> Bool {
+  0.0 <= area.top <= area.bottom - graph.least_height * lettering
+    and area.width() >= graph.least_width * lettering
+}
+
+fn with_margin_beside(page: Area, scale: F64, lettering: F64) -> Parts {
   field = Area { ..page, right: max(page.right - 310.0 * lettering, page.right / 2.0) }
   margin = Area {
     left: field.right + 24.0,
@@ -52,34 +69,27 @@ fn with_margin_beside(page: Area, scale: F64) -> Layout {
 
   // In a short window the graph takes more than its half, and then moves up to leave the notes
   // room.
-  height = (margin.height() * 0.5).clamp(least_graph_height * lettering, 230.0 * lettering)
-  notes_top = min(margin.top + height + 16.0, margin.bottom - least_notes_height * lettering)
-  graph = Area { ..margin, top: notes_top - 16.0 - height, bottom: notes_top - 16.0 }
-  if graph.top < 0.0 or graph.width() < least_graph_width * lettering {
-    return Layout { scale, lettering, page, field, graph: none, notes: margin }
+  height = (margin.height() * 0.5).clamp(graph.least_height * lettering, 230.0 * lettering)
+  notes_top = min(margin.top + height + 16.0, margin.bottom - notes.least_height * lettering)
+  graph_bottom = notes_top - 16.0
+  Parts {
+    field,
+    margin,
+    graph: Area { ..margin, top: graph_bottom - height, bottom: graph_bottom },
+    notes: Area { ..margin, top: notes_top },
   }
-
-  Layout { scale, lettering, page, field, graph, notes: Area { ..margin, top: notes_top } }
 }
 
-fn with_margin_below(page: Area, scale: F64) -> Layout {
-  lettering = lettering_at(scale)
+fn with_margin_below(page: Area, scale: F64, lettering: F64) -> Parts {
   bottom = page.bottom - one_row_of_buttons / scale
   field = Area { ..page, bottom: max(bottom - 240.0 * lettering, page.bottom / 2.0) }
   margin = Area { left: 18.0, top: field.bottom + 18.0, right: page.right - 14.0, bottom }
-  graph = Area { ..margin, right: margin.at(0.44, 0.0).x }
-  if graph.height() < least_graph_height * lettering
-      or graph.width() < least_graph_width * lettering {
-    return Layout { scale, lettering, page, field, graph: none, notes: margin }
-  }
-
-  Layout {
-    scale,
-    lettering,
-    page,
+  graph_right = margin.at(0.44, 0.0).x
+  Parts {
     field,
-    graph,
-    notes: Area { ..margin, left: graph.right + 22.0 },
+    margin,
+    graph: Area { ..margin, right: graph_right },
+    notes: Area { ..margin, left: graph_right + 22.0 },
   }
 }
 

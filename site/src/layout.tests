@@ -19,7 +19,7 @@ table corners(width: Int, height: Int) -> List<F64> {
   _    | _   => []
 }
 
-test "making room in a short window leaves the layout of these four alone" {
+test "on a laptop and three phones, the field, the graph and the notes are at their usual pixels" {
   (width, height) = each((800, 360), (320, 568), (390, 800), (1366, 768))
   layout = Layout(F64(width), F64(height))
   var edges: List<F64> = [layout.field.right, layout.field.bottom]

@@ -11,6 +11,14 @@ import ./ink {
 }
 import ./script { write, write_centered }
 
+// These are in units of the lettering, each of which is at least 0.8 of a screen pixel. So the
+// shortest upright axis is over 24 pixels.
+const title_height = 34.0
+const least_axis_height = 31.0
+const key_height = 50.0
+pub const least_height = title_height + least_axis_height + key_height
+pub const least_width = 100.0
+
 // The axes run from 0 to `seconds` and `squares`. In an area that was inside out, closing gaps
 // would seem to grow.
 data Plot { area: Area, seconds: Int, squares: Int }
@@ -44,7 +52,7 @@ pub fn title(run: Trial) -> Text { "Trial {run.number}, {run.day.title}: gaps, i
 // The title goes above the axes, and the key below. This is in units of the lettering.
 fn axes_in(area: Area, lettering: F64) -> Area {
   (width, height) = (area.width() / lettering, area.height() / lettering)
-  Area { left: 20, top: 34, right: width - 4.0, bottom: height - 50.0 }
+  Area { left: 20, top: title_height, right: width - 4.0, bottom: height - key_height }
 }
 
 pub fn draw(pen: Pen, area: Area, lettering: F64, run: Trial, previous: Trial?, gaps: [Int]) {

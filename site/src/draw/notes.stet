@@ -10,6 +10,9 @@ const letter_size = 0.8
 const line_height = 22.0
 const note_spacing = 10.0
 
+// The margin has room for one line at this height, whichever way its size is rounded.
+pub const least_height = line_height + 1.0
+
 // The pen slopes this many radians down from its nib, and its shadow a little more.
 const usual_slope = 0.66
 const shadow_angle = 0.2
