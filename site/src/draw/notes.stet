@@ -10,6 +10,10 @@ const letter_size = 0.8
 const line_height = 22.0
 const note_spacing = 10.0
 
+// A line has this much of its height below its baseline.
+const descent = 6.0
+const first_baseline = line_height - descent
+
 // The margin has room for one line at this height, whichever way its size is rounded.
 pub const least_height = line_height + 1.0
 
@@ -26,29 +30,57 @@ const shadow = taper(0, 0.5, 128, 8)
 // One line of a note. It may be finished, partly written, or not yet begun.
 data Line { text: Text, baseline: F64, letters_written: F64, is_finding: Bool }
 
-// Once the margin is full, the old notes slide up to make room while the hand reaches in.
+// The room that one note takes up, and the ticks since it was begun.
+data Span { top: F64, bottom: F64, ticks: Int }
+
+// All the notes, one under another, as if the margin had no end.
+data Column { lines: List<Line> = [], spans: List<Span> = [] }
+
+// The lines that show in the margin, each where it's to be drawn.
 fn set_out(notes: [Note], width: F64, height: F64) -> List<Line> {
-  var lines = List<Line>(), tops = List<F64>(), y = 0.0, scroll = 0.0
+  column = wrap_notes(notes, width)
+  var lines = column.lines.filter(row => row.letters_written > 0.0)
+  scroll = short_of_latest(scroll_for_room(column.spans, height), lines)
+  for edit row in lines { row.baseline -= scroll }
+  lines.filter(row => row.baseline > 0.0)
+}
+
+fn wrap_notes(notes: [Note], width: F64) -> Column {
+  var column = Column {}, y = 0.0
   for note in notes {
-    tops.push(y)
+    top = y
     var letters_written = note.letters_written()
     for text in handwriting.wrap(note.text, width / letter_size) {
       y += line_height
-      lines.push(Line { text, baseline: y - 6.0, letters_written, is_finding: note.is_finding })
+      baseline = y - descent
+      column.lines.push(Line { text, baseline, letters_written, is_finding: note.is_finding })
       letters_written -= F64(text.size + 1)
     }
 
-    // They leave whole, and only a note that's taller than the margin loses its first lines.
-    needed = tops.first_where(top => y - top <= height) else (y - height + height % line_height)
-    scroll += (needed - scroll) * ease(0.0, F64(reaching_ticks), F64(note.ticks))
+    column.spans.push(Span { top, bottom: y, ticks: note.ticks })
     y += note_spacing
   }
 
-  // The latest line stays on the paper until the next is begun.
-  lines.retain(row => row.letters_written > 0.0)
-  if lines.last() is some(latest) { scroll = min(scroll, latest.baseline - 16.0) }
-  for edit row in lines { row.baseline -= scroll }
-  lines.filter(row => row.baseline > 0.0)
+  column
+}
+
+// Once the margin is full, the old notes slide up to make room while the hand reaches in.
+fn scroll_for_room(spans: [Span], height: F64) -> F64 {
+  var scroll = 0.0
+  for i, span in spans {
+    // They leave whole, and only a note that's taller than the margin loses its first lines.
+    first_kept = spans[..=i].first_where(earlier => span.bottom - earlier.top <= height)
+    needed = first_kept?.top else (span.bottom - height + height % line_height)
+    scroll += (needed - scroll) * ease(0.0, F64(reaching_ticks), F64(span.ticks))
+  }
+
+  scroll
+}
+
+// Holds a scroll back, so that the latest line stays on the paper until the next is begun.
+fn short_of_latest(scroll: F64, begun: [Line]) -> F64 {
+  latest = begun.last() else return scroll
+  min(scroll, latest.baseline - first_baseline)
 }
 
 // How the pen is held. `away` goes from 0, on the paper, to 1, out of sight.
@@ -88,7 +120,7 @@ pub fn draw(pen: Pen, area: Area, lettering: F64, notes: [Note]) {
 fn draw_line(pen: Pen, row: Line) {
   strokes = handwriting.first_strokes(row.text, row.letters_written)
   (color, weight) = if row.is_finding { (red_ink, 2.1) } else { (blue_black, 1.6) }
-  faintly(pen, ease(0.0, 16.0, row.baseline), () => {
+  faintly(pen, ease(0.0, first_baseline, row.baseline), () => {
     script.draw_strokes(pen, strokes, point(0, row.baseline), letter_size, color, weight)
   })
 }
