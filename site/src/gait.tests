@@ -1,7 +1,6 @@
-import ./geometry { Area, direction }
+import ./geometry { Area }
 import ./layout { Layout }
-
-const meadow = Area { left: 0, top: 0, right: 900, bottom: 700 }
+import ./rules/helpers { Pixels, lead_round, meadow }
 
 fn pass(edit animal: Creature, edit gait: Gait, ticks: Int) {
   for _ in 0..ticks {
@@ -10,10 +9,9 @@ fn pass(edit animal: Creature, edit gait: Gait, ticks: Int) {
   }
 }
 
-// Leads the creature round a wide circle.
 fn lead(edit animal: Creature, edit gait: Gait, tick: Int) {
-  animal.move_sign(meadow.center() + direction(F64(-tick) / 80.0) * 260.0)
-  pass(edit animal, edit gait, 1)
+  lead_round(edit animal, tick)
+  gait.tick(animal)
 }
 
 test "every door opens once it has curled up, and shuts when it moves off" {
@@ -32,9 +30,6 @@ test "buses at neat intervals are posed seven squares apart, with the leader in 
   centers = Gait().poses(Creature(wide_enough, 1)).map(pose => pose.center.x.round())
   expect centers == [828.0, 688.0, 548.0, 408.0, 268.0, 128.0]
 }
-
-// A side of the window, from that of a watch to that of a wall.
-type Pixels = Int where 160 <= it <= 8000
 
 // The corners of a box that holds the whole bus, with its mirrors.
 fn extremities(pose: Pose) -> List<Point> {

@@ -1,7 +1,7 @@
-import ./geometry { Area }
+import ./rules/helpers { meadow }
 
 test "a nap leaves one smudge" {
-  var animal = Creature(Area { left: 0, top: 0, right: 900, bottom: 700 }, 1)
+  var animal = Creature(meadow, 1)
   var smudges = List<Smudge>()
   for _ in 0..900 {
     animal.tick()

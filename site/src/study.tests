@@ -4,21 +4,22 @@ import ./layout { Layout }
 import ./observer/journal { reaching_ticks }
 import ./observer/results { Row }
 import ./rules/day { Day }
+import ./rules/helpers { count_boarding, laptop }
 
-const meadow = Area { left: 0, top: 0, right: 810, bottom: 660 }
+const small_field = Area { left: 0, top: 0, right: 810, bottom: 660 }
 
 fn pass(edit study: Study, seconds: Int) {
   for _ in 0..seconds * 60 { study.tick() }
 }
 
 test "until someone takes the sign, the observer leads a whole trial" {
-  var study = Study(meadow, each(0..5))
+  var study = Study(small_field, each(0..5))
   pass(edit study, 45)
   expect study.trial.is_over()
 }
 
 test "a click begins the next trial, whose graph starts from neat intervals" {
-  var study = Study(meadow, 1)
+  var study = Study(small_field, 1)
   pass(edit study, 10)
   study.space_out()
   pass(edit study, 1)
@@ -27,7 +28,7 @@ test "a click begins the next trial, whose graph starts from neat intervals" {
 }
 
 test "a click counts for nothing if the buses are neat, or are already being spaced out" {
-  var study = Study(meadow, 1)
+  var study = Study(small_field, 1)
   study.space_out()
   expect study.trial.number == 1
   pass(edit study, 10)
@@ -40,7 +41,7 @@ test "a click counts for nothing if the buses are neat, or are already being spa
 }
 
 test "nine trials have nine findings, and then the creature has a name" {
-  var study = Study(meadow, 2)
+  var study = Study(small_field, 2)
   for _ in 0..9 {
     study.space_out()
     pass(edit study, 50)
@@ -52,7 +53,7 @@ test "nine trials have nine findings, and then the creature has a name" {
 }
 
 test "a trial that's given up has no finding, and the next keeps its own number" {
-  var study = Study(meadow, 1)
+  var study = Study(small_field, 1)
   pass(edit study, 5)
   study.space_out()
   pass(edit study, 50)
@@ -61,7 +62,7 @@ test "a trial that's given up has no finding, and the next keeps its own number"
 }
 
 test "each trial is remarked on afresh" {
-  var study = Study(meadow, 1)
+  var study = Study(small_field, 1)
   pass(edit study, 50)
   study.space_out()
   pass(edit study, 1)
@@ -70,19 +71,14 @@ test "each trial is remarked on afresh" {
 
 fn count_waiting(study: Study) -> Int { study.creature.route.stops.sum(stop => stop.waiting.size) }
 
-fn count_boarding(study: Study, bus: Int) -> Int {
-  route = study.creature.route
-  route.stops.filter(stop => stop.place == route.convoy.noses[bus]).sum(stop => stop.waiting.size)
-}
-
 test "a click doesn't leave a passenger hanging in mid-hop" {
-  var study = Study(meadow, 1)
+  var study = Study(small_field, 1)
   while study.gaps()[0] > 6000 { study.tick() }
   while study.creature.route.stops.first()?.ticks_boarding != 6 { study.tick() }
-  queue = count_boarding(study, 0)
+  queue = count_boarding(study.creature, 0)
   study.space_out()
   for _ in 0..6 { study.tick() }
-  expect study.creature.activity is :spreading(_) and count_boarding(study, 0) == queue - 1
+  expect study.creature.activity is :spreading(_) and count_boarding(study.creature, 0) == queue - 1
 }
 
 // How the notes that state a fact begin, each with whether it's so at this moment.
@@ -96,11 +92,11 @@ fn facts(study: Study) -> List<(Text, Bool)> {
     ("Rest does not close the gaps.", is_asleep and gaps.sum() > 0),
     (
       "Those behind find only latecomers.",
-      [1, 2, 3, 4, 5].any(bus => count_boarding(study, bus) == 1),
+      [1, 2, 3, 4, 5].any(bus => count_boarding(study.creature, bus) == 1),
     ),
     (
       "No. 1 stops to graze. The rest gain on it.",
-      is_driving and count_boarding(study, 0) > 0 and gaps.sum() > 0,
+      is_driving and count_boarding(study.creature, 0) > 0 and gaps.sum() > 0,
     ),
     ("No. 2 has nudged No. 1.", gaps[0] == 0),
     ("Nobody was waiting.", is_driving and count_waiting(study) == 0),
@@ -121,10 +117,10 @@ fn tick_and_read(edit study: Study, edit checked: Set<Text>) {
 }
 
 test "each note is true when it's begun, even if the click comes while No. 1 is grazing" {
-  var study = Study(meadow, 1), checked = Set<Text>()
+  var study = Study(small_field, 1), checked = Set<Text>()
   for _ in 0..12 {
     for _ in 0..30 * 60 { tick_and_read(edit study, edit checked) }
-    while count_boarding(study, 0) == 0 { tick_and_read(edit study, edit checked) }
+    while count_boarding(study.creature, 0) == 0 { tick_and_read(edit study, edit checked) }
     study.space_out()
   }
 
@@ -138,7 +134,7 @@ fn is_on_empty_stretch(text: Str) -> Bool {
 }
 
 test "a lull between two passengers isn't written up as an empty stretch" {
-  var study = Study(meadow, each(0..4)), times_written = 0
+  var study = Study(small_field, each(0..4)), times_written = 0
   for _ in 0..10 {
     for _ in 0..20 * 60 {
       study.tick()
@@ -158,7 +154,7 @@ test "a lull between two passengers isn't written up as an empty stretch" {
 }
 
 test "the remark on an empty stretch is still true at its last letter, though a crowd has come" {
-  var study = Study(meadow, 1), overtaken = Set<Text>()
+  var study = Study(small_field, 1), overtaken = Set<Text>()
   for _ in 0..12 {
     for _ in 0..30 * 60 {
       study.tick()
@@ -177,18 +173,18 @@ test "the remark on an empty stretch is still true at its last letter, though a 
 }
 
 test "neither a long nap nor a resize disturbs a caterpillar" {
-  var study = Study(meadow, 1)
+  var study = Study(small_field, 1)
   pass(edit study, 45)
-  study.move_sign(meadow.center())
+  study.move_sign(small_field.center())
   pass(edit study, 120)
   expect study.creature.ticks_resting() > 90 * 60
-  study.resize(Area { ..meadow, right: 580 })
+  study.resize(Area { ..small_field, right: 580 })
   pass(edit study, 2)
   expect study.gaps() == [0, 0, 0, 0, 0] and study.trial.number == 1
 }
 
 test "a nap adds nothing to the graph" {
-  var study = Study(meadow, 1, is_demonstrating: false)
+  var study = Study(small_field, 1, is_demonstrating: false)
   pass(edit study, 10)
   readings = study.trial.readings
   pass(edit study, 10)
@@ -202,10 +198,10 @@ test "no bus moves in its sleep, and the six never meet unobserved" (
   gestures: List<Gesture>,
   seed: u8,
 ) {
-  var study = Study(meadow, seed)
+  var study = Study(small_field, seed)
   for gesture in gestures {
     match gesture {
-      :move(x, y) => study.move_sign(meadow.at(F64(x) / 255.0, F64(y) / 255.0))
+      :move(x, y) => study.move_sign(small_field.at(F64(x) / 255.0, F64(y) / 255.0))
       :click => study.space_out()
       :pause(time) => for _ in 0..4 * Int(time) {
         buses = copy study.creature.route.convoy
@@ -216,8 +212,6 @@ test "no bus moves in its sleep, and the six never meet unobserved" (
     }
   }
 }
-
-const laptop = Layout(1366, 768)
 
 test "led gently to and fro, it keeps walking, and the six find each other" {
   var study = Study(laptop.field, each(0..5)), ticks_idle = 0
@@ -413,7 +407,7 @@ test "trial 1's row counts all who got on before the finding, and three more sto
   var meals = Set<Int>()
   while meals.size < 4 {
     visitor.lead(edit study)
-    if count_boarding(study, 0) > 0 { meals.add(study.creature.route.convoy.front()) }
+    if count_boarding(study.creature, 0) > 0 { meals.add(study.creature.route.convoy.front()) }
   }
 
   expect study.results.rows == [row]
@@ -422,15 +416,15 @@ test "trial 1's row counts all who got on before the finding, and three more sto
 test "a trial that's given up has no row, and nobody counts who got on during spacing out" {
   var study = Study(laptop.field, each(0..5)), visitor = new_visitor(1), clerk = Clerk {}
   study.change_day()
-  while study.gaps() == neat_gaps or count_boarding(study, 0) < 6 {
+  while study.gaps() == neat_gaps or count_boarding(study.creature, 0) < 6 {
     clerk.watch_tick(edit study, edit visitor)
   }
 
   for _ in 0..20 { clerk.watch_tick(edit study, edit visitor) }
-  queue = count_boarding(study, 0)
+  queue = count_boarding(study.creature, 0)
   study.space_out()
   while study.creature.activity is :spreading(_) { clerk.watch_tick(edit study, edit visitor) }
-  expect count_boarding(study, 0) < queue and study.trial.picked_up.sum() == 0
+  expect count_boarding(study.creature, 0) < queue and study.trial.picked_up.sum() == 0
   while not study.trial.is_over() { clerk.watch_tick(edit study, edit visitor) }
   expect study.results.rows == clerk.rows
   expect clerk.rows.map(row => (row.number, row.day)) == [(2, Day.market)]
@@ -448,7 +442,7 @@ test "whatever a visitor does, the rows are the second observer's, and queues su
     match whim {
       :click => study.space_out()
       :change_day => study.change_day()
-      :resize(is_small) => study.resize(if is_small { meadow } else { laptop.field })
+      :resize(is_small) => study.resize(if is_small { small_field } else { laptop.field })
       :lead(time) | :nap(time) => for _ in 0..8 * Int(time) {
         if whim is :nap(_) { visitor.ticks_to_move = 1 }
         clerk.watch_tick(edit study, edit visitor)
@@ -550,7 +544,7 @@ test "the graph's clock runs on through a fright" {
 
 test "four who are waiting when No. 1 takes fright all get on, and each counts once" {
   var study = Study(laptop.field, 1), visitor = new_visitor(1), clerk = Clerk {}
-  while count_boarding(study, 0) != 4 {
+  while count_boarding(study.creature, 0) != 4 {
     visitor.ticks_to_move = 1
     clerk.watch_tick(edit study, edit visitor)
   }
@@ -558,7 +552,7 @@ test "four who are waiting when No. 1 takes fright all get on, and each counts o
   counts = copy study.trial.picked_up
   study.move_sign(middle_of(study, 0))
   expect frightened(study) == 0
-  while count_boarding(study, 0) > 0 { clerk.watch_tick(edit study, edit visitor) }
+  while count_boarding(study.creature, 0) > 0 { clerk.watch_tick(edit study, edit visitor) }
   expect study.trial.picked_up[0] == counts[0] + 4
   while not study.trial.is_over() { clerk.watch_tick(edit study, edit visitor) }
   expect study.results.rows == clerk.rows

@@ -1,7 +1,5 @@
 import ../observer/remarks { endearments }
-
-// A side of the window, from that of a watch to that of a wall.
-type Pixels = Int where 160 <= it <= 8000
+import ../rules/helpers { Pixels }
 
 test "all of the heading fits in the field, in a window of any shape" (
   width: Pixels,

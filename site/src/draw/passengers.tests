@@ -1,8 +1,9 @@
-import ../geometry { Area, distance }
+import ../geometry { distance }
 import ../rules/day { Day }
+import ../rules/helpers { meadow }
 
 test "everyone who is waiting is drawn, beside their own stop" {
-  var animal = Creature(Area { left: 0, top: 0, right: 900, bottom: 700 }, 1), most = 0
+  var animal = Creature(meadow, 1), most = 0
   animal.move_sign(point(100, 100))
   for _ in 0..400 {
     animal.tick()
@@ -17,7 +18,7 @@ test "everyone who is waiting is drawn, beside their own stop" {
 }
 
 test "crowds and latecomers soon fade in, and hop aboard one at a time" {
-  var animal = Creature(Area { left: 0, top: 0, right: 900, bottom: 700 }, 1)
+  var animal = Creature(meadow, 1)
   var has_seen_latecomer = false
   animal.move_sign(point(100, 100))
   for _ in 0..400 {
@@ -36,8 +37,6 @@ test "crowds and latecomers soon fade in, and hop aboard one at a time" {
 
   expect has_seen_latecomer
 }
-
-const meadow = Area { left: 0, top: 0, right: 900, bottom: 700 }
 
 // Lets time pass, and checks that everyone stands in the field. Once they have strolled up to the
 // stop, they're in it up to the chest.

@@ -1,6 +1,7 @@
-import ../geometry { Area, point }
+import ../geometry { point }
 import ../gait { Gait }
 import ../handwriting { can_write }
+import ../rules/helpers { meadow }
 
 expect finding(9, :weekday) == "Trial nine. They have found each other."
 expect finding(40, :market) == "Trial 40. They have found each other."
@@ -30,14 +31,14 @@ fn true_of(animal: Creature) -> List<Remark> {
 }
 
 test "of a creature that naps before it has fed, only that much is said" {
-  var animal = Creature(Area { left: 0, top: 0, right: 900, bottom: 700 }, 1)
+  var animal = Creature(meadow, 1)
   expect true_of(animal) == [:neat]
   for _ in 0..600 { animal.tick() }
   expect true_of(animal) == [:neat, :sighing, :apart]
 }
 
 test "the rest aren't said to gain on No. 1 while a fright has stopped them" {
-  var animal = Creature(Area { left: 0, top: 0, right: 900, bottom: 700 }, 1)
+  var animal = Creature(meadow, 1)
   animal.move_sign(point(100, 100))
   while not animal.route.is_grazing(0) { animal.tick() }
   expect true_of(animal).has(:grazing)

@@ -1,8 +1,6 @@
 import math { tau }
 import ../geometry { angle_of, direction, distance, point, turn_between }
-import ../layout { Layout }
-
-const meadow = Area { left: 0, top: 0, right: 900, bottom: 700 }
+import ./helpers { count_boarding, laptop, lead_round, meadow }
 
 fn hold_still(edit creature: Creature, seconds: Int) {
   for _ in 0..seconds * 60 { creature.tick() }
@@ -12,8 +10,7 @@ fn hold_still(edit creature: Creature, seconds: Int) {
 fn lead_until_together(edit creature: Creature) -> Int {
   for tick in 0..120 * 60 {
     if creature.route.convoy.is_together() { return tick / 60 }
-    creature.move_sign(meadow.center() + direction(F64(-tick) / 80.0) * 260.0)
-    creature.tick()
+    lead_round(edit creature, tick)
   }
 
   panic("the buses never found each other")
@@ -125,8 +122,7 @@ test "a sign that's waved about and then carried steadily away is followed" {
 test "all six slow to a third of their best pace while any of them grazes" {
   var creature = Creature(meadow, 1), best = 0, best_grazing = 0
   for tick in 0..20 * 60 {
-    creature.move_sign(meadow.center() + direction(F64(-tick) / 50.0) * 260.0)
-    creature.tick()
+    lead_round(edit creature, tick, ticks_a_radian: 50.0)
     best = max(best, creature.pace)
     if creature.route.stops.any(stop => stop.ticks_boarding >= 6) {
       best_grazing = max(best_grazing, creature.pace)
@@ -246,8 +242,6 @@ test "if the page is resized while it curls, it doesn't end up on its own tail" 
   expect 0.6 < turns_round_sign(creature) < 1.0
 }
 
-const laptop_field = Layout(1366, 768).field
-
 // Sweeps the sign from one spot to another, all over the field, for half a minute.
 fn scribble(edit creature: Creature, seed: Int) {
   var rng = random.new(seed)
@@ -272,7 +266,7 @@ fn seconds_to_rest(edit creature: Creature) -> F64 {
 test "after a scribble, it typically rests within 8 seconds, and always within 12" {
   var times = List<F64>()
   for seed in 0..20 {
-    var creature = Creature(laptop_field, seed)
+    var creature = Creature(laptop.field, seed)
     scribble(edit creature, seed)
     times.push(seconds_to_rest(edit creature))
     expect 0.6 < turns_round_sign(creature) < 1.0
@@ -285,10 +279,9 @@ test "after a scribble, it typically rests within 8 seconds, and always within 1
 test "after ordinary leading, it typically rests within 8 seconds, and always within 12" {
   var times = List<F64>()
   for seconds in 1..=20 {
-    var creature = Creature(laptop_field, seconds)
+    var creature = Creature(laptop.field, seconds)
     for tick in 0..seconds * 60 {
-      creature.move_sign(laptop_field.center() + direction(F64(-tick) / 60.0) * 240.0)
-      creature.tick()
+      lead_round(edit creature, tick, ticks_a_radian: 60.0, radius: 240.0)
     }
 
     times.push(seconds_to_rest(edit creature))
@@ -305,12 +298,12 @@ test "however it has been led, and wherever the sign is then put, it rests withi
   down: u8,
   seed: u8,
 ) {
-  var creature = Creature(laptop_field, seed)
+  var creature = Creature(laptop.field, seed)
   for gesture in gestures.filter(gesture => gesture is not :resize(_, _)) {
     perform(edit creature, gesture)
   }
 
-  creature.move_sign(laptop_field.at(F64(across) / 255.0, F64(down) / 255.0))
+  creature.move_sign(laptop.field.at(F64(across) / 255.0, F64(down) / 255.0))
   expect seconds_to_rest(edit creature) <= 12.0
   expect 0.6 < turns_round_sign(creature) < 1.0
 }
@@ -319,8 +312,7 @@ test "however it has been led, and wherever the sign is then put, it rests withi
 fn queues_found(day: Day) -> Set<Int> {
   var creature = Creature(meadow, 1, day: day), found = Map<Int, Int>()
   for tick in 0..120 * 60 {
-    creature.move_sign(meadow.center() + direction(F64(-tick) / 50.0) * 260.0)
-    creature.tick()
+    lead_round(edit creature, tick, ticks_a_radian: 50.0)
     for stop in creature.route.stops.filter(stop => stop.place == creature.route.convoy.front()) {
       found[stop.place] = max(found.get(stop.place) else 0, stop.waiting.size)
     }
@@ -335,44 +327,37 @@ test "given time, a Weekday's crowds are three to five, Market day's six to eigh
   expect queues_found(:sunday).is_empty()
 }
 
-fn lead_a_tick(edit creature: Creature, edit tick: Int) {
-  creature.move_sign(meadow.center() + direction(F64(-tick) / 80.0) * 260.0)
-  creature.tick()
-  tick += 1
-}
-
 test "on an empty stretch all six stand for a fright's half second, and go on with the same gaps" {
-  var creature = Creature(meadow, 1, day: :sunday), tick = 0
-  for _ in 0..60 { lead_a_tick(edit creature, edit tick) }
+  var creature = Creature(meadow, 1, day: :sunday)
+  for tick in 0..60 { lead_round(edit creature, tick) }
   buses = copy creature.route.convoy
   creature.frighten(each(0..6))
-  for _ in 0..30 { lead_a_tick(edit creature, edit tick) }
+  for tick in 60..90 { lead_round(edit creature, tick) }
   expect creature.route.convoy == buses
-  lead_a_tick(edit creature, edit tick)
+  lead_round(edit creature, 90)
   expect creature.route.convoy.front() > buses.front()
-  for _ in 0..60 { lead_a_tick(edit creature, edit tick) }
+  for tick in 91..151 { lead_round(edit creature, tick) }
   expect creature.route.convoy.is_neat() and creature.route.convoy.front() > buses.front() + square
 }
 
 test "a fright in the middle of a caterpillar doesn't part it" {
-  var creature = Creature(meadow, 1), tick = 0
+  var creature = Creature(meadow, 1)
   _ = lead_until_together(edit creature)
   creature.frighten(each(0..6))
-  for _ in 0..120 {
-    lead_a_tick(edit creature, edit tick)
+  for tick in 0..120 {
+    lead_round(edit creature, tick)
     expect creature.route.convoy.is_together()
   }
-}
-
-fn leaders_queue(creature: Creature) -> Int {
-  front = creature.route.convoy.front()
-  creature.route.stops.filter(stop => stop.place == front).sum(stop => stop.waiting.size)
 }
 
 // The leader has just pulled up at a queue of at least four.
 fn at_a_long_queue() -> Creature {
   var creature = Creature(meadow, 1), tick = 0
-  while leaders_queue(creature) < 4 { lead_a_tick(edit creature, edit tick) }
+  while count_boarding(creature, 0) < 4 {
+    lead_round(edit creature, tick)
+    tick += 1
+  }
+
   creature
 }
 
@@ -388,10 +373,10 @@ test "a leader that takes fright at a stop goes on boarding, and the rest gain j
 
 test "a follower's fright stops all six while the leader grazes, but not the boarding" {
   var creature = at_a_long_queue()
-  (buses, queue) = (copy creature.route.convoy, leaders_queue(creature))
+  (buses, queue) = (copy creature.route.convoy, count_boarding(creature, 0))
   creature.frighten(5)
   for _ in 0..30 { creature.tick() }
-  expect creature.route.convoy == buses and leaders_queue(creature) == queue - 2
+  expect creature.route.convoy == buses and count_boarding(creature, 0) == queue - 2
 }
 
 test "spacing out ends a fright, and the next still waits until ten seconds after its half second" {
