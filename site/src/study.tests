@@ -1,12 +1,10 @@
-import random { Rng }
 import ./geometry { distance, point }
 import ./layout { Layout }
 import ./observer/journal { reaching_ticks }
 import ./observer/results { Row }
 import ./rules/day { Day }
 import ./rules/helpers { count_boarding, laptop }
-
-const small_field = Area { left: 0, top: 0, right: 810, bottom: 660 }
+import ./visitor { Deed, Visitor, middle_of, new_visitor, small_field }
 
 fn pass(edit study: Study, seconds: Int) {
   for _ in 0..seconds * 60 { study.tick() }
@@ -191,24 +189,20 @@ test "a nap adds nothing to the graph" {
   expect study.trial.readings == readings
 }
 
-type Gesture = move(u8, u8) | click | pause(u8)
+type SimpleDeed = Deed where it is :move(_, _) | :click | :hold_still(_)
 
 // The claims about readings leave out the ticks in which the creature is asleep, or falls asleep.
 test "no bus moves in its sleep, and the six never meet unobserved" (
-  gestures: List<Gesture>,
+  deeds: List<SimpleDeed>,
   seed: u8,
 ) {
-  var study = Study(small_field, seed)
-  for gesture in gestures {
-    match gesture {
-      :move(x, y) => study.move_sign(small_field.at(F64(x) / 255.0, F64(y) / 255.0))
-      :click => study.space_out()
-      :pause(time) => for _ in 0..4 * Int(time) {
-        buses = copy study.creature.route.convoy
-        study.tick()
-        if study.creature.ticks_resting() > 0 { expect study.creature.route.convoy == buses }
-        expect study.trial.is_over() == (study.gaps().sum() == 0)
-      }
+  var study = Study(small_field, seed), visitor = new_visitor(seed)
+  for deed in deeds {
+    for _ in 0..4 * visitor.begin(edit study, deed) {
+      buses = copy study.creature.route.convoy
+      visitor.tick(edit study)
+      if study.creature.ticks_resting() > 0 { expect study.creature.route.convoy == buses }
+      expect study.trial.is_over() == (study.gaps().sum() == 0)
     }
   }
 }
@@ -263,25 +257,6 @@ test "after a start in the corner, no trial's notes mention latecomers before gr
 
 const neat_gaps = List.filled(5, 8000)
 
-// Carries the sign to a new spot every one to three seconds, as a visitor might.
-data Visitor { rng: Rng, ticks_to_move: Int = 0 }
-
-fn new_visitor(seed: Int) -> Visitor { Visitor { rng: random.new(seed) } }
-
-fn Visitor.lead(edit self, edit study: Study) {
-  if @ticks_to_move == 0 {
-    study.move_sign(study.creature.field.at(@rng.float(), @rng.float()))
-    @ticks_to_move = 60 + @rng.below(121)
-  }
-
-  @ticks_to_move -= 1
-  study.tick()
-}
-
-fn Visitor.finish_trial(edit self, edit study: Study) {
-  while not study.trial.is_over() { @lead(edit study) }
-}
-
 fn findings(study: Study) -> List<Text> {
   study.journal.notes.filter(note => note.is_finding).map(note => note.text)
 }
@@ -302,7 +277,7 @@ test "the days come round in order, and changing one before anything has happene
 test "on Sunday nobody comes, and the trial ends at 20 seconds, not counting a nap" {
   var study = Study(laptop.field, each(0..4)), visitor = new_visitor(1)
   visitor.finish_trial(edit study)
-  while count_waiting(study) < 2 { visitor.lead(edit study) }
+  while count_waiting(study) < 2 { visitor.tick(edit study) }
   study.change_day()
   for _ in 0..15 { study.tick() }
   study.change_day()
@@ -310,7 +285,7 @@ test "on Sunday nobody comes, and the trial ends at 20 seconds, not counting a n
   for _ in 0..45 { study.tick() }
   expect study.gaps() == neat_gaps
 
-  for _ in 0..3 * 60 { visitor.lead(edit study) }
+  for _ in 0..3 * 60 { visitor.tick(edit study) }
   while study.creature.ticks_resting() < 10 * 60 { study.tick() }
   study.space_out()
   expect study.trial.number == 2 and study.creature.activity is :resting(_)
@@ -329,7 +304,7 @@ fn run_twenty(edit study: Study, edit visitor: Visitor) -> (Int, Int) {
   for _ in 0..20 {
     study.space_out()
     while not study.trial.is_over() {
-      visitor.lead(edit study)
+      visitor.tick(edit study)
       for stop in study.creature.route.stops { longest = max(longest, stop.waiting.size) }
     }
 
@@ -356,8 +331,8 @@ test "the pencil line is the previous finished trial's, however many are given u
   first = copy study.trial
   expect study.previous is none
   study.change_day()
-  while study.gaps() != neat_gaps { visitor.lead(edit study) }
-  while study.gaps() == neat_gaps { visitor.lead(edit study) }
+  while study.gaps() != neat_gaps { visitor.tick(edit study) }
+  while study.gaps() == neat_gaps { visitor.tick(edit study) }
   study.space_out()
   visitor.finish_trial(edit study)
   expect study.trial.number == 3 and study.previous == first
@@ -377,7 +352,7 @@ data Clerk { counts: List<Int> = List.filled(6, 0), ticks: Int = 0, rows: List<R
 fn Clerk.watch_tick(edit self, edit study: Study, edit visitor: Visitor) {
   (waiting, noses) = (roll_call(study), copy study.creature.route.convoy.noses)
   was_spreading = study.creature.activity is :spreading(_)
-  visitor.lead(edit study)
+  visitor.tick(edit study)
   if @rows.first()?.number == study.trial.number { return }
   if was_spreading { (@counts, @ticks) = (List.filled(6, 0), 0) }
   for (place, _) in waiting.filter(who => not was_spreading and not roll_call(study).has(who)) {
@@ -406,7 +381,7 @@ test "trial 1's row counts all who got on before the finding, and three more sto
   expect row.picked_up[0] >= 20 and row.picked_up[1..].all(count => count < row.picked_up[0])
   var meals = Set<Int>()
   while meals.size < 4 {
-    visitor.lead(edit study)
+    visitor.tick(edit study)
     if count_boarding(study.creature, 0) > 0 { meals.add(study.creature.route.convoy.front()) }
   }
 
@@ -430,30 +405,24 @@ test "a trial that's given up has no row, and nobody counts who got on during sp
   expect clerk.rows.map(row => (row.number, row.day)) == [(2, Day.market)]
 }
 
-type Whim = lead(u8) | nap(u8) | click | change_day | resize(is_small: Bool)
+type UnaimedDeed = Deed where it is not :move(_, _) | :poke(_)
 
 test "whatever a visitor does, the rows are the second observer's, and queues suit the day" (
-  whims: List<Whim>,
+  deeds: List<UnaimedDeed>,
   seed: u8,
 ) {
   set_time_limit(120s)
   var study = Study(laptop.field, seed), visitor = new_visitor(seed), clerk = Clerk {}
-  for whim in whims {
-    match whim {
-      :click => study.space_out()
-      :change_day => study.change_day()
-      :resize(is_small) => study.resize(if is_small { small_field } else { laptop.field })
-      :lead(time) | :nap(time) => for _ in 0..8 * Int(time) {
-        if whim is :nap(_) { visitor.ticks_to_move = 1 }
-        clerk.watch_tick(edit study, edit visitor)
-        longest = match study.trial.day {
-          :weekday => 5
-          :market => 8
-          :sunday => 0
-        }
-
-        expect study.creature.route.stops.all(stop => stop.waiting.size <= longest)
+  for deed in deeds {
+    for _ in 0..8 * visitor.begin(edit study, deed) {
+      clerk.watch_tick(edit study, edit visitor)
+      longest = match study.trial.day {
+        :weekday => 5
+        :market => 8
+        :sunday => 0
       }
+
+      expect study.creature.route.stops.all(stop => stop.waiting.size <= longest)
     }
 
     expect study.results.rows == clerk.rows[..min(50, clerk.rows.size)]
@@ -468,7 +437,7 @@ test "a study goes on from its notebook, on the trial after the last finished on
     study.space_out()
   }
 
-  for _ in 0..10 * 60 { visitor.lead(edit study) }
+  for _ in 0..10 * 60 { visitor.tick(edit study) }
   study.change_day()
   expect study.trial.number == 4
   var reopened = Study(laptop.field, 2, kept: study.notebook())
@@ -478,9 +447,6 @@ test "a study goes on from its notebook, on the trial after the last finished on
   expect reopened.journal.notes.last()?.text
     == "Nothing pulls them together. I have checked. They just stop for people."
 }
-
-// The middle of a bus's picture.
-fn middle_of(study: Study, bus: Int) -> Point { study.poses()[bus].at(0, 0, 12) }
 
 fn frightened(study: Study) -> Int? { study.creature.fright.standing() }
 
@@ -544,11 +510,9 @@ test "the graph's clock runs on through a fright" {
 
 test "four who are waiting when No. 1 takes fright all get on, and each counts once" {
   var study = Study(laptop.field, 1), visitor = new_visitor(1), clerk = Clerk {}
-  while count_boarding(study.creature, 0) != 4 {
-    visitor.ticks_to_move = 1
-    clerk.watch_tick(edit study, edit visitor)
-  }
-
+  visitor.is_holding_still = true
+  while count_boarding(study.creature, 0) != 4 { clerk.watch_tick(edit study, edit visitor) }
+  visitor.is_holding_still = false
   counts = copy study.trial.picked_up
   study.move_sign(middle_of(study, 0))
   expect frightened(study) == 0
@@ -668,29 +632,23 @@ test "a fright goes unnoted if the pen is busy, and then a later one in that tri
   expect notes_on_frights(study) == ["No. 2 took fright. I must not crowd them."]
 }
 
-type Teasing = poke(u8) | lead(u8) | wait(u8) | click | change_day
+type TeasingDeed = Deed where it is not :move(_, _) | :resize(_)
 
 test "however it's teased, frights are brief and ten seconds apart, and it ends up round the sign" (
-  teasings: List<Teasing>,
+  deeds: List<TeasingDeed>,
   seed: u8,
 ) {
   set_time_limit(120s)
   var study = Study(laptop.field, seed), visitor = new_visitor(seed), ticks_frightened = List<Int>()
-  visitor.lead(edit study)
-  for teasing in teasings {
-    match teasing {
-      :poke(bus) => study.move_sign(middle_of(study, Int(bus) % 6))
-      :click => study.space_out()
-      :change_day => study.change_day()
-      :lead(time) | :wait(time) => for _ in 0..2 * Int(time) {
-        if teasing is :wait(_) { visitor.ticks_to_move = 1 }
-        (bus, noses) = (frightened(study), copy study.creature.route.convoy.noses)
-        visitor.lead(edit study)
-        standing = bus else continue
-        expect study.creature.route.convoy.noses[standing] == noses[standing]
-        expect ticks_frightened.all(tick => not (30 <= study.ticks - tick < 600))
-        ticks_frightened.push(study.ticks)
-      }
+  visitor.tick(edit study)
+  for deed in deeds {
+    for _ in 0..2 * visitor.begin(edit study, deed) {
+      (bus, noses) = (frightened(study), copy study.creature.route.convoy.noses)
+      visitor.tick(edit study)
+      standing = bus else continue
+      expect study.creature.route.convoy.noses[standing] == noses[standing]
+      expect ticks_frightened.all(tick => not (30 <= study.ticks - tick < 600))
+      ticks_frightened.push(study.ticks)
     }
   }
 
