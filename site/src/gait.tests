@@ -14,7 +14,7 @@ fn lead(edit animal: Creature, edit gait: Gait, tick: Int) {
   gait.tick(animal)
 }
 
-test "every door opens once it has curled up, and shuts when it moves off" {
+test "every door opens once the creature has curled up, and shuts when it moves off" {
   var animal = Creature(meadow, 1), gait = Gait()
   pass(edit animal, edit gait, 120)
   expect gait.poses(animal).map(pose => pose.doors) == List.filled(6, 0.0)
@@ -55,7 +55,7 @@ test "all six begin wholly in the field and clear of each other, in a window of 
   expect_clear_start(width, height)
 }
 
-test "they begin so in the most cramped windows too" {
+test "in the most cramped windows, all six begin wholly in the field and clear of each other" {
   for width in 160..=900 by 20 {
     for height in 160..=900 by 20 { expect_clear_start(width, height) }
   }

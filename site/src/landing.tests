@@ -13,7 +13,7 @@ test "a bus reaches from bumper to bumper, and from its near wheels to the far e
   }
 }
 
-test "it's where it's drawn, whichever way it faces and however it's tipped or lifted" {
+test "a bus is found where it's drawn, whichever way it faces and however it's tipped or lifted" {
   pose = Pose {
     ..side_on,
     forward: each(point(0, 1), point(-0.6, 0.8), point(-1, 0)),
@@ -43,7 +43,7 @@ test "where one bus has climbed on another, the sign lands on the upper one" {
   }
 }
 
-test "moving from the upper bus to the lower one reaches it, and moving along it doesn't" {
+test "where two buses overlap, a move onto the lower one reaches it, and a move along it doesn't" {
   upper = Pose { bus: 0, center: point(100, 95), forward: point(0, 1), lift: 24, climb: 24 }
   for (x, reached) in [(108.0, some(2)), (112.0, none)] {
     landed = Landing { from: point(x, 85), bus: 2, tick: 0 }

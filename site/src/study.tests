@@ -207,7 +207,7 @@ test "no bus moves in its sleep, and the six never meet unobserved" (
   }
 }
 
-test "led gently to and fro, it keeps walking, and the six find each other" {
+test "led gently to and fro, the creature keeps walking, and the six find each other" {
   var study = Study(laptop.field, each(0..5)), ticks_idle = 0
   for tick in 0..90 * 60 {
     pixels = 100.0 * F64((tick % 60 - 30).abs()) / 30.0 - 50.0
@@ -369,7 +369,7 @@ fn Clerk.watch_tick(edit self, edit study: Study, edit visitor: Visitor) {
   @ticks += 1
 }
 
-test "trial 1's row counts all who got on before the finding, and three more stops don't change it" {
+test "a row counts all who got on before the finding, and later stops don't change it" {
   var study = Study(laptop.field, each(0..10)), visitor = new_visitor(1), clerk = Clerk {}
   while not study.trial.is_over() {
     expect study.results.rows.is_empty()
@@ -634,7 +634,7 @@ test "a fright goes unnoted if the pen is busy, and then a later one in that tri
 
 type TeasingDeed = Deed where it is not :move(_, _) | :resize(_)
 
-test "however it's teased, frights are brief and ten seconds apart, and it ends up round the sign" (
+test "after any teasing the creature rests by the sign, and frights are brief and ten seconds apart" (
   deeds: List<TeasingDeed>,
   seed: u8,
 ) {

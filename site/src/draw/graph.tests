@@ -23,7 +23,7 @@ test "the time axis grows to hold a long trial" {
   expect Plot(Area { left: 0, top: 0, right: 400, bottom: 200 }, run).seconds == 40
 }
 
-test "the axes hold the pencil line too" {
+test "the axes grow to hold the pencil line" {
   var earlier = Trial(1), buses = Convoy(0)
   buses.drive(3 * square, [buses.noses[5]])
   for _ in 0..31 * 60 { earlier.record(buses) }
@@ -64,6 +64,9 @@ test "the title's lowest stroke is above the axis, its top figure and a Sunday's
 
 type Pixels = Int where 0 <= it <= 8000
 
-test "the same is true of the graph in a window of any size" (width: Pixels, height: Pixels) {
+test "in a window of any size, the graph is tall enough, the right way up, and in the clear" (
+  width: Pixels,
+  height: Pixels,
+) {
   expect_readable_graph(width, height)
 }

@@ -50,7 +50,7 @@ fn watch(edit animal: Creature, ticks: Int) {
   }
 }
 
-test "led to and fro along an edge, it meets nobody outside the field, and still bunches" {
+test "led to and fro along an edge, the creature meets nobody outside the field, and still bunches" {
   corners = [meadow.at(0, 0), meadow.at(1, 0), meadow.at(1, 1), meadow.at(0, 1)]
   edge = each(0..4)
   var animal = Creature(meadow, 1, day: each(Day.weekday, Day.market))
@@ -62,7 +62,10 @@ test "led to and fro along an edge, it meets nobody outside the field, and still
   expect animal.route.convoy.is_together()
 }
 
-test "wherever it's led, everyone waits in the field" (moves: List<(u8, u8, u8)>, seed: u8) {
+test "wherever the creature is led, everyone waits in the field" (
+  moves: List<(u8, u8, u8)>,
+  seed: u8,
+) {
   var animal = Creature(meadow, seed, day: each(Day.weekday, Day.market))
   for (across, down, ticks) in moves {
     animal.move_sign(meadow.at(F64(across) / 255.0, F64(down) / 255.0))

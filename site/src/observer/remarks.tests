@@ -30,7 +30,7 @@ fn true_of(animal: Creature) -> List<Remark> {
   Remark.all.filter(remark => remark.is_true(animal, Gait().poses(animal)))
 }
 
-test "of a creature that naps before it has fed, only that much is said" {
+test "a creature that naps before it has fed is only said to be neat, sighing and apart" {
   var animal = Creature(meadow, 1)
   expect true_of(animal) == [:neat]
   for _ in 0..600 { animal.tick() }

@@ -80,7 +80,7 @@ test "all six go round a corner in the trail, and don't cut across to the sign" 
 // How far the sign goes to either side, from just over a tremble to a wide sweep.
 type Swing = Int where 15 <= it <= 250
 
-test "wherever and however widely the sign is waved, it keeps walking and meeting passengers" (
+test "however the sign is waved, the creature keeps walking and meeting passengers" (
   across: u8,
   down: u8,
   swing: Swing,
@@ -155,7 +155,7 @@ test "with nobody to pick up, the creature curls up with its gaps as they were" 
   expect creature.activity is :resting(_) and creature.route.convoy.is_neat()
 }
 
-test "moving the sign wakes it" {
+test "moving the sign wakes the creature" {
   var creature = Creature(meadow, 1)
   hold_still(edit creature, 10)
   creature.move_sign(point(100, 100))
@@ -163,7 +163,7 @@ test "moving the sign wakes it" {
   expect creature.activity is :following and creature.pace > 0
 }
 
-test "a twitch of the sign doesn't wake it" {
+test "a twitch of the sign doesn't wake the creature" {
   var creature = Creature(meadow, 1)
   creature.move_sign(creature.trail.sign - point(371.5, 0))
   hold_still(edit creature, 20)
@@ -215,7 +215,7 @@ fn perform(edit creature: Creature, gesture: Gesture) {
   }
 }
 
-test "after any handling, it stays on its track and curls round the sign" (
+test "after any handling, the creature stays on its track and curls round the sign" (
   gestures: List<Gesture>,
   seed: u8,
 ) {
@@ -226,7 +226,7 @@ test "after any handling, it stays on its track and curls round the sign" (
   expect 0.6 < turns_round_sign(creature) < 1.0
 }
 
-test "in a corner, it curls round the sign without lying on it" {
+test "in a corner, the creature curls round the sign without lying on it" {
   var creature = Creature(meadow, each(0..12))
   for x in [0.0, 300.0, 0.0] { creature.move_sign(point(x, 0)) }
   hold_still(edit creature, 30)
@@ -234,7 +234,7 @@ test "in a corner, it curls round the sign without lying on it" {
   expect turns_round_sign(creature) > 0.6
 }
 
-test "if the page is resized while it curls, it doesn't end up on its own tail" {
+test "if the page is resized while the creature curls, it doesn't end up on its own tail" {
   var creature = Creature(meadow, 0)
   hold_still(edit creature, 1)
   creature.resize(Area { ..meadow, right: 984, bottom: 520 })
@@ -263,7 +263,7 @@ fn seconds_to_rest(edit creature: Creature) -> F64 {
   panic("the creature never rested")
 }
 
-test "after a scribble, it typically rests within 8 seconds, and always within 12" {
+test "after a scribble, the creature typically rests within 8 seconds, and always within 12" {
   var times = List<F64>()
   for seed in 0..20 {
     var creature = Creature(laptop.field, seed)
@@ -276,7 +276,7 @@ test "after a scribble, it typically rests within 8 seconds, and always within 1
   expect times.count(time => time <= 8.0) >= 10
 }
 
-test "after ordinary leading, it typically rests within 8 seconds, and always within 12" {
+test "after ordinary leading, the creature typically rests within 8 seconds, and always within 12" {
   var times = List<F64>()
   for seconds in 1..=20 {
     var creature = Creature(laptop.field, seconds)
@@ -292,7 +292,7 @@ test "after ordinary leading, it typically rests within 8 seconds, and always wi
 }
 
 // The time is only promised for this size of window, so here there's no resizing.
-test "however it has been led, and wherever the sign is then put, it rests within 12 seconds" (
+test "after any leading, and wherever the sign is then put, the creature rests within 12 seconds" (
   gestures: List<Gesture>,
   across: u8,
   down: u8,
