@@ -42,7 +42,7 @@ view Page() {
     tabindex="-1"
     on.keydown={keys.down(event)}
     on.keyup={keys.up(event)}
-    on.pointerdown={pointer.hear(:down, event)}
+    on.pointerdown={pointer.hear(:down_anywhere, event)}
   >
     <canvas id="paper" aria-hidden="true" on.mount={await keep_drawn(element, :paper)}></canvas>
     <canvas id="notes" aria-hidden="true" on.mount={await keep_drawn(element, :notes)}></canvas>
@@ -52,6 +52,8 @@ view Page() {
       aria-label="Six buses follow a bus stop sign across squared paper."
       on.mount={await keep_drawn(element, :field)}
       class.holding-sign={pointer.is_holding_sign}
+      // With both of these, the canvas goes on hearing a press that strays over a button.
+      on.pointerdown={pointer.hear(:down, event)}
       on.pointermove={pointer.hear(:move, event)}
       on.pointerup={pointer.hear(:up, event)}
       on.pointercancel={pointer.hear(:cancel, event)}

@@ -4,42 +4,42 @@ import ./geometry { point }
 import ./press { Press }
 import ./session
 
-pub type Phase = down | move | up | cancel
+// The field's canvas reports the first four. The page reports the last, after any `down`.
+pub type Phase = down | move | up | cancel | down_anywhere
 
 // Where the sign can't follow the pointer, the ordinary cursor has to show.
 pub var is_holding_sign = false
 
 var pressed: Press? = none
 
-// This hears every pointer that goes down anywhere on the page, and the field's other events. It
-// alone deals with a second finger, so the functions that it calls only ever see one.
+// This alone deals with a second finger, so the functions that it calls only ever see one.
 pub fn hear(phase: Phase, event: PointerEvent) {
-  // A press belongs to the pointer that began it, and no other is heeded until it's over.
-  if @pressed is none or @pressed?.pointer == event.id {
-    match phase {
-      :down => begin_press(event)
-      :move => carry_sign(event)
-      :up => end_press(event)
-      :cancel => forget_press()
+  is_presser = @pressed is none or @pressed?.pointer == event.id
+  match phase {
+    // The browser only takes a pinch over once it has moved, so until then a lifted finger would
+    // count as a tap.
+    :down_anywhere => if joins_another(event) and edit @pressed is some(held) {
+      held.is_pinch = true
     }
-  }
 
-  // The browser only takes a pinch over once it has moved, so until then a lifted finger would
-  // count as a tap. Any finger that joins another isn't "primary", wherever the two are.
-  if phase == :down and not in_full(event).is_primary and edit @pressed is some(held) {
-    held.is_pinch = true
+    // A press belongs to the pointer that began it, and no other is heeded until it's over.
+    _ if not is_presser => {}
+    :down => begin_press(event)
+    :move => carry_sign(event)
+    :up => end_press(event)
+    :cancel => forget_press()
   }
 }
 
-fn in_full(event: PointerEvent) -> browser.PointerEvent {
-  browser.event_of(event.handle)?.as<browser.PointerEvent>() else panic("it's a pointer's event")
+// Any finger that joins another isn't "primary", wherever the two are.
+fn joins_another(event: PointerEvent) -> Bool {
+  finger = browser.event_of(event.handle)?.as<browser.PointerEvent>() else return false
+  not finger.is_primary
 }
 
 fn begin_press(event: PointerEvent) {
-  // A button or a sheet may lie over the field.
-  is_on_field = in_full(event).target?.as<HTMLCanvasElement>() is not none
-    and session.plan.field.has(session.plan.from_screen(event.x, event.y))
-  if event.button != 0 or not is_on_field { return }
+  if event.button != 0 { return }
+  if not session.plan.field.has(session.plan.from_screen(event.x, event.y)) { return }
   @pressed = Press {
     pointer: event.id,
     is_mouse: not event.touch and not event.pen,

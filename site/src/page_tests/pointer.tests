@@ -123,6 +123,16 @@ test "a mouse can be clicked on the move, but a long drag or a right click isn't
   expect is_on_trial(tab, 2)
 }
 
+test "a click that begins on the field still counts if the mouse is let go over a button" {
+  set_time_limit(120s)
+  tab = open_and_let_graze()
+  tab.point_at(field, 780.0, 620.0)
+  tab.pointer_down()
+  tab.hover("Sound: off")
+  tab.pointer_up()
+  expect is_on_trial(tab, 2) and tab.is_visible("Sound: off")
+}
+
 test "a mouse can be clicked slowly, but a click in the margin is only reading" {
   set_time_limit(120s)
   tab = open_and_let_graze()
