@@ -152,3 +152,13 @@ test "Space opens an empty sheet with the focus on Close, and shuts it without b
   tab.press("space")
   expect tab.count(sheet) == 0 and tab.is_focused("Results") and is_on_trial(tab, 1)
 }
+
+test "an empty sheet that a pointer opened ignores Space and Enter" {
+  set_time_limit(120s)
+  tab = open_page(touch_laptop).tab
+  press_button(tab, "Results", each(Hand.mouse, Hand.finger))
+  for key in ["space", "enter"] {
+    tab.press(key)
+    expect tab.has_text(sheet, no_trials) and tab.count(css("dialog")) == 1
+  }
+}
